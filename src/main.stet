@@ -1,0 +1,43 @@
+// A service that stores prayer timetable packs, and plans the smallest download for a traveler.
+// NOTES.md lists the rules that must always hold, and README.md says what checks each of them.
+
+import cores
+import settings
+import system
+import server/auth
+import server/config
+import server/http
+import server/saved_state
+import ./regions
+import ./state { database }
+
+fn add_routes(edit router: http.Router<Text>) {
+  regions.add_routes(edit router)
+  router.health("/healthz", () => true)
+}
+
+fn main() {
+  system.private_file_modes()
+  host = settings.host("HOST") else "127.0.0.1"
+  port = settings.port("PORT") else 8080
+
+  // Only editors sign in. Phones have no accounts.
+  editors = config.tokens_from_env("EDITOR_TOKENS")
+  http_config = http.Config { max_body: 65_536, logged_params: ["id"] }
+
+  // Check the settings first, since opening the data may upgrade it, and that can't be undone.
+  http_config.validate(host)
+  with saved_state.Store = database.open() {
+    cores.each(config.core_count(port), _ => {
+      http.serve(
+        host,
+        port,
+        http_config,
+        request => auth.by_token(request.bearer(), editors),
+        http.coded_errors,
+        add_routes,
+        store: database.upkeep(),
+      )
+    })
+  }
+}

@@ -1,0 +1,45 @@
+import server/scenarios { anonymous, kill, start }
+import ./scenes { add_java, editor, put_region, with_server }
+
+with scenarios
+
+test "a region survives a crash, and can be renamed but not moved" {
+  with_server(() => {
+    add_java()
+    kill()
+    start([])
+    renamed = editor().put("/regions/bogor", `{"name":"Bogor","level":"district","parent":"jabar"}`)
+    expect renamed.status() == 200 and renamed.text_at("name") == "Bogor"
+    expect put_region("bogor", "district", "jatim").text_at("error") == "region_fixed"
+    expect put_region("bogor", "province", "jabar").text_at("error") == "region_fixed"
+  })
+}
+
+test "a region's parent is one level above it" {
+  with_server(() => {
+    add_java()
+    expect put_region("x", "district", "jawa").text_at("error") == "bad_parent"
+    expect put_region("x", "district", "bogor").text_at("error") == "bad_parent"
+    expect put_region("x", "province", "atlantis").text_at("error") == "bad_parent"
+    expect put_region("x", "province", none).text_at("error") == "bad_parent"
+    expect put_region("x", "island", "jawa").text_at("error") == "bad_parent"
+  })
+}
+
+test "a region needs a plain id, a name and a known level" {
+  with_server(() => {
+    expect put_region("Jawa", "island", none).text_at("field") == "id"
+    expect put_region("a".repeat(65), "island", none).text_at("field") == "id"
+    expect put_region("jawa", "village", none).text_at("field") == "level"
+    expect editor().put("/regions/jawa", `{"name":" ","level":"island"}`).text_at("field") == "name"
+    expect put_region("32.73", "island", none).status() == 201
+  })
+}
+
+test "only an editor can add a region" {
+  with_server(() => {
+    for client in [anonymous(), anonymous().with_header("authorization", "Bearer a-guess")] {
+      expect client.put("/regions/jawa", `{"name":"Jawa","level":"island"}`).status() == 401
+    }
+  })
+}

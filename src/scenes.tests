@@ -1,0 +1,29 @@
+// Steps that the scenes share. A scene runs the real server on a simulated network, disk and clock.
+import json
+import server/scenarios { Reply, TestClient, as_user }
+import ./main
+
+const token = "a-token-for-the-tests"
+
+pub fn with_server(scene: fn()) {
+  scenarios.run(main.main, settings: ["EDITOR_TOKENS=siti:{token}"], scene)
+}
+
+pub fn editor() -> TestClient {
+  as_user("siti").with_header("authorization", "Bearer {token}")
+}
+
+pub fn put_region(id: Str, level: Str, parent: Str?) -> Reply {
+  var body = json.object().put("name", id).put("level", level)
+  if parent is some(parent_id) { body = body.put("parent", parent_id) }
+  editor().put("/regions/{id}", body.finish())
+}
+
+// Adds the island jawa, with bandung and bogor in jabar, and malang in jatim.
+pub fn add_java() {
+  expect put_region("jawa", "island", none).status() == 201
+  for id in ["jabar", "jatim"] { expect put_region(id, "province", "jawa").status() == 201 }
+  for (id, parent) in [("bandung", "jabar"), ("bogor", "jabar"), ("malang", "jatim")] {
+    expect put_region(id, "district", parent).status() == 201
+  }
+}

@@ -1,0 +1,54 @@
+// The stored data, and the rules that every change to it has to follow.
+import json { Json }
+import server/saved_state { Tx }
+import server/store
+
+const id_characters = ascii_set("abcdefghijklmnopqrstuvwxyz0123456789-.")
+
+fn is_region_id(text: Str) -> Bool {
+  1 <= text.size <= 64 and text[0] != '.' and text.bytes.all(byte => id_characters.has(byte))
+}
+
+// Chosen by editors, as in "kota-bandung" or "32.73".
+pub type RegionId = Text where is_region_id(it), "must be 1 to 64 of a-z, 0-9, - and ."
+pub type RegionName = Text where not it.is_blank() and it.size <= 200, "must be 1 to 200 bytes"
+
+pub type Level = island | province | district
+pub Level is Json
+
+// The level that a region's parent has, or none if it has no parent.
+pub table Level.above(self) -> Level? {
+  :island   => none
+  :province => :island
+  :district => :province
+}
+
+pub data Region { name: RegionName, level: Level, parent: RegionId? }
+
+pub type State { pub regions: store.Table<Text, Region> = store.Table() }
+pub State is store.Tables
+
+pub const database = saved_state.Database<State>.new()
+
+// Whether a region of this level may have this parent.
+pub fn State.has_place_for(self, level: Level, parent: Str?) -> Bool {
+  above = level.above() else return parent is none
+  parent is some(id) and @regions.get(id)?.level == above
+}
+
+pub State is saved_state.Stored {
+  fn rules(before: State, after: State, edit tx: Tx) {
+    State { regions } = after
+
+    in_place = regions.all_changes(before.regions, (_, old_region, new_region) => {
+      region = new_region else return true
+      if old_region is some(was) {
+        return region.level == was.level and region.parent == was.parent
+      }
+
+      after.has_place_for(region.level, region.parent)
+    })
+
+    tx.guard_rule("a region is one level below its parent, and never moves", in_place)
+  }
+}
