@@ -43,3 +43,26 @@ test "only an editor can add a region" {
     }
   })
 }
+
+test "anyone can read the regions, a page at a time" {
+  with_server(() => {
+    add_java()
+    first = anonymous().get("/regions?limit=4")
+    expect first.int_at("items.size") == 4 and first.text_at("items.0.id") == "bandung"
+    second = anonymous().get("/regions?limit=4&from={first.text_at("next")}")
+    expect second.int_at("items.size") == 2 and second.json_at("next") == "null"
+    expect anonymous().get("/regions/malang").text_at("parent") == "jatim"
+    expect anonymous().get("/regions/atlantis").status() == 404
+  })
+}
+
+test "an editor can remove a region once it's empty" {
+  with_server(() => {
+    add_java()
+    expect anonymous().delete("/regions/malang").status() == 401
+    expect editor().delete("/regions/jatim").text_at("error") == "region_in_use"
+    expect editor().delete("/regions/malang").status() == 204
+    expect editor().delete("/regions/jatim").status() == 204
+    expect editor().delete("/regions/jatim").status() == 404
+  })
+}

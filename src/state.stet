@@ -25,7 +25,18 @@ pub table Level.above(self) -> Level? {
 
 pub data Region { name: RegionName, level: Level, parent: RegionId? }
 
-pub type State { pub regions: store.Table<Text, Region> = store.Table() }
+pub data RegionIndexes { parent: store.Index<Text> }
+
+RegionIndexes is store.Indexes<Text, Region> {
+  fn add_keys(edit self, _id: Text, region: Region) {
+    if region.parent is some(parent) { @parent.add(parent) }
+  }
+}
+
+pub type State {
+  pub regions: store.Table<Text, Region, store.InMemory, RegionIndexes> = store.Table(),
+}
+
 pub State is store.Tables
 
 pub const database = saved_state.Database<State>.new()
@@ -35,6 +46,9 @@ pub fn State.has_place_for(self, level: Level, parent: Str?) -> Bool {
   above = level.above() else return parent is none
   parent is some(id) and @regions.get(id)?.level == above
 }
+
+// Whether any row depends on this region.
+pub fn State.refers_to(self, region: Str) -> Bool { @regions.count_by(it => it.parent, region) > 0 }
 
 pub State is saved_state.Stored {
   fn rules(before: State, after: State, edit tx: Tx) {
@@ -50,5 +64,9 @@ pub State is saved_state.Stored {
     })
 
     tx.guard_rule("a region is one level below its parent, and never moves", in_place)
+
+    none_orphaned =
+      regions.all_changes(before.regions, (id, _, _) => regions.has(id) or not after.refers_to(id))
+    tx.guard_rule("a region that's in use is never removed", none_orphaned)
   }
 }

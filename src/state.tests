@@ -21,3 +21,8 @@ test "a region is one level below its parent, and never moves" {
   expect not is_allowed(state => state.regions.put("depok", region(:district, "jawa")))
   expect not is_allowed(state => state.regions.put("bogor", region(:district, "jatim")))
 }
+
+test "a region that's in use is never removed" {
+  expect is_allowed(state => state.regions.remove("jatim"))
+  expect not is_allowed(state => state.regions.remove("jabar"))
+}
