@@ -1,4 +1,5 @@
-// Works out what a phone should fetch, and which pack governs each of its needs.
+// Works out what a phone should fetch, which pack governs each of its needs, and what it can
+// discard.
 import ./cheapest { cheapest_cover }
 import ./coverage { Need, Pack, is_covered, total_bytes }
 import ./shelf { Shelf }
@@ -6,15 +7,43 @@ import ./shelf { Shelf }
 // `outdated` means that there's a pack for the district and month, but it's too old.
 pub type GapReason = no_pack | outdated
 
-pub type Outcome = governed_by(Pack) | gap(GapReason)
+// `fallback` is the newest outdated pack that the phone will have, kept for want of a better one.
+pub data Gap { reason: GapReason, fallback: Pack? }
 
-// `outcomes` has one for each need, in the same order.
-pub data Plan { fetch: List<Pack>, outcomes: List<Outcome> }
+pub type Outcome = governed_by(Pack) | gap(Gap)
+
+// The pack that the phone reads for this need, once the downloads are done.
+fn Outcome.pack(self) -> read Pack? {
+  match self {
+    :governed_by(pack) => pack
+    :gap(gap) => gap.fallback
+  }
+}
+
+pub data Plan {
+  fetch: List<Pack>,
+  outcomes: List<Outcome>,  // one for each need, in the same order
+  discard_now: List<Pack>,
+  discard_after_fetch: List<Pack>,  // These are in use until the downloads replace them.
+}
 
 // Whether a phone that fetches these offers has a pack for every need that it could have one for.
 pub spec fn is_enough(fetch: [Pack], needs: [Need], held: [Pack], offers: [Pack]) -> Bool {
   (every pack in fetch { offers.has(pack) }) and every need in needs {
     if is_covered(need, offers) { is_covered(need, held) or is_covered(need, fetch) }
+  }
+}
+
+// Whether each held pack that spans the need is matched by one, as new, that isn't discarded.
+pub spec fn keeps_newest(need: Need, held: [Pack], discarded: [Pack]) -> Bool {
+  every pack in held {
+    if pack.spans(need) {
+      any kept in held {
+        kept.spans(need)
+          and kept.as_of >= pack.as_of
+          and every gone in discarded { gone.id != kept.id }
+      }
+    }
   }
 }
 
@@ -40,13 +69,35 @@ pub fn plan(needs: [Need], held: [Pack], offers: [Pack]) -> Plan {
     if result.outcomes[at] is :governed_by(pack) { pack.as_of >= need.changed }
   }
 
+  // Only held packs are discarded, and never one that governs a need or stands in for a gap.
+  claim every pack in result.discard_now + result.discard_after_fetch {
+    held.has(pack) and every each in result.outcomes { each.pack()?.id != pack.id }
+  }
+
+  // If the phone discards what it may and then loses signal, it has lost no need's newest times.
+  claim every need in needs { keeps_newest(need, held, result.discard_now) }
+
+  // Nor has it once it has fetched and discarded everything.
+  claim every need in needs {
+    keeps_newest(need, held + result.fetch, result.discard_now + result.discard_after_fetch)
+  }
+
   on_phone = Shelf.of(held)
   on_offer = Shelf.of(offers)
   missing = needs.filter(need => on_offer.covers(need) and not on_phone.covers(need))
   fetch = cheapest_cover(missing, offers) else panic("each missing need has an offer")
   after_fetch = Shelf.of(held + fetch)
   outcomes = needs.map(need => outcome(need, after_fetch, on_offer))
-  Plan { fetch, outcomes }
+
+  used_now = Set.of(needs.filter_map(need => on_phone.newest_for(need)?.id))
+  used_later = Set.of(outcomes.filter_map(each => each.pack()?.id))
+  spare = held.filter(pack => not used_later.has(pack.id))
+  Plan {
+    fetch,
+    outcomes,
+    discard_now: spare.filter(pack => not used_now.has(pack.id)),
+    discard_after_fetch: spare.filter(pack => used_now.has(pack.id)),
+  }
 }
 
 fn outcome(need: Need, after_fetch: Shelf, on_offer: Shelf) -> Outcome {
@@ -55,8 +106,10 @@ fn outcome(need: Need, after_fetch: Shelf, on_offer: Shelf) -> Outcome {
     :gap(_) => not is_covered(need, after_fetch.packs)
   }
 
-  match after_fetch.newest_for(need) {
-    some(pack) => if pack.covers(need) { :governed_by(pack) } else { :gap(:outdated) }
-    none => :gap(if on_offer.newest_for(need) is none { :no_pack } else { :outdated })
-  }
+  claim result.pack() == after_fetch.newest_for(need)
+
+  if after_fetch.newest_for(need) is some(pack) and pack.covers(need) { return :governed_by(pack) }
+  fallback = after_fetch.newest_for(need)
+  is_outdated = fallback is not none or on_offer.newest_for(need) is not none
+  :gap(Gap { reason: if is_outdated { :outdated } else { :no_pack }, fallback })
 }

@@ -5,7 +5,7 @@ import ./samples { District, Place, ids, model_covers, model_fewest_bytes, need,
 fn governors(made: Plan) -> List<Text> {
   made.outcomes.map(each_outcome => match each_outcome {
     :governed_by(governor) => copy governor.id
-    :gap(reason) => copy reason.name
+    :gap(gap) => copy gap.reason.name
   })
 }
 
@@ -36,6 +36,31 @@ test "the newest pack governs, whatever its level or its place in the list" {
   for held in [[first, second, slow_upload], [slow_upload, second, first]] {
     expect governors(plan([need(:bogor)], held, [])) == ["2"]
   }
+}
+
+test "a pack for a place or a month that isn't needed can go at once, as can an older copy" {
+  held = [pack(:jabar, 9), pack(:jabar, 9, as_of: 1), pack(:jatim, 9), pack(:jawa, 9, 2, "2027-02")]
+  made = plan([need(:bogor)], held, [])
+  expect ids(made.discard_now) == ["jabar@0", "jatim@0", "jawa@2"]
+  expect made.discard_after_fetch.is_empty()
+  expect plan([], held, []).discard_now == held
+}
+
+test "a pack that's being replaced is kept until the downloads are done" {
+  held = [pack(:bandung, 10), pack(:bogor, 10)]
+  made = plan([need(:bandung), need(:bogor, 1)], held, [pack(:jabar, 15, as_of: 1)])
+  expect made.discard_now.is_empty() and made.discard_after_fetch == held
+}
+
+test "a pack that's outdated for one district is kept for another" {
+  made = plan([need(:bandung), need(:bogor, 1)], [pack(:jabar, 15)], [pack(:bogor, 10, as_of: 1)])
+  expect made.discard_now.is_empty() and made.discard_after_fetch.is_empty()
+}
+
+test "an outdated pack is kept while nothing replaces it" {
+  made = plan([need(:bogor, 2)], [pack(:jabar, 15), pack(:bogor, 10, as_of: 1)], [])
+  expect made.outcomes == [:gap(Gap { reason: :outdated, fallback: pack(:bogor, 10, as_of: 1) })]
+  expect ids(made.discard_now) == ["jabar@0"] and made.discard_after_fetch.is_empty()
 }
 
 data World { needs: List<Need> = [], held: List<Pack> = [], offers: List<Pack> = [] }
@@ -76,4 +101,17 @@ test "a plan agrees with trying every subset" (seed: Int) {
   // Nothing is fetched in vain, and nothing is left to fetch afterward.
   expect made.fetch.all(one => governors(made).has(one.id))
   expect plan(needs, held + made.fetch, offers).fetch.is_empty()
+}
+
+test "a phone that follows its plan loses nothing on the way, and ends with nothing to do" (
+  seed: Int,
+) {
+  World { needs, held, offers } = random_world(seed)
+  made = plan(needs, held, offers)
+  meanwhile = held.filter(one => not made.discard_now.has(one))
+  expect needs.all(wanted => any_covers(meanwhile, wanted) == any_covers(held, wanted))
+
+  finally = meanwhile.filter(one => not made.discard_after_fetch.has(one)) + made.fetch
+  settled = Plan { fetch: [], outcomes: made.outcomes, discard_now: [], discard_after_fetch: [] }
+  expect plan(needs, finally, offers) == settled
 }
