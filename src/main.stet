@@ -4,15 +4,18 @@
 import cores
 import settings
 import system
+import server/attachments
 import server/auth
 import server/config
 import server/http
 import server/saved_state
+import ./packs
 import ./regions
 import ./state { database }
 
 fn add_routes(edit router: http.Router<Text>) {
   regions.add_routes(edit router)
+  packs.add_routes(edit router)
   router.health("/healthz", () => true)
 }
 
@@ -23,11 +26,18 @@ fn main() {
 
   // Only editors sign in. Phones have no accounts.
   editors = config.tokens_from_env("EDITOR_TOKENS")
-  http_config = http.Config { max_body: 65_536, logged_params: ["id"] }
+  http_config = http.Config { max_body: 65_536, logged_params: ["id", "month"] }
 
   // Check the settings first, since opening the data may upgrade it, and that can't be undone.
   http_config.validate(host)
-  with saved_state.Store = database.open() {
+
+  // Editors are trusted to fill the disk, short of what the store needs.
+  files = attachments.Options {
+    max_bytes_per_owner: system.no_limit,
+    max_files_per_owner: 1_000_000,
+  }
+
+  with saved_state.Store = database.open(saved_state.Options { files }) {
     cores.each(config.core_count(port), _ => {
       http.serve(
         host,

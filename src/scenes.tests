@@ -27,3 +27,7 @@ pub fn add_java() {
     expect put_region(id, "district", parent).status() == 201
   }
 }
+
+pub fn put_pack(region: Str, month: Str, contents: Str) -> Reply {
+  editor().call_with_bytes("PUT", "/regions/{region}/packs/{month}", contents)
+}

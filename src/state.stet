@@ -1,7 +1,10 @@
 // The stored data, and the rules that every change to it has to follow.
 import json { Json }
+import time { YearMonth }
+import server/attachments { File }
 import server/saved_state { Tx }
 import server/store
+import ./coverage { PackSize }
 
 const id_characters = ascii_set("abcdefghijklmnopqrstuvwxyz0123456789-.")
 
@@ -33,8 +36,30 @@ RegionIndexes is store.Indexes<Text, Region> {
   }
 }
 
+// Only a pack on offer keeps its file. The rest keep their rows, since phones may still hold them.
+pub type Status = offered(File) | replaced
+
+pub data StoredPack {
+  region: Text,
+  month: YearMonth,
+  bytes: PackSize,
+  sha256: Text,
+  uploaded_at: Moment,
+  status: Status,
+} where status is not :offered(file) or (file.blob.size == bytes and file.sha256 == sha256)
+
+pub data PackIndexes { region: store.Index<Text>, offered: store.Index<(Text, YearMonth)> }
+
+PackIndexes is store.Indexes<Text, StoredPack> {
+  fn add_keys(edit self, _id: Text, pack: StoredPack) {
+    @region.add(pack.region)
+    if pack.status is :offered(_) { @offered.add_unique((pack.region, pack.month)) }
+  }
+}
+
 pub type State {
   pub regions: store.Table<Text, Region, store.InMemory, RegionIndexes> = store.Table(),
+  pub packs: store.Table<Text, StoredPack, store.InMemory, PackIndexes> = store.Table(),
 }
 
 pub State is store.Tables
@@ -48,11 +73,19 @@ pub fn State.has_place_for(self, level: Level, parent: Str?) -> Bool {
 }
 
 // Whether any row depends on this region.
-pub fn State.refers_to(self, region: Str) -> Bool { @regions.count_by(it => it.parent, region) > 0 }
+pub fn State.refers_to(self, region: Str) -> Bool {
+  @regions.count_by(it => it.parent, region) > 0 or @packs.count_by(it => it.region, region) > 0
+}
+
+pub fn State.offered_pack(self, region: Str, month: YearMonth) -> (Text, StoredPack)? {
+  @packs.find(it => it.offered, (region, month))
+}
 
 pub State is saved_state.Stored {
+  keeps_files = true
+
   fn rules(before: State, after: State, edit tx: Tx) {
-    State { regions } = after
+    State { regions, packs } = after
 
     in_place = regions.all_changes(before.regions, (_, old_region, new_region) => {
       region = new_region else return true
@@ -68,5 +101,16 @@ pub State is saved_state.Stored {
     none_orphaned =
       regions.all_changes(before.regions, (id, _, _) => regions.has(id) or not after.refers_to(id))
     tx.guard_rule("a region that's in use is never removed", none_orphaned)
+
+    has_region = packs.all_new_values(before.packs, pack => pack.region, id => regions.has(id))
+    tx.guard_rule("a pack is for a region that exists", has_region)
+
+    packs_fixed = packs.all_changes(before.packs, (_, old_pack, new_pack) => {
+      was = old_pack else return true
+      new_pack is some(pack)
+        and StoredPack { ..pack, status: :replaced } == StoredPack { ..was, status: :replaced }
+    })
+
+    tx.guard_rule("a pack is never forgotten, and only its status changes", packs_fixed)
   }
 }

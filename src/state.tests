@@ -3,6 +3,18 @@
 
 fn region(level: Level, parent: RegionId?) -> Region { Region { name: "A", level, parent } }
 
+fn pack(region_id: Str) -> StoredPack {
+  file = attachments.fake_file("times")
+  StoredPack {
+    region: region_id,
+    month: YearMonth { year: 2027, month: 3 },
+    bytes: 5,
+    sha256: file.sha256,
+    uploaded_at: Moment.epoch(),
+    status: :offered(file),
+  }
+}
+
 // Whether the rules allow this edit to a small tree.
 fn is_allowed(make_edit: fn(edit State)) -> Bool {
   var before = State {}
@@ -10,6 +22,7 @@ fn is_allowed(make_edit: fn(edit State)) -> Bool {
   before.regions.insert("jabar", region(:province, "jawa"))
   before.regions.insert("jatim", region(:province, "jawa"))
   before.regions.insert("bogor", region(:district, "jabar"))
+  before.packs.insert("p1", pack("bogor"))
   var after = copy before, tx = saved_state.fake_tx("siti", Moment.epoch())
   make_edit(edit after)
   saved_state.run_rules(before, after, edit tx)
@@ -25,4 +38,18 @@ test "a region is one level below its parent, and never moves" {
 test "a region that's in use is never removed" {
   expect is_allowed(state => state.regions.remove("jatim"))
   expect not is_allowed(state => state.regions.remove("jabar"))
+  expect not is_allowed(state => state.regions.remove("bogor"))
+}
+
+test "a pack is for a region that exists" {
+  expect is_allowed(state => state.packs.put("p2", pack("jatim")))
+  expect not is_allowed(state => state.packs.put("p2", pack("atlantis")))
+}
+
+test "a pack is never forgotten, and only its status changes" {
+  replaced = StoredPack { ..pack("bogor"), status: :replaced }
+  expect is_allowed(state => state.packs.put("p1", replaced))
+  expect not is_allowed(state => state.packs.put("p1", StoredPack { ..replaced, sha256: "other" }))
+  expect not is_allowed(state => state.packs.put("p1", pack("jatim")))
+  expect not is_allowed(state => state.packs.remove("p1"))
 }

@@ -1,0 +1,124 @@
+// The routes for packs. The service never looks inside one.
+import error
+import json { Json }
+import time { YearMonth }
+import server/attachments { File }
+import server/http { Anyone, Request, Response, SignedIn, Stream }
+import server/rules
+import server/saved_state { Tx }
+import server/verbs { Verbs }
+import ./coverage { PackSize, max_pack_bytes }
+import ./paging { Page, WantedPage }
+import ./state { database, State, StoredPack }
+
+pub fn add_routes(edit router: http.Router<Text>) {
+  router.read("GET /regions/:id/packs", list)
+  router.read("GET /packs/:id", show)
+  router.stream("GET /packs/:id/content", download)
+  router.with(
+    http.Options { max_body: max_pack_bytes, stream_body: true, time_limit: 1h },
+    group => { group.write_stream("PUT /regions/:id/packs/:month", upload) },
+  )
+}
+
+pub data PackView {
+  id: Text,
+  region: Text,
+  month: YearMonth,
+  bytes: Int,
+  sha256: Text,
+  uploaded_at: Moment,
+  status: Text,
+  url: Text?,
+}
+
+pub PackView is Json { writes_null = true }
+
+pub fn view(id: Str, pack: StoredPack) -> PackView {
+  (status, url) = match pack.status {
+    :offered(_) => ("offered", some("/packs/{id}/content"))
+    :replaced => ("replaced", none)
+  }
+
+  PackView {
+    id,
+    region: pack.region,
+    month: pack.month,
+    bytes: pack.bytes,
+    sha256: pack.sha256,
+    uploaded_at: pack.uploaded_at,
+    status,
+    url,
+  }
+}
+
+// The packs that a region has on offer, by month.
+fn list(_: Anyone, request: Request, id: Str, wanted: WantedPage) -> Page<PackView> {
+  database.read(request, state => {
+    if not state.regions.has(id) { fail error.not_found() }
+    offered = state.packs.all_by(it => it.offered).under(id)
+    page = offered.page(wanted.from, wanted.limit, (pack_id, pack) => view(pack_id, pack))
+    Page { items: page.items, next: page.next }
+  })
+}
+
+fn show(_: Anyone, request: Request, id: Str) -> PackView {
+  database.read(request, state => view(id, error.found(state.packs.get(id))))
+}
+
+fn download(_: Anyone, edit out: Stream, request: Request, id: Str) {
+  pack = error.found(database.read(request, state => state.packs.get(id)))
+  :offered(file) = pack.status else fail error.new(410, "it's no longer on offer", code: "gone")
+  name = "{pack.region}-{pack.month}.pack"
+  attachments.send(
+    request,
+    database.upload_folder(),
+    file,
+    "application/octet-stream",
+    name,
+    edit out,
+  )
+}
+
+// An upload that has arrived.
+data Upload { region: Text, month: YearMonth, file: File }
+
+fn upload(editor: SignedIn<Text>, edit out: Stream, request: Request, id: Str, month: YearMonth) {
+  attachments.receive(
+    request,
+    rules.caller(editor),
+    database.upload_folder(),
+    max_pack_bytes,
+    edit out,
+    database,
+    (state, _) => {
+      if not state.regions.has(id) { fail error.not_found() }
+      "editors"  // Whose quota the file counts against.
+    },
+    (state, tx, file) => publish(edit state, edit tx, Upload { region: id, month, file }),
+  )
+}
+
+// Puts an upload on offer, in place of any other for its region and month.
+fn publish(edit state: State, edit tx: Tx, arrived: Upload) -> Response {
+  // An empty file would win every plan that it could be in.
+  bytes = PackSize.of(arrived.file.blob.size)
+    else fail error.bad_request("a pack can't be empty", code: "empty_pack")
+
+  if state.offered_pack(arrived.region, arrived.month) is some((old_id, old_pack)) {
+    state.packs.put(old_id, StoredPack { ..old_pack, status: :replaced })
+  }
+
+  id = tx.new_id()
+  pack = StoredPack {
+    region: arrived.region,
+    month: arrived.month,
+    bytes,
+    sha256: arrived.file.sha256,
+    uploaded_at: tx.now,
+    status: :offered(arrived.file),
+  }
+
+  state.packs.insert(id, pack)
+  http.json_of(201, view(id, pack))
+}

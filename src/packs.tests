@@ -1,0 +1,92 @@
+import codec
+import sha256
+import tasks
+import server/scenarios { anonymous, power_loss, start }
+import ./scenes { add_java, editor, put_pack, with_server }
+
+with scenarios
+
+test "a pack comes back byte for byte, even after a power failure" {
+  with_server(() => {
+    add_java()
+    contents = List.filled_by(1_000, at => u8.wrap(at * 7))
+    made = editor().call_with_bytes("PUT", "/regions/jabar/packs/2027-03", contents)
+    expect made.status() == 201 and made.int_at("bytes") == 1_000
+    expect made.text_at("sha256") == codec.hex(sha256.sha256(contents))
+    power_loss()
+    start([])
+    expect anonymous().get(made.text_at("url")).bytes() == contents
+    expect anonymous().get("/packs/{made.text_at("id")}").body == made.body
+  })
+}
+
+test "a download that was cut off can be resumed" {
+  with_server(() => {
+    add_java()
+    url = put_pack("jabar", "2027-03", "subuh 04:39").text_at("url")
+    phone = anonymous().with_header("if-range", anonymous().get(url).header("etag"))
+    rest = phone.with_header("range", "bytes=6-").get(url)
+    expect rest.status() == 206 and rest.body == "04:39"
+  })
+}
+
+test "a new upload replaces the one for its region and month, and no other" {
+  with_server(() => {
+    add_java()
+    april = put_pack("jabar", "2027-04", "april")
+    first = put_pack("jabar", "2027-03", "first")
+    second = put_pack("jabar", "2027-03", "second")
+    _ = put_pack("jatim", "2027-03", "east")
+    expect anonymous().get("/regions/jabar/packs").json_at("items")
+      == "[{second.body},{april.body}]"
+    expect anonymous().get(first.text_at("url")).status() == 410
+    expect anonymous().get("/packs/{first.text_at("id")}").text_at("status") == "replaced"
+  })
+}
+
+test "an upload needs an editor, a region, a month and some bytes" {
+  with_server(() => {
+    add_java()
+    expect anonymous().put("/regions/jabar/packs/2027-03", "times", :text).status() == 401
+    expect put_pack("atlantis", "2027-03", "times").status() == 404
+    for month in ["2027-13", "2027-3", "2027-03-01"] {
+      expect put_pack("jabar", month, "times").status() == 404
+    }
+
+    expect put_pack("jabar", "2027-03", "").text_at("error") == "empty_pack"
+    expect anonymous().get("/regions/jabar/packs").int_at("items.size") == 0
+    expect anonymous().get("/regions/atlantis/packs").status() == 404
+    expect anonymous().get("/packs/nothing/content").status() == 404
+  })
+}
+
+test "a region that has packs can't be removed" {
+  with_server(() => {
+    add_java()
+    _ = put_pack("malang", "2027-03", "times")
+    expect editor().delete("/regions/malang").text_at("error") == "region_in_use"
+  })
+}
+
+test "of several uploads at once, one ends up on offer" {
+  with_server(() => {
+    add_java()
+    replies =
+      simulate(only: [], () => tasks.map_index(3, i => put_pack("jabar", "2027-03", "v{i}")))
+    expect replies.all(reply => reply.status() == 201)
+    statuses = replies.map(reply => anonymous().get(reply.text_at("url")).status())
+    expect statuses.sorted() == [200, 410, 410]
+  })
+}
+
+test "whatever fails during an upload, one whole pack stays on offer" {
+  with_server(() => {
+    add_java()
+    _ = put_pack("jabar", "2027-03", "old")
+    reply = simulate(() => put_pack("jabar", "2027-03", "newer"))
+    listed = anonymous().get("/regions/jabar/packs")
+    contents = anonymous().get(listed.text_at("items.0.url")).body
+    expect listed.int_at("items.size") == 1 and listed.int_at("items.0.bytes") == contents.size
+    expect contents == "newer" or (contents == "old" and reply.end is not :status(201))
+  })
+}
