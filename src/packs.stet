@@ -14,6 +14,7 @@ import ./state { database, State, StoredPack }
 pub fn add_routes(edit router: http.Router<Text>) {
   router.read("GET /regions/:id/packs", list)
   router.read("GET /packs/:id", show)
+  router.write("DELETE /packs/:id", withdraw)
   router.stream("GET /packs/:id/content", download)
   router.with(
     http.Options { max_body: max_pack_bytes, stream_body: true, time_limit: 1h },
@@ -38,6 +39,7 @@ pub fn view(id: Str, pack: StoredPack) -> PackView {
   (status, url) = match pack.status {
     :offered(_) => ("offered", some("/packs/{id}/content"))
     :replaced => ("replaced", none)
+    :withdrawn => ("withdrawn", none)
   }
 
   PackView {
@@ -78,6 +80,18 @@ fn download(_: Anyone, edit out: Stream, request: Request, id: Str) {
     name,
     edit out,
   )
+}
+
+// Takes back a pack that's wrong, as when it was uploaded for another region.
+fn withdraw(editor: SignedIn<Text>, request: Request, id: Str) -> Response {
+  database.write(request, editor, (state, _) => {
+    pack = error.found(state.packs.get(id))
+    if pack.status is not :withdrawn {
+      state.packs.put(id, StoredPack { ..pack, status: :withdrawn })
+    }
+
+    http.empty(204)
+  })
 }
 
 // An upload that has arrived.

@@ -44,6 +44,20 @@ test "a new upload replaces the one for its region and month, and no other" {
   })
 }
 
+test "an editor can withdraw a pack, which doesn't bring back the one that it replaced" {
+  with_server(() => {
+    add_java()
+    _ = put_pack("jabar", "2027-03", "first")
+    path = "/packs/{put_pack("jabar", "2027-03", "wrong").text_at("id")}"
+    expect anonymous().delete(path).status() == 401
+    for _ in 0..2 { expect editor().delete(path).status() == 204 }
+    expect anonymous().get(path).text_at("status") == "withdrawn"
+    expect anonymous().get("{path}/content").status() == 410
+    expect anonymous().get("/regions/jabar/packs").int_at("items.size") == 0
+    expect editor().delete("/packs/nothing").status() == 404
+  })
+}
+
 test "an upload needs an editor, a region, a month and some bytes" {
   with_server(() => {
     add_java()

@@ -37,7 +37,8 @@ RegionIndexes is store.Indexes<Text, Region> {
 }
 
 // Only a pack on offer keeps its file. The rest keep their rows, since phones may still hold them.
-pub type Status = offered(File) | replaced
+// A replaced pack is still good on a phone that has it, and a withdrawn one isn't.
+pub type Status = offered(File) | replaced | withdrawn
 
 pub data StoredPack {
   region: Text,
@@ -112,5 +113,8 @@ pub State is saved_state.Stored {
     })
 
     tx.guard_rule("a pack is never forgotten, and only its status changes", packs_fixed)
+
+    stays_withdrawn = packs.all_old_rows(before.packs, pack => pack.status is not :withdrawn)
+    tx.guard_rule("a withdrawn pack stays withdrawn", stays_withdrawn)
   }
 }

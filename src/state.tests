@@ -23,6 +23,7 @@ fn is_allowed(make_edit: fn(edit State)) -> Bool {
   before.regions.insert("jatim", region(:province, "jawa"))
   before.regions.insert("bogor", region(:district, "jabar"))
   before.packs.insert("p1", pack("bogor"))
+  before.packs.insert("p0", StoredPack { ..pack("bogor"), status: :withdrawn })
   var after = copy before, tx = saved_state.fake_tx("siti", Moment.epoch())
   make_edit(edit after)
   saved_state.run_rules(before, after, edit tx)
@@ -52,4 +53,9 @@ test "a pack is never forgotten, and only its status changes" {
   expect not is_allowed(state => state.packs.put("p1", StoredPack { ..replaced, sha256: "other" }))
   expect not is_allowed(state => state.packs.put("p1", pack("jatim")))
   expect not is_allowed(state => state.packs.remove("p1"))
+}
+
+test "a withdrawn pack stays withdrawn" {
+  replaced = StoredPack { ..pack("bogor"), status: :replaced }
+  expect not is_allowed(state => state.packs.put("p0", replaced))
 }
