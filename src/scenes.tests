@@ -31,3 +31,7 @@ pub fn add_java() {
 pub fn put_pack(region: Str, month: Str, contents: Str) -> Reply {
   editor().call_with_bytes("PUT", "/regions/{region}/packs/{month}", contents)
 }
+
+pub fn correct(district: Str, body: Str = `{}`) -> Reply {
+  editor().post("/regions/{district}/corrections", body)
+}

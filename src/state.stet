@@ -4,7 +4,7 @@ import time { YearMonth }
 import server/attachments { File }
 import server/saved_state { Tx }
 import server/store
-import ./coverage { PackSize }
+import ./coverage { PackSize, Revision }
 
 const id_characters = ascii_set("abcdefghijklmnopqrstuvwxyz0123456789-.")
 
@@ -58,9 +58,22 @@ PackIndexes is store.Indexes<Text, StoredPack> {
   }
 }
 
+pub type CorrectionNote = Text where it.size <= 1_000
+
+// Its months include both ends, and an end that's none is open.
+pub data Correction {
+  from: YearMonth?,
+  through: YearMonth?,
+  note: CorrectionNote,
+  marked_at: Moment,
+}
+
 pub type State {
   pub regions: store.Table<Text, Region, store.InMemory, RegionIndexes> = store.Table(),
   pub packs: store.Table<Text, StoredPack, store.InMemory, PackIndexes> = store.Table(),
+  // By district, and the revision that the correction began.
+  pub corrections: store.Table<(Text, Int), Correction> = store.Table(),
+  pub revision: Revision = 0,
 }
 
 pub State is store.Tables
@@ -75,7 +88,9 @@ pub fn State.has_place_for(self, level: Level, parent: Str?) -> Bool {
 
 // Whether any row depends on this region.
 pub fn State.refers_to(self, region: Str) -> Bool {
-  @regions.count_by(it => it.parent, region) > 0 or @packs.count_by(it => it.region, region) > 0
+  @regions.count_by(it => it.parent, region) > 0
+    or @packs.count_by(it => it.region, region) > 0
+    or @corrections.count_under(region) > 0
 }
 
 pub fn State.offered_pack(self, region: Str, month: YearMonth) -> (Text, StoredPack)? {
@@ -86,7 +101,7 @@ pub State is saved_state.Stored {
   keeps_files = true
 
   fn rules(before: State, after: State, edit tx: Tx) {
-    State { regions, packs } = after
+    State { regions, packs, corrections, revision } = after
 
     in_place = regions.all_changes(before.regions, (_, old_region, new_region) => {
       region = new_region else return true
@@ -116,5 +131,14 @@ pub State is saved_state.Stored {
 
     stays_withdrawn = packs.all_old_rows(before.packs, pack => pack.status is not :withdrawn)
     tx.guard_rule("a withdrawn pack stays withdrawn", stays_withdrawn)
+
+    corrections_in_order = before.revision <= revision
+      and corrections.all_changes(before.corrections, ((_, at), old_correction, _) => {
+        old_correction is none and before.revision < at <= revision
+      })
+
+    kept_corrections =
+      tx.keeps_rule("a correction begins a new revision, and is final", corrections_in_order)
+    proved require kept_corrections
   }
 }

@@ -15,15 +15,18 @@ fn pack(region_id: Str) -> StoredPack {
   }
 }
 
+const correction = Correction { from: none, through: none, note: "", marked_at: Moment.epoch() }
+
 // Whether the rules allow this edit to a small tree.
 fn is_allowed(make_edit: fn(edit State)) -> Bool {
-  var before = State {}
+  var before = State { revision: 5 }
   before.regions.insert("jawa", region(:island, none))
   before.regions.insert("jabar", region(:province, "jawa"))
   before.regions.insert("jatim", region(:province, "jawa"))
   before.regions.insert("bogor", region(:district, "jabar"))
   before.packs.insert("p1", pack("bogor"))
   before.packs.insert("p0", StoredPack { ..pack("bogor"), status: :withdrawn })
+  before.corrections.insert(("bogor", 5), correction)
   var after = copy before, tx = saved_state.fake_tx("siti", Moment.epoch())
   make_edit(edit after)
   saved_state.run_rules(before, after, edit tx)
@@ -58,4 +61,19 @@ test "a pack is never forgotten, and only its status changes" {
 test "a withdrawn pack stays withdrawn" {
   replaced = StoredPack { ..pack("bogor"), status: :replaced }
   expect not is_allowed(state => state.packs.put("p0", replaced))
+}
+
+fn may_correct(at: Int, revision: Revision) -> Bool {
+  is_allowed(state => {
+    state.revision = revision
+    state.corrections.put(("bogor", at), Correction { ..correction, note: "new" })
+  })
+}
+
+test "a correction begins a new revision, and is final" {
+  expect may_correct(6, revision: 6)
+  expect not may_correct(6, revision: 5) and not may_correct(4, revision: 6)
+  expect not may_correct(5, revision: 6)
+  expect not is_allowed(state => state.corrections.remove(("bogor", 5)))
+  expect not is_allowed(state => state.revision = 4)
 }

@@ -1,0 +1,42 @@
+import server/scenarios { anonymous, power_loss, start }
+import ./scenes { add_java, correct, editor, with_server }
+
+with scenarios
+
+test "a district's corrections are kept, and listed newest first" {
+  with_server(() => {
+    add_java()
+    first = correct("bogor", `{"note":"Wrong elevation"}`)
+    second = correct("bogor", `{"from":"2027-03","through":"2027-03"}`)
+    expect first.status() == 201 and second.text_at("through") == "2027-03"
+    _ = correct("malang")
+    power_loss()
+    start([])
+    listed = anonymous().get("/regions/bogor/corrections")
+    expect listed.json_at("items") == "[{second.body},{first.body}]"
+    expect editor().delete("/regions/bogor").text_at("error") == "region_in_use"
+  })
+}
+
+test "a correction needs an editor, a district and months in order" {
+  with_server(() => {
+    add_java()
+    expect anonymous().post("/regions/bogor/corrections", `{}`).status() == 401
+    expect correct("atlantis").status() == 404
+    expect correct("jabar").text_at("error") == "not_a_district"
+    expect correct("bogor", `{"from":"2027-01","through":"2026-12"}`).text_at("field") == "through"
+    expect correct("bogor", `{"month":"2027-03"}`).status() == 400
+    expect anonymous().get("/regions/bogor/corrections").int_at("items.size") == 0
+    expect anonymous().get("/regions/atlantis/corrections").status() == 404
+  })
+}
+
+test "whatever fails, a retry with the same key marks one correction" {
+  with_server(() => {
+    add_java()
+    client = editor().with_header("idempotency-key", "k")
+    _ = simulate(() => client.post("/regions/bogor/corrections", `{}`))
+    expect client.post("/regions/bogor/corrections", `{}`).status() == 201
+    expect anonymous().get("/regions/bogor/corrections").int_at("items.size") == 1
+  })
+}
