@@ -7,7 +7,7 @@ import server/http { Anyone, Request, Response, SignedIn, Stream }
 import server/rules
 import server/saved_state { Tx }
 import server/verbs { Verbs }
-import ./coverage { PackSize, max_pack_bytes }
+import ./coverage { PackSize, Revision, max_pack_bytes }
 import ./paging { Page, WantedPage }
 import ./state { database, State, StoredPack }
 
@@ -95,9 +95,11 @@ fn withdraw(editor: SignedIn<Text>, request: Request, id: Str) -> Response {
 }
 
 // An upload that has arrived.
-data Upload { region: Text, month: YearMonth, file: File }
+data Upload { region: Text, month: YearMonth, file: File, began: Revision }
 
 fn upload(editor: SignedIn<Text>, edit out: Stream, request: Request, id: Str, month: YearMonth) {
+  // A correction that's marked while the bytes are on their way can't be in them.
+  began = database.state().revision
   attachments.receive(
     request,
     rules.caller(editor),
@@ -109,7 +111,7 @@ fn upload(editor: SignedIn<Text>, edit out: Stream, request: Request, id: Str, m
       if not state.regions.has(id) { fail error.not_found() }
       "editors"  // Whose quota the file counts against.
     },
-    (state, tx, file) => publish(edit state, edit tx, Upload { region: id, month, file }),
+    (state, tx, file) => publish(edit state, edit tx, Upload { region: id, month, file, began }),
   )
 }
 
@@ -129,6 +131,7 @@ fn publish(edit state: State, edit tx: Tx, arrived: Upload) -> Response {
     month: arrived.month,
     bytes,
     sha256: arrived.file.sha256,
+    as_of: arrived.began,
     uploaded_at: tx.now,
     status: :offered(arrived.file),
   }

@@ -55,7 +55,14 @@ fn put(editor: SignedIn<Text>, request: Request, id: Str, wanted: WantedRegion) 
       )
     }
 
-    region = Region { name: wanted.name, level: wanted.level, parent: wanted.parent }
+    state.revision += 1
+    region = Region {
+      name: wanted.name,
+      level: wanted.level,
+      parent: wanted.parent,
+      added: state.revision,
+    }
+
     state.regions.insert(id, region)
     http.json_of(201, view(id, region))
   })

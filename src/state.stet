@@ -26,7 +26,8 @@ pub table Level.above(self) -> Level? {
   :district => :province
 }
 
-pub data Region { name: RegionName, level: Level, parent: RegionId? }
+// `added` is the revision that began when the region was added.
+pub data Region { name: RegionName, level: Level, parent: RegionId?, added: Revision }
 
 pub data RegionIndexes { parent: store.Index<Text> }
 
@@ -45,6 +46,7 @@ pub data StoredPack {
   month: YearMonth,
   bytes: PackSize,
   sha256: Text,
+  as_of: Revision,  // The revision when its upload began, so it has no later correction.
   uploaded_at: Moment,
   status: Status,
 } where status is not :offered(file) or (file.blob.size == bytes and file.sha256 == sha256)
@@ -66,6 +68,12 @@ pub data Correction {
   through: YearMonth?,
   note: CorrectionNote,
   marked_at: Moment,
+}
+
+pub fn Correction.applies_to(self, month: YearMonth) -> Bool {
+  if @from is some(first) and month < first { return false }
+  if @through is some(last) and month > last { return false }
+  true
 }
 
 pub type State {
@@ -106,13 +114,19 @@ pub State is saved_state.Stored {
     in_place = regions.all_changes(before.regions, (_, old_region, new_region) => {
       region = new_region else return true
       if old_region is some(was) {
-        return region.level == was.level and region.parent == was.parent
+        return region.level == was.level
+          and region.parent == was.parent
+          and region.added == was.added
       }
 
       after.has_place_for(region.level, region.parent)
+        and before.revision < region.added <= revision
     })
 
-    tx.guard_rule("a region is one level below its parent, and never moves", in_place)
+    tx.guard_rule(
+      "a region begins a new revision, one level below its parent, and never moves",
+      in_place,
+    )
 
     none_orphaned =
       regions.all_changes(before.regions, (id, _, _) => regions.has(id) or not after.refers_to(id))
@@ -120,6 +134,10 @@ pub State is saved_state.Stored {
 
     has_region = packs.all_new_values(before.packs, pack => pack.region, id => regions.has(id))
     tx.guard_rule("a pack is for a region that exists", has_region)
+
+    not_ahead =
+      packs.all_new_values(before.packs, pack => pack.as_of, as_of => as_of <= before.revision)
+    tx.guard_rule("a pack is older than every correction that's still to come", not_ahead)
 
     packs_fixed = packs.all_changes(before.packs, (_, old_pack, new_pack) => {
       was = old_pack else return true

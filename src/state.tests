@@ -1,7 +1,9 @@
 // These tests break each rule in `State.rules` on purpose. The routes never do, so nothing else
 // would notice if a rule were weakened or removed.
 
-fn region(level: Level, parent: RegionId?) -> Region { Region { name: "A", level, parent } }
+fn region(level: Level, parent: RegionId?) -> Region {
+  Region { name: "A", level, parent, added: 5 }
+}
 
 fn pack(region_id: Str) -> StoredPack {
   file = attachments.fake_file("times")
@@ -10,6 +12,7 @@ fn pack(region_id: Str) -> StoredPack {
     month: YearMonth { year: 2027, month: 3 },
     bytes: 5,
     sha256: file.sha256,
+    as_of: 4,
     uploaded_at: Moment.epoch(),
     status: :offered(file),
   }
@@ -33,10 +36,19 @@ fn is_allowed(make_edit: fn(edit State)) -> Bool {
   tx.broken_rule is none
 }
 
-test "a region is one level below its parent, and never moves" {
-  expect is_allowed(state => state.regions.put("depok", region(:district, "jabar")))
-  expect not is_allowed(state => state.regions.put("depok", region(:district, "jawa")))
+fn may_add_district(parent: RegionId, added: Revision) -> Bool {
+  is_allowed(state => {
+    state.revision = 6
+    state.regions.put("depok", Region { ..region(:district, parent), added })
+  })
+}
+
+test "a region begins a new revision, one level below its parent, and never moves" {
+  expect may_add_district("jabar", 6) and not may_add_district("jawa", 6)
+  expect not may_add_district("jabar", 5) and not may_add_district("jabar", 7)
   expect not is_allowed(state => state.regions.put("bogor", region(:district, "jatim")))
+  backdated = Region { ..region(:district, "jabar"), added: 0 }
+  expect not is_allowed(state => state.regions.put("bogor", backdated))
 }
 
 test "a region that's in use is never removed" {
@@ -50,11 +62,17 @@ test "a pack is for a region that exists" {
   expect not is_allowed(state => state.packs.put("p2", pack("atlantis")))
 }
 
+test "a pack is older than every correction that's still to come" {
+  expect is_allowed(state => state.packs.put("p2", StoredPack { ..pack("jatim"), as_of: 5 }))
+  expect not is_allowed(state => state.packs.put("p2", StoredPack { ..pack("jatim"), as_of: 6 }))
+}
+
 test "a pack is never forgotten, and only its status changes" {
   replaced = StoredPack { ..pack("bogor"), status: :replaced }
   expect is_allowed(state => state.packs.put("p1", replaced))
   expect not is_allowed(state => state.packs.put("p1", StoredPack { ..replaced, sha256: "other" }))
   expect not is_allowed(state => state.packs.put("p1", pack("jatim")))
+  expect not is_allowed(state => state.packs.put("p1", StoredPack { ..replaced, as_of: 5 }))
   expect not is_allowed(state => state.packs.remove("p1"))
 }
 

@@ -1,0 +1,59 @@
+// Turns stored rows into the packs and needs that the planner works with.
+import time { YearMonth }
+import ./coverage { Need, Pack, Revision, Scope }
+import ./state { Region, State, StoredPack }
+
+fn region_of(state: State, id: Str) -> Region {
+  state.regions.get(id) else panic("a region that's in use is never removed")
+}
+
+// The ids from a region's island down to the region itself.
+pub fn lineage(state: State, region: Str) -> List<Text> {
+  var ids: List<Text> = [region]
+  while region_of(state, ids[0]).parent is some(parent) { ids.insert(0, parent) }
+  ids
+}
+
+fn scope_of(state: State, region: Str, month: YearMonth) -> Scope {
+  ["{month}"] + lineage(state, region)
+}
+
+pub fn pack_of(state: State, id: Str, stored: StoredPack) -> Pack {
+  claim result.id == id and result.as_of == stored.as_of and result.bytes == stored.bytes
+
+  Pack {
+    id,
+    scope: scope_of(state, stored.region, stored.month),
+    as_of: stored.as_of,
+    bytes: stored.bytes,
+  }
+}
+
+// Whether the district's times for this month were corrected at this revision.
+pub spec fn was_corrected(state: State, district: Str, month: YearMonth, at: Int) -> Bool {
+  correction = state.corrections.row((district, at)) else return false
+  (correction.from else month) <= month and month <= (correction.through else month)
+}
+
+// A pack can't have the times of a district that was added after it, so that counts as a change.
+pub fn need_of(state: State, district: Str, month: YearMonth) -> Need {
+  claim every at: Int {
+    if was_corrected(state, district, month, at) { result.changed >= at }
+  }
+
+  claim state.regions.row(district) is some(region)
+    and result.changed >= region.added
+    and (result.changed == region.added or was_corrected(state, district, month, result.changed))
+
+  var changed: Revision = region_of(state, district).added
+  corrections = state.corrections.all().under(district).to_list()
+  for done, ((_, at), correction) in corrections {
+    invariant every (key, seen) in corrections[..done] {
+      if seen.applies_to(month) { changed >= key.1 }
+    }
+
+    if correction.applies_to(month) { changed = max(changed, at) }
+  }
+
+  Need { scope: scope_of(state, district, month), changed }
+}
