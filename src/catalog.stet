@@ -57,3 +57,32 @@ pub fn need_of(state: State, district: Str, month: YearMonth) -> Need {
 
   Need { scope: scope_of(state, district, month), changed }
 }
+
+// The packs on offer for these districts and months, at every level.
+pub fn offers_for(state: State, wanted: [(Text, YearMonth)]) -> List<Pack> {
+  var places = Set<(Text, YearMonth)>()
+  for (district, month) in wanted {
+    for region in lineage(state, district) { places.add((region, month)) }
+  }
+
+  places.filter_map(((region, month)) => {
+    (id, stored) = try state.offered_pack(region, month)
+    pack_of(state, id, stored)
+  })
+}
+
+// What a phone holds. The last two are ids.
+pub data Held { usable: List<Pack> = [], withdrawn: List<Text> = [], unknown: List<Text> = [] }
+
+pub fn look_up_held(state: State, ids: [Text]) -> Held {
+  var held = Held {}
+  for id in Set.of(ids) {
+    match state.packs.get(id) {
+      none => held.unknown.push(id)
+      some(stored) if stored.status is :withdrawn => held.withdrawn.push(id)
+      some(stored) => held.usable.push(pack_of(state, id, stored))
+    }
+  }
+
+  held
+}

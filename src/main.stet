@@ -11,6 +11,7 @@ import server/http
 import server/saved_state
 import ./corrections
 import ./packs
+import ./plans
 import ./regions
 import ./state { database }
 
@@ -18,6 +19,7 @@ fn add_routes(edit router: http.Router<Text>) {
   regions.add_routes(edit router)
   packs.add_routes(edit router)
   corrections.add_routes(edit router)
+  plans.add_routes(edit router)
   router.health("/healthz", () => true)
 }
 

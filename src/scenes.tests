@@ -1,6 +1,6 @@
 // Steps that the scenes share. A scene runs the real server on a simulated network, disk and clock.
 import json
-import server/scenarios { Reply, TestClient, as_user }
+import server/scenarios { Reply, TestClient, anonymous, as_user }
 import ./main
 
 const token = "a-token-for-the-tests"
@@ -34,4 +34,15 @@ pub fn put_pack(region: Str, month: Str, contents: Str) -> Reply {
 
 pub fn correct(district: Str, body: Str = `{}`) -> Reply {
   editor().post("/regions/{district}/corrections", body)
+}
+
+// Uploads a pack for March 2027, and returns its id.
+pub fn add_pack(region: Str, contents: Str) -> Text {
+  put_pack(region, "2027-03", contents).text_at("id")
+}
+
+// Asks for a plan for March 2027.
+pub fn ask(districts: [Str], held: [Text] = []) -> Reply {
+  needs = districts.map(id => json.object().put("district", id).put("months", ["2027-03"]).finish())
+  anonymous().post("/plan", "\{\"held\":{json.encode(held)},\"needs\":[{needs.join(",")}]}")
 }
