@@ -94,10 +94,20 @@ fn withdraw(editor: SignedIn<Text>, request: Request, id: Str) -> Response {
   })
 }
 
-// An upload that has arrived.
-data Upload { region: Text, month: YearMonth, file: File, began: Revision }
+// With `up_to_date`, the editor vouches that bytes from an earlier upload have every correction.
+data UploadOptions is http.Query { up_to_date: Bool = false }
 
-fn upload(editor: SignedIn<Text>, edit out: Stream, request: Request, id: Str, month: YearMonth) {
+// An upload that has arrived.
+data Upload { region: Text, month: YearMonth, file: File, began: Revision, is_vouched_for: Bool }
+
+fn upload(
+  editor: SignedIn<Text>,
+  edit out: Stream,
+  request: Request,
+  id: Str,
+  month: YearMonth,
+  options: UploadOptions,
+) {
   // A correction that's marked while the bytes are on their way can't be in them.
   began = database.state().revision
   attachments.receive(
@@ -111,8 +121,18 @@ fn upload(editor: SignedIn<Text>, edit out: Stream, request: Request, id: Str, m
       if not state.regions.has(id) { fail error.not_found() }
       "editors"  // Whose quota the file counts against.
     },
-    (state, tx, file) => publish(edit state, edit tx, Upload { region: id, month, file, began }),
+    (state, tx, file) => {
+      arrived = Upload { region: id, month, file, began, is_vouched_for: options.up_to_date }
+      publish(edit state, edit tx, arrived)
+    },
   )
+}
+
+// Sending the same bytes again, as a retry or a nightly job does, doesn't make them any newer.
+fn Upload.as_of(self, state: State) -> Revision {
+  if @is_vouched_for { return @began }
+  same_bytes = state.packs.all_with_key(it => it.contents, (@region, @month, @file.sha256))
+  same_bytes.reversed().limit(1).values().first()?.as_of else @began
 }
 
 // Puts an upload on offer, in place of any other for its region and month.
@@ -121,8 +141,17 @@ fn publish(edit state: State, edit tx: Tx, arrived: Upload) -> Response {
   bytes = PackSize.of(arrived.file.blob.size)
     else fail error.bad_request("a pack can't be empty", code: "empty_pack")
 
-  if state.offered_pack(arrived.region, arrived.month) is some((old_id, old_pack)) {
-    state.packs.put(old_id, StoredPack { ..old_pack, status: :replaced })
+  as_of = arrived.as_of(state)
+  if state.offered_pack(arrived.region, arrived.month) is some((offered_id, offered)) {
+    if offered.sha256 == arrived.file.sha256 and offered.as_of >= as_of {
+      return http.json_of(200, view(offered_id, offered))
+    }
+
+    if offered.as_of > as_of {
+      fail error.conflict("a newer pack is on offer", code: "newer_on_offer")
+    }
+
+    state.packs.put(offered_id, StoredPack { ..offered, status: :replaced })
   }
 
   id = tx.new_id()
@@ -131,7 +160,7 @@ fn publish(edit state: State, edit tx: Tx, arrived: Upload) -> Response {
     month: arrived.month,
     bytes,
     sha256: arrived.file.sha256,
-    as_of: arrived.began,
+    as_of,
     uploaded_at: tx.now,
     status: :offered(arrived.file),
   }

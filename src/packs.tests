@@ -1,8 +1,8 @@
 import codec
 import sha256
 import tasks
-import server/scenarios { anonymous, power_loss, start }
-import ./scenes { add_java, editor, put_pack, with_server }
+import server/scenarios { anonymous, power_loss, start, wait }
+import ./scenes { add_java, add_pack, ask, correct, editor, put_pack, with_server }
 
 with scenarios
 
@@ -102,5 +102,53 @@ test "whatever fails during an upload, one whole pack stays on offer" {
     contents = anonymous().get(listed.text_at("items.0.url")).body
     expect listed.int_at("items.size") == 1 and listed.int_at("items.0.bytes") == contents.size
     expect contents == "newer" or (contents == "old" and reply.end is not :status(201))
+  })
+}
+
+test "sending the same bytes again doesn't get them past a correction" {
+  with_server(() => {
+    add_java()
+    id = add_pack("bogor", "old times")
+    _ = correct("bogor")
+    again = put_pack("bogor", "2027-03", "old times")
+    expect again.status() == 200 and again.text_at("id") == id
+    expect anonymous().get(again.text_at("url")).body == "old times"
+    expect ask(["bogor"]).text_at("gaps.0.reason") == "outdated"
+
+    _ = editor().delete("/packs/{id}")
+    expect put_pack("bogor", "2027-03", "old times").status() == 201
+    expect ask(["bogor"]).text_at("gaps.0.reason") == "outdated"
+  })
+}
+
+test "an editor who marked a correction late can vouch for the pack that already had it" {
+  with_server(() => {
+    add_java()
+    _ = add_pack("bogor", "new times")
+    _ = correct("bogor")
+    vouched = put_pack("bogor", "2027-03?up_to_date=true", "new times")
+    expect vouched.status() == 201
+    expect put_pack("bogor", "2027-03?up_to_date=true", "new times").body == vouched.body
+    expect put_pack("bogor", "2027-03", "new times").body == vouched.body
+    expect ask(["bogor"]).text_at("governing.0.pack") == vouched.text_at("id")
+  })
+}
+
+test "an older pack never takes the place of a corrected one" {
+  with_server(() => {
+    add_java()
+    _ = add_pack("bogor", "oldest times")
+    (slow, fresh) = tasks.all(
+      () => editor().with_slow_body(10s).put("/regions/bogor/packs/2027-03", "old times", :text),
+      () => {
+        wait(5s)
+        _ = correct("bogor")
+        add_pack("bogor", "new times")
+      },
+    )
+
+    expect slow.text_at("error") == "newer_on_offer"
+    expect put_pack("bogor", "2027-03", "oldest times").text_at("error") == "newer_on_offer"
+    expect ask(["bogor"]).text_at("governing.0.pack") == fresh
   })
 }

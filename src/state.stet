@@ -46,16 +46,21 @@ pub data StoredPack {
   month: YearMonth,
   bytes: PackSize,
   sha256: Text,
-  as_of: Revision,  // The revision when its upload began, so it has no later correction.
+  as_of: Revision,  // It counts as having the corrections up to this one, and no later ones.
   uploaded_at: Moment,
   status: Status,
 } where status is not :offered(file) or (file.blob.size == bytes and file.sha256 == sha256)
 
-pub data PackIndexes { region: store.Index<Text>, offered: store.Index<(Text, YearMonth)> }
+pub data PackIndexes {
+  region: store.Index<Text>,
+  offered: store.Index<(Text, YearMonth)>,
+  contents: store.Index<(Text, YearMonth, Text)>,
+}
 
 PackIndexes is store.Indexes<Text, StoredPack> {
   fn add_keys(edit self, _id: Text, pack: StoredPack) {
     @region.add(pack.region)
+    @contents.add((pack.region, pack.month, pack.sha256))
     if pack.status is :offered(_) { @offered.add_unique((pack.region, pack.month)) }
   }
 }
