@@ -28,6 +28,7 @@ pub fn cheapest_cover(needs: [Need], offers: [Pack]) -> List<Pack>? {
 }
 
 // The offers' scopes all begin with the same `depth` parts.
+// allow(may-not-terminate): each call has fewer offers, or is one part further into their scopes.
 fn search(needs: [Need], offers: [Pack], depth: Size) -> List<Pack>? {
   claim is_cheapest(result, needs, offers)
 
