@@ -1,0 +1,138 @@
+// Runs the built server at its largest sizes: the whole of Indonesia, the longest trip and the
+// largest pack. It's given the program's path in PROGRAM, a free port in PORT and its address in
+// URL.
+import codec
+import exec
+import json { Json }
+import settings
+import sha256
+import tasks
+import time { YearMonth }
+import web
+
+const token = "a-token-for-the-script"
+const island_count = 7
+const province_count = 38
+const district_count = 514
+const max_needs = 10_000
+const max_pack_bytes = 256 << 20
+
+data Region is Json { name: Text, level: Text, parent: Text? }
+data Pack is Json { id: Text, sha256: Text, url: Text }
+data Stay { district: Text, months: List<YearMonth> }
+data Trip is Json { held: List<Text>, needs: List<Stay> }
+data Entry { district: Text }
+
+data Plan is Json {
+  fetch: List<Pack>,
+  fetch_bytes: Int,
+  governing: List<Entry>,
+  gaps: List<Entry>,
+  discard_now: List<Text>,
+}
+
+fn verify(holds: Bool, what: Str) {
+  if not holds { panic("expected that {what}") }
+}
+
+// Starts the server, and waits until it says that it's ready.
+fn start() -> exec.Child {
+  program = settings.program("PROGRAM") else panic("PROGRAM isn't set")
+  options = exec.Start {
+    output: :pipe,
+    error: :inherit,
+    overrides: exec.any_environment(),
+    env: [exec.Variable { name: "EDITOR_TOKENS", value: "siti:{token}" }],
+  }
+
+  :started(server) = exec.start(program, options) else panic("the server didn't start")
+  if Exec.stream(server, :output)?.next() is none { panic("the server didn't start") }
+  server
+}
+
+fn add_region(api: web.Client, id: Str, level: Str, parent: Text?) {
+  body = json.encode(Region { name: id, level, parent })
+  _ = api.request("/regions/{id}", web.Request { method: "PUT", body: :json(body) })
+}
+
+fn upload(api: web.Client, region: Str, month: YearMonth, contents: [u8]) -> Pack {
+  call = web.Request {
+    method: "PUT",
+    body: :bytes("application/octet-stream", contents),
+    timeout: 5m,
+  }
+
+  api.request("/regions/{region}/packs/{month}", call).parse_json<Pack>()
+}
+
+fn upload_each(api: web.Client, region: Str, months: [YearMonth], size: Int) -> List<Text> {
+  tasks.map(months, month => upload(api, region, month, "x".repeat(size)).id)
+}
+
+// An island costs less than its provinces, and a province less than its districts. District 0 is
+// corrected after the wide packs are uploaded. Returns the ids of the districts' packs.
+fn add_country(api: web.Client, months: [YearMonth]) -> List<Text> {
+  for n in 0..island_count { add_region(api, "island-{n}", "island", none) }
+  for n in 0..province_count {
+    add_region(api, "province-{n}", "province", "island-{n % island_count}")
+  }
+
+  for n in 0..district_count {
+    add_region(api, "district-{n}", "district", "province-{n % province_count}")
+  }
+
+  for n in 0..island_count { _ = upload_each(api, "island-{n}", months, 400) }
+  for n in 0..province_count { _ = upload_each(api, "province-{n}", months, 100) }
+  _ = api.post("/regions/district-0/corrections", :json(`{}`))
+
+  var ids = List<Text>()
+  for n in 0..district_count { ids.append(upload_each(api, "district-{n}", months, 10)) }
+  ids
+}
+
+fn check_longest_trip(api: web.Client, months: [YearMonth], district_packs: [Text]) {
+  var needs = List.filled_by(district_count, n => Stay { district: "district-{n}", months })
+  covered = district_count * months.size
+
+  // These months have no packs, and bring the trip up to the limit.
+  later = YearMonth { year: 2030, month: 1 }.through(YearMonth { year: 2099, month: 12 })
+  needs.push(Stay { district: "district-1", months: later[..max_needs - covered] })
+
+  fresh = api.post_json<Plan>("/plan", json.encode(Trip { held: [], needs }))
+  verify(fresh.fetch_bytes == months.size * (island_count * 400 + 10), "islands and one patch win")
+  verify(fresh.governing.size == covered, "every month with a pack is governed")
+  verify(fresh.gaps.size == max_needs - covered, "the other months are gaps")
+
+  stocked = api.post_json<Plan>("/plan", json.encode(Trip { held: district_packs, needs }))
+  verify(
+    stocked.fetch.is_empty() and stocked.discard_now.is_empty(),
+    "a stocked phone is left alone",
+  )
+
+  needs.push(Stay { district: "district-2", months: later[..1] })
+  too_long = json.encode(Trip { held: [], needs })
+  refused = api.send("/plan", web.Request { method: "POST", body: :json(too_long) })
+  verify(refused is :response(reply) and reply.status == 400, "one more month is refused")
+}
+
+fn main() {
+  url = settings.url("URL") else panic("URL isn't set")
+  api = web.Client { site: web.site(url), auth: web.bearer_from_secret(copy token, url) }
+  var server = start()
+  months = YearMonth { year: 2027, month: 1 }.through(YearMonth { year: 2028, month: 7 })
+  district_packs = add_country(api, months)
+  contents = List.filled_by(max_pack_bytes, at => u8(at % 251))
+  largest = upload(api, "island-0", YearMonth { year: 2029, month: 1 }, contents)
+  verify(largest.sha256 == codec.hex(sha256.sha256(contents)), "a pack has its bytes' hash")
+
+  // Everything is really on the disk.
+  _ = exec.stop(server, :kill, 0s)
+  server = start()
+  check_longest_trip(api, months, district_packs)
+  download = web.Request { max_body: max_pack_bytes, timeout: 5m }
+  verify(
+    api.request("/packs/{largest.id}/content", download).body == contents,
+    "the largest pack comes back whole",
+  )
+  verify(exec.stop(server, :term, 10s) is :exited(0), "the server stops cleanly")
+}
