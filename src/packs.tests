@@ -152,3 +152,21 @@ test "an older pack never takes the place of a corrected one" {
     expect ask(["bogor"]).text_at("governing.0.pack") == fresh
   })
 }
+
+test "a download that races with a replacement gets the whole pack, or is told that it's gone" {
+  with_server(() => {
+    add_java()
+    url = put_pack("bogor", "2027-03", "old times").text_at("url")
+    (downloads, _) = simulate(
+      only: [],
+      () => tasks.all(
+        () => tasks.map_index(3, _ => anonymous().get(url)),
+        () => add_pack("bogor", "new times"),
+      ),
+    )
+
+    for reply in downloads {
+      expect if reply.status() == 200 { reply.body == "old times" } else { reply.status() == 410 }
+    }
+  })
+}

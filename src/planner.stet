@@ -85,7 +85,9 @@ pub fn plan(needs: [Need], held: [Pack], offers: [Pack]) -> Plan {
   on_phone = Shelf.of(held)
   on_offer = Shelf.of(offers)
   missing = needs.filter(need => on_offer.covers(need) and not on_phone.covers(need))
-  fetch = cheapest_cover(missing, offers) else panic("each missing need has an offer")
+  cover = cheapest_cover(missing, offers)
+  prove cover is not none  // So the claims above don't rest on the panic below.
+  fetch = cover else panic("each missing need has an offer")
   after_fetch = Shelf.of(held + fetch)
   outcomes = needs.map(need => outcome(need, after_fetch, on_offer))
 
