@@ -69,18 +69,17 @@ fn show(_: Anyone, request: Request, id: Str) -> PackView {
 }
 
 fn download(_: Anyone, edit out: Stream, request: Request, id: Str) {
-  pack = error.found(database.read(request, state => state.packs.get(id)))
-  :offered(file) = pack.status else fail error.new(410, "it's no longer on offer", code: "gone")
+  pack = error.found(database.state().packs.get(id))
+  :offered(file) = pack.status else fail gone()
   name = "{pack.region}-{pack.month}.pack"
-  attachments.send(
-    request,
-    database.upload_folder(),
-    file,
-    "application/octet-stream",
-    name,
-    edit out,
-  )
+  folder = database.upload_folder()
+  attachments.send(request, folder, file, "application/octet-stream", name, edit out) catch e {
+    // The pack may have been replaced, and its file freed, since it was looked up.
+    fail if database.state().packs.get(id)?.status is some(:offered(_)) { e } else { gone() }
+  }
 }
+
+fn gone() -> error.Error { error.new(410, "it's no longer on offer", code: "gone") }
 
 // Takes back a pack that's wrong, as when it was uploaded for another region.
 fn withdraw(editor: SignedIn<Text>, request: Request, id: Str) -> Response {
