@@ -35,7 +35,11 @@ data WantedRegion is Json { name: RegionName, level: Level, parent: RegionId? }
 
 // Adds a region, or renames one.
 fn put(editor: SignedIn<Text>, request: Request, id: Str, wanted: WantedRegion) -> Response {
-  _ = error.check_field("id", RegionId.of(id), "must be 1 to 64 of a-z, 0-9, - and .")
+  _ = error.check_field(
+    "id",
+    RegionId.of(id),
+    "must be 1 to 64 of a-z, 0-9, - and ., with no . first",
+  )
   database.write(request, editor, (state, _) => {
     if state.regions.get(id) is some(existing) {
       if existing.level != wanted.level or existing.parent != wanted.parent {

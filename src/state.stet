@@ -13,7 +13,9 @@ fn is_region_id(text: Str) -> Bool {
 }
 
 // Chosen by editors, as in "kota-bandung" or "32.73".
-pub type RegionId = Text where is_region_id(it), "must be 1 to 64 of a-z, 0-9, - and ."
+pub type RegionId = Text
+  where is_region_id(it), "must be 1 to 64 of a-z, 0-9, - and ., with no . first"
+
 pub type RegionName = Text where not it.is_blank() and it.size <= 200, "must be 1 to 200 bytes"
 
 pub type Level = island | province | district
