@@ -66,6 +66,8 @@ fn take_or_leave(widest: Pack, needs: [Need], offers: [Pack], depth: Size) -> Li
     spec rest = other.filter(offer => offer != widest)
     prove is_cover(rest, uncovered, others)
     removing_saves(other, widest)
+
+    // Without the widest pack, it's one of the covers that `left` was chosen from.
     prove if not other.has(widest) { is_cover(other, needs, others) }
   }
 

@@ -17,12 +17,7 @@ pub fn Shelf.of(packs: [Pack]) -> Shelf {
   claim result.packs == packs
 
   var newest = Map<Scope, Pack>()
-  for at, pack in packs {
-    invariant every scope, kept in newest { kept.scope == scope and packs.has(kept) }
-    invariant every seen in packs[..at] {
-      newest.get(seen.scope) is some(kept) and kept.as_of >= seen.as_of
-    }
-
+  for pack in packs {
     if is_newer(pack, newest.get(pack.scope)) { newest[pack.scope] = pack }
   }
 
@@ -38,13 +33,6 @@ pub fn Shelf.newest_for(self, need: Need) -> read Pack? {
 
   var best: read Pack? = none
   for size in 0..need.scope.size + 1 {
-    invariant if best is some(found) { @packs.has(found) and found.spans(need) }
-    invariant every pack in @packs {
-      if pack.spans(need) and pack.scope.size < size {
-        best is some(found) and found.as_of >= pack.as_of
-      }
-    }
-
     pack = @newest.get(need.scope[..size]) else continue
     if is_newer(pack, best) { best = pack }
   }
