@@ -19,3 +19,22 @@
    finish.
 5. A pack that I download is, byte for byte, the one that the plan named.
 6. Only editors change anything, and what they were told is saved stays saved.
+
+## Other rules
+- Months are Gregorian, written as 2027-03, and a pack is for exactly one.
+- A district is in a province, and a province is on one island, which may stand for a group of them.
+- A region's id has 1 to 64 of a-z, 0-9, `-` and `.`, and doesn't begin with a dot. Its name may
+  have 200 bytes, and a correction's note 1,000.
+- If a wide pack and narrower ones come to the same bytes, the wide one is fetched.
+- Of the packs that cover a district and month, the newest governs, whatever its level.
+- A replaced pack can't be downloaded, but still counts on a phone that holds it. To make phones
+  fetch its replacement, mark a correction or withdraw it.
+- A withdrawn pack is always in `discard_now`, and is never a fallback. Withdrawing is final, and
+  doesn't put the pack that it replaced back on offer.
+- Uploading the bytes that are already on offer gets 200 and the same pack. A new pack gets 201.
+- An upload that predates a correction or a region that the pack on offer doesn't predate gets 409
+  `newer_on_offer`. To go back to older bytes, withdraw the newer pack first.
+- A correction can't be taken back. If it was a mistake, upload the packs again with `up_to_date`.
+- A plan that names an unknown district is refused with 422, since there's no telling which held
+  packs it needs. A district and month that's asked for twice is answered once.
+- Packs for past months stay on offer until an editor withdraws them.
