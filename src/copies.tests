@@ -1,0 +1,158 @@
+// Packs that have the same region, month and bytes.
+import json { Json }
+import tasks
+import server/scenarios { Reply, anonymous, kill, start, wait }
+import ./scenes { add_java, add_pack, ask, correct, editor, put_pack, put_region, with_server }
+
+with scenarios
+
+const times = "West Java times"
+const both: List<Str> = ["bandung", "bogor"]
+
+data Fetched { id: Text }
+data Governed { district: Text, month: Text = "2027-03", pack: Text }
+data Gap { district: Text, month: Text = "2027-03", reason: Text, fallback: Text? }
+
+// A whole plan, so that a comparison also says which lists are empty.
+data Plan is Json {
+  fetch: List<Fetched> = [],
+  fetch_bytes: Int = 0,
+  governing: List<Governed> = [],
+  gaps: List<Gap> = [],
+  discard_now: List<Text> = [],
+  discard_after_fetch: List<Text> = [],
+  unknown: List<Text> = [],
+}
+
+fn plan_in(reply: Reply) -> Plan {
+  expect reply.status() == 200
+  json.decode<Plan>(reply.body)
+}
+
+fn plan_holding(held: [Text]) -> Plan { plan_in(ask(both, held)) }
+
+fn governs_both(pack: Str) -> Plan {
+  Plan { governing: both.map(district => Governed { district, pack }) }
+}
+
+fn fetches_for_both(pack: Str) -> Plan {
+  Plan { ..governs_both(pack), fetch: [Fetched { id: pack }], fetch_bytes: 15 }
+}
+
+fn outdated(district: Str, fallback: Str) -> Gap { Gap { district, reason: "outdated", fallback } }
+
+fn vouch(region: Str = "jabar", month: Str = "2027-03") -> Text {
+  reply = put_pack(region, "{month}?up_to_date=true", times)
+  expect reply.status() == 201
+  reply.text_at("id")
+}
+
+// Uploads a pack, corrects bogor by mistake, and vouches for the same bytes. Returns both ids.
+fn add_two_copies() -> (Text, Text) {
+  add_java()
+  first = add_pack("jabar", times)
+  _ = correct("bogor")
+  (first, vouch())
+}
+
+test "a phone doesn't fetch a copy of what it holds, and keeps only its latest copy" {
+  with_server(() => {
+    (first, second) = add_two_copies()
+    for _ in 0..2 {
+      expect plan_holding([first]) == governs_both(first)
+      expect plan_holding([]) == fetches_for_both(second)
+      keeps_second = Plan { ..governs_both(second), discard_now: [first] }
+      expect plan_holding([first, second]) == keeps_second
+      expect plan_holding([second, first]) == keeps_second
+      kill()
+      start([])
+    }
+  })
+}
+
+test "vouching doesn't count for a correction that's marked afterward" {
+  with_server(() => {
+    (first, _) = add_two_copies()
+    _ = correct("bogor")
+    expect plan_holding([first]) == Plan {
+      governing: [Governed { district: "bandung", pack: first }],
+      gaps: [outdated("bogor", first)],
+    }
+  })
+}
+
+test "vouching still counts once the copy has been replaced" {
+  with_server(() => {
+    (first, _) = add_two_copies()
+    _ = add_pack("jabar", "New West Java times")
+    expect plan_holding([first]) == governs_both(first)
+  })
+}
+
+test "vouching counts only in its own month" {
+  with_server(() => {
+    add_java()
+    march = add_pack("jabar", times)
+    april = put_pack("jabar", "2027-04", times).text_at("id")
+    _ = correct("bogor")
+    _ = vouch(month: "2027-04")
+    needs = `[{"district":"bogor","months":["2027-03","2027-04"]}]`
+    trip = "\{\"held\":{json.encode([march, april])},\"needs\":{needs}}"
+    expect plan_in(anonymous().post("/plan", trip)) == Plan {
+      governing: [Governed { district: "bogor", month: "2027-04", pack: april }],
+      gaps: [outdated("bogor", march)],
+    }
+  })
+}
+
+test "vouching counts only for those bytes, in their own region" {
+  with_server(() => {
+    add_java()
+    (region, contents) = each(("jawa", times), ("jabar", "West Java timez"))
+    other = add_pack(region, contents)
+    _ = correct("bogor")
+    vouched = vouch()
+    expect plan_holding([other])
+      == Plan { ..fetches_for_both(vouched), discard_after_fetch: [other] }
+  })
+}
+
+test "vouching counts for a district that was added, and only repeating the bytes doesn't" {
+  with_server(() => {
+    add_java()
+    first = add_pack("jabar", times)
+    _ = put_region("depok", "district", "jabar")
+    again = put_pack("jabar", "2027-03", times)
+    expect again.status() == 200 and again.text_at("id") == first
+    expect plan_in(ask(["depok"], [first])) == Plan { gaps: [outdated("depok", first)] }
+    _ = vouch()
+    expect plan_in(ask(["depok"], [first]))
+      == Plan { governing: [Governed { district: "depok", pack: first }] }
+  })
+}
+
+test "a slow upload of a copy doesn't undo the vouching that overtook it" {
+  with_server(() => {
+    add_java()
+    path = "/regions/jabar/packs/2027-03?up_to_date=true"
+    (slow, vouched) = tasks.all(
+      () => editor().with_slow_body(10s).put(path, times, :text),
+      () => {
+        wait(5s)
+        _ = correct("bogor")
+        id = vouch()
+
+        // With nothing on offer, the slow upload isn't refused as older.
+        _ = editor().delete("/packs/{add_pack("jabar", "wrong")}")
+        id
+      },
+    )
+
+    expect slow.status() == 201
+    latest = slow.text_at("id")
+    expect plan_holding([vouched]) == governs_both(vouched)
+    expect plan_holding([vouched, latest])
+      == Plan { ..governs_both(latest), discard_now: [vouched] }
+    expect plan_holding([]) == fetches_for_both(latest)
+  })
+}
