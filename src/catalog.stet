@@ -18,8 +18,28 @@ fn scope_of(state: State, region: Str, month: YearMonth) -> Scope {
   ["{month}"] + lineage(state, region)
 }
 
+// Whether the pack with this id is a copy of `pack`, and hasn't been withdrawn.
+pub spec fn is_good_copy(state: State, id: Text, pack: StoredPack) -> Bool {
+  other = state.packs.row(id) else return false
+  other.status is not :withdrawn
+    and other.region == pack.region
+    and other.month == pack.month
+    and other.sha256 == pack.sha256
+}
+
 pub fn pack_of(state: State, id: Str, stored: StoredPack) -> Pack {
-  claim result.id == id and result.as_of == stored.as_of and result.bytes == stored.bytes
+  claim result.id == id and result.bytes == stored.bytes
+
+  // It's as up to date as any copy that isn't withdrawn, and nothing else makes it newer.
+  claim result.as_of >= stored.as_of and every other: Text {
+    if is_good_copy(state, other, stored) {
+      state.packs.row(other) is some(row) and result.as_of >= row.as_of
+    }
+  }
+
+  claim result.as_of == stored.as_of or any other: Text {
+    is_good_copy(state, other, stored) and state.packs.row(other)?.as_of == result.as_of
+  }
 
   Pack {
     id,

@@ -6,69 +6,123 @@ import tasks
 import server/access_test { Customer }
 import server/request_search
 import server/scenarios { anonymous, kill, start }
-import ./scenes { add_java, add_pack, ask, correct, editor, put_pack, with_server }
+import ./scenes { add_java, add_pack, ask, correct, editor, put_pack, put_region, with_server }
 
 with scenarios
 
-// The tree that `add_java` makes, as each district and the regions that it's in.
-const regions_of: [(Str, [Str; 3]); 3] = [
+// Each district and the regions that it's in. `add_java` makes all but depok, which may come later.
+const regions_of: [(Str, [Str; 3]); 4] = [
   ("bandung", ["jawa", "jabar", "bandung"]),
   ("bogor", ["jawa", "jabar", "bogor"]),
   ("malang", ["jawa", "jatim", "malang"]),
+  ("depok", ["jawa", "jabar", "depok"]),
 ]
 
 const months = ["2027-03", "2027-04"]
 
-// The model has no revisions. A pack lists the districts that it covers, and a correction or a
-// withdrawal strikes them off.
+// What's uploaded. Packs are copies if this is the same.
+data Upload { region: Text, month: Text, contents: Text }
+
+// A pack lists the districts that it covers, and a correction strikes them off. `date` is only
+// for telling whether an upload is refused.
 data ModelPack {
   id: Text,
-  region: Text,
-  month: Text,
-  bytes: Int,
+  upload: Upload,
   districts: List<Text>,
-  is_offered: Bool = true,
+  date: Int,
+  status: Text = "offered",
+}
+
+// `today` counts the corrections and the added districts. The packs are in the order of upload.
+data Model { packs: List<ModelPack> = [], district_count: Int = 3, today: Int = 0 }
+
+fn Model.tree(self) -> List<(Str, [Str; 3])> { copy regions_of[..@district_count] }
+
+// The packs as a phone finds them: each covers what any copy does, unless either was withdrawn.
+fn Model.as_held(self) -> List<ModelPack> {
+  @packs.map(pack => {
+    copies = @packs.filter(other => other.upload == pack.upload and other.status != "withdrawn")
+    districts = copies.flat_map(other => copy other.districts)
+    ModelPack { ..pack, districts: if pack.status == "withdrawn" { [] } else { districts } }
+  })
 }
 
 fn covers(listed: [ModelPack], district: Str, month: Str) -> Bool {
-  listed.any(pack => pack.month == month and pack.districts.has(district))
+  listed.any(pack => pack.upload.month == month and pack.districts.has(district))
 }
 
-fn take_random_step(edit rng: random.Rng, edit model: List<ModelPack>) {
-  (district, lineage) = regions_of[rng.below(3)]
-  month = months[rng.below(2)]
-  match rng.below(10) {
-    0..=5 => {
-      region = lineage[rng.below(3)]
-      contents = "{model.size}{"x".repeat(rng.below(9))}"
-      for edit pack in model {
-        if pack.region == region and pack.month == month { pack.is_offered = false }
-      }
+fn Model.upload(edit self, upload: Upload, is_vouched_for: Bool) {
+  Upload { region, month, contents } = upload
+  reply = put_pack(region, "{month}?up_to_date={is_vouched_for}", contents)
+  var districts = @tree().filter(((_, above)) => above.has(region)).map(((name, _)) => "{name}")
+  var date = @today
+  if not is_vouched_for and @packs.last_where(pack => pack.upload == upload) is some(earlier) {
+    districts = earlier.districts
+    date = earlier.date
+  }
 
-      districts = regions_of.filter(((_, above)) => above.has(region)).map(((name, _)) => "{name}")
-      id = put_pack(region, month, contents).text_at("id")
-      model.push(ModelPack { id, region, month, bytes: contents.size, districts })
+  for edit pack in @packs {
+    if pack.upload.region != region or pack.upload.month != month { continue }
+    if pack.status != "offered" { continue }
+    if pack.upload == upload and pack.date >= date {
+      expect reply.status() == 200 and reply.text_at("id") == pack.id
+      return
     }
-    6..=7 => {
+
+    if pack.date > date {
+      expect reply.status() == 409
+      return
+    }
+
+    pack.status = "replaced"
+  }
+
+  expect reply.status() == 201
+  @packs.push(ModelPack { id: reply.text_at("id"), upload, districts, date })
+}
+
+fn take_random_step(edit rng: random.Rng, edit model: Model) {
+  (district, lineage) = regions_of[rng.below(model.district_count)]
+  region = lineage[rng.below(3)]
+  month = months[rng.below(2)]
+  match rng.below(16) {
+    0..=4 => {
+      contents = "{model.packs.size}{"x".repeat(rng.below(9))}"
+      model.upload(Upload { region, month, contents }, rng.below(4) == 0)
+    }
+    5..=9 => if rng.choice(model.packs) is some(earlier) {
+      // The same bytes again, and usually for the same region and month.
+      var again = earlier.upload
+      if rng.below(6) == 0 { again.region = region }
+      if rng.below(6) == 0 { again.month = month }
+      model.upload(again, rng.below(3) > 0)
+    }
+    10..=12 => {
       is_one_month = rng.below(2) == 0
       one_month = json.object().put("from", month).put("through", month).finish()
       expect correct(district, if is_one_month { one_month } else { `{}` }).status() == 201
-      for edit pack in model {
-        if pack.month == month or not is_one_month {
+      model.today += 1
+      for edit pack in model.packs {
+        if pack.upload.month == month or not is_one_month {
           pack.districts.retain(name => name != district)
         }
       }
     }
-    8 => if not model.is_empty() {
-      edit pack = model[rng.below(model.size)]
+    13..=14 => if not model.packs.is_empty() {
+      edit pack = model.packs[rng.below(model.packs.size)]
       expect editor().delete("/packs/{pack.id}").status() == 204
-      pack.districts.clear()
-      pack.is_offered = false
+      pack.status = "withdrawn"
     }
     else => {
       kill()
       start([])
     }
+  }
+
+  if model.district_count == 3 and rng.below(20) == 0 {
+    expect put_region("depok", "district", "jabar").status() == 201
+    model.district_count += 1
+    model.today += 1
   }
 }
 
@@ -78,7 +132,7 @@ fn fewest_bytes(districts: [Text], month: Str, offers: [ModelPack]) -> Int {
   first = offers.first() else return 1_000_000
   rest = districts.filter(district => not covers([first], district, month))
   min(
-    first.bytes + fewest_bytes(rest, month, offers[1..]),
+    first.upload.contents.size + fewest_bytes(rest, month, offers[1..]),
     fewest_bytes(districts, month, offers[1..]),
   )
 }
@@ -97,15 +151,16 @@ data Answer is Json {
   discard_after_fetch: List<Text>,
 }
 
-fn check_random_trip(edit rng: random.Rng, model: [ModelPack]) {
-  held = model.filter(_ => rng.below(4) == 0)
-  needs = regions_of.map(((district, _)) => {
+fn check_random_trip(edit rng: random.Rng, model: Model) {
+  packs = model.as_held()
+  held = packs.filter(_ => rng.below(4) == 0)
+  needs = model.tree().map(((district, _)) => {
     Stay { district, months: months.filter(_ => rng.below(4) > 0).map(month => "{month}") }
   })
 
   trip = Trip { held: held.map(pack => copy pack.id), needs }
   answer = json.decode<Answer>(anonymous().post("/plan", json.encode(trip)).body)
-  offers = model.filter(pack => pack.is_offered)
+  offers = packs.filter(pack => pack.status == "offered")
   fetched = offers.filter(pack => answer.fetch.has(Fetched { id: pack.id }))
   meanwhile = held.filter(pack => not answer.discard_now.has(pack.id))
   finally = meanwhile.filter(pack => not answer.discard_after_fetch.has(pack.id)) + fetched
@@ -124,20 +179,29 @@ fn check_random_trip(edit rng: random.Rng, model: [ModelPack]) {
       if not is_gap and not covers(held, district, month) { missing.push(district) }
     }
 
-    fewest += fewest_bytes(missing, month, offers.filter(pack => pack.month == month))
+    fewest += fewest_bytes(missing, month, offers.filter(pack => pack.upload.month == month))
   }
 
   expect answer.governing.size + answer.gaps.size == needs.sum(stay => stay.months.size)
-  expect answer.fetch_bytes == fewest and fetched.sum(pack => pack.bytes) == fewest
+  expect answer.fetch_bytes == fewest and fetched.sum(pack => pack.upload.contents.size) == fewest
   expect answer.fetch.size == fetched.size
+
+  // No copy of a good held pack is fetched, and only the latest of several is kept.
+  good = held.filter(pack => pack.status != "withdrawn")
+  for at, pack in good {
+    expect not fetched.any(other => other.upload == pack.upload)
+    if good[at + 1..].any(later => later.upload == pack.upload) {
+      expect answer.discard_now.has(pack.id)
+    }
+  }
 }
 
 test "the server's plans agree with a slow model" (seed: Int) {
   set_time_limit(120s)
   with_server(() => {
     add_java()
-    var rng = random.new(seed), model = List<ModelPack>()
-    for _ in 0..25 {
+    var rng = random.new(seed), model = Model {}
+    for _ in 0..40 {
       take_random_step(edit rng, edit model)
       check_random_trip(edit rng, model)
     }
