@@ -1,30 +1,39 @@
 # Notes
 
 ## Open questions
-- **What does "predates" mean for an opaque pack?** The service can't see when a pack was built, so
-  it goes by when the upload began. An editor has to mark the correction first, and upload the
-  corrected packs afterward. A pack that's built before a correction and first uploaded after it
-  can't be told from a corrected one.
-- **May a phone throw away outdated times that nothing replaces?** We say no. The district is named
-  as a gap, but the phone keeps its outdated pack, and the app decides whether to show it.
-- **Can a district move to another province?** Not for now, since the packs on phones were built for
-  the old tree. Add it under a new id.
+- **Which governs, if two different packs are equally up to date?** The one that was uploaded later.
+  A copy lends a held pack its corrections, but not its place in that order. So if a district's own
+  pack is uploaded after a correction, and the province's old bytes are then vouched for, a phone
+  that holds the district's pack and the old copy goes on reading the district's.
 
 ## Rules that must always hold
 1. Every district and month that I ask for gets a pack that covers it, or is named as a gap. It's a
    gap only if no pack that I hold or could fetch covers it.
 2. I'm never told to download more bytes than it takes.
-3. A pack from before my district's correction never counts as covering it.
+3. A pack from before my district's correction never counts as covering it, unless an editor has
+   vouched for its bytes since.
 4. I'm never told to discard a pack that I still need, even if I lose signal before my downloads
    finish.
 5. A pack that I download is, byte for byte, the one that the plan named.
 6. Only editors change anything, and what they were told is saved stays saved.
+7. I'm never told to download a copy of a pack that I hold, unless mine was withdrawn. Packs are
+   copies when they have the same region, month and bytes.
+8. Vouching counts only for those very bytes, in that region and month, and never for a correction
+   that's marked afterward.
 
 ## Other rules
 - Months are Gregorian, written as 2027-03, and a pack is for exactly one.
 - A district is in a province, and a province is on one island, which may stand for a group of them.
+- A district doesn't move to another province. Add it under a new id.
 - A region's id has 1 to 64 of a-z, 0-9, `-` and `.`, and doesn't begin with a dot. Its name may
   have 200 bytes, and a correction's note 1,000.
+- "Predates" goes by when the upload began, unless an editor vouches for the bytes. So a pack that's
+  built before a correction, and first uploaded after it, counts as corrected.
+- A pack that isn't withdrawn is as up to date as the newest of its copies that's on offer or
+  replaced, for added districts as well as corrections. That goes for the pack on offer too.
+- A plan names a held pack by the id that the phone sent. Of several held copies, the latest upload
+  is in use, and the others are in `discard_now`.
+- A phone keeps outdated times that nothing replaces. The district is still named as a gap.
 - If a wide pack and narrower ones come to the same bytes, the wide one is fetched.
 - Of the packs that cover a district and month, the newest governs, whatever its level.
 - A replaced pack can't be downloaded, but still counts on a phone that holds it. To make phones

@@ -27,6 +27,20 @@ pub spec fn is_good_copy(state: State, id: Text, pack: StoredPack) -> Bool {
     and other.sha256 == pack.sha256
 }
 
+// The id of the most up to date copy that isn't withdrawn, which may be the pack itself. It isn't
+// always the last to be uploaded, since a slow upload can be overtaken.
+fn newest_copy(state: State, pack: StoredPack) -> Text? {
+  claim if result is some(id) { is_good_copy(state, id, pack) }
+  claim every other: Text {
+    if state.packs.row(other) is some(row) and is_good_copy(state, other, pack) {
+      result is some(id) and state.packs.row(id) is some(newest) and newest.as_of >= row.as_of
+    }
+  }
+
+  by_date = state.packs.all_by(it => it.good_copies).under((pack.region, pack.month, pack.sha256))
+  by_date.reversed().limit(1).keys().first()
+}
+
 pub fn pack_of(state: State, id: Str, stored: StoredPack) -> Pack {
   claim result.id == id and result.bytes == stored.bytes
 
@@ -41,12 +55,12 @@ pub fn pack_of(state: State, id: Str, stored: StoredPack) -> Pack {
     is_good_copy(state, other, stored) and state.packs.row(other)?.as_of == result.as_of
   }
 
-  Pack {
-    id,
-    scope: scope_of(state, stored.region, stored.month),
-    as_of: stored.as_of,
-    bytes: stored.bytes,
+  var as_of = stored.as_of
+  if newest_copy(state, stored) is some(newest) {
+    as_of = max(as_of, state.packs.get(newest)?.as_of else panic("a copy is a stored pack"))
   }
+
+  Pack { id, scope: scope_of(state, stored.region, stored.month), as_of, bytes: stored.bytes }
 }
 
 // Whether the district's times for this month were corrected at this revision.

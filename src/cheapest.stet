@@ -74,7 +74,7 @@ fn take_or_leave(widest: Pack, needs: [Need], offers: [Pack], depth: Size) -> Li
   if left is some(packs) and bytes_of(packs) < bytes_of(taken) { packs } else { taken }
 }
 
-proof fn removing_saves(packs: [Pack], removed: Pack) {
+pub proof fn removing_saves(packs: [Pack], removed: Pack) {
   claim total_bytes(packs.filter(pack => pack != removed))
     <= total_bytes(packs) - if packs.has(removed) { removed.bytes } else { 0 }
 }

@@ -1,6 +1,6 @@
 // Works out what a phone should fetch, which pack governs each of its needs, and what it can
 // discard.
-import ./cheapest { cheapest_cover }
+import ./cheapest { cheapest_cover, is_cover, removing_saves }
 import ./coverage { Need, Pack, is_covered, total_bytes }
 import ./shelf { Shelf }
 
@@ -55,6 +55,12 @@ pub fn plan(needs: [Need], held: [Pack], offers: [Pack]) -> Plan {
     if is_enough(other, needs, held, offers) { total_bytes(result.fetch) <= total_bytes(other) }
   }
 
+  // Nothing is fetched if the phone holds a pack as new for the same region and month, as a copy
+  // is.
+  claim every offer in result.fetch {
+    every pack in held { pack.scope != offer.scope or pack.as_of < offer.as_of }
+  }
+
   // Each need is governed by a pack that the phone will have, unless nothing could cover it.
   claim result.outcomes.size == needs.size
   claim every at, need in needs {
@@ -88,6 +94,16 @@ pub fn plan(needs: [Need], held: [Pack], offers: [Pack]) -> Plan {
   cover = cheapest_cover(missing, offers)
   prove cover is not none  // So the claims above don't rest on the panic below.
   fetch = cover else panic("each missing need has an offer")
+
+  // An offer that covers nothing that's missing could be left out, for fewer bytes.
+  prove every offer in fetch {
+    any need in missing { offer.covers(need) }
+  } by {
+    spec rest = fetch.filter(pack => pack != offer)
+    removing_saves(fetch, offer)
+    prove not is_cover(rest, missing, offers)
+  }
+
   after_fetch = Shelf.of(held + fetch)
   outcomes = needs.map(need => outcome(need, after_fetch, on_offer))
 

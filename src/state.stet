@@ -56,7 +56,10 @@ pub data StoredPack {
 pub data PackIndexes {
   region: store.Index<Text>,
   offered: store.Index<(Text, YearMonth)>,
+  // Packs with the same region, month and bytes are copies of each other.
   contents: store.Index<(Text, YearMonth, Text)>,
+  // The copies that aren't withdrawn, by their `as_of`.
+  good_copies: store.Index<(Text, YearMonth, Text, Int)>,
 }
 
 PackIndexes is store.Indexes<Text, StoredPack> {
@@ -64,6 +67,9 @@ PackIndexes is store.Indexes<Text, StoredPack> {
     @region.add(pack.region)
     @contents.add((pack.region, pack.month, pack.sha256))
     if pack.status is :offered(_) { @offered.add_unique((pack.region, pack.month)) }
+    if pack.status is not :withdrawn {
+      @good_copies.add((pack.region, pack.month, pack.sha256, pack.as_of))
+    }
   }
 }
 
