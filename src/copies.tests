@@ -1,7 +1,7 @@
 // Packs that have the same region, month and bytes.
 import json { Json }
 import tasks
-import server/scenarios { Reply, anonymous, kill, start, wait }
+import server/scenarios { Reply, anonymous, kill, power_loss, start, wait }
 import ./scenes { add_java, add_pack, ask, correct, editor, put_pack, put_region, with_server }
 
 with scenarios
@@ -154,5 +154,97 @@ test "a slow upload of a copy doesn't undo the vouching that overtook it" {
     expect plan_holding([vouched, latest])
       == Plan { ..governs_both(latest), discard_now: [vouched] }
     expect plan_holding([]) == fetches_for_both(latest)
+  })
+}
+
+fn withdraw(id: Str) { expect editor().delete("/packs/{id}").status() == 204 }
+
+fn status_of(id: Str) -> Text { anonymous().get("/packs/{id}").text_at("status") }
+
+fn only_discards(held: [Text]) -> Plan {
+  gaps = both.map(district => Gap { district, reason: "no_pack", fallback: none })
+  Plan { gaps, discard_now: held }
+}
+
+test "withdrawing either copy withdraws both" {
+  with_server(() => {
+    (first, second) = add_two_copies()
+    withdraw(if each(true, false) { first } else { second })
+    for _ in 0..2 {
+      for id in [first, second] {
+        expect status_of(id) == "withdrawn"
+        expect plan_holding([id]) == only_discards([id])
+        expect anonymous().get("/packs/{id}/content").status() == 410
+      }
+
+      expect anonymous().get("/regions/jabar/packs").int_at("items.size") == 0
+      power_loss()
+      start([])
+    }
+  })
+}
+
+test "bytes that are uploaded after a withdrawal are a new pack, which it doesn't touch" {
+  with_server(() => {
+    (first, second) = add_two_copies()
+    withdraw(second)
+    third = vouch()
+    expect third != first and third != second
+    for _ in 0..2 {
+      withdraw(first)
+      withdraw(second)
+      expect status_of(third) == "offered"
+      expect plan_holding([first]) == Plan { ..fetches_for_both(third), discard_now: [first] }
+      kill()
+      start([])
+    }
+  })
+}
+
+test "a withdrawal leaves other bytes, regions and months alone" {
+  with_server(() => {
+    add_java()
+    first = add_pack("jabar", times)
+    withdraw(add_pack("jabar", "New West Java times"))
+    expect plan_holding([first]) == governs_both(first)
+
+    others = [vouch(region: "jawa"), vouch(month: "2027-04"), add_pack("jabar", "Newest times")]
+    withdraw(first)
+    expect others.all(id => status_of(id) == "offered")
+  })
+}
+
+test "a copy that races with a withdrawal is withdrawn too, or is a new pack" {
+  with_server(() => {
+    (first, second) = add_two_copies()
+    _ = correct("bogor")
+    (third, _, during) = simulate(
+      only: [],
+      () => tasks.all(
+        () => vouch(),
+        () => withdraw(first),
+        () => tasks.map_index(2, _ => plan_holding([first, second])),
+      ),
+    )
+
+    // No plan sees one copy withdrawn and the other not.
+    expect during.all(made => made.discard_now == [first] or made.discard_now == [first, second])
+    after = plan_holding([first, second])
+    expect after
+      == if status_of(third) == "withdrawn" {
+        only_discards([first, second])
+      } else {
+        Plan { ..fetches_for_both(third), discard_now: [first, second] }
+      }
+  })
+}
+
+test "whatever fails during a withdrawal, the copies go together" {
+  with_server(() => {
+    (first, second) = add_two_copies()
+    reply = simulate(() => editor().delete("/packs/{first}"))
+    statuses = [status_of(first), status_of(second)]
+    expect statuses == ["withdrawn", "withdrawn"]
+      or (statuses == ["replaced", "offered"] and reply.end is not :status(204))
   })
 }
