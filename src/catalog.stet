@@ -18,45 +18,22 @@ fn scope_of(state: State, region: Str, month: YearMonth) -> Scope {
   ["{month}"] + lineage(state, region)
 }
 
-// Whether the pack with this id is a copy of `pack`, and hasn't been withdrawn.
-pub spec fn is_good_copy(state: State, id: Text, pack: StoredPack) -> Bool {
-  other = state.packs.row(id) else return false
-  other.status is not :withdrawn
-    and other.region == pack.region
-    and other.month == pack.month
-    and other.sha256 == pack.sha256
-}
-
-// The id of the most up to date copy that isn't withdrawn, which may be the pack itself. It isn't
-// always the last to be uploaded, since a slow upload can be overtaken.
-fn newest_copy(state: State, pack: StoredPack) -> Text? {
-  claim if result is some(id) { is_good_copy(state, id, pack) }
-  claim every other: Text {
-    if state.packs.row(other) is some(row) and is_good_copy(state, other, pack) {
-      result is some(id) and state.packs.row(id) is some(newest) and newest.as_of >= row.as_of
-    }
-  }
-
-  by_date = state.packs.all_by(it => it.good_copies).under((pack.region, pack.month, pack.sha256))
-  by_date.reversed().limit(1).keys().first()
-}
-
 pub fn pack_of(state: State, id: Str, stored: StoredPack) -> Pack {
   claim result.id == id and result.bytes == stored.bytes
 
   // It's as up to date as any copy that isn't withdrawn, and nothing else makes it newer.
   claim result.as_of >= stored.as_of and every other: Text {
-    if is_good_copy(state, other, stored) {
+    if state.is_good_copy(other, stored) {
       state.packs.row(other) is some(row) and result.as_of >= row.as_of
     }
   }
 
   claim result.as_of == stored.as_of or any other: Text {
-    is_good_copy(state, other, stored) and state.packs.row(other)?.as_of == result.as_of
+    state.is_good_copy(other, stored) and state.packs.row(other)?.as_of == result.as_of
   }
 
   var as_of = stored.as_of
-  if newest_copy(state, stored) is some(newest) {
+  if state.newest_copy(stored) is some(newest) {
     as_of = max(as_of, state.packs.get(newest)?.as_of else panic("a copy is a stored pack"))
   }
 

@@ -81,6 +81,14 @@ fn Model.upload(edit self, upload: Upload, is_vouched_for: Bool) {
   @packs.push(ModelPack { id: reply.text_at("id"), upload, districts, date })
 }
 
+fn Model.withdraw(edit self, chosen: ModelPack) {
+  expect editor().delete("/packs/{chosen.id}").status() == 204
+  for edit pack in @packs {
+    if pack.upload == chosen.upload and chosen.status != "withdrawn" { pack.status = "withdrawn" }
+    expect anonymous().get("/packs/{pack.id}").text_at("status") == pack.status
+  }
+}
+
 fn take_random_step(edit rng: random.Rng, edit model: Model) {
   (district, lineage) = regions_of[rng.below(model.district_count)]
   region = lineage[rng.below(3)]
@@ -108,11 +116,7 @@ fn take_random_step(edit rng: random.Rng, edit model: Model) {
         }
       }
     }
-    13..=14 => if not model.packs.is_empty() {
-      edit pack = model.packs[rng.below(model.packs.size)]
-      expect editor().delete("/packs/{pack.id}").status() == 204
-      pack.status = "withdrawn"
-    }
+    13..=14 => if rng.choice(model.packs) is some(chosen) { model.withdraw(chosen) }
     else => {
       kill()
       start([])
@@ -140,7 +144,7 @@ fn fewest_bytes(districts: [Text], month: Str, offers: [ModelPack]) -> Int {
 data Stay { district: Text, months: List<Text> }
 data Trip is Json { held: List<Text>, needs: List<Stay> }
 data Fetched { id: Text }
-data Entry { district: Text, month: Text, pack: Text? }
+data Entry { district: Text, month: Text, pack: Text?, fallback: Text? }
 
 data Answer is Json {
   fetch: List<Fetched>,
@@ -171,9 +175,14 @@ fn check_random_trip(edit rng: random.Rng, model: Model) {
     for Stay { district, months: wanted } in needs {
       if not wanted.has(month) { continue }
       is_gap = not covers(held + offers, district, month)
-      expect answer.gaps.has(Entry { district, month, pack: none }) == is_gap
-      governors =
-        finally.filter(pack => answer.governing.has(Entry { district, month, pack: pack.id }))
+      expect answer.gaps.any(gap => gap.district == district and gap.month == month) == is_gap
+      governors = finally.filter(pack => answer.governing.has(Entry {
+        district,
+        month,
+        pack: pack.id,
+        fallback: none,
+      }))
+
       expect covers(governors, district, month) == not is_gap
       expect covers(meanwhile, district, month) == covers(held, district, month)
       if not is_gap and not covers(held, district, month) { missing.push(district) }
@@ -185,6 +194,14 @@ fn check_random_trip(edit rng: random.Rng, model: Model) {
   expect answer.governing.size + answer.gaps.size == needs.sum(stay => stay.months.size)
   expect answer.fetch_bytes == fewest and fetched.sum(pack => pack.upload.contents.size) == fewest
   expect answer.fetch.size == fetched.size
+
+  // A withdrawn pack goes at once, and is never read.
+  for pack in held.filter(pack => pack.status == "withdrawn") {
+    expect answer.discard_now.has(pack.id)
+    expect (answer.governing + answer.gaps).all(
+      entry => (entry.pack else entry.fallback) != pack.id
+    )
+  }
 
   // No copy of a good held pack is fetched, and only the latest of several is kept.
   good = held.filter(pack => pack.status != "withdrawn")

@@ -118,6 +118,29 @@ pub fn State.offered_pack(self, region: Str, month: YearMonth) -> (Text, StoredP
   @packs.find(it => it.offered, (region, month))
 }
 
+// Whether the pack with this id is a copy of `pack`, and hasn't been withdrawn.
+pub spec fn State.is_good_copy(self, id: Text, pack: StoredPack) -> Bool {
+  other = @packs.row(id) else return false
+  other.status is not :withdrawn
+    and other.region == pack.region
+    and other.month == pack.month
+    and other.sha256 == pack.sha256
+}
+
+// The id of the most up to date copy that isn't withdrawn, which may be the pack itself. It isn't
+// always the last to be uploaded, since a slow upload can be overtaken.
+pub fn State.newest_copy(self, pack: StoredPack) -> Text? {
+  claim if result is some(id) { @is_good_copy(id, pack) }
+  claim every other: Text {
+    if @packs.row(other) is some(row) and @is_good_copy(other, pack) {
+      result is some(id) and @packs.row(id) is some(newest) and newest.as_of >= row.as_of
+    }
+  }
+
+  by_date = @packs.all_by(it => it.good_copies).under((pack.region, pack.month, pack.sha256))
+  by_date.reversed().limit(1).keys().first()
+}
+
 pub State is saved_state.Stored {
   keeps_files = true
 
@@ -162,6 +185,13 @@ pub State is saved_state.Stored {
 
     stays_withdrawn = packs.all_old_rows(before.packs, pack => pack.status is not :withdrawn)
     tx.guard_rule("a withdrawn pack stays withdrawn", stays_withdrawn)
+
+    no_copy_left = packs.all_changes(before.packs, (_, _, new_pack) => {
+      pack = new_pack else return true
+      pack.status is not :withdrawn or after.newest_copy(pack) is none
+    })
+
+    tx.guard_rule("a pack is withdrawn together with its copies", no_copy_left)
 
     corrections_in_order = before.revision <= revision
       and corrections.all_changes(before.corrections, ((_, at), old_correction, _) => {

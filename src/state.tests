@@ -81,6 +81,24 @@ test "a withdrawn pack stays withdrawn" {
   expect not is_allowed(state => state.packs.put("p0", replaced))
 }
 
+test "a pack is withdrawn together with its copies" {
+  withdrawn = StoredPack { ..pack("bogor"), status: :withdrawn }
+  a_copy = StoredPack { ..pack("bogor"), status: :replaced }
+  (other, may_leave) = each(
+    (a_copy, false),
+    (StoredPack { ..a_copy, as_of: 5 }, false),
+    (withdrawn, true),
+    (StoredPack { ..a_copy, region: "jabar" }, true),
+    (StoredPack { ..a_copy, month: YearMonth { year: 2027, month: 4 } }, true),
+    (StoredPack { ..a_copy, sha256: "other" }, true),
+  )
+
+  expect may_leave == is_allowed(state => {
+    state.packs.put("p2", other)
+    state.packs.put("p1", withdrawn)
+  })
+}
+
 fn may_correct(at: Int, revision: Revision) -> Bool {
   is_allowed(state => {
     state.revision = revision
