@@ -20,6 +20,7 @@
    copies when they have the same region, month and bytes.
 8. Vouching counts only for those very bytes, in that region and month, and never for a correction
    that's marked afterward.
+9. Once an editor withdraws a pack, no copy from before then governs a district or is a fallback.
 
 ## Other rules
 - Months are Gregorian, written as 2027-03, and a pack is for exactly one.
@@ -40,6 +41,10 @@
   fetch its replacement, mark a correction or withdraw it.
 - A withdrawn pack is always in `discard_now`, and is never a fallback. Withdrawing is final, and
   doesn't put the pack that it replaced back on offer.
+- Withdrawing a pack also withdraws every copy uploaded so far, including one on offer. Withdrawing
+  an id that's already withdrawn changes nothing.
+- The same bytes, uploaded after a withdrawal, are a new pack, which revives none of the withdrawn
+  ones. So is an upload that was still on its way.
 - Uploading the bytes that are already on offer gets 200 and the same pack. A new pack gets 201.
 - An upload that predates a correction or a region that the pack on offer doesn't predate gets 409
   `newer_on_offer`. To go back to older bytes, withdraw the newer pack first.

@@ -41,7 +41,7 @@ That plan fetches the province's 15 bytes, and not the districts' 24. After a co
 | `GET /regions/:id/packs` | anyone | Lists a region's packs on offer |
 | `GET /packs/:id` | anyone | Shows a pack's `region`, `month`, `bytes`, `sha256`, `status` and `url` |
 | `GET /packs/:id/content` | anyone | Downloads it, or gives 410 if it's no longer on offer. Resume with `Range` and `If-Range` |
-| `DELETE /packs/:id` | editor | Withdraws a wrong pack, so that it covers nothing, even on phones that hold it |
+| `DELETE /packs/:id` | editor | Withdraws a wrong pack and every copy uploaded so far, so that they cover nothing, even on phones that hold them |
 | `POST /regions/:id/corrections` | editor | Marks a district as corrected, for every month or just `from` and `through` some, with an optional `note` |
 | `GET /regions/:id/corrections` | anyone | Lists them, newest first |
 | `GET /healthz` | anyone | Says whether the server is ready |

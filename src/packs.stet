@@ -85,12 +85,27 @@ fn gone() -> error.Error { error.new(410, "it's no longer on offer", code: "gone
 fn withdraw(editor: SignedIn<Text>, request: Request, id: Str) -> Response {
   database.write(request, editor, (state, _) => {
     pack = error.found(state.packs.get(id))
-    if pack.status is not :withdrawn {
-      state.packs.put(id, StoredPack { ..pack, status: :withdrawn })
-    }
 
+    // Any copy that came after its withdrawal is a new pack, so a repeat has to change nothing.
+    if pack.status is not :withdrawn { withdraw_copies(edit state, pack) }
     http.empty(204)
   })
+}
+
+// Withdraws every pack with this one's region, month and bytes.
+fn withdraw_copies(edit state: State, pack: StoredPack) {
+  claim every id: Text {
+    if (old state).is_good_copy(id, pack) {
+      state.packs.row(id) is some(row) and row.status is :withdrawn
+    } else {
+      state.packs.row(id) == (old state).packs.row(id)
+    }
+  }
+
+  copies = state.packs.all_with_key(it => it.contents, (pack.region, pack.month, pack.sha256))
+  for id in copies.keys() {
+    _ = state.packs.update(id, each_copy => { each_copy.status = :withdrawn })
+  }
 }
 
 // With `up_to_date`, the editor vouches that bytes from an earlier upload have every correction.
