@@ -2,7 +2,9 @@
 import json { Json }
 import tasks
 import server/scenarios { Reply, anonymous, kill, power_loss, start, wait }
-import ./scenes { add_java, add_pack, ask, correct, editor, put_pack, put_region, with_server }
+import ./scenes {
+  add_java, add_pack, ask, correct, editor, put_pack, put_region, with_server, with_server_on,
+}
 
 with scenarios
 
@@ -246,5 +248,23 @@ test "whatever fails during a withdrawal, the copies go together" {
     statuses = [status_of(first), status_of(second)]
     expect statuses == ["withdrawn", "withdrawn"]
       or (statuses == ["replaced", "offered"] and reply.end is not :status(204))
+  })
+}
+
+// Saved by a version that withdrew one id at a time. Its editor made two copies, as
+// `add_two_copies` does, withdrew the second, and uploaded the bytes a third time. Other bytes then
+// replaced those, and were withdrawn.
+const old_journal: [u8] = embed "fixtures/missed_copy.journal"
+
+test "a withdrawal in older data reaches the copies from before it, and no later one" {
+  first = "06647b220df519b66bea14bcd02edee5"
+  third = "06647b220e0c88d257222a941d595d9c"
+  with_server_on([("data/state.1", old_journal)], () => {
+    for _ in 0..2 {
+      expect status_of(third) == "replaced" and plan_holding([third]) == governs_both(third)
+      expect plan_holding([first]) == only_discards([first]) and status_of(first) == "withdrawn"
+      power_loss()
+      start([])
+    }
   })
 }

@@ -5,8 +5,11 @@ import ./main
 
 const token = "a-token-for-the-tests"
 
-pub fn with_server(scene: fn()) {
-  scenarios.run(main.main, settings: ["EDITOR_TOKENS=siti:{token}"], scene)
+pub fn with_server(scene: fn()) { with_server_on([], scene) }
+
+// The same, on a disk that starts with these files.
+pub fn with_server_on(files: [(Str, [u8])], scene: fn()) {
+  scenarios.run(main.main, settings: ["EDITOR_TOKENS=siti:{token}"], files: files, scene)
 }
 
 pub fn editor() -> TestClient {
