@@ -1,6 +1,10 @@
 # Notes
 
 ## Open questions
+- **In older data, did a copy come before or after the withdrawal?** Older versions withdrew one id
+  at a time, and saved no time for it. At startup, we withdraw each copy that was uploaded before a
+  withdrawn one. A copy that was uploaded after it may be a new pack, so it's left as it is. If an
+  editor withdrew the earlier id and meant both, they have to withdraw the later one too.
 - **Which governs, if two different packs are equally up to date?** The one that was uploaded later.
   A copy lends a held pack its corrections, but not its place in that order. So if a district's own
   pack is uploaded after a correction, and the province's old bytes are then vouched for, a phone

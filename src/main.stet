@@ -42,6 +42,7 @@ fn main() {
   }
 
   with saved_state.Store = database.open(saved_state.Options { files }) {
+    packs.withdraw_missed_copies()
     cores.each(config.core_count(port), _ => {
       http.serve(
         host,

@@ -141,6 +141,16 @@ pub fn State.newest_copy(self, pack: StoredPack) -> Text? {
   by_date.reversed().limit(1).keys().first()
 }
 
+// Whether a copy that was uploaded after this pack has been withdrawn. Ids sort in upload order.
+fn State.has_later_withdrawn_copy(self, id: Str, pack: StoredPack) -> Bool {
+  copies = @packs.all_with_key(it => it.contents, (pack.region, pack.month, pack.sha256))
+  for row in copies.after(id).reversed() {
+    if row.value().status is :withdrawn { return true }
+  }
+
+  false
+}
+
 pub State is saved_state.Stored {
   keeps_files = true
 
@@ -186,9 +196,12 @@ pub State is saved_state.Stored {
     stays_withdrawn = packs.all_old_rows(before.packs, pack => pack.status is not :withdrawn)
     tx.guard_rule("a withdrawn pack stays withdrawn", stays_withdrawn)
 
-    no_copy_left = packs.all_changes(before.packs, (_, _, new_pack) => {
+    // A pack that an earlier withdrawal missed may go alone, since later copies are new packs.
+    no_copy_left = packs.all_changes(before.packs, (id, _, new_pack) => {
       pack = new_pack else return true
-      pack.status is not :withdrawn or after.newest_copy(pack) is none
+      pack.status is not :withdrawn
+        or after.newest_copy(pack) is none
+        or before.has_later_withdrawn_copy(id, pack)
     })
 
     tx.guard_rule("a pack is withdrawn together with its copies", no_copy_left)

@@ -99,6 +99,13 @@ test "a pack is withdrawn together with its copies" {
   })
 }
 
+test "a pack may be withdrawn alone if a later copy already was" {
+  // p0 is withdrawn, and p1 is on offer.
+  withdrawn = StoredPack { ..pack("bogor"), status: :withdrawn }
+  expect is_allowed(state => state.packs.put("p", withdrawn))
+  expect not is_allowed(state => state.packs.put("p2", withdrawn))
+}
+
 fn may_correct(at: Int, revision: Revision) -> Bool {
   is_allowed(state => {
     state.revision = revision
