@@ -144,7 +144,7 @@ pub fn State.newest_copy(self, pack: StoredPack) -> Text? {
 // Whether a copy that was uploaded after this pack has been withdrawn. Ids sort in upload order.
 fn State.has_later_withdrawn_copy(self, id: Str, pack: StoredPack) -> Bool {
   copies = @packs.all_with_key(it => it.contents, (pack.region, pack.month, pack.sha256))
-  for row in copies.after(id).reversed() {
+  for row in copies.after(id) {
     if row.value().status is :withdrawn { return true }
   }
 
@@ -196,12 +196,13 @@ pub State is saved_state.Stored {
     stays_withdrawn = packs.all_old_rows(before.packs, pack => pack.status is not :withdrawn)
     tx.guard_rule("a withdrawn pack stays withdrawn", stays_withdrawn)
 
-    // A pack that an earlier withdrawal missed may go alone, since later copies are new packs.
+    // Only the latest withdrawn copy has to take the rest with it. So one that an earlier
+    // withdrawal missed may go without the new packs that came afterward.
     no_copy_left = packs.all_changes(before.packs, (id, _, new_pack) => {
       pack = new_pack else return true
       pack.status is not :withdrawn
         or after.newest_copy(pack) is none
-        or before.has_later_withdrawn_copy(id, pack)
+        or after.has_later_withdrawn_copy(id, pack)
     })
 
     tx.guard_rule("a pack is withdrawn together with its copies", no_copy_left)

@@ -104,6 +104,9 @@ test "a pack may be withdrawn alone if a later copy already was" {
   withdrawn = StoredPack { ..pack("bogor"), status: :withdrawn }
   expect is_allowed(state => state.packs.put("p", withdrawn))
   expect not is_allowed(state => state.packs.put("p2", withdrawn))
+  expect not is_allowed(state => {
+    for id in ["p", "p2", "p3"] { state.packs.put(id, withdrawn) }
+  })
 }
 
 fn may_correct(at: Int, revision: Revision) -> Bool {
