@@ -68,11 +68,14 @@ A list has `items` and `next`, and takes `?limit=` and `?from=NEXT`. An error ha
 **Proved** of the planner (src/planner.stet), for any needs, held packs and packs on offer that it's given:
 - Every need is governed by a held or fetched pack that covers it, or is a gap. It's a gap only if nothing held or on offer covers it.
 - No other choice of downloads covers the same needs in fewer bytes.
+- Nothing is fetched if the phone holds a pack that's as up to date, for the same region and month.
 - A governing pack is never older than its need's last change.
 - No governing pack is discarded. Every need keeps a pack as new as any that it had, both after `discard_now` alone and after the whole plan.
 
 It's also proved that a need's last change is its district's latest stored correction for that month, or else when the district was added, and that no route edits, removes or backdates a correction.
 
-**Checked on every change:** a pack is never dated ahead of the corrections so far, only its status ever changes, and the region tree stays whole.
+**Proved** of copies: a pack counts as exactly as up to date as the newest of itself and its copies that aren't withdrawn. The step that withdraws a pack's copies withdraws all of them, and changes no other pack.
 
-**Only tested:** which regions and month a pack spans, dating an upload, finding the held and offered packs for the planner, writing its plan as JSON, a gap's reason, that unneeded packs do get discarded, that the search ends, sign-in, and that uploads survive crashes and come back byte for byte. The tests compare the whole server with a slow model, and run the built program on 514 districts over 19 months, where the largest plan takes about 0.2 s.
+**Checked on every change:** a pack is never dated ahead of the corrections so far, only its status ever changes, a withdrawal is final and leaves no copy from before it, and the region tree stays whole.
+
+**Only tested:** which regions and month a pack spans, dating an upload, finding the held and offered packs for the planner, keeping withdrawn packs from it, which of several held copies is used, that repeating a withdrawal changes nothing, withdrawing at startup the copies that an older version missed, writing its plan as JSON, a gap's reason, that unneeded packs do get discarded, that the search ends, sign-in, and that uploads survive crashes and come back byte for byte. The tests compare the whole server with a slow model, and run the built program on 514 districts over 19 months, where the largest plan takes about 0.2 s.

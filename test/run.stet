@@ -55,14 +55,23 @@ fn add_region(api: web.Client, id: Str, level: Str, parent: Text?) {
   _ = api.request("/regions/{id}", web.Request { method: "PUT", body: :json(body) })
 }
 
-fn upload(api: web.Client, region: Str, month: YearMonth, contents: [u8]) -> Pack {
+fn upload(
+  api: web.Client,
+  region: Str,
+  month: YearMonth,
+  contents: [u8],
+  is_vouched_for: Bool = false,
+) -> Pack {
   call = web.Request {
     method: "PUT",
     body: :bytes("application/octet-stream", contents),
     timeout: 5m,
   }
 
-  api.request("/regions/{region}/packs/{month}", call).parse_json<Pack>()
+  api.request(
+    "/regions/{region}/packs/{month}?up_to_date={is_vouched_for}",
+    call,
+  ).parse_json<Pack>()
 }
 
 fn upload_each(api: web.Client, region: Str, months: [YearMonth], size: Int) -> List<Text> {
@@ -115,6 +124,28 @@ fn check_longest_trip(api: web.Client, months: [YearMonth], district_packs: [Tex
   verify(refused is :response(reply) and reply.status == 400, "one more month is refused")
 }
 
+// A phone holds every district's packs, and the first district's are vouched for again and again.
+fn check_copies(api: web.Client, months: [YearMonth], district_packs: [Text]) {
+  var copies = List<Pack>()
+  for _ in 0..30 {
+    _ = api.post("/regions/district-0/corrections", :json(`{}`))
+    copies = tasks.map(months, month => upload(api, "district-0", month, "x".repeat(10), true))
+  }
+
+  needs = List.filled_by(district_count, n => Stay { district: "district-{n}", months })
+  trip = json.encode(Trip { held: district_packs, needs })
+  vouched = api.post_json<Plan>("/plan", trip)
+  verify(vouched.fetch.is_empty() and vouched.gaps.is_empty(), "no copy is fetched")
+
+  for pack in copies {
+    _ = api.request("/packs/{pack.id}", web.Request { method: "DELETE" })
+  }
+
+  withdrawn = api.post_json<Plan>("/plan", trip)
+  verify(withdrawn.discard_now == district_packs[..months.size], "withdrawn copies are discarded")
+  verify(withdrawn.gaps.size == months.size, "their months are gaps")
+}
+
 fn main() {
   url = settings.url("URL") else panic("URL isn't set")
   api = web.Client { site: web.site(url), auth: web.bearer_from_secret(copy token, url) }
@@ -129,6 +160,7 @@ fn main() {
   _ = exec.stop(server, :kill, 0s)
   server = start()
   check_longest_trip(api, months, district_packs)
+  check_copies(api, months, district_packs)
   download = web.Request { max_body: max_pack_bytes, timeout: 5m }
   verify(
     api.request("/packs/{largest.id}/content", download).body == contents,
