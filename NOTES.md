@@ -34,15 +34,15 @@
   have 200 bytes, and a correction's note 1,000.
 - "Predates" goes by when the upload began, unless an editor vouches for the bytes. So a pack that's
   built before a correction, and first uploaded after it, counts as corrected.
-- A pack that isn't withdrawn is as up to date as the newest of its copies that's on offer or
-  replaced, for added districts as well as corrections. That goes for the pack on offer too.
+- In a plan, a pack that isn't withdrawn is as up to date as the newest of its copies that's on
+  offer or replaced, for added districts as well as corrections. That goes for one to fetch too.
 - A plan names a held pack by the id that the phone sent. Of several held copies, the latest upload
   is in use, and the others are in `discard_now`.
 - A phone keeps outdated times that nothing replaces. The district is still named as a gap.
 - If a wide pack and narrower ones come to the same bytes, the wide one is fetched.
 - Of the packs that cover a district and month, the newest governs, whatever its level.
 - A replaced pack can't be downloaded, but still counts on a phone that holds it. To make phones
-  fetch its replacement, mark a correction or withdraw it.
+  fetch different bytes that replaced it, mark a correction or withdraw it.
 - A withdrawn pack is always in `discard_now`, and is never a fallback. Withdrawing is final, and
   doesn't put the pack that it replaced back on offer.
 - Withdrawing a pack also withdraws every copy uploaded so far, including one on offer. Withdrawing
