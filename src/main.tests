@@ -10,11 +10,12 @@ import ./scenes { add_java, add_pack, ask, correct, editor, put_pack, put_region
 
 with scenarios
 
-// Each district and the regions that it's in. `add_java` makes all but depok, which may come later.
-const regions_of: [(Str, [Str; 3]); 4] = [
+// Each district and the regions that it's in. The last, depok, may be added later.
+const regions_of: [(Str, [Str; 3]); 5] = [
   ("bandung", ["jawa", "jabar", "bandung"]),
   ("bogor", ["jawa", "jabar", "bogor"]),
   ("malang", ["jawa", "jatim", "malang"]),
+  ("badung", ["bali", "bali-province", "badung"]),
   ("depok", ["jawa", "jabar", "depok"]),
 ]
 
@@ -24,7 +25,7 @@ const months = ["2027-03", "2027-04"]
 data Upload { region: Text, month: Text, contents: Text }
 
 // A pack lists the districts that it covers, and a correction strikes them off. `date` is only
-// for telling whether an upload is refused.
+// for telling which of two packs is newer.
 data ModelPack {
   id: Text,
   upload: Upload,
@@ -34,7 +35,7 @@ data ModelPack {
 }
 
 // `today` counts the corrections and the added districts. The packs are in the order of upload.
-data Model { packs: List<ModelPack> = [], district_count: Int = 3, today: Int = 0 }
+data Model { packs: List<ModelPack> = [], district_count: Int = 4, today: Int = 0 }
 
 fn Model.tree(self) -> List<(Str, [Str; 3])> { copy regions_of[..@district_count] }
 
@@ -43,12 +44,24 @@ fn Model.as_held(self) -> List<ModelPack> {
   @packs.map(pack => {
     copies = @packs.filter(other => other.upload == pack.upload and other.status != "withdrawn")
     districts = copies.flat_map(other => copy other.districts)
-    ModelPack { ..pack, districts: if pack.status == "withdrawn" { [] } else { districts } }
+    date = copies.map(other => other.date).max() else pack.date
+    ModelPack { ..pack, date, districts: if pack.status == "withdrawn" { [] } else { districts } }
   })
 }
 
 fn covers(listed: [ModelPack], district: Str, month: Str) -> Bool {
   listed.any(pack => pack.upload.month == month and pack.districts.has(district))
+}
+
+// The newest of these packs that's for the district and month, however outdated it is. A tie goes
+// to the later upload.
+fn Model.newest(self, among: [ModelPack], district: Str, month: Str) -> ModelPack? {
+  (_, above) = try regions_of.first_where(((name, _)) => name == district)
+  candidates = among.filter(pack => {
+    pack.status != "withdrawn" and pack.upload.month == month and above.has(pack.upload.region)
+  })
+
+  candidates.max_by(pack => (pack.date, @packs.find_where(other => other.id == pack.id) else 0))
 }
 
 fn Model.upload(edit self, upload: Upload, is_vouched_for: Bool) {
@@ -123,7 +136,7 @@ fn take_random_step(edit rng: random.Rng, edit model: Model) {
     }
   }
 
-  if model.district_count == 3 and rng.below(20) == 0 {
+  if model.district_count == 4 and rng.below(20) == 0 {
     expect put_region("depok", "district", "jabar").status() == 201
     model.district_count += 1
     model.today += 1
@@ -144,7 +157,14 @@ fn fewest_bytes(districts: [Text], month: Str, offers: [ModelPack]) -> Int {
 data Stay { district: Text, months: List<Text> }
 data Trip is Json { held: List<Text>, needs: List<Stay> }
 data Fetched { id: Text }
-data Entry { district: Text, month: Text, pack: Text?, fallback: Text? }
+
+data Entry {
+  district: Text,
+  month: Text,
+  pack: Text? = none,
+  reason: Text? = none,
+  fallback: Text? = none,
+}
 
 data Answer is Json {
   fetch: List<Fetched>,
@@ -153,6 +173,63 @@ data Answer is Json {
   gaps: List<Entry>,
   discard_now: List<Text>,
   discard_after_fetch: List<Text>,
+  unknown: List<Text>,
+}
+
+fn ids(packs: [ModelPack]) -> List<Text> { packs.map(pack => copy pack.id) }
+
+// Once the downloads are chosen, there's just one right answer for the rest of a plan.
+fn Model.answer(self, trip: Trip, fetch: [Fetched]) -> Answer {
+  packs = @as_held()
+  held = packs.filter(pack => trip.held.has(pack.id))
+  fetched = packs.filter(pack => fetch.has(Fetched { id: pack.id }))
+  offers = packs.filter(pack => pack.status == "offered")
+  var governing = List<Entry>(), gaps = List<Entry>()
+  var read_now = List<Text?>(), read_later = List<Text?>()
+  for Stay { district, months: wanted } in trip.needs {
+    for month in wanted {
+      best = @newest(held + fetched, district, month)?.id
+      if covers(held + fetched, district, month) {
+        governing.push_unique(Entry { district, month, pack: best })
+      } else {
+        reason = if @newest(held + offers, district, month) is none {
+          "no_pack"
+        } else {
+          "outdated"
+        }
+
+        gaps.push_unique(Entry { district, month, reason, fallback: best })
+      }
+
+      read_now.push(@newest(held, district, month)?.id)
+      read_later.push(best)
+    }
+  }
+
+  spare = ids(held).filter(id => not read_later.has(id))
+  Answer {
+    fetch,
+    fetch_bytes: fetched.sum(pack => pack.upload.contents.size),
+    governing,
+    gaps,
+    discard_now: spare.filter(id => not read_now.has(id)).sorted(),
+    discard_after_fetch: spare.filter(id => read_now.has(id)).sorted(),
+    unknown: trip.held.filter(id => not ids(packs).has(id)),
+  }
+}
+
+// Asks for a plan, with the held ids in any order, and perhaps with repeats and an unknown id.
+fn checked_answer(edit rng: random.Rng, model: Model, held: [ModelPack], needs: [Stay]) -> Answer {
+  var trip = Trip { held: ids(held) + ids(held.filter(_ => rng.below(8) == 0)), needs }
+  if rng.below(4) == 0 { trip.held.push("stranger") }
+  if rng.below(4) == 0 { trip.needs.push(needs[rng.below(needs.size)]) }
+  rng.shuffle(edit trip.held)
+
+  var answer = json.decode<Answer>(anonymous().post("/plan", json.encode(trip)).body)
+  answer.discard_now.sort()
+  answer.discard_after_fetch.sort()
+  expect answer == model.answer(trip, answer.fetch)
+  answer
 }
 
 fn check_random_trip(edit rng: random.Rng, model: Model) {
@@ -162,8 +239,7 @@ fn check_random_trip(edit rng: random.Rng, model: Model) {
     Stay { district, months: months.filter(_ => rng.below(4) > 0).map(month => "{month}") }
   })
 
-  trip = Trip { held: held.map(pack => copy pack.id), needs }
-  answer = json.decode<Answer>(anonymous().post("/plan", json.encode(trip)).body)
+  answer = checked_answer(edit rng, model, held, needs)
   offers = packs.filter(pack => pack.status == "offered")
   fetched = offers.filter(pack => answer.fetch.has(Fetched { id: pack.id }))
   meanwhile = held.filter(pack => not answer.discard_now.has(pack.id))
@@ -176,12 +252,8 @@ fn check_random_trip(edit rng: random.Rng, model: Model) {
       if not wanted.has(month) { continue }
       is_gap = not covers(held + offers, district, month)
       expect answer.gaps.any(gap => gap.district == district and gap.month == month) == is_gap
-      governors = finally.filter(pack => answer.governing.has(Entry {
-        district,
-        month,
-        pack: pack.id,
-        fallback: none,
-      }))
+      governors =
+        finally.filter(pack => answer.governing.has(Entry { district, month, pack: pack.id }))
 
       expect covers(governors, district, month) == not is_gap
       expect covers(meanwhile, district, month) == covers(held, district, month)
@@ -217,8 +289,11 @@ test "the server's plans agree with a slow model" (seed: Int) {
   set_time_limit(120s)
   with_server(() => {
     add_java()
+    expect put_region("bali", "island", none).status() == 201
+    expect put_region("bali-province", "province", "bali").status() == 201
+    expect put_region("badung", "district", "bali-province").status() == 201
     var rng = random.new(seed), model = Model {}
-    for _ in 0..40 {
+    for _ in 0..50 {
       take_random_step(edit rng, edit model)
       check_random_trip(edit rng, model)
     }
