@@ -4,12 +4,13 @@ import server/scenarios { Reply, TestClient, anonymous, as_user }
 import ./main
 
 const token = "a-token-for-the-tests"
+pub const editor_setting = "EDITOR_TOKENS=siti:{token}"
 
 pub fn with_server(scene: fn()) { with_server_on([], scene) }
 
 // The same, on a disk that starts with these files.
 pub fn with_server_on(files: [(Str, [u8])], scene: fn()) {
-  scenarios.run(main.main, settings: ["EDITOR_TOKENS=siti:{token}"], files: files, scene)
+  scenarios.run(main.main, settings: [editor_setting], files: files, scene)
 }
 
 pub fn editor() -> TestClient {
