@@ -23,14 +23,19 @@ pub spec fn is_cheapest(answer: List<Pack>?, needs: [Need], offers: [Pack]) -> B
 // Returns none if some need has no offer that covers it.
 pub fn cheapest_cover(needs: [Need], offers: [Pack]) -> List<Pack>? {
   claim is_cheapest(result, needs, offers)
+  claim terminates
 
   search(needs, offers, 0)
 }
 
 // The offers' scopes all begin with the same `depth` parts.
-// allow(may-not-terminate): each call has fewer offers, or is one part further into their scopes.
+// allow(deep-input): a scope has at most four parts, one offer, and each split halves its siblings.
 fn search(needs: [Need], offers: [Pack], depth: Size) -> List<Pack>? {
   claim is_cheapest(result, needs, offers)
+  claim terminates
+
+  // Each call has fewer offers, or is one part further into their scopes.
+  decreases (offers.size, 1 + max((offers.first()?.scope.size else 0) - depth, 0))
 
   if needs.is_empty() { return [] }
   if offers.is_empty() { return none }
@@ -40,13 +45,21 @@ fn search(needs: [Need], offers: [Pack], depth: Size) -> List<Pack>? {
 
   parts = Set.of(offers.map(offer => offer.scope[depth][..])).keys().sorted()
   if parts.size == 1 { return search(needs, offers, depth + 1) }
-  solve_apart(needs, offers, depth, parts[parts.size / 2])
+
+  // The first part sorts before the pivot and the pivot doesn't, so neither half is empty.
+  pivot = parts[parts.size / 2]
+  prove parts[0] < pivot
+  prove any offer in offers { offer.scope[depth] == parts[0] }
+  prove any offer in offers { offer.scope[depth] == pivot }
+  solve_apart(needs, offers, depth, pivot)
 }
 
 // A tie goes to the wider pack, which is one download that covers more.
 fn take_or_leave(widest: Pack, needs: [Need], offers: [Pack], depth: Size) -> List<Pack>? {
   proved require offers.has(widest)
   claim is_cheapest(result, needs, offers)
+  claim terminates
+  decreases (offers.size, 0)
 
   others = offers.filter(offer => offer != widest)
   uncovered = needs.filter(need => not widest.covers(need))
@@ -82,7 +95,11 @@ pub proof fn removing_saves(packs: [Pack], removed: Pack) {
 // Splits the problem in two, by whether the part of a scope at `depth` sorts before `pivot`.
 fn solve_apart(needs: [Need], offers: [Pack], depth: Size, pivot: Str) -> List<Pack>? {
   proved require every offer in offers { offer.scope.size > depth }
+  proved require any offer in offers { is_low(offer.scope, depth, pivot) }
+  proved require any offer in offers { not is_low(offer.scope, depth, pivot) }
   claim is_cheapest(result, needs, offers)
+  claim terminates
+  decreases (offers.size, 0)
 
   low_needs = needs.filter(need => is_low(need.scope, depth, pivot))
   low_offers = offers.filter(offer => is_low(offer.scope, depth, pivot))

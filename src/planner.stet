@@ -49,6 +49,8 @@ pub spec fn keeps_newest(need: Need, held: [Pack], discarded: [Pack]) -> Bool {
 
 // `held` is what the phone has, and `offers` is what it could download.
 pub fn plan(needs: [Need], held: [Pack], offers: [Pack]) -> Plan {
+  claim terminates
+
   // The downloads are enough, and nothing smaller is.
   claim is_enough(result.fetch, needs, held, offers)
   claim every other: List<Pack> {
