@@ -32,4 +32,20 @@ pub spec fn is_covered(need: Need, packs: [Pack]) -> Bool {
   any pack in packs { pack.covers(need) }
 }
 
+pub spec fn is_spanned(need: Need, packs: [Pack]) -> Bool {
+  any pack in packs { pack.spans(need) }
+}
+
+// Between packs of one revision, the later upload is the newer. Ids sort in that order.
+pub spec fn Pack.is_as_new_as(self, other: Pack) -> Bool {
+  @as_of > other.as_of or (@as_of == other.as_of and @id >= other.id)
+}
+
+// Whether this is the newest of the packs that span the need.
+pub spec fn Pack.is_newest(self, need: Need, packs: [Pack]) -> Bool {
+  packs.has(self) and @spans(need) and every other in packs {
+    if other.spans(need) { @is_as_new_as(other) }
+  }
+}
+
 pub spec fn total_bytes(packs: [Pack]) -> Int { packs.sum(pack => pack.bytes) }

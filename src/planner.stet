@@ -1,7 +1,7 @@
 // Works out what a phone should fetch, which pack governs each of its needs, and what it can
 // discard.
 import ./cheapest { cheapest_cover, is_cover, removing_saves }
-import ./coverage { Need, Pack, is_covered, total_bytes }
+import ./coverage { Need, Pack, is_covered, is_spanned, total_bytes }
 import ./shelf { Shelf }
 
 // `outdated` means that there's a pack for the district and month, but it's too old.
@@ -13,7 +13,7 @@ pub data Gap { reason: GapReason, fallback: Pack? }
 pub type Outcome = governed_by(Pack) | gap(Gap)
 
 // The pack that the phone reads for this need, once the downloads are done.
-fn Outcome.pack(self) -> read Pack? {
+pub fn Outcome.pack(self) -> read Pack? {
   match self {
     :governed_by(pack) => pack
     :gap(gap) => gap.fallback
@@ -47,6 +47,14 @@ pub spec fn keeps_newest(need: Need, held: [Pack], discarded: [Pack]) -> Bool {
   }
 }
 
+// Whether a phone that has these packs reads the one with this id, for any of its needs.
+pub spec fn is_read(id: Text, needs: [Need], packs: [Pack]) -> Bool {
+  opaque
+  any need in needs {
+    any pack in packs { pack.id == id and pack.is_newest(need, packs) }
+  }
+}
+
 // `held` is what the phone has, and `offers` is what it could download.
 pub fn plan(needs: [Need], held: [Pack], offers: [Pack]) -> Plan {
   claim terminates
@@ -72,6 +80,21 @@ pub fn plan(needs: [Need], held: [Pack], offers: [Pack]) -> Plan {
     }
   }
 
+  // The phone reads the newest pack that it will have for a need, even if that's only a fallback.
+  claim every at, need in needs {
+    match result.outcomes[at].pack() {
+      some(pack) => pack.is_newest(need, held + result.fetch)
+      none => not is_spanned(need, held + result.fetch)
+    }
+  }
+
+  // A gap is `outdated` just when there's a pack for its place and month.
+  claim every at, need in needs {
+    if result.outcomes[at] is :gap(gap) {
+      (gap.reason is :outdated) == (is_spanned(need, held) or is_spanned(need, offers))
+    }
+  }
+
   // Nobody prays by times from before a correction.
   claim every at, need in needs {
     if result.outcomes[at] is :governed_by(pack) { pack.as_of >= need.changed }
@@ -81,6 +104,17 @@ pub fn plan(needs: [Need], held: [Pack], offers: [Pack]) -> Plan {
   claim every pack in result.discard_now + result.discard_after_fetch {
     held.has(pack) and every each in result.outcomes { each.pack()?.id != pack.id }
   }
+
+  // Every other held pack is discarded.
+  claim every pack in held {
+    result.discard_now.has(pack)
+      or result.discard_after_fetch.has(pack)
+      or any each in result.outcomes { each.pack()?.id == pack.id }
+  }
+
+  // It waits for the downloads just if the phone reads it until then.
+  claim every pack in result.discard_after_fetch { is_read(pack.id, needs, held) }
+  claim every pack in result.discard_now { not is_read(pack.id, needs, held) }
 
   // If the phone discards what it may and then loses signal, it has lost no need's newest times.
   claim every need in needs { keeps_newest(need, held, result.discard_now) }
@@ -109,7 +143,7 @@ pub fn plan(needs: [Need], held: [Pack], offers: [Pack]) -> Plan {
   after_fetch = Shelf.of(held + fetch)
   outcomes = needs.map(need => outcome(need, after_fetch, on_offer))
 
-  used_now = Set.of(needs.filter_map(need => on_phone.newest_for(need)?.id))
+  used_now = ids_read(needs, on_phone)
   used_later = Set.of(outcomes.filter_map(each => each.pack()?.id))
   spare = held.filter(pack => not used_later.has(pack.id))
   Plan {
@@ -120,10 +154,36 @@ pub fn plan(needs: [Need], held: [Pack], offers: [Pack]) -> Plan {
   }
 }
 
+fn ids_read(needs: [Need], shelf: Shelf) -> Set<Text> {
+  claim every id: Text { result.has(id) == is_read(id, needs, shelf.packs) }
+  claim every need in needs {
+    if shelf.newest_for(need) is some(pack) { result.has(pack.id) }
+  }
+
+  prove every need in needs {
+    every pack in shelf.packs {
+      if pack.is_newest(need, shelf.packs) { shelf.newest_for(need)?.id == pack.id }
+    }
+  }
+
+  prove every need in needs {
+    if shelf.newest_for(need) is some(pack) {
+      pack.is_newest(need, shelf.packs) and is_read(pack.id, needs, shelf.packs)
+    }
+  }
+
+  Set.of(needs.filter_map(need => shelf.newest_for(need)?.id))
+}
+
 fn outcome(need: Need, after_fetch: Shelf, on_offer: Shelf) -> Outcome {
   claim match result {
     :governed_by(pack) => pack.covers(need) and after_fetch.packs.has(pack)
     :gap(_) => not is_covered(need, after_fetch.packs)
+  }
+
+  claim if result is :gap(gap) {
+    (gap.reason is :outdated)
+      == (is_spanned(need, after_fetch.packs) or is_spanned(need, on_offer.packs))
   }
 
   claim result.pack() == after_fetch.newest_for(need)

@@ -4,10 +4,9 @@ import ./coverage { Need, Pack, Scope, is_covered }
 pub type Shelf { newest: Map<Scope, Pack>, pub readonly packs: ProofOnly<List<Pack>> }
   claim every scope, pack in @newest { pack.scope == scope and @packs.has(pack) }
   claim every pack in @packs {
-    @newest.get(pack.scope) is some(kept) and kept.as_of >= pack.as_of
+    @newest.get(pack.scope) is some(kept) and kept.is_as_new_as(pack)
   }
 
-// Between packs of one revision, the later upload is the newer. Ids sort in that order.
 fn is_newer(pack: Pack, than: read Pack?) -> Bool {
   other = than else return true
   pack.as_of > other.as_of or (pack.as_of == other.as_of and pack.id > other.id)
@@ -28,7 +27,7 @@ pub fn Shelf.of(packs: [Pack]) -> Shelf {
 pub fn Shelf.newest_for(self, need: Need) -> read Pack? {
   claim if result is some(found) { @packs.has(found) and found.spans(need) }
   claim every pack in @packs {
-    if pack.spans(need) { result is some(found) and found.as_of >= pack.as_of }
+    if pack.spans(need) { result is some(found) and found.is_as_new_as(pack) }
   }
 
   var best: read Pack? = none
