@@ -1,7 +1,42 @@
 // Turns stored rows into the packs and needs that the planner works with.
+part proofs/catalog
+
 import time { YearMonth }
 import ./coverage { Need, Pack, Revision, Scope }
 import ./state { Region, State, StoredPack }
+import ./terms { covers, date_of, is_in, parent_of, spans, was_corrected }
+
+// Whether the scope is this month, and then the regions from an island down to this one.
+pub spec fn is_scope(state: State, scope: Scope, region: Text, month: YearMonth) -> Bool {
+  opaque
+  2 <= scope.size <= 4
+    and scope[0] == month.printed()
+    and parent_of(state, scope[1]) is none
+    and (scope.size < 3 or parent_of(state, scope[2]) == scope[1])
+    and (scope.size < 4 or parent_of(state, scope[3]) == scope[2])
+    and scope[scope.size - 1] == region
+}
+
+// Whether the planner's pack stands for the stored one with its id, which isn't withdrawn.
+pub spec fn is_stored(state: State, pack: Pack) -> Bool {
+  stored = state.packs.row(pack.id) else return false
+  stored.status is not :withdrawn
+    and is_scope(state, pack.scope, stored.region, stored.month)
+    and pack.as_of == date_of(state, pack.id)
+    and pack.bytes == stored.bytes
+}
+
+// Whether the planner's need stands for this district and month.
+pub spec fn is_need(state: State, need: Need, district: Text, month: YearMonth) -> Bool {
+  opaque
+  region = state.regions.row(district) else return false
+  is_scope(state, need.scope, district, month)
+    and need.changed >= region.added
+    and (need.changed == region.added or was_corrected(state, district, month, need.changed))
+    and every at: Int {
+      if was_corrected(state, district, month, at) { need.changed >= at }
+    }
+}
 
 fn region_of(state: State, id: Str) -> Region {
   state.regions.get(id) else panic("a region that's in use is never removed")
@@ -9,17 +44,23 @@ fn region_of(state: State, id: Str) -> Region {
 
 // The ids from a region's island down to the region itself.
 pub fn lineage(state: State, region: Str) -> List<Text> {
-  var ids: List<Text> = [region]
-  while region_of(state, ids[0]).parent is some(parent) { ids.insert(0, parent) }
-  ids
+  parent = region_of(state, region).parent else return [region]
+  island = region_of(state, parent).parent else return [parent, region]
+  if region_of(state, island).parent is not none { panic("the tree has three levels") }
+  [island, parent, region]
 }
 
 fn scope_of(state: State, region: Str, month: YearMonth) -> Scope {
+  claim is_scope(state, result, region, month)
+
   ["{month}"] + lineage(state, region)
 }
 
 pub fn pack_of(state: State, id: Str, stored: StoredPack) -> Pack {
   claim result.id == id and result.bytes == stored.bytes
+  claim if state.packs.row(id) == stored and stored.status is not :withdrawn {
+    is_stored(state, result)
+  }
 
   // It's as up to date as any copy that isn't withdrawn, and nothing else makes it newer.
   claim result.as_of >= stored.as_of and every other: Text {
@@ -40,14 +81,9 @@ pub fn pack_of(state: State, id: Str, stored: StoredPack) -> Pack {
   Pack { id, scope: scope_of(state, stored.region, stored.month), as_of, bytes: stored.bytes }
 }
 
-// Whether the district's times for this month were corrected at this revision.
-pub spec fn was_corrected(state: State, district: Str, month: YearMonth, at: Int) -> Bool {
-  correction = state.corrections.row((district, at)) else return false
-  (correction.from else month) <= month and month <= (correction.through else month)
-}
-
 // A pack can't have the times of a district that was added after it, so that counts as a change.
 pub fn need_of(state: State, district: Str, month: YearMonth) -> Need {
+  claim is_need(state, result, district, month)
   claim every at: Int {
     if was_corrected(state, district, month, at) { result.changed >= at }
   }

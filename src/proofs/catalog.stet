@@ -1,0 +1,20 @@
+// The planner's words mean the same as those in terms.stet.
+part of catalog
+
+proof fn months_print_differently(first: YearMonth, second: YearMonth) {
+  claim (first.printed() == second.printed()) == (first == second)
+}
+
+pub proof fn terms_agree(state: State, pack: Pack, need: Need, district: Text, month: YearMonth) {
+  require is_stored(state, pack), is_need(state, need, district, month)
+  claim pack.spans(need) == spans(state, pack.id, district, month)
+  claim pack.covers(need) == covers(state, pack.id, district, month)
+
+  if state.packs.row(pack.id) is some(stored) { months_print_differently(stored.month, month) }
+}
+
+pub proof fn copies_look_alike(state: State, first: Pack, second: Pack) {
+  require is_stored(state, first), is_stored(state, second)
+  require state.packs.row(first.id) is some(stored) and state.is_good_copy(second.id, stored)
+  claim first.scope == second.scope and first.as_of == second.as_of
+}

@@ -1,0 +1,73 @@
+// What the rules in NOTES.md mean, in terms of the stored rows. Only claims use these, and they
+// share no code with the planner or the catalog, so that one slip can't change both.
+import time { YearMonth }
+import ./state { State }
+
+pub spec fn parent_of(state: State, region: Text) -> Text? {
+  row = try state.regions.row(region)
+  row.parent
+}
+
+// Whether the region is the district itself, its province or its island.
+pub spec fn is_in(state: State, district: Text, region: Text) -> Bool {
+  province = parent_of(state, district) else return district == region
+  district == region or province == region or parent_of(state, province) == region
+}
+
+pub spec fn is_withdrawn(state: State, id: Text) -> Bool {
+  state.packs.row(id) is some(pack) and pack.status is :withdrawn
+}
+
+pub spec fn is_offered(state: State, id: Text) -> Bool {
+  state.packs.row(id) is some(pack) and pack.status is :offered(_)
+}
+
+// Whether the pack has the district's times for the month, however old, and isn't withdrawn.
+pub spec fn spans(state: State, id: Text, district: Text, month: YearMonth) -> Bool {
+  pack = state.packs.row(id) else return false
+  pack.status is not :withdrawn and pack.month == month and is_in(state, district, pack.region)
+}
+
+spec fn highest(numbers: [Int]) -> Int {
+  claim every number in numbers { number <= result }
+  claim numbers.size == 0 or numbers.has(result)
+
+  last = numbers.last() else return 0
+  if numbers.size == 1 { last } else { max(highest(numbers[..numbers.size - 1]), last) }
+}
+
+// The revision of the pack's most up to date copy that isn't withdrawn, which may be itself.
+pub spec fn date_of(state: State, id: Text) -> Int {
+  opaque
+
+  claim every other: Text {
+    if state.packs.row(id) is some(pack) and state.is_good_copy(other, pack) {
+      state.packs.row(other) is some(row) and result >= row.as_of
+    }
+  }
+
+  claim if state.packs.row(id) is some(pack) and pack.status is not :withdrawn {
+    any other: Text {
+      state.is_good_copy(other, pack) and state.packs.row(other)?.as_of == result
+    }
+  }
+
+  pack = state.packs.row(id) else return 0
+  copies = state.packs.entries().filter(((other, _)) => state.is_good_copy(other, pack))
+  highest(copies.map(((_, row)) => Int(row.as_of)))
+}
+
+// Whether the district's times for this month were corrected at this revision.
+pub spec fn was_corrected(state: State, district: Str, month: YearMonth, at: Int) -> Bool {
+  correction = state.corrections.row((district, at)) else return false
+  (correction.from else month) <= month and month <= (correction.through else month)
+}
+
+// Whether the pack spans the district and month, and predates neither the district nor any of its
+// corrections for that month.
+pub spec fn covers(state: State, id: Text, district: Text, month: YearMonth) -> Bool {
+  region = state.regions.row(district) else return false
+  spans(state, id, district, month) and date_of(state, id) >= region.added and every at: Int {
+    if was_corrected(state, district, month, at) { date_of(state, id) >= at }
+  }
+}
