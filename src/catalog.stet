@@ -4,7 +4,7 @@ part proofs/catalog
 import time { YearMonth }
 import ./coverage { Need, Pack, Revision, Scope }
 import ./state { Region, State, StoredPack }
-import ./terms { covers, date_of, is_in, parent_of, spans, was_corrected }
+import ./terms { covers, date_of, is_in, is_offered, is_withdrawn, parent_of, spans, was_corrected }
 
 // Whether the scope is this month, and then the regions from an island down to this one.
 pub spec fn is_scope(state: State, scope: Scope, region: Text, month: YearMonth) -> Bool {
@@ -44,6 +44,8 @@ fn region_of(state: State, id: Str) -> Region {
 
 // The ids from a region's island down to the region itself.
 pub fn lineage(state: State, region: Str) -> List<Text> {
+  claim every other: Text { result.has(other) == is_in(state, region, other) }
+
   parent = region_of(state, region).parent else return [region]
   island = region_of(state, parent).parent else return [parent, region]
   if region_of(state, island).parent is not none { panic("the tree has three levels") }
@@ -105,23 +107,77 @@ pub fn need_of(state: State, district: Str, month: YearMonth) -> Need {
   Need { scope: scope_of(state, district, month), changed }
 }
 
+// Whether these are all on offer, and include every offer that spans a wanted district and month.
+pub spec fn are_offers(state: State, offers: [Pack], wanted: [(Text, YearMonth)]) -> Bool {
+  (every pack in offers { is_stored(state, pack) and is_offered(state, pack.id) })
+    and every (district, month) in wanted {
+      every id: Text {
+        if is_offered(state, id) and spans(state, id, district, month) {
+          any pack in offers { pack.id == id }
+        }
+      }
+    }
+}
+
 // The packs on offer for these districts and months, at every level.
 pub fn offers_for(state: State, wanted: [(Text, YearMonth)]) -> List<Pack> {
+  claim are_offers(state, result, wanted)
+
+  places_around(state, wanted).filter_map(((region, month)) => offer_for(state, region, month))
+}
+
+// Each district, its province and its island, in the months that the district is wanted.
+fn places_around(state: State, wanted: [(Text, YearMonth)]) -> List<(Text, YearMonth)> {
+  claim every (district, month) in wanted {
+    every region: Text {
+      if is_in(state, district, region) { result.has((region, month)) }
+    }
+  }
+
   var places = Set<(Text, YearMonth)>()
-  for (district, month) in wanted {
+  for done, (district, month) in wanted {
+    invariant every (seen, seen_month) in wanted[..done] {
+      every region: Text {
+        if is_in(state, seen, region) { places.has((region, seen_month)) }
+      }
+    }
+
     for region in lineage(state, district) { places.add((region, month)) }
   }
 
-  places.filter_map(((region, month)) => {
-    (id, stored) = try state.offered_pack(region, month)
-    pack_of(state, id, stored)
-  })
+  places.keys()
+}
+
+fn offer_for(state: State, region: Str, month: YearMonth) -> Pack? {
+  claim if result is some(pack) { is_stored(state, pack) and is_offered(state, pack.id) }
+  claim every id: Text {
+    if state.is_offer_for(id, region, month) { result?.id == id }
+  }
+
+  (id, stored) = try state.offered_pack(region, month)
+  pack_of(state, id, stored)
 }
 
 // What a phone holds. The last two are ids.
 pub data Held { usable: List<Pack> = [], withdrawn: List<Text> = [], unknown: List<Text> = [] }
 
+// Whether these are the packs with those ids, apart from the unknown and the withdrawn.
+pub spec fn are_usable(state: State, usable: [Pack], ids: [Text]) -> Bool {
+  (every pack in usable { is_stored(state, pack) and ids.has(pack.id) }) and every id in ids {
+    state.packs.row(id) is none or is_withdrawn(state, id) or any pack in usable { pack.id == id }
+  }
+}
+
 pub fn look_up_held(state: State, ids: [Text]) -> Held {
+  claim are_usable(state, result.usable, ids)
+  claim every id: Text {
+    result.withdrawn.has(id) == (ids.has(id) and is_withdrawn(state, id))
+  }
+
+  claim every id: Text {
+    result.unknown.has(id) == (ids.has(id) and state.packs.row(id) is none)
+  }
+
   var held = Held {}
   for id in Set.of(ids) {
     match state.packs.get(id) {

@@ -114,7 +114,20 @@ pub fn State.refers_to(self, region: Str) -> Bool {
     or @corrections.count_under(region) > 0
 }
 
+pub spec fn State.is_offer_for(self, id: Text, region: Text, month: YearMonth) -> Bool {
+  pack = @packs.row(id) else return false
+  pack.status is :offered(_) and pack.region == region and pack.month == month
+}
+
 pub fn State.offered_pack(self, region: Str, month: YearMonth) -> (Text, StoredPack)? {
+  claim if result is some((id, pack)) {
+    @packs.row(id) == pack and @is_offer_for(id, region, month)
+  }
+
+  claim every other: Text {
+    if @is_offer_for(other, region, month) { result is some((id, _)) and id == other }
+  }
+
   @packs.find(it => it.offered, (region, month))
 }
 
