@@ -6,6 +6,8 @@ import ./coverage { Need, Pack, Revision, Scope }
 import ./state { Region, State, StoredPack }
 import ./terms { covers, date_of, is_in, is_offered, is_withdrawn, parent_of, spans, was_corrected }
 
+pub type DistrictMonth = (Text, YearMonth)
+
 // Whether the scope is this month, and then the regions from an island down to this one.
 pub spec fn is_scope(state: State, scope: Scope, region: Text, month: YearMonth) -> Bool {
   opaque
@@ -108,7 +110,7 @@ pub fn need_of(state: State, district: Str, month: YearMonth) -> Need {
 }
 
 // Whether these are all on offer, and include every offer that spans a wanted district and month.
-pub spec fn are_offers(state: State, offers: [Pack], wanted: [(Text, YearMonth)]) -> Bool {
+pub spec fn are_offers(state: State, offers: [Pack], wanted: [DistrictMonth]) -> Bool {
   (every pack in offers { is_stored(state, pack) and is_offered(state, pack.id) })
     and every (district, month) in wanted {
       every id: Text {
@@ -120,14 +122,14 @@ pub spec fn are_offers(state: State, offers: [Pack], wanted: [(Text, YearMonth)]
 }
 
 // The packs on offer for these districts and months, at every level.
-pub fn offers_for(state: State, wanted: [(Text, YearMonth)]) -> List<Pack> {
+fn offers_for(state: State, wanted: [DistrictMonth]) -> List<Pack> {
   claim are_offers(state, result, wanted)
 
   places_around(state, wanted).filter_map(((region, month)) => offer_for(state, region, month))
 }
 
 // Each district, its province and its island, in the months that the district is wanted.
-fn places_around(state: State, wanted: [(Text, YearMonth)]) -> List<(Text, YearMonth)> {
+fn places_around(state: State, wanted: [DistrictMonth]) -> List<(Text, YearMonth)> {
   claim every (district, month) in wanted {
     every region: Text {
       if is_in(state, district, region) { result.has((region, month)) }
@@ -161,22 +163,18 @@ fn offer_for(state: State, region: Str, month: YearMonth) -> Pack? {
 // What a phone holds. The last two are ids.
 pub data Held { usable: List<Pack> = [], withdrawn: List<Text> = [], unknown: List<Text> = [] }
 
-// Whether these are the packs with those ids, apart from the unknown and the withdrawn.
-pub spec fn are_usable(state: State, usable: [Pack], ids: [Text]) -> Bool {
-  (every pack in usable { is_stored(state, pack) and ids.has(pack.id) }) and every id in ids {
-    state.packs.row(id) is none or is_withdrawn(state, id) or any pack in usable { pack.id == id }
-  }
+// Whether just these ids are in `held`, and each is in the right list.
+pub spec fn is_held(state: State, held: Held, ids: [Text]) -> Bool {
+  (every pack in held.usable { is_stored(state, pack) and ids.has(pack.id) })
+    and (every id in held.withdrawn { is_withdrawn(state, id) and ids.has(id) })
+    and (every id in held.unknown { state.packs.row(id) is none and ids.has(id) })
+    and every id in ids {
+      held.withdrawn.has(id) or held.unknown.has(id) or any pack in held.usable { pack.id == id }
+    }
 }
 
-pub fn look_up_held(state: State, ids: [Text]) -> Held {
-  claim are_usable(state, result.usable, ids)
-  claim every id: Text {
-    result.withdrawn.has(id) == (ids.has(id) and is_withdrawn(state, id))
-  }
-
-  claim every id: Text {
-    result.unknown.has(id) == (ids.has(id) and state.packs.row(id) is none)
-  }
+fn look_up_held(state: State, ids: [Text]) -> Held {
+  claim is_held(state, result, ids)
 
   var held = Held {}
   for id in Set.of(ids) {
@@ -188,4 +186,31 @@ pub fn look_up_held(state: State, ids: [Text]) -> Held {
   }
 
   held
+}
+
+// All that the planner is given. There's one need for each wanted district and month, in order.
+pub data Inputs { needs: List<Need>, held: Held, offers: List<Pack> }
+
+pub spec fn are_inputs(
+  state: State,
+  inputs: Inputs,
+  wanted: [DistrictMonth],
+  held: [Text],
+) -> Bool {
+  inputs.needs.size == wanted.size
+    and (every at, (district, month) in wanted {
+      is_need(state, inputs.needs[at], district, month)
+    })
+    and is_held(state, inputs.held, held)
+    and are_offers(state, inputs.offers, wanted)
+}
+
+pub fn inputs_for(state: State, wanted: [DistrictMonth], held: [Text]) -> Inputs {
+  claim are_inputs(state, result, wanted, held)
+
+  Inputs {
+    needs: wanted.map(((district, month)) => need_of(state, district, month)),
+    held: look_up_held(state, held),
+    offers: offers_for(state, wanted),
+  }
 }

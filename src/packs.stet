@@ -35,6 +35,20 @@ pub data PackView {
 
 pub PackView is Json { writes_null = true }
 
+// Whether this has the stored pack's region, month, size and hash, and its URL if it's on offer.
+pub spec fn PackView.describes(self, state: State) -> Bool {
+  pack = state.packs.row(@id) else return false
+  @region == pack.region
+    and @month == pack.month
+    and @bytes == pack.bytes
+    and @sha256 == pack.sha256
+    and if pack.status is :offered(_) {
+      @url is some(url) and url == "/packs/{@id}/content"
+    } else {
+      @url is none
+    }
+}
+
 pub fn view(id: Str, pack: StoredPack) -> PackView {
   (status, url) = match pack.status {
     :offered(_) => ("offered", some("/packs/{id}/content"))

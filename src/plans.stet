@@ -1,15 +1,18 @@
 // The route that a phone asks for a plan. Nothing about the phone or its trip is saved.
+part promises, proofs/plans
+
 import error
 import json { Json }
 import time { YearMonth }
 import server/http { Anyone, Request }
 import server/verbs { Verbs }
-import ./catalog
+import ./catalog { DistrictMonth, Held, Inputs }
 import ./cheapest { bytes_of }
-import ./coverage { Pack }
+import ./coverage { Pack, total_bytes }
 import ./packs { PackView }
-import ./planner { GapReason }
+import ./planner { GapReason, Outcome, Plan }
 import ./state { database, RegionId, State }
+import ./terms { covers, is_offered, spans, was_corrected }
 
 // Enough for each of Indonesia's 514 districts, for over a year and a half.
 const max_needs = 10_000
@@ -44,17 +47,32 @@ fn plan(_: Anyone, request: Request, trip: Trip) -> PlanView {
     fail error.with_field(too_many, "needs")
   }
 
-  database.read(request, state => plan_trip(state, trip))
+  database.read(request, state => plan_for(state, district_months(state, trip.needs), trip.held))
 }
 
-fn plan_trip(state: State, trip: Trip) -> PlanView {
-  wanted = district_months(state, trip.needs)
-  needs = wanted.map(((district, month)) => catalog.need_of(state, district, month))
-  held = catalog.look_up_held(state, trip.held)
-  made = planner.plan(needs, held.usable, catalog.offers_for(state, wanted))
+fn plan_for(state: State, wanted: [DistrictMonth], held: [Text]) -> PlanView {
+  // Rule 1
+  claim answers_each_need(result, wanted)
+  claim governors_cover(result, state, held)
+  claim gaps_are_real(result, state, held)
+
+  // Rule 3
+  claim nothing_outdated_governs(result, state)
+
+  inputs = catalog.inputs_for(state, wanted, held)
+  made = planner.plan(inputs.needs, inputs.held.usable, inputs.offers)
+  reply = view(state, wanted, inputs.held, made)
+  proof needs_are_met(state, wanted, held, inputs, made, reply)
+  reply
+}
+
+fn view(state: State, wanted: [DistrictMonth], held: Held, made: Plan) -> PlanView {
+  claim shows(result, state, wanted, held, made)
 
   var governing = List<Governing>(), gaps = List<GapView>()
   for at, (district, month) in wanted {
+    invariant show_outcomes(governing, gaps, wanted, made.outcomes, at)
+
     match made.outcomes[at] {
       :governed_by(pack) => governing.push(Governing { district, month, pack: pack.id })
       :gap(gap) =>
@@ -77,8 +95,8 @@ fn plan_trip(state: State, trip: Trip) -> PlanView {
 
 // Each district and month once, in the order that they were first asked for. A district that isn't
 // known fails the whole request, since there's no telling which held packs it needs.
-fn district_months(state: State, stays: [Stay]) -> List<(Text, YearMonth)> {
-  var wanted = Set<(Text, YearMonth)>()
+fn district_months(state: State, stays: [Stay]) -> List<DistrictMonth> {
+  var wanted = Set<DistrictMonth>()
   for at, stay in stays {
     if state.regions.get(stay.district)?.level != :district {
       unknown = error.new(422, "isn't a known district", code: "unknown_district")

@@ -18,3 +18,35 @@ pub proof fn copies_look_alike(state: State, first: Pack, second: Pack) {
   require state.packs.row(first.id) is some(stored) and state.is_good_copy(second.id, stored)
   claim first.scope == second.scope and first.as_of == second.as_of
 }
+
+pub spec fn all_agree(state: State, packs: [Pack], need: Need, asked: DistrictMonth) -> Bool {
+  every pack in packs {
+    pack.spans(need) == spans(state, pack.id, asked.0, asked.1)
+      and pack.covers(need) == covers(state, pack.id, asked.0, asked.1)
+  }
+}
+
+pub proof fn inputs_agree(state: State, inputs: Inputs, wanted: [DistrictMonth], held: [Text]) {
+  require are_inputs(state, inputs, wanted, held)
+  claim every at, asked in wanted {
+    all_agree(state, inputs.held.usable, inputs.needs[at], asked)
+  } by {
+    each_agrees(state, inputs.held.usable, inputs.needs[at], asked)
+  }
+
+  claim every at, asked in wanted { all_agree(state, inputs.offers, inputs.needs[at], asked) } by {
+    each_agrees(state, inputs.offers, inputs.needs[at], asked)
+  }
+}
+
+proof fn each_agrees(state: State, packs: [Pack], need: Need, asked: DistrictMonth) {
+  require is_need(state, need, asked.0, asked.1), every pack in packs { is_stored(state, pack) }
+  claim all_agree(state, packs, need, asked)
+
+  prove every pack in packs {
+    pack.spans(need) == spans(state, pack.id, asked.0, asked.1)
+      and pack.covers(need) == covers(state, pack.id, asked.0, asked.1)
+  } by {
+    terms_agree(state, pack, need, asked.0, asked.1)
+  }
+}
