@@ -8,11 +8,11 @@ import server/http { Anyone, Request }
 import server/verbs { Verbs }
 import ./catalog { DistrictMonth, Held, Inputs }
 import ./cheapest { bytes_of }
-import ./coverage { Pack, total_bytes }
+import ./coverage { Pack, is_covered, total_bytes }
 import ./packs { PackView }
 import ./planner { GapReason, Outcome, Plan }
 import ./state { database, RegionId, State }
-import ./terms { covers, is_offered, spans, was_corrected }
+import ./terms { bytes_in, covers, is_offered, spans, was_corrected }
 
 // Enough for each of Indonesia's 514 districts, for over a year and a half.
 const max_needs = 10_000
@@ -56,13 +56,22 @@ fn plan_for(state: State, wanted: [DistrictMonth], held: [Text]) -> PlanView {
   claim governors_cover(result, state, held)
   claim gaps_are_real(result, state, held)
 
+  // Rule 2
+  claim downloads_are_offers(result, state)
+  claim no_download_is_smaller(result, state, held)
+
   // Rule 3
   claim nothing_outdated_governs(result, state)
+
+  // Rule 7
+  claim no_copy_is_fetched(result, state, held)
 
   inputs = catalog.inputs_for(state, wanted, held)
   made = planner.plan(inputs.needs, inputs.held.usable, inputs.offers)
   reply = view(state, wanted, inputs.held, made)
   proof needs_are_met(state, wanted, held, inputs, made, reply)
+  proof downloads_are_new(state, wanted, held, inputs, made, reply)
+  proof downloads_are_smallest(state, wanted, held, inputs, made, reply)
   reply
 }
 

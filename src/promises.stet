@@ -51,3 +51,34 @@ spec fn nothing_outdated_governs(reply: PlanView, state: State) -> Bool {
     }
   }
 }
+
+// Each download is a pack on offer, shown as it's stored, and `fetch_bytes` is their total.
+spec fn downloads_are_offers(reply: PlanView, state: State) -> Bool {
+  opaque
+  (every pack in reply.fetch { is_offered(state, pack.id) and pack.describes(state) })
+    and reply.fetch_bytes == reply.fetch.sum(pack => pack.bytes)
+}
+
+// Whether these packs are on offer, and with those that are held, cover all that the plan does.
+spec fn would_do(other: [Text], reply: PlanView, state: State, held: [Text]) -> Bool {
+  (every id in other { is_offered(state, id) }) and every entry in reply.governing {
+    (any id in held { covers(state, id, entry.district, entry.month) })
+      or any id in other { covers(state, id, entry.district, entry.month) }
+  }
+}
+
+spec fn no_download_is_smaller(reply: PlanView, state: State, held: [Text]) -> Bool {
+  opaque
+  every other: List<Text> {
+    if would_do(other, reply, state, held) { reply.fetch_bytes <= bytes_in(state, other) }
+  }
+}
+
+// Nothing is fetched if the phone holds it, or a copy of it that isn't withdrawn.
+spec fn no_copy_is_fetched(reply: PlanView, state: State, held: [Text]) -> Bool {
+  opaque
+  every pack in reply.fetch {
+    state.packs.row(pack.id) is some(stored)
+      and every id in held { not state.is_good_copy(id, stored) }
+  }
+}

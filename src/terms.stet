@@ -71,3 +71,8 @@ pub spec fn covers(state: State, id: Text, district: Text, month: YearMonth) -> 
     if was_corrected(state, district, month, at) { date_of(state, id) >= at }
   }
 }
+
+// The size of a download of these packs.
+pub spec fn bytes_in(state: State, ids: [Text]) -> Int {
+  ids.sum(id => state.packs.row(id)?.bytes else 0)
+}

@@ -93,3 +93,96 @@ proof fn needs_are_met(
 
   catalog.inputs_agree(state, inputs, wanted, held)
 }
+
+proof fn downloads_are_new(
+  state: State,
+  wanted: [DistrictMonth],
+  held: [Text],
+  inputs: Inputs,
+  made: Plan,
+  reply: PlanView,
+) {
+  require is_planned(state, wanted, held, inputs, made, reply)
+  claim downloads_are_offers(reply, state)
+  claim no_copy_is_fetched(reply, state, held)
+
+  // A copy would have reached the planner with the offer's own scope and date.
+  prove every offer in made.fetch {
+    every pack in inputs.held.usable {
+      if state.packs.row(offer.id) is some(stored) and state.is_good_copy(pack.id, stored) {
+        pack.scope == offer.scope and pack.as_of == offer.as_of
+      }
+    }
+  } by {
+    catalog.copies_look_alike(state, offer, pack)
+  }
+}
+
+// The offers that have these ids.
+spec fn offers_with(state: State, offers: [Pack], ids: [Text]) -> [Pack] {
+  claim result.size <= ids.size and every pack in result { offers.has(pack) }
+  claim every id in ids {
+    if has_id(offers, id) { has_id(result, id) }
+  }
+
+  claim if every pack in offers { catalog.is_stored(state, pack) } {
+    total_bytes(result) <= bytes_in(state, ids)
+  }
+
+  last = ids.last() else return []
+  earlier = offers_with(state, offers, ids[..ids.size - 1])
+  at = offers.find_where(pack => pack.id == last) else return earlier
+  earlier + [offers[at]]
+}
+
+proof fn cover_carries_over(
+  state: State,
+  wanted: [DistrictMonth],
+  held: [Text],
+  inputs: Inputs,
+  other: [Text],
+  at: Int,
+) {
+  require catalog.are_inputs(state, inputs, wanted, held), 0 <= at < wanted.size
+  require every id in other { is_offered(state, id) }
+  claim if any id in held { covers(state, id, wanted[at].0, wanted[at].1) } {
+    is_covered(inputs.needs[at], inputs.held.usable)
+  }
+
+  claim if any id in other { covers(state, id, wanted[at].0, wanted[at].1) } {
+    is_covered(inputs.needs[at], offers_with(state, inputs.offers, other))
+  }
+
+  catalog.inputs_agree(state, inputs, wanted, held)
+}
+
+proof fn downloads_are_smallest(
+  state: State,
+  wanted: [DistrictMonth],
+  held: [Text],
+  inputs: Inputs,
+  made: Plan,
+  reply: PlanView,
+) {
+  require is_planned(state, wanted, held, inputs, made, reply)
+  claim no_download_is_smaller(reply, state, held)
+
+  catalog.inputs_agree(state, inputs, wanted, held)
+  prove every other: List<Text> {
+    if would_do(other, reply, state, held) { reply.fetch_bytes <= bytes_in(state, other) }
+  } by {
+    spec chosen = offers_with(state, inputs.offers, other)
+    prove every at, need in inputs.needs {
+      if is_covered(need, inputs.offers) {
+        is_covered(need, inputs.held.usable) or is_covered(need, chosen)
+      }
+    } by {
+      prove made.outcomes[at] is :governed_by(_)
+      prove any entry in reply.governing { entry.shows(wanted[at], made.outcomes[at]) }
+      cover_carries_over(state, wanted, held, inputs, other, at)
+    }
+
+    prove planner.is_enough(chosen, inputs.needs, inputs.held.usable, inputs.offers)
+    prove total_bytes(made.fetch) <= total_bytes(chosen)
+  }
+}
