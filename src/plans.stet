@@ -8,11 +8,13 @@ import server/http { Anyone, Request }
 import server/verbs { Verbs }
 import ./catalog { DistrictMonth, Held, Inputs }
 import ./cheapest { bytes_of }
-import ./coverage { Pack, is_covered, total_bytes }
+import ./coverage { Need, Pack, is_covered, is_spanned, total_bytes }
 import ./packs { PackView }
 import ./planner { GapReason, Outcome, Plan }
 import ./state { database, RegionId, State }
-import ./terms { bytes_in, covers, is_offered, spans, was_corrected }
+import ./terms {
+  bytes_in, covers, date_of, is_newest, is_offered, is_withdrawn, spans, was_corrected,
+}
 
 // Enough for each of Indonesia's 514 districts, for over a year and a half.
 const max_needs = 10_000
@@ -55,6 +57,7 @@ fn plan_for(state: State, wanted: [DistrictMonth], held: [Text]) -> PlanView {
   claim answers_each_need(result, wanted)
   claim governors_cover(result, state, held)
   claim gaps_are_real(result, state, held)
+  claim newest_is_read(result, state, held)
 
   // Rule 2
   claim downloads_are_offers(result, state)
@@ -63,8 +66,16 @@ fn plan_for(state: State, wanted: [DistrictMonth], held: [Text]) -> PlanView {
   // Rule 3
   claim nothing_outdated_governs(result, state)
 
+  // Rule 4
+  claim just_the_unread_go(result, state, held)
+  claim discards_wait_while_read(result, state, wanted, held)
+  claim lost_signal_loses_nothing(result, state, wanted, held)
+
   // Rule 7
   claim no_copy_is_fetched(result, state, held)
+
+  // Rule 9
+  claim withdrawn_packs_go(result, state, held)
 
   inputs = catalog.inputs_for(state, wanted, held)
   made = planner.plan(inputs.needs, inputs.held.usable, inputs.offers)
@@ -72,6 +83,10 @@ fn plan_for(state: State, wanted: [DistrictMonth], held: [Text]) -> PlanView {
   proof needs_are_met(state, wanted, held, inputs, made, reply)
   proof downloads_are_new(state, wanted, held, inputs, made, reply)
   proof downloads_are_smallest(state, wanted, held, inputs, made, reply)
+  proof newest_is_chosen(state, wanted, held, inputs, made, reply)
+  proof unread_packs_are_discarded(state, wanted, held, inputs, made, reply)
+  proof read_packs_wait(state, wanted, held, inputs, made, reply)
+  proof newest_times_are_kept(state, wanted, held, inputs, made, reply)
   reply
 }
 

@@ -6,6 +6,11 @@ spec fn PlanView.fetches(self, id: Text) -> Bool {
   any pack in @fetch { pack.id == id }
 }
 
+// Whether the pack governs a district, or is a gap's fallback.
+spec fn PlanView.reads(self, id: Text) -> Bool {
+  (any entry in @governing { entry.pack == id }) or any gap in @gaps { gap.fallback == id }
+}
+
 // Each wanted district and month has one entry, in `governing` or in `gaps`.
 spec fn answers_each_need(reply: PlanView, wanted: [DistrictMonth]) -> Bool {
   opaque
@@ -81,4 +86,88 @@ spec fn no_copy_is_fetched(reply: PlanView, state: State, held: [Text]) -> Bool 
     state.packs.row(pack.id) is some(stored)
       and every id in held { not state.is_good_copy(id, stored) }
   }
+}
+
+// The phone reads the newest pack that it will have. A gap has a fallback if any spans it.
+spec fn newest_is_read(reply: PlanView, state: State, held: [Text]) -> Bool {
+  opaque
+  finally = held + reply.fetch.map(pack => pack.id)
+  (every entry in reply.governing {
+    is_newest(state, entry.pack, finally, entry.district, entry.month)
+  })
+    and every gap in reply.gaps {
+      match gap.fallback {
+        some(id) => is_newest(state, id, finally, gap.district, gap.month)
+        none => every id in finally { not spans(state, id, gap.district, gap.month) }
+      }
+    }
+}
+
+// A withdrawn pack is never read or fetched, and a phone that holds it discards it at once.
+spec fn withdrawn_packs_go(reply: PlanView, state: State, held: [Text]) -> Bool {
+  opaque
+  every id: Text {
+    if is_withdrawn(state, id) {
+      not reply.reads(id) and not reply.fetches(id) and reply.discard_now.has(id) == held.has(id)
+    }
+  }
+}
+
+// A pack is discarded just if it's held and known, and won't be read once the downloads are done.
+spec fn just_the_unread_go(reply: PlanView, state: State, held: [Text]) -> Bool {
+  opaque
+  every id: Text {
+    (reply.discard_now.has(id) or reply.discard_after_fetch.has(id))
+        == (held.has(id) and state.packs.row(id) is not none and not reply.reads(id))
+      and reply.unknown.has(id) == (held.has(id) and state.packs.row(id) is none)
+  }
+}
+
+// A pack waits for the downloads just if it's the phone's newest for some need until then.
+spec fn discards_wait_while_read(
+  reply: PlanView,
+  state: State,
+  wanted: [DistrictMonth],
+  held: [Text],
+) -> Bool {
+  opaque
+  (every id in reply.discard_after_fetch {
+    any (district, month) in wanted { is_newest(state, id, held, district, month) }
+  })
+    and every id in reply.discard_now {
+      every (district, month) in wanted { not is_newest(state, id, held, district, month) }
+    }
+}
+
+// Whether the packs that aren't in `discard_now` have times for the district and month, if any held
+// pack has. They're no older, and they cover it if any did.
+spec fn keeps_times(
+  reply: PlanView,
+  state: State,
+  held: [Text],
+  district: Text,
+  month: YearMonth,
+) -> Bool {
+  opaque
+  every id in held {
+    if spans(state, id, district, month) {
+      any kept in held {
+        not reply.discard_now.has(kept)
+          and spans(state, kept, district, month)
+          and date_of(state, kept) >= date_of(state, id)
+          and if covers(state, id, district, month) { covers(state, kept, district, month) }
+      }
+    }
+  }
+}
+
+// A phone that discards what it may, and then loses signal, is no worse off.
+spec fn lost_signal_loses_nothing(
+  reply: PlanView,
+  state: State,
+  wanted: [DistrictMonth],
+  held: [Text],
+) -> Bool {
+  opaque
+  every (district, month) in wanted { keeps_times(reply, state, held, district, month) }
 }

@@ -72,6 +72,23 @@ pub spec fn covers(state: State, id: Text, district: Text, month: YearMonth) -> 
   }
 }
 
+// Whether it's the newest of these packs that span the district and month. Of two that are equally
+// up to date, that's the one with the later id.
+pub spec fn is_newest(
+  state: State,
+  id: Text,
+  among: [Text],
+  district: Text,
+  month: YearMonth,
+) -> Bool {
+  among.has(id) and spans(state, id, district, month) and every other in among {
+    if spans(state, other, district, month) {
+      date_of(state, id) > date_of(state, other)
+        or (date_of(state, id) == date_of(state, other) and id >= other)
+    }
+  }
+}
+
 // The size of a download of these packs.
 pub spec fn bytes_in(state: State, ids: [Text]) -> Int {
   ids.sum(id => state.packs.row(id)?.bytes else 0)

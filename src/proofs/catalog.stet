@@ -39,7 +39,7 @@ pub proof fn inputs_agree(state: State, inputs: Inputs, wanted: [DistrictMonth],
   }
 }
 
-proof fn each_agrees(state: State, packs: [Pack], need: Need, asked: DistrictMonth) {
+pub proof fn each_agrees(state: State, packs: [Pack], need: Need, asked: DistrictMonth) {
   require is_need(state, need, asked.0, asked.1), every pack in packs { is_stored(state, pack) }
   claim all_agree(state, packs, need, asked)
 

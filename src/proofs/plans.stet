@@ -186,3 +186,146 @@ proof fn downloads_are_smallest(
     prove total_bytes(made.fetch) <= total_bytes(chosen)
   }
 }
+
+// Whether these are the packs with those ids, apart from any that span nothing.
+spec fn stand_for(state: State, listed: [Pack], ids: [Text]) -> Bool {
+  (every pack in listed { catalog.is_stored(state, pack) and ids.has(pack.id) })
+    and every id in ids {
+      state.packs.row(id) is none or is_withdrawn(state, id) or has_id(listed, id)
+    }
+}
+
+proof fn newest_agrees(
+  state: State,
+  listed: [Pack],
+  ids: [Text],
+  need: Need,
+  asked: DistrictMonth,
+) {
+  require stand_for(state, listed, ids), catalog.is_need(state, need, asked.0, asked.1)
+  claim every pack in listed {
+    pack.is_newest(need, listed) == is_newest(state, pack.id, ids, asked.0, asked.1)
+  }
+
+  claim is_spanned(need, listed) == any id in ids { spans(state, id, asked.0, asked.1) }
+
+  catalog.each_agrees(state, listed, need, asked)
+}
+
+proof fn newest_is_chosen(
+  state: State,
+  wanted: [DistrictMonth],
+  held: [Text],
+  inputs: Inputs,
+  made: Plan,
+  reply: PlanView,
+) {
+  require is_planned(state, wanted, held, inputs, made, reply)
+  claim newest_is_read(reply, state, held)
+
+  spec listed = inputs.held.usable + made.fetch
+  spec finally = held + reply.fetch.map(pack => pack.id)
+  prove stand_for(state, listed, finally)
+  prove every at, (district, month) in wanted {
+    match made.outcomes[at].pack() {
+      some(pack) => is_newest(state, pack.id, finally, district, month)
+      none => every id in finally { not spans(state, id, district, month) }
+    }
+  } by {
+    newest_agrees(state, listed, finally, inputs.needs[at], wanted[at])
+  }
+}
+
+proof fn unread_packs_are_discarded(
+  state: State,
+  wanted: [DistrictMonth],
+  held: [Text],
+  inputs: Inputs,
+  made: Plan,
+  reply: PlanView,
+) {
+  require is_planned(state, wanted, held, inputs, made, reply)
+  claim withdrawn_packs_go(reply, state, held)
+  claim just_the_unread_go(reply, state, held)
+
+  prove every id: Text {
+    reply.reads(id) == any each in made.outcomes { each.pack()?.id == id }
+  }
+
+  prove every each in made.outcomes {
+    if each.pack() is some(pack) { catalog.is_stored(state, pack) }
+  }
+}
+
+proof fn read_packs_wait(
+  state: State,
+  wanted: [DistrictMonth],
+  held: [Text],
+  inputs: Inputs,
+  made: Plan,
+  reply: PlanView,
+) {
+  require is_planned(state, wanted, held, inputs, made, reply)
+  claim discards_wait_while_read(reply, state, wanted, held)
+
+  spec usable = inputs.held.usable
+  prove every at, (district, month) in wanted {
+    every pack in usable {
+      pack.is_newest(inputs.needs[at], usable) == is_newest(state, pack.id, held, district, month)
+    }
+  } by {
+    newest_agrees(state, usable, held, inputs.needs[at], wanted[at])
+  }
+
+  prove every pack in made.discard_now {
+    usable.has(pack) and not planner.is_read(pack.id, inputs.needs, usable)
+  }
+
+  prove every pack in made.discard_now {
+    every at, (district, month) in wanted { not is_newest(state, pack.id, held, district, month) }
+  } by {
+    prove not pack.is_newest(inputs.needs[at], usable)
+  }
+}
+
+proof fn newest_times_are_kept(
+  state: State,
+  wanted: [DistrictMonth],
+  held: [Text],
+  inputs: Inputs,
+  made: Plan,
+  reply: PlanView,
+) {
+  require is_planned(state, wanted, held, inputs, made, reply)
+  claim lost_signal_loses_nothing(reply, state, wanted, held)
+
+  prove every at, asked in wanted { keeps_times(reply, state, held, asked.0, asked.1) } by {
+    spec usable = inputs.held.usable
+    catalog.each_agrees(state, usable, inputs.needs[at], asked)
+    prove planner.keeps_newest(inputs.needs[at], usable, made.discard_now)
+    kept_packs_carry_over(
+      reply,
+      state,
+      held,
+      inputs.held,
+      made.discard_now,
+      inputs.needs[at],
+      asked,
+    )
+  }
+}
+
+proof fn kept_packs_carry_over(
+  reply: PlanView,
+  state: State,
+  ids: [Text],
+  held: Held,
+  discarded: [Pack],
+  need: Need,
+  asked: DistrictMonth,
+) {
+  require catalog.is_held(state, held, ids), catalog.all_agree(state, held.usable, need, asked)
+  require planner.keeps_newest(need, held.usable, discarded)
+  require every id in reply.discard_now { held.withdrawn.has(id) or has_id(discarded, id) }
+  claim keeps_times(reply, state, ids, asked.0, asked.1)
+}
