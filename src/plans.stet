@@ -44,6 +44,12 @@ data PlanView is Json {
 }
 
 fn plan(_: Anyone, request: Request, trip: Trip) -> PlanView {
+  // The reply is the plan for just what the phone sent.
+  claim before plan_for(_, wanted, held) { lists_once(wanted, trip.needs) and held == trip.held }
+  claim if succeeds {
+    any plan_for(_, _, _) returned reply { reply == result }
+  }
+
   if trip.needs.sum(stay => stay.months.size) > max_needs {
     too_many = error.bad_request("can have at most 10,000 months in all", code: "too_many_needs")
     fail error.with_field(too_many, "needs")
@@ -117,17 +123,40 @@ fn view(state: State, wanted: [DistrictMonth], held: Held, made: Plan) -> PlanVi
   }
 }
 
+// Whether `wanted` has each of the stays' districts and months once, and nothing else.
+spec fn lists_once(wanted: [DistrictMonth], stays: [Stay]) -> Bool {
+  wanted.all_distinct(each => each)
+    and every each: DistrictMonth { wanted.has(each) == is_asked_for(each, stays) }
+}
+
+spec fn is_asked_for(asked: DistrictMonth, stays: [Stay]) -> Bool {
+  any stay in stays { stay.district == asked.0 and stay.months.has(asked.1) }
+}
+
 // Each district and month once, in the order that they were first asked for. A district that isn't
 // known fails the whole request, since there's no telling which held packs it needs.
 fn district_months(state: State, stays: [Stay]) -> List<DistrictMonth> {
+  claim fails == any stay in stays { state.regions.row(stay.district)?.level != :district }
+  claim if succeeds { lists_once(result, stays) }
+
   var wanted = Set<DistrictMonth>()
   for at, stay in stays {
+    invariant every each: DistrictMonth { wanted.has(each) == is_asked_for(each, stays[..at]) }
+
     if state.regions.get(stay.district)?.level != :district {
       unknown = error.new(422, "isn't a known district", code: "unknown_district")
       fail error.with_field(unknown, "needs[{at}].district")
     }
 
-    for month in stay.months { wanted.add((stay.district, month)) }
+    for done, month in stay.months {
+      invariant every each: DistrictMonth {
+        wanted.has(each)
+          == (is_asked_for(each, stays[..at])
+            or (each.0 == stay.district and stay.months[..done].has(each.1)))
+      }
+
+      wanted.add((stay.district, month))
+    }
   }
 
   wanted.keys()
