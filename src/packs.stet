@@ -10,6 +10,7 @@ import server/verbs { Verbs }
 import ./coverage { PackSize, Revision, max_pack_bytes }
 import ./paging { Page, WantedPage }
 import ./state { database, State, StoredPack }
+import ./terms { date_of }
 
 pub fn add_routes(edit router: http.Router<Text>) {
   router.read("GET /regions/:id/packs", list)
@@ -164,8 +165,18 @@ fn upload(
   month: YearMonth,
   options: UploadOptions,
 ) {
-  // A correction that's marked while the bytes are on their way can't be in them.
-  began = database.state().revision
+  // A correction that's marked while the bytes are on their way can't be in them. So `began` is
+  // read once, before they are.
+  claim before attachments.receive { current_revision called }
+  claim current_revision.calls.size <= 1
+  claim before publish(_, _, arrived) {
+    arrived.region == id
+      and arrived.month == month
+      and arrived.is_vouched_for == options.up_to_date
+      and any current_revision() returned revision { arrived.began == revision }
+  }
+
+  began = current_revision()
   attachments.receive(
     request,
     rules.caller(editor),
@@ -184,15 +195,102 @@ fn upload(
   )
 }
 
-// Sending the same bytes again, as a retry or a nightly job does, doesn't make them any newer.
+fn current_revision() -> Revision { database.state().revision }
+
+// Whether the stored pack has this upload's region, month and bytes, even if it's withdrawn.
+spec fn Upload.repeats(self, state: State, id: Text) -> Bool {
+  pack = state.packs.row(id) else return false
+  pack.region == @region and pack.month == @month and pack.sha256 == @file.sha256
+}
+
+// New bytes, and those that an editor vouches for, date from when their upload began. Sending the
+// same bytes again, as a retry or a nightly job does, leaves them with their last upload's date.
+spec fn Upload.dates_from(self, state: State, revision: Int) -> Bool {
+  if @is_vouched_for or every id: Text { not @repeats(state, id) } { return revision == @began }
+  any id: Text {
+    @repeats(state, id) and state.packs.row(id)?.as_of == revision and every other: Text {
+      if @repeats(state, other) { other <= id }
+    }
+  }
+}
+
 fn Upload.as_of(self, state: State) -> Revision {
+  claim @dates_from(state, result)
+
   if @is_vouched_for { return @began }
+  last = @last_copy(state) else return @began
+  state.packs.get(last)?.as_of else panic("a copy is a stored pack")
+}
+
+fn Upload.last_copy(self, state: State) -> Text? {
+  claim if result is some(id) { @repeats(state, id) }
+  claim every other: Text {
+    if @repeats(state, other) { result is some(id) and other <= id }
+  }
+
   same_bytes = state.packs.all_with_key(it => it.contents, (@region, @month, @file.sha256))
-  same_bytes.reversed().limit(1).values().first()?.as_of else @began
+  same_bytes.reversed().limit(1).keys().first()
 }
 
 // Puts an upload on offer, in place of any other for its region and month.
 fn publish(edit state: State, edit tx: Tx, arrived: Upload) -> Response {
+  // It's refused only if its size is wrong, or it's older than the pack on offer.
+  claim if fails {
+    arrived.file.blob.size == 0 or arrived.file.blob.size > max_pack_bytes or any id: Text {
+      (old state).is_offer_for(id, arrived.region, arrived.month)
+        and (old state).packs.row(id) is some(offered)
+        and any revision: Int {
+          arrived.dates_from(old state, revision) and offered.as_of > revision
+        }
+    }
+  }
+
+  // Otherwise its bytes are now on offer, and are no older than its date.
+  claim if succeeds {
+    any id: Text {
+      state.is_offer_for(id, arrived.region, arrived.month)
+        and arrived.repeats(state, id)
+        and state.packs.row(id) is some(pack)
+        and any revision: Int {
+          arrived.dates_from(old state, revision) and pack.as_of >= revision
+        }
+    }
+  }
+
+  // Any new pack is this upload, and is dated by the rule. The only pack that changes is the one
+  // that it replaces.
+  claim every id: Text {
+    match ((old state).packs.row(id), state.packs.row(id)) {
+      (none, none) => true
+      (none, some(pack)) => arrived.repeats(state, id) and arrived.dates_from(old state, pack.as_of)
+      (some(was), now) => now == was
+        or ((old state).is_offer_for(id, arrived.region, arrived.month)
+          and now == StoredPack { ..was, status: :replaced })
+    }
+  }
+
+  // The pack on offer never gives way to an older one.
+  claim every id: Text {
+    if succeeds and (old state).is_offer_for(id, arrived.region, arrived.month) {
+      every next: Text {
+        if state.is_offer_for(next, arrived.region, arrived.month) {
+          (old state).packs.row(id) is some(was)
+            and state.packs.row(next) is some(now)
+            and now.as_of >= was.as_of
+        }
+      }
+    }
+  }
+
+  // No upload, vouched for or not, makes other bytes, or another region or month, any newer.
+  claim every id: Text {
+    if (old state).packs.row(id) is some(pack)
+        and pack.status is not :withdrawn
+        and not arrived.repeats(old state, id) {
+      date_of(state, id) == date_of(old state, id)
+    }
+  }
+
   // An empty file would win every plan that it could be in.
   bytes = PackSize.of(arrived.file.blob.size)
     else fail error.bad_request("a pack can't be empty", code: "empty_pack")
