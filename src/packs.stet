@@ -10,7 +10,7 @@ import server/verbs { Verbs }
 import ./coverage { PackSize, Revision, max_pack_bytes }
 import ./paging { Page, WantedPage }
 import ./state { database, State, StoredPack }
-import ./terms { date_of }
+import ./terms { date_of, is_withdrawn }
 
 pub fn add_routes(edit router: http.Router<Text>) {
   router.read("GET /regions/:id/packs", list)
@@ -99,12 +99,30 @@ fn gone() -> error.Error { error.new(410, "it's no longer on offer", code: "gone
 // Takes back a pack that's wrong, as when it was uploaded for another region.
 fn withdraw(editor: SignedIn<Text>, request: Request, id: Str) -> Response {
   database.write(request, editor, (state, _) => {
-    pack = error.found(state.packs.get(id))
-
-    // Any copy that came after its withdrawal is a new pack, so a repeat has to change nothing.
-    if pack.status is not :withdrawn { withdraw_copies(edit state, pack) }
+    withdraw_pack(edit state, id)
     http.empty(204)
   })
+}
+
+fn withdraw_pack(edit state: State, id: Str) {
+  claim fails == ((old state).packs.row(id) is none)
+
+  // Neither it nor any copy is left, and no other pack changes.
+  claim if (old state).packs.row(id) is some(pack) and pack.status is not :withdrawn {
+    every other: Text {
+      if (old state).is_good_copy(other, pack) {
+        is_withdrawn(state, other)
+      } else {
+        state.packs.row(other) == (old state).packs.row(other)
+      }
+    }
+  }
+
+  // Any copy that came after its withdrawal is a new pack, so a repeat has to change nothing.
+  claim if is_withdrawn(old state, id) { identical(state, old state) }
+
+  pack = error.found(state.packs.get(id))
+  if pack.status is not :withdrawn { withdraw_copies(edit state, pack) }
 }
 
 // Withdraws every pack with this one's region, month and bytes.

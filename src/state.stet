@@ -182,14 +182,16 @@ pub State is saved_state.Stored {
         and before.revision < region.added <= revision
     })
 
-    tx.guard_rule(
+    kept_in_place = tx.keeps_rule(
       "a region begins a new revision, one level below its parent, and never moves",
       in_place,
     )
+    proved require kept_in_place
 
     none_orphaned =
       regions.all_changes(before.regions, (id, _, _) => regions.has(id) or not after.refers_to(id))
-    tx.guard_rule("a region that's in use is never removed", none_orphaned)
+    kept_none_orphaned = tx.keeps_rule("a region that's in use is never removed", none_orphaned)
+    proved require kept_none_orphaned
 
     has_region = packs.all_new_values(before.packs, pack => pack.region, id => regions.has(id))
     tx.guard_rule("a pack is for a region that exists", has_region)
@@ -204,10 +206,13 @@ pub State is saved_state.Stored {
         and StoredPack { ..pack, status: :replaced } == StoredPack { ..was, status: :replaced }
     })
 
-    tx.guard_rule("a pack is never forgotten, and only its status changes", packs_fixed)
+    kept_packs_fixed =
+      tx.keeps_rule("a pack is never forgotten, and only its status changes", packs_fixed)
+    proved require kept_packs_fixed
 
     stays_withdrawn = packs.all_old_rows(before.packs, pack => pack.status is not :withdrawn)
-    tx.guard_rule("a withdrawn pack stays withdrawn", stays_withdrawn)
+    kept_stays_withdrawn = tx.keeps_rule("a withdrawn pack stays withdrawn", stays_withdrawn)
+    proved require kept_stays_withdrawn
 
     // Only the latest withdrawn copy has to take the rest with it. So one that an earlier
     // withdrawal missed may go without the new packs that came afterward.
