@@ -16,6 +16,9 @@ import ./regions
 import ./state { database }
 
 fn add_routes(edit router: http.Router<Text>) {
+  // A route that can change anything needs an editor's token.
+  claim before http.Router.adds(_, route, _) { not route.writes or route.entry is :credential }
+
   regions.add_routes(edit router)
   packs.add_routes(edit router)
   corrections.add_routes(edit router)

@@ -84,15 +84,24 @@ fn show(_: Anyone, request: Request, id: Str) -> PackView {
 }
 
 fn download(_: Anyone, edit out: Stream, request: Request, id: Str) {
-  pack = error.found(database.state().packs.get(id))
+  // The file that's sent has the size and hash that are stored under this id.
+  claim before attachments.send(_, _, file, _, _, _) {
+    any stored_pack(asked) returned some(pack) {
+      asked == id and file.sha256 == pack.sha256 and file.blob.size == pack.bytes
+    }
+  }
+
+  pack = error.found(stored_pack(id))
   :offered(file) = pack.status else fail gone()
   name = "{pack.region}-{pack.month}.pack"
   folder = database.upload_folder()
   attachments.send(request, folder, file, "application/octet-stream", name, edit out) catch e {
     // The pack may have been replaced, and its file freed, since it was looked up.
-    fail if database.state().packs.get(id)?.status is some(:offered(_)) { e } else { gone() }
+    fail if stored_pack(id)?.status is some(:offered(_)) { e } else { gone() }
   }
 }
+
+fn stored_pack(id: Str) -> StoredPack? { database.state().packs.get(id) }
 
 fn gone() -> error.Error { error.new(410, "it's no longer on offer", code: "gone") }
 

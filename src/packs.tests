@@ -83,6 +83,21 @@ test "a region that has packs can't be removed" {
   })
 }
 
+test "an upload is refused if its region is removed while it's on its way" {
+  with_server(() => {
+    add_java()
+    (slow, removal) = tasks.all(
+      () => editor().with_slow_body(10s).put("/regions/malang/packs/2027-03", "times", :text),
+      () => {
+        wait(5s)
+        editor().delete("/regions/malang")
+      },
+    )
+
+    expect removal.status() == 204 and slow.status() == 404
+  })
+}
+
 test "of several uploads at once, one ends up on offer" {
   with_server(() => {
     add_java()
