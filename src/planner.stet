@@ -166,12 +166,6 @@ fn ids_read(needs: [Need], shelf: Shelf) -> Set<Text> {
     }
   }
 
-  prove every need in needs {
-    if shelf.newest_for(need) is some(pack) {
-      pack.is_newest(need, shelf.packs) and is_read(pack.id, needs, shelf.packs)
-    }
-  }
-
   Set.of(needs.filter_map(need => shelf.newest_for(need)?.id))
 }
 

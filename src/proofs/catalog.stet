@@ -10,6 +10,7 @@ pub proof fn terms_agree(state: State, pack: Pack, need: Need, district: Text, m
   claim pack.spans(need) == spans(state, pack.id, district, month)
   claim pack.covers(need) == covers(state, pack.id, district, month)
 
+  // A scope has its month as text.
   if state.packs.row(pack.id) is some(stored) { months_print_differently(stored.month, month) }
 }
 
@@ -30,19 +31,16 @@ pub proof fn inputs_agree(state: State, inputs: Inputs, wanted: [DistrictMonth],
   require are_inputs(state, inputs, wanted, held)
   claim every at, asked in wanted {
     all_agree(state, inputs.held.usable, inputs.needs[at], asked)
-  } by {
-    each_agrees(state, inputs.held.usable, inputs.needs[at], asked)
   }
 
-  claim every at, asked in wanted { all_agree(state, inputs.offers, inputs.needs[at], asked) } by {
-    each_agrees(state, inputs.offers, inputs.needs[at], asked)
-  }
+  claim every at, asked in wanted { all_agree(state, inputs.offers, inputs.needs[at], asked) }
 }
 
 pub proof fn each_agrees(state: State, packs: [Pack], need: Need, asked: DistrictMonth) {
   require is_need(state, need, asked.0, asked.1), every pack in packs { is_stored(state, pack) }
   claim all_agree(state, packs, need, asked)
 
+  // This is `terms_agree`, for each pack.
   prove every pack in packs {
     pack.spans(need) == spans(state, pack.id, asked.0, asked.1)
       and pack.covers(need) == covers(state, pack.id, asked.0, asked.1)

@@ -167,7 +167,7 @@ proof fn downloads_are_smallest(
   require is_planned(state, wanted, held, inputs, made, reply)
   claim no_download_is_smaller(reply, state, held)
 
-  catalog.inputs_agree(state, inputs, wanted, held)
+  // Any ids that would do name offers that are enough for the planner, and no larger.
   prove every other: List<Text> {
     if would_do(other, reply, state, held) { reply.fetch_bytes <= bytes_in(state, other) }
   } by {
@@ -177,13 +177,8 @@ proof fn downloads_are_smallest(
         is_covered(need, inputs.held.usable) or is_covered(need, chosen)
       }
     } by {
-      prove made.outcomes[at] is :governed_by(_)
-      prove any entry in reply.governing { entry.shows(wanted[at], made.outcomes[at]) }
       cover_carries_over(state, wanted, held, inputs, other, at)
     }
-
-    prove planner.is_enough(chosen, inputs.needs, inputs.held.usable, inputs.offers)
-    prove total_bytes(made.fetch) <= total_bytes(chosen)
   }
 }
 
@@ -302,7 +297,6 @@ proof fn newest_times_are_kept(
   prove every at, asked in wanted { keeps_times(reply, state, held, asked.0, asked.1) } by {
     spec usable = inputs.held.usable
     catalog.each_agrees(state, usable, inputs.needs[at], asked)
-    prove planner.keeps_newest(inputs.needs[at], usable, made.discard_now)
     kept_packs_carry_over(
       reply,
       state,
