@@ -48,7 +48,7 @@ That plan fetches the province's 15 bytes, and not the districts' 24. After a co
 
 A list has `items` and `next`, and takes `?limit=` and `?from=NEXT`. An error has `error`, `message` and sometimes `field`.
 
-**Editors: add the districts, then mark corrections, then upload.** A pack doesn't cover a district that was added or corrected after its upload began. Uploading the same bytes again doesn't make them newer, unless you vouch for them with `?up_to_date=true`. Packs with the same region, month and bytes are *copies*, and vouching counts for every copy that isn't withdrawn, so phones that hold one have nothing to fetch.
+**Editors: add the districts, then mark corrections, then upload.** A pack doesn't cover a district that was added or corrected after its upload began. Uploading bytes that were already accepted doesn't make them newer, unless you vouch for them with `?up_to_date=true`. Packs with the same region, month and bytes are *copies*, and vouching counts for every copy that isn't withdrawn, so phones that hold one have nothing to fetch.
 
 ### A plan
 

@@ -159,6 +159,28 @@ test "a slow upload of a copy doesn't undo the vouching that overtook it" {
   })
 }
 
+// NOTES.md has this as an open question.
+test "an upload is weighed against the offer's own date, and not its copies'" {
+  with_server(() => {
+    add_java()
+    _ = add_pack("jabar", "oldest times")
+    path = "/regions/jabar/packs/2027-03?up_to_date=true"
+    (slow, _) = tasks.all(
+      () => editor().with_slow_body(10s).put(path, times, :text),
+      () => {
+        wait(5s)
+        _ = correct("bogor")
+        _ = vouch()
+        withdraw(add_pack("jabar", "wrong"))
+      },
+    )
+
+    expect plan_holding([]) == fetches_for_both(slow.text_at("id"))
+    expect put_pack("jabar", "2027-03", "oldest times").status() == 201
+    expect ask(["bogor"]).text_at("gaps.0.reason") == "outdated"
+  })
+}
+
 fn withdraw(id: Str) { expect editor().delete("/packs/{id}").status() == 204 }
 
 fn status_of(id: Str) -> Text { anonymous().get("/packs/{id}").text_at("status") }

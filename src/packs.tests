@@ -169,6 +169,25 @@ test "an older pack never takes the place of a corrected one" {
   })
 }
 
+// NOTES.md has this as an open question.
+test "a refused upload leaves no date behind, so its bytes are new when they're sent again" {
+  with_server(() => {
+    add_java()
+    (slow, _) = tasks.all(
+      () => editor().with_slow_body(10s).put("/regions/bogor/packs/2027-03", "old times", :text),
+      () => {
+        wait(5s)
+        _ = correct("bogor")
+        add_pack("bogor", "new times")
+      },
+    )
+
+    expect slow.text_at("error") == "newer_on_offer"
+    again = add_pack("bogor", "old times")
+    expect ask(["bogor"]).text_at("governing.0.pack") == again
+  })
+}
+
 test "a download that races with a replacement gets the whole pack, or is told that it's gone" {
   with_server(() => {
     add_java()
