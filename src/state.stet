@@ -103,12 +103,31 @@ pub const database = saved_state.Database<State>.new()
 
 // Whether a region of this level may have this parent.
 pub fn State.has_place_for(self, level: Level, parent: Str?) -> Bool {
+  claim result == match level {
+    :island => parent is none
+    :province => parent is some(id) and @regions.row(id)?.level == :island
+    :district => parent is some(id) and @regions.row(id)?.level == :province
+  }
+
   above = level.above() else return parent is none
   parent is some(id) and @regions.get(id)?.level == above
 }
 
 // Whether any row depends on this region.
 pub fn State.refers_to(self, region: Str) -> Bool {
+  // The route that removes a region and the rule that judges it both rely on this.
+  claim every id: Text {
+    if @regions.row(id) is some(child) and child.parent == region { result }
+  }
+
+  claim every id: Text {
+    if @packs.row(id)?.region == region { result }
+  }
+
+  claim every at: Int {
+    if @corrections.row((region, at)) is not none { result }
+  }
+
   @regions.count_by(it => it.parent, region) > 0
     or @packs.count_by(it => it.region, region) > 0
     or @corrections.count_under(region) > 0
