@@ -65,17 +65,25 @@ A list has `items` and `next`, and takes `?limit=` and `?from=NEXT`. An error ha
 
 ## What's proved, and what isn't
 
-**Proved** of the planner (src/planner.stet), for any needs, held packs and packs on offer that it's given:
-- Every need is governed by a held or fetched pack that covers it, or is a gap. It's a gap only if nothing held or on offer covers it.
-- No other choice of downloads covers the same needs in fewer bytes.
-- Nothing is fetched if the phone holds a pack that's as up to date, for the same region and month.
-- A governing pack is never older than its need's last change.
-- No governing pack is discarded. Every need keeps a pack as new as any that it had, both after `discard_now` alone and after the whole plan.
+**Proved of every plan,** from the stored rows and the phone's request to the lists in the reply. src/promises.stet states these, in the words of src/terms.stet.
+- Each district and month that's asked for is answered once. It's governed by a held or fetched pack that covers it, or is a gap. It's a gap only if nothing held or on offer covers it, and is `outdated` just if one of those is for its place and month.
+- A pack covers a district only if it's for that month, and for the district, its province or its island. It, or a copy that isn't withdrawn, has to be dated no earlier than the district and its corrections for that month.
+- The pack that governs, or is a gap's fallback, is the newest that the phone will have.
+- The downloads are on offer, with their stored size and hash. No other choice covers the same needs in fewer bytes, and none is a copy of a held pack that isn't withdrawn.
+- A held pack that the service knows is discarded just if it won't govern or be a fallback. It waits for the downloads just if it's read until then, so a phone that loses signal still has its newest times for every need.
+- A withdrawn pack never governs, is never a fallback, and is in `discard_now` if it's held.
+- The search for the smallest download ends.
 
-It's also proved that a need's last change is its district's latest stored correction for that month, or else when the district was added, and that no route edits, removes or backdates a correction.
+**Proved of an upload:** new bytes, and those that are vouched for, are dated from before the body is read. Repeated bytes keep the date of their last accepted upload. An upload never makes other bytes, regions or months newer, and never replaces an offer whose own date is later. Once it has arrived, the step that publishes it refuses only a wrong size or such an offer.
 
-**Proved** of copies: a pack counts as exactly as up to date as the newest of itself and its copies that aren't withdrawn. The step that withdraws a pack's copies withdraws all of them, and changes no other pack.
+**Proved of a withdrawal:** its step withdraws the pack and all of its copies, and changes no other pack. Repeating it changes nothing.
 
-**Checked on every change:** a pack is never dated ahead of the corrections so far, only its status ever changes, a withdrawal is final and leaves no copy from before it, and the region tree stays whole.
+**Proved of a download:** the file that it sends is recorded with the size and hash of the pack that was asked for.
 
-**Only tested:** which regions and month a pack spans, dating an upload, finding the held and offered packs for the planner, keeping withdrawn packs from it, which of several held copies is used, that repeating a withdrawal changes nothing, withdrawing at startup the copies that an older version missed, writing its plan as JSON, a gap's reason, that unneeded packs do get discarded, that the search ends, sign-in, and that uploads survive crashes and come back byte for byte. The tests compare the whole server with a slow model, and run the built program on 514 districts over 19 months, where the largest plan takes about 0.2 s.
+**Proved of every route:** one that writes needs a token. A correction is never edited, removed or backdated. A pack is never forgotten, only its status changes, and a withdrawal is final. A region is added one level below its parent, never moves, and isn't removed while it's in use.
+
+**Where the proofs stop.** They're about calls that return, so they don't rule out a 500 or say how long a plan takes. They take the store's and the server library's word for what those do, including that ids sort in the order of upload. Packs with the same SHA-256 count as the same bytes. A pack's date is when it was uploaded or vouched for, since the service can't tell what's inside it.
+
+**Checked on every change, and not proved:** a new pack is for a region that exists, and is never dated ahead of the corrections so far, which is what keeps vouching from counting for a later one. No change withdraws a pack and leaves a copy from before it.
+
+**Only tested:** reading and writing JSON, the limits on a request, that a valid request gets its answer, that the routes which correct and withdraw act on what was sent, that a plan lists no discard twice, that a tie in bytes goes to the wider pack, withdrawing at startup the copies that an older version missed, checking a token, the 410 for a file that has just been freed, and that uploads survive crashes and come back byte for byte. The tests compare whole plans with a slow model of two islands, and run the built program on 514 districts over 19 months, where the largest plan takes about 0.1 s.
