@@ -40,11 +40,11 @@ pub proof fn each_agrees(state: State, packs: [Pack], need: Need, asked: Distric
   require is_need(state, need, asked.0, asked.1), every pack in packs { is_stored(state, pack) }
   claim all_agree(state, packs, need, asked)
 
-  // This is `terms_agree`, for each pack.
   prove every pack in packs {
     pack.spans(need) == spans(state, pack.id, asked.0, asked.1)
       and pack.covers(need) == covers(state, pack.id, asked.0, asked.1)
   } by {
+    // The lemma above says this of one pack.
     terms_agree(state, pack, need, asked.0, asked.1)
   }
 }
