@@ -159,25 +159,41 @@ test "a slow upload of a copy doesn't undo the vouching that overtook it" {
   })
 }
 
-// NOTES.md has this as an open question.
-test "an upload is weighed against the offer's own date, and not its copies'" {
+// Puts a copy on offer whose own date is from before a correction, though one that overtook it was
+// vouched for since. Returns its id.
+fn offer_overtaken_copy() -> Text {
+  path = "/regions/jabar/packs/2027-03?up_to_date=true"
+  (slow, _) = tasks.all(
+    () => editor().with_slow_body(10s).put(path, times, :text),
+    () => {
+      wait(5s)
+      _ = correct("bogor")
+      _ = vouch()
+      withdraw(add_pack("jabar", "wrong"))
+    },
+  )
+
+  slow.text_at("id")
+}
+
+test "older bytes don't replace an offer that's up to date through a copy" {
   with_server(() => {
     add_java()
     _ = add_pack("jabar", "oldest times")
-    path = "/regions/jabar/packs/2027-03?up_to_date=true"
-    (slow, _) = tasks.all(
-      () => editor().with_slow_body(10s).put(path, times, :text),
-      () => {
-        wait(5s)
-        _ = correct("bogor")
-        _ = vouch()
-        withdraw(add_pack("jabar", "wrong"))
-      },
-    )
+    offered = offer_overtaken_copy()
+    expect put_pack("jabar", "2027-03", "oldest times").status() == 409
+    expect plan_holding([]) == fetches_for_both(offered)
+  })
+}
 
-    expect plan_holding([]) == fetches_for_both(slow.text_at("id"))
-    expect put_pack("jabar", "2027-03", "oldest times").status() == 201
-    expect ask(["bogor"]).text_at("gaps.0.reason") == "outdated"
+test "bytes that are up to date through a copy aren't refused as older" {
+  with_server(() => {
+    add_java()
+    _ = offer_overtaken_copy()
+    _ = add_pack("jabar", "other times")
+    again = put_pack("jabar", "2027-03", times)
+    expect again.status() == 201
+    expect plan_holding([]) == fetches_for_both(again.text_at("id"))
   })
 }
 
