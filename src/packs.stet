@@ -241,6 +241,15 @@ spec fn Upload.dates_from(self, state: State, revision: Int) -> Bool {
   }
 }
 
+// Whether the upload, and each copy of it that isn't withdrawn, dates from before this revision.
+spec fn Upload.predates(self, state: State, revision: Int) -> Bool {
+  (any own: Int { @dates_from(state, own) and own < revision }) and every id: Text {
+    if @repeats(state, id) and not is_withdrawn(state, id) {
+      state.packs.row(id) is some(pack) and pack.as_of < revision
+    }
+  }
+}
+
 fn Upload.as_of(self, state: State) -> Revision {
   claim @dates_from(state, result)
 
@@ -265,10 +274,7 @@ fn publish(edit state: State, edit tx: Tx, arrived: Upload) -> Response {
   claim if fails {
     arrived.file.blob.size == 0 or arrived.file.blob.size > max_pack_bytes or any id: Text {
       (old state).is_offer_for(id, arrived.region, arrived.month)
-        and (old state).packs.row(id) is some(offered)
-        and any revision: Int {
-          arrived.dates_from(old state, revision) and offered.as_of > revision
-        }
+        and arrived.predates(old state, date_of(old state, id))
     }
   }
 
@@ -296,14 +302,12 @@ fn publish(edit state: State, edit tx: Tx, arrived: Upload) -> Response {
     }
   }
 
-  // The pack on offer never gives way to an older one.
+  // The pack on offer never gives way to one that a plan would find older.
   claim every id: Text {
     if succeeds and (old state).is_offer_for(id, arrived.region, arrived.month) {
       every next: Text {
         if state.is_offer_for(next, arrived.region, arrived.month) {
-          (old state).packs.row(id) is some(was)
-            and state.packs.row(next) is some(now)
-            and now.as_of >= was.as_of
+          date_of(state, next) >= date_of(old state, id)
         }
       }
     }
