@@ -5,9 +5,6 @@
   is overtaken by a correction and a corrected pack, and gets 409. If those bytes are sent again,
   that's their first upload, so they count as corrected and replace the corrected pack. An upload
   that was cut off is the same. Stopping that for a 409 means saving the hash of what was refused.
-- **Should the 409 go by an offer's copies, as a plan does?** Today it goes by the offer's own date.
-  They differ only if a slow upload of a copy was overtaken by vouching. Older bytes can then
-  replace that offer, and the corrected district is a gap until the editor vouches again.
 - **In older data, did a copy come before or after the withdrawal?** Older versions withdrew one id
   at a time, and saved no time for it. At startup, we withdraw each copy that was uploaded before a
   withdrawn one. A copy that was uploaded after it may be a new pack, so it's left as it is. If an
@@ -58,8 +55,8 @@
   ones. So is an upload that was still on its way.
 - Uploading the bytes that are already on offer gets 200 and the same pack. A new pack gets 201.
 - An upload that predates a correction or a region that the pack on offer doesn't predate gets 409
-  `newer_on_offer`, going by that pack's own upload. To go back to older bytes, withdraw the newer
-  pack first.
+  `newer_on_offer`. Each is as up to date as its newest copy, as in a plan. To go back to older
+  bytes, withdraw the newer pack first.
 - A pack on offer whose file can't be read gets 503, and not 410.
 - A correction can't be taken back. If it was a mistake, upload the packs again with `up_to_date`.
 - A plan that names an unknown district is refused with 422, since there's no telling which held

@@ -74,7 +74,7 @@ A list has `items` and `next`, and takes `?limit=` and `?from=NEXT`. An error ha
 - A withdrawn pack never governs, is never a fallback, and is in `discard_now` if it's held.
 - The search for the smallest download ends.
 
-**Proved of an upload:** new bytes, and those that are vouched for, are dated from before the body is read. Repeated bytes keep the date of their last accepted upload. An upload never makes other bytes, regions or months newer, and never replaces an offer whose own date is later. Once it has arrived, the step that publishes it refuses only a wrong size or such an offer.
+**Proved of an upload:** new bytes, and those that are vouched for, are dated from before the body is read. Repeated bytes keep the date of their last accepted upload. An upload never makes other bytes, regions or months newer, and never leaves a pack on offer that a plan finds older than the one before. Once it has arrived, the step that publishes it refuses only a wrong size, or bytes that are older than the offer.
 
 **Proved of a withdrawal:** its step withdraws the pack and all of its copies, and changes no other pack. Repeating it changes nothing.
 

@@ -77,11 +77,7 @@ pub fn pack_of(state: State, id: Str, stored: StoredPack) -> Pack {
     state.is_good_copy(other, stored) and state.packs.row(other)?.as_of == result.as_of
   }
 
-  var as_of = stored.as_of
-  if state.newest_copy(stored) is some(newest) {
-    as_of = max(as_of, state.packs.get(newest)?.as_of else panic("a copy is a stored pack"))
-  }
-
+  as_of = state.date_with_copies(stored)
   Pack { id, scope: scope_of(state, stored.region, stored.month), as_of, bytes: stored.bytes }
 }
 

@@ -326,13 +326,22 @@ fn publish(edit state: State, edit tx: Tx, arrived: Upload) -> Response {
   bytes = PackSize.of(arrived.file.blob.size)
     else fail error.bad_request("a pack can't be empty", code: "empty_pack")
 
-  as_of = arrived.as_of(state)
-  if state.offered_pack(arrived.region, arrived.month) is some((offered_id, offered)) {
-    if offered.sha256 == arrived.file.sha256 and offered.as_of >= as_of {
+  pack = StoredPack {
+    region: arrived.region,
+    month: arrived.month,
+    bytes,
+    sha256: arrived.file.sha256,
+    as_of: arrived.as_of(state),
+    uploaded_at: tx.now,
+    status: :offered(arrived.file),
+  }
+
+  if state.offered_pack(pack.region, pack.month) is some((offered_id, offered)) {
+    if offered.sha256 == pack.sha256 and offered.as_of >= pack.as_of {
       return http.json_of(200, view(offered_id, offered))
     }
 
-    if offered.as_of > as_of {
+    if state.date_with_copies(offered) > state.date_with_copies(pack) {
       fail error.conflict("a newer pack is on offer", code: "newer_on_offer")
     }
 
@@ -340,16 +349,6 @@ fn publish(edit state: State, edit tx: Tx, arrived: Upload) -> Response {
   }
 
   id = tx.new_id()
-  pack = StoredPack {
-    region: arrived.region,
-    month: arrived.month,
-    bytes,
-    sha256: arrived.file.sha256,
-    as_of,
-    uploaded_at: tx.now,
-    status: :offered(arrived.file),
-  }
-
   state.packs.insert(id, pack)
   http.json_of(201, view(id, pack))
 }

@@ -161,7 +161,7 @@ pub spec fn State.is_good_copy(self, id: Text, pack: StoredPack) -> Bool {
 
 // The id of the most up to date copy that isn't withdrawn, which may be the pack itself. It isn't
 // always the last to be uploaded, since a slow upload can be overtaken.
-pub fn State.newest_copy(self, pack: StoredPack) -> Text? {
+fn State.newest_copy(self, pack: StoredPack) -> Text? {
   claim if result is some(id) { @is_good_copy(id, pack) }
   claim every other: Text {
     if @packs.row(other) is some(row) and @is_good_copy(other, pack) {
@@ -171,6 +171,21 @@ pub fn State.newest_copy(self, pack: StoredPack) -> Text? {
 
   by_date = @packs.all_by(it => it.good_copies).under((pack.region, pack.month, pack.sha256))
   by_date.reversed().limit(1).keys().first()
+}
+
+// How up to date a pack is, for a plan or an upload. The pack needn't be stored yet.
+pub fn State.date_with_copies(self, pack: StoredPack) -> Revision {
+  // It's as up to date as any copy that isn't withdrawn, and nothing else makes it newer.
+  claim result >= pack.as_of and every other: Text {
+    if @is_good_copy(other, pack) { @packs.row(other) is some(row) and result >= row.as_of }
+  }
+
+  claim result == pack.as_of or any other: Text {
+    @is_good_copy(other, pack) and @packs.row(other)?.as_of == result
+  }
+
+  newest = @newest_copy(pack) else return pack.as_of
+  max(pack.as_of, @packs.get(newest)?.as_of else panic("a copy is a stored pack"))
 }
 
 // Whether a copy that was uploaded after this pack has been withdrawn. Ids sort in upload order.
