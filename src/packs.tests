@@ -169,11 +169,10 @@ test "an older pack never takes the place of a corrected one" {
   })
 }
 
-// NOTES.md has this as an open question.
-test "a refused upload leaves no date behind, so its bytes are new when they're sent again" {
+test "a refused upload is still outdated when it's sent again, until an editor vouches for it" {
   with_server(() => {
     add_java()
-    (slow, _) = tasks.all(
+    (slow, fresh) = tasks.all(
       () => editor().with_slow_body(10s).put("/regions/bogor/packs/2027-03", "old times", :text),
       () => {
         wait(5s)
@@ -183,8 +182,17 @@ test "a refused upload leaves no date behind, so its bytes are new when they're 
     )
 
     expect slow.text_at("error") == "newer_on_offer"
-    again = add_pack("bogor", "old times")
-    expect ask(["bogor"]).text_at("governing.0.pack") == again
+    power_loss()
+    start([])
+    expect put_pack("bogor", "2027-03", "old times").status() == 409
+    expect ask(["bogor"]).text_at("governing.0.pack") == fresh
+
+    _ = editor().delete("/packs/{fresh}")
+    expect put_pack("bogor", "2027-03", "old times").status() == 201
+    expect ask(["bogor"]).text_at("gaps.0.reason") == "outdated"
+
+    vouched = put_pack("bogor", "2027-03?up_to_date=true", "old times").text_at("id")
+    expect ask(["bogor"]).text_at("governing.0.pack") == vouched
   })
 }
 
