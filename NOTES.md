@@ -1,10 +1,11 @@
 # Notes
 
 ## Open questions
-- **Should a refused upload date its bytes?** Today it saves nothing. Say a slow upload of new bytes
-  is overtaken by a correction and a corrected pack, and gets 409. If those bytes are sent again,
-  that's their first upload, so they count as corrected and replace the corrected pack. An upload
-  that was cut off is the same. Stopping that for a 409 means saving the hash of what was refused.
+- **Should an editor say when a pack was built?** Today its bytes date from the first upload that
+  brings all of them. Say an upload of old times is cut off, fails with a 5xx or is still on its
+  way, and is sent again after a correction. The service can't tell that from a new pack, so it
+  counts as corrected, and replaces the corrected one. Stopping that means that each upload names
+  the last correction that it has, which changes every editor's script.
 - **In older data, did a copy come before or after the withdrawal?** Older versions withdrew one id
   at a time, and saved no time for it. At startup, we withdraw each copy that was uploaded before a
   withdrawn one. A copy that was uploaded after it may be a new pack, so it's left as it is. If an
@@ -57,6 +58,7 @@
 - An upload that predates a correction or a region that the pack on offer doesn't predate gets 409
   `newer_on_offer`. Each is as up to date as its newest copy, as in a plan. To go back to older
   bytes, withdraw the newer pack first.
+- New bytes that get that 409 keep their date, so sending them again doesn't make them newer.
 - A pack on offer whose file can't be read gets 503, and not 410.
 - A correction can't be taken back. If it was a mistake, upload the packs again with `up_to_date`.
 - A plan that names an unknown district is refused with 422, since there's no telling which held

@@ -48,7 +48,7 @@ That plan fetches the province's 15 bytes, and not the districts' 24. After a co
 
 A list has `items` and `next`, and takes `?limit=` and `?from=NEXT`. An error has `error`, `message` and sometimes `field`.
 
-**Editors: add the districts, then mark corrections, then upload.** A pack doesn't cover a district that was added or corrected after its upload began. Uploading bytes that were already accepted doesn't make them newer, unless you vouch for them with `?up_to_date=true`. Packs with the same region, month and bytes are *copies*, and vouching counts for every copy that isn't withdrawn, so phones that hold one have nothing to fetch.
+**Editors: add the districts, then mark corrections, then upload.** A pack doesn't cover a district that was added or corrected after its upload began. Uploading bytes that were already accepted, or refused as older than the pack on offer, doesn't make them newer, unless you vouch for them with `?up_to_date=true`. Packs with the same region, month and bytes are *copies*, and vouching counts for every copy that isn't withdrawn, so phones that hold one have nothing to fetch.
 
 ### A plan
 
@@ -74,7 +74,7 @@ A list has `items` and `next`, and takes `?limit=` and `?from=NEXT`. An error ha
 - A withdrawn pack never governs, is never a fallback, and is in `discard_now` if it's held.
 - The search for the smallest download ends.
 
-**Proved of an upload:** new bytes, and those that are vouched for, are dated from before the body is read. Repeated bytes keep the date of their last accepted upload. An upload never makes other bytes, regions or months newer, and never leaves a pack on offer that a plan finds older than the one before. Once it has arrived, the step that publishes it refuses only a wrong size, or bytes that are older than the offer.
+**Proved of an upload:** new bytes, and those that are vouched for, are dated from before the body is read. Repeated bytes keep the date of their last stored upload. The step that stores a refused upload's date changes no pack, and puts nothing on offer. An upload never makes other bytes, regions or months newer, and never leaves a pack on offer that a plan finds older than the one before. Once it has arrived, the step that publishes it refuses only a wrong size, or bytes that are older than the offer.
 
 **Proved of a withdrawal:** its step withdraws the pack and all of its copies, and changes no other pack. Repeating it changes nothing.
 
@@ -86,4 +86,4 @@ A list has `items` and `next`, and takes `?limit=` and `?from=NEXT`. An error ha
 
 **Checked on every change, and not proved:** a new pack is for a region that exists, and is never dated ahead of the corrections so far, which is what keeps vouching from counting for a later one. No change withdraws a pack and leaves a copy from before it.
 
-**Only tested:** reading and writing JSON, the limits on a request, that a valid request gets its answer, that the routes which correct and withdraw act on what was sent, that a plan lists no discard twice, that a tie in bytes goes to the wider pack, withdrawing at startup the copies that an older version missed, checking a token, the 410 for a file that has just been freed, and that uploads survive crashes and come back byte for byte. The tests compare whole plans with a slow model of two islands, and run the built program on 514 districts over 19 months, where the largest plan takes about 0.1 s.
+**Only tested:** reading and writing JSON, the limits on a request, that a valid request gets its answer, that the routes which correct and withdraw act on what was sent, that a 409 is sent only once its upload's date is stored, that a plan lists no discard twice, that a tie in bytes goes to the wider pack, withdrawing at startup the copies that an older version missed, checking a token, the 410 for a file that has just been freed, and that uploads survive crashes and come back byte for byte. The tests compare whole plans with a slow model of two islands, and run the built program on 514 districts over 19 months, where the largest plan takes about 0.1 s.

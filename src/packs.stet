@@ -1,6 +1,7 @@
 // The routes for packs. The service never looks inside one.
 import error
 import json { Json }
+import tasks
 import time { YearMonth }
 import server/attachments { File }
 import server/http { Anyone, Request, Response, SignedIn, Stream }
@@ -203,6 +204,12 @@ fn upload(
       and any current_revision() returned revision { arrived.began == revision }
   }
 
+  claim before keep_date(_, _, region, its_month, _, as_of) {
+    region == id
+      and its_month == month
+      and any current_revision() returned revision { as_of == revision }
+  }
+
   began = current_revision()
   attachments.receive(
     request,
@@ -219,15 +226,27 @@ fn upload(
       arrived = Upload { region: id, month, file, began, is_vouched_for: options.up_to_date }
       publish(edit state, edit tx, arrived)
     },
-  )
+  ) catch e {
+    // A refusal undoes its own change, so the date takes another. It's saved before the 409 is
+    // sent.
+    if refused_file(e) is some(file) {
+      tasks.uncanceled(5s, () => {
+        database.change(
+          editor,
+          (state, tx) => keep_date(edit state, edit tx, id, month, file, began),
+        )
+      })
+    }
+
+    fail e
+  }
 }
 
 fn current_revision() -> Revision { database.state().revision }
 
 // Whether the stored pack has this upload's region, month and bytes, even if it's withdrawn.
 spec fn Upload.repeats(self, state: State, id: Text) -> Bool {
-  pack = state.packs.row(id) else return false
-  pack.region == @region and pack.month == @month and pack.sha256 == @file.sha256
+  state.has_contents(id, @region, @month, @file.sha256)
 }
 
 // New bytes, and those that an editor vouches for, date from when their upload began. Sending the
@@ -254,18 +273,8 @@ fn Upload.as_of(self, state: State) -> Revision {
   claim @dates_from(state, result)
 
   if @is_vouched_for { return @began }
-  last = @last_copy(state) else return @began
+  last = state.last_copy(@region, @month, @file.sha256) else return @began
   state.packs.get(last)?.as_of else panic("a copy is a stored pack")
-}
-
-fn Upload.last_copy(self, state: State) -> Text? {
-  claim if result is some(id) { @repeats(state, id) }
-  claim every other: Text {
-    if @repeats(state, other) { result is some(id) and other <= id }
-  }
-
-  same_bytes = state.packs.all_with_key(it => it.contents, (@region, @month, @file.sha256))
-  same_bytes.reversed().limit(1).keys().first()
 }
 
 // Puts an upload on offer, in place of any other for its region and month.
@@ -342,7 +351,7 @@ fn publish(edit state: State, edit tx: Tx, arrived: Upload) -> Response {
     }
 
     if state.date_with_copies(offered) > state.date_with_copies(pack) {
-      fail error.conflict("a newer pack is on offer", code: "newer_on_offer")
+      fail newer_on_offer(RefusedFile { bytes, sha256: pack.sha256 })
     }
 
     state.packs.put(offered_id, StoredPack { ..offered, status: :replaced })
@@ -351,4 +360,48 @@ fn publish(edit state: State, edit tx: Tx, arrived: Upload) -> Response {
   id = tx.new_id()
   state.packs.insert(id, pack)
   http.json_of(201, view(id, pack))
+}
+
+// `attachments.receive` passes on only an error, so this travels inside the 409. It isn't sent.
+data RefusedFile is Json { bytes: PackSize, sha256: Text }
+
+fn newer_on_offer(file: RefusedFile) -> error.Error {
+  conflict = error.conflict("a newer pack is on offer", code: "newer_on_offer")
+  error.with_attachment(conflict, "RefusedFile", json.encode(file).into_bytes())
+}
+
+fn refused_file(e: error.Error) -> RefusedFile? {
+  (_, encoded) = try e.attachments().first_where(((name, _)) => name == "RefusedFile")
+  json.decode<RefusedFile>(encoded) catch _ { panic("newer_on_offer wrote it") }
+}
+
+// Stores new bytes that were refused as a pack that's already replaced. If they're sent again, they
+// then keep this date, as any repeat does. No phone learns its id.
+fn keep_date(
+  edit state: State,
+  edit tx: Tx,
+  region: Str,
+  month: YearMonth,
+  file: RefusedFile,
+  as_of: Revision,
+) {
+  claim any id: Text { state.has_contents(id, region, month, file.sha256) }
+
+  // No pack changes. One is added only if it has no copy to make newer, and isn't on offer.
+  claim every id: Text {
+    match ((old state).packs.row(id), state.packs.row(id)) {
+      (none, some(pack)) => state.has_contents(id, region, month, file.sha256)
+        and pack.as_of == as_of
+        and pack.status is :replaced
+        and every other: Text {
+          not (old state).has_contents(other, region, month, file.sha256)
+        }
+      (was, now) => now == was
+    }
+  }
+
+  RefusedFile { bytes, sha256 } = file
+  if state.last_copy(region, month, sha256) is not none { return }
+  pack = StoredPack { region, month, bytes, sha256, as_of, uploaded_at: tx.now, status: :replaced }
+  state.packs.insert(tx.new_id(), pack)
 }

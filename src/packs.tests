@@ -196,6 +196,30 @@ test "a refused upload is still outdated when it's sent again, until an editor v
   })
 }
 
+test "wherever the disk fails, an upload that got 409 gets it again" {
+  with_server(() => {
+    add_java()
+    (slow, fresh) = tasks.all(
+      () => editor().with_slow_body(10s).put("/regions/bogor/packs/2027-03", "old times", :text),
+      () => {
+        wait(5s)
+        _ = correct("bogor")
+        id = add_pack("bogor", "new times")
+        scenarios.set_disk_fault(:error_after(each(0..6)), optional: true)
+        id
+      },
+    )
+
+    scenarios.set_disk_fault(:ok)
+    power_loss()
+    start([])
+    expect ask(["bogor"]).text_at("governing.0.pack") == fresh
+    if slow.end is :status(409) {
+      expect put_pack("bogor", "2027-03", "old times").status() == 409
+    }
+  })
+}
+
 test "a download that races with a replacement gets the whole pack, or is told that it's gone" {
   with_server(() => {
     add_java()

@@ -40,7 +40,8 @@ RegionIndexes is store.Indexes<Text, Region> {
 }
 
 // Only a pack on offer keeps its file. The rest keep their rows, since phones may still hold them.
-// A replaced pack is still good on a phone that has it, and a withdrawn one isn't.
+// A replaced pack is still good on a phone that has it, and a withdrawn one isn't. New bytes that
+// were refused as older than the offer are `replaced` from the start.
 pub type Status = offered(File) | replaced | withdrawn
 
 pub data StoredPack {
@@ -148,6 +149,29 @@ pub fn State.offered_pack(self, region: Str, month: YearMonth) -> (Text, StoredP
   }
 
   @packs.find(it => it.offered, (region, month))
+}
+
+// Whether the pack with this id has this region, month and hash, even if it's withdrawn.
+pub spec fn State.has_contents(
+  self,
+  id: Text,
+  region: Text,
+  month: YearMonth,
+  sha256: Text,
+) -> Bool {
+  pack = @packs.row(id) else return false
+  pack.region == region and pack.month == month and pack.sha256 == sha256
+}
+
+// The id of the last such pack to be uploaded.
+pub fn State.last_copy(self, region: Str, month: YearMonth, sha256: Str) -> Text? {
+  claim if result is some(id) { @has_contents(id, region, month, sha256) }
+  claim every other: Text {
+    if @has_contents(other, region, month, sha256) { result is some(id) and other <= id }
+  }
+
+  same_bytes = @packs.all_with_key(it => it.contents, (region, month, sha256))
+  same_bytes.reversed().limit(1).keys().first()
 }
 
 // Whether the pack with this id is a copy of `pack`, and hasn't been withdrawn.
