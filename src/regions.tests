@@ -1,5 +1,5 @@
 import server/scenarios { anonymous, kill, start }
-import ./scenes { add_java, editor, put_region, with_server }
+import ./scenes { add_java, add_pack, ask, editor, put_region, with_server }
 
 with scenarios
 
@@ -64,5 +64,16 @@ test "an editor can remove a region once it's empty" {
     expect editor().delete("/regions/malang").status() == 204
     expect editor().delete("/regions/jatim").status() == 204
     expect editor().delete("/regions/jatim").status() == 404
+  })
+}
+
+test "a district that a wider pack covers can't be removed, and so can't move" {
+  with_server(() => {
+    add_java()
+    held = add_pack(each("jabar", "jawa"), "times")
+    expect editor().delete("/regions/bogor").status() == 409
+    expect put_region("bogor", "district", "jatim").text_at("error") == "region_fixed"
+    made = ask(["bogor"], [held])
+    expect made.text_at("governing.0.pack") == held and made.json_at("discard_now") == "[]"
   })
 }
