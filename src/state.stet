@@ -5,6 +5,7 @@ import server/attachments { File }
 import server/saved_state { Tx }
 import server/store
 import ./coverage { PackSize, Revision }
+import ./terms { covers, is_in }
 
 const id_characters = ascii_set("abcdefghijklmnopqrstuvwxyz0123456789-.")
 
@@ -134,6 +135,38 @@ pub fn State.refers_to(self, region: Str) -> Bool {
     or @corrections.count_under(region) > 0
 }
 
+// Whether this is a district that some pack, at any level, has times for. Phones may be using them.
+pub fn State.has_times_for(self, id: Str) -> Bool {
+  // The route that removes a region and the rule that judges it both rely on this.
+  claim every pack: Text {
+    every month: YearMonth {
+      if @regions.row(id)?.level == :district and covers(self, pack, id, month) { result }
+    }
+  }
+
+  claim if result {
+    @regions.row(id) is some(district) and district.level == :district and any other: Text {
+      @packs.row(other) is some(pack)
+        and pack.status is not :withdrawn
+        and is_in(self, id, pack.region)
+        and pack.as_of >= district.added
+    }
+  }
+
+  district = @regions.get(id) else return false
+  if district.level != :district { return false }
+  if @has_pack_since(id, district.added) { return true }
+  province = district.parent else return false
+  if @has_pack_since(province, district.added) { return true }
+  island = @regions.get(province)?.parent else return false
+  @has_pack_since(island, district.added)
+}
+
+fn State.has_pack_since(self, region: Str, revision: Revision) -> Bool {
+  packs = @packs.all_with_key(it => it.region, region).to_list()
+  packs.any(((_, pack)) => pack.status is not :withdrawn and pack.as_of >= revision)
+}
+
 pub spec fn State.is_offer_for(self, id: Text, region: Text, month: YearMonth) -> Bool {
   pack = @packs.row(id) else return false
   pack.status is :offered(_) and pack.region == region and pack.month == month
@@ -250,6 +283,14 @@ pub State is saved_state.Stored {
       regions.all_changes(before.regions, (id, _, _) => regions.has(id) or not after.refers_to(id))
     kept_none_orphaned = tx.keeps_rule("a region that's in use is never removed", none_orphaned)
     proved require kept_none_orphaned
+
+    none_stranded = regions.all_changes(
+      before.regions,
+      (id, _, _) => regions.has(id) or not before.has_times_for(id),
+    )
+    kept_none_stranded =
+      tx.keeps_rule("a district that a pack has times for is never removed", none_stranded)
+    proved require kept_none_stranded
 
     has_region = packs.all_new_values(before.packs, pack => pack.region, id => regions.has(id))
     tx.guard_rule("a pack is for a region that exists", has_region)

@@ -20,16 +20,22 @@ fn pack(region_id: Str) -> StoredPack {
 
 const correction = Correction { from: none, through: none, note: "", marked_at: Moment.epoch() }
 
+fn small_tree() -> State {
+  var state = State { revision: 5 }
+  state.regions.insert("jawa", region(:island, none))
+  state.regions.insert("jabar", region(:province, "jawa"))
+  state.regions.insert("jatim", region(:province, "jawa"))
+  state.regions.insert("bogor", region(:district, "jabar"))
+  state.packs.insert("p1", pack("bogor"))
+  state.packs.insert("p0", StoredPack { ..pack("bogor"), status: :withdrawn })
+  state.corrections.insert(("bogor", 5), correction)
+  state
+}
+
 // Whether the rules allow this edit to a small tree.
-fn is_allowed(make_edit: fn(edit State)) -> Bool {
-  var before = State { revision: 5 }
-  before.regions.insert("jawa", region(:island, none))
-  before.regions.insert("jabar", region(:province, "jawa"))
-  before.regions.insert("jatim", region(:province, "jawa"))
-  before.regions.insert("bogor", region(:district, "jabar"))
-  before.packs.insert("p1", pack("bogor"))
-  before.packs.insert("p0", StoredPack { ..pack("bogor"), status: :withdrawn })
-  before.corrections.insert(("bogor", 5), correction)
+fn is_allowed(make_edit: fn(edit State)) -> Bool { is_allowed_from(small_tree(), make_edit) }
+
+fn is_allowed_from(before: State, make_edit: fn(edit State)) -> Bool {
   var after = copy before, tx = saved_state.fake_tx("siti", Moment.epoch())
   make_edit(edit after)
   saved_state.run_rules(before, after, edit tx)
@@ -55,6 +61,23 @@ test "a region that's in use is never removed" {
   expect is_allowed(state => state.regions.remove("jatim"))
   expect not is_allowed(state => state.regions.remove("jabar"))
   expect not is_allowed(state => state.regions.remove("bogor"))
+}
+
+test "a district that a pack has times for is never removed" {
+  current = StoredPack { ..pack("jatim"), as_of: 5 }
+  (wider, may_remove) = each(
+    (current, false),
+    (StoredPack { ..current, region: "jawa" }, false),
+    (StoredPack { ..current, status: :replaced }, false),
+    (StoredPack { ..current, status: :withdrawn }, true),
+    (StoredPack { ..current, as_of: 4 }, true),
+    (StoredPack { ..current, region: "jabar" }, true),
+  )
+
+  var before = small_tree()
+  before.regions.insert("malang", region(:district, "jatim"))
+  before.packs.insert("p2", wider)
+  expect is_allowed_from(before, state => state.regions.remove("malang")) == may_remove
 }
 
 test "a pack is for a region that exists" {
