@@ -35,6 +35,8 @@
 - Months are Gregorian, written as 2027-03, and a pack is for exactly one.
 - A district is in a province, and a province is on one island, which may stand for a group of them.
 - A district doesn't move to another province. Add it under a new id.
+- A district can't be removed once its province or island has a pack from after it was added, even
+  a replaced one. That's 409 `region_in_use`, until those packs are withdrawn.
 - A region's id has 1 to 64 of a-z, 0-9, `-` and `.`, and doesn't begin with a dot. Its name may
   have 200 bytes, and a correction's note 1,000.
 - "Predates" goes by when the upload began, unless an editor vouches for the bytes. So a pack that's

@@ -35,7 +35,7 @@ That plan fetches the province's 15 bytes, and not the districts' 24. After a co
 |-|-|-|
 | `POST /plan` | anyone | Plans a trip, and saves nothing |
 | `PUT /regions/:id` | editor | Adds or renames a region: `name`, `level`, and `parent` unless it's an island |
-| `DELETE /regions/:id` | editor | Removes one that has no regions, packs or corrections |
+| `DELETE /regions/:id` | editor | Removes one that has no regions, packs or corrections, unless it's a district that a wider pack has times for |
 | `GET /regions`, `GET /regions/:id` | anyone | Lists or shows regions |
 | `PUT /regions/:id/packs/:month` | editor | Uploads the body, of 1 byte to 256 MiB, in place of the pack on offer |
 | `GET /regions/:id/packs` | anyone | Lists a region's packs on offer |
@@ -80,7 +80,7 @@ A list has `items` and `next`, and takes `?limit=` and `?from=NEXT`. An error ha
 
 **Proved of a download:** the file that it sends is recorded with the size and hash of the pack that was asked for.
 
-**Proved of every route:** one that writes needs a token. A correction is never edited, removed or backdated. A pack is never forgotten, only its status changes, and a withdrawal is final. A region is added one level below its parent, never moves, and isn't removed while it's in use.
+**Proved of every route:** one that writes needs a token. A correction is never edited, removed or backdated. A pack is never forgotten, only its status changes, and a withdrawal is final. A region is added one level below its parent, and keeps its level and parent. It isn't removed while it has regions, packs or corrections, or while any pack covers it.
 
 **Where the proofs stop.** They're about calls that return, so they don't rule out a 500 or say how long a plan takes. They take the store's and the server library's word for what those do, including that ids sort in the order of upload. Packs with the same SHA-256 count as the same bytes. A pack's date is when it was uploaded or vouched for, since the service can't tell what's inside it.
 

@@ -76,7 +76,7 @@ fn put(editor: SignedIn<Text>, request: Request, id: Str, wanted: WantedRegion) 
 fn remove(editor: SignedIn<Text>, request: Request, id: Str) -> Response {
   database.write(request, editor, (state, _) => {
     if not state.regions.has(id) { fail error.not_found() }
-    if state.refers_to(id) {
+    if state.refers_to(id) or state.has_times_for(id) {
       fail error.conflict("the region is in use", code: "region_in_use")
     }
 

@@ -77,3 +77,16 @@ test "a district that a wider pack covers can't be removed, and so can't move" {
     expect made.text_at("governing.0.pack") == held and made.json_at("discard_now") == "[]"
   })
 }
+
+test "a district that was added by mistake can be removed while no pack has times for it" {
+  with_server(() => {
+    add_java()
+    pack = add_pack("jabar", "times")
+    expect put_region("depk", "district", "jabar").status() == 201
+    expect editor().delete("/regions/depk").status() == 204
+
+    expect editor().delete("/regions/bogor").text_at("error") == "region_in_use"
+    expect editor().delete("/packs/{pack}").status() == 204
+    expect editor().delete("/regions/bogor").status() == 204
+  })
+}
