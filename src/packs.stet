@@ -102,7 +102,11 @@ fn download(_: Anyone, edit out: Stream, request: Request, id: Str) {
   }
 }
 
-fn stored_pack(id: Str) -> StoredPack? { database.state().packs.get(id) }
+fn stored_pack(id: Str) -> StoredPack? {
+  claim any saved_state.Database<State>.state(_) returned state { result == state.packs.row(id) }
+
+  database.state().packs.get(id)
+}
 
 fn gone() -> error.Error { error.new(410, "it's no longer on offer", code: "gone") }
 
@@ -242,7 +246,11 @@ fn upload(
   }
 }
 
-fn current_revision() -> Revision { database.state().revision }
+fn current_revision() -> Revision {
+  claim any saved_state.Database<State>.state(_) returned state { result == state.revision }
+
+  database.state().revision
+}
 
 // Whether the stored pack has this upload's region, month and bytes, even if it's withdrawn.
 spec fn Upload.repeats(self, state: State, id: Text) -> Bool {
