@@ -126,3 +126,13 @@ test "a plan needs known districts, real months and a list of needs" {
       == 400
   })
 }
+
+test "a phone may hold 10,000 packs, and no more" {
+  with_server(() => {
+    add_java()
+    held = List.filled_by(10_001, n => "{n}")
+    expect ask(["bogor"], held[..10_000]).int_at("unknown.size") == 10_000
+    refused = ask(["bogor"], held)
+    expect refused.status() == 400 and refused.text_at("field") == "held"
+  })
+}

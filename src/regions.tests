@@ -10,6 +10,9 @@ test "a region survives a crash, and can be renamed but not moved" {
     start([])
     renamed = editor().put("/regions/bogor", `{"name":"Bogor","level":"district","parent":"jabar"}`)
     expect renamed.status() == 200 and renamed.text_at("name") == "Bogor"
+    kill()
+    start([])
+    expect anonymous().get("/regions/bogor").body == renamed.body
     expect put_region("bogor", "district", "jatim").text_at("error") == "region_fixed"
     expect put_region("bogor", "province", "jabar").text_at("error") == "region_fixed"
   })
