@@ -6,6 +6,13 @@
   way, and is sent again after a correction. The service can't tell that from a new pack, so it
   counts as corrected, and replaces the corrected one. Stopping that means that each upload names
   the last correction that it has, which changes every editor's script.
+- **Should a withdrawal take back the vouching too?** Today it doesn't. If an editor vouches for old
+  bytes by mistake and withdraws them, a later plain upload of them keeps the vouched date. It can
+  then replace the corrected pack, unless the correction is marked again. The alternative is to date
+  it by the bytes' first upload, so that the editor has to vouch again.
+- **Should a correction be saved when the disk or memory is full?** Today it gets 507, so the old
+  pack goes on covering the district until there's room. A withdrawal still works. The alternative
+  is to let corrections use up the small reserve that withdrawals rely on.
 - **In older data, did a copy come before or after the withdrawal?** Older versions withdrew one id
   at a time, and saved no time for it. At startup, we withdraw each copy that was uploaded before a
   withdrawn one. A copy that was uploaded after it may be a new pack, so it's left as it is. If an
@@ -36,7 +43,8 @@
 - A district is in a province, and a province is on one island, which may stand for a group of them.
 - A district doesn't move to another province. Add it under a new id.
 - A district can't be removed once its province or island has a pack from after it was added, even
-  a replaced one. That's 409 `region_in_use`, until those packs are withdrawn.
+  one that was replaced, or refused as older. That's 409 `region_in_use`. Withdrawn packs don't
+  count.
 - A region's id has 1 to 64 of a-z, 0-9, `-` and `.`, and doesn't begin with a dot. Its name may
   have 200 bytes, and a correction's note 1,000.
 - "Predates" goes by when the upload began, unless an editor vouches for the bytes. So a pack that's
@@ -56,7 +64,8 @@
   an id that's already withdrawn changes nothing.
 - The same bytes, uploaded after a withdrawal, are a new pack, which revives none of the withdrawn
   ones. So is an upload that was still on its way.
-- Uploading the bytes that are already on offer gets 200 and the same pack. A new pack gets 201.
+- Uploading the bytes that are already on offer gets 200 and the same pack. A new pack gets 201. So
+  does vouching for the offer after any correction or new region, which replaces it with a copy.
 - An upload that predates a correction or a region that the pack on offer doesn't predate gets 409
   `newer_on_offer`. Each is as up to date as its newest copy, as in a plan. To go back to older
   bytes, withdraw the newer pack first.
