@@ -44,6 +44,7 @@ That plan fetches the province's 15 bytes, and not the districts' 24. After a co
 | `DELETE /packs/:id` | editor | Withdraws a wrong pack and every copy uploaded so far, so that they cover nothing, even on phones that hold them |
 | `POST /regions/:id/corrections` | editor | Marks a district as corrected, for every month or just `from` and `through` some, with an optional `note` |
 | `GET /regions/:id/corrections` | anyone | Lists them, newest first |
+| `GET /revision` | anyone | Gives the `revision`, which rises with each correction and each added region, and never falls |
 | `GET /healthz` | anyone | Says whether the server is ready |
 
 A list has `items` and `next`, and takes `?limit=` and `?from=NEXT`. An error has `error`, `message` and sometimes `field`.

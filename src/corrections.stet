@@ -1,4 +1,4 @@
-// The routes that mark a district's times as corrected.
+// The routes that mark a district's times as corrected, and say how far the corrections have got.
 import error
 import json { Json }
 import time { YearMonth }
@@ -10,7 +10,12 @@ import ./state { database, Correction, CorrectionNote }
 pub fn add_routes(edit router: http.Router<Text>) {
   router.read("GET /regions/:id/corrections", list)
   router.write("POST /regions/:id/corrections", mark)
+  router.read("GET /revision", show_revision)
 }
+
+data RevisionView is Json { revision: Int }
+
+fn show_revision(_: Anyone) -> RevisionView { RevisionView { revision: database.state().revision } }
 
 data CorrectionView {
   district: Text,

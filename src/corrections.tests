@@ -1,5 +1,6 @@
+import tasks
 import server/scenarios { anonymous, power_loss, start }
-import ./scenes { add_java, correct, editor, with_server }
+import ./scenes { add_java, correct, editor, put_region, read_revision, with_server }
 
 with scenarios
 
@@ -38,5 +39,39 @@ test "whatever fails, a retry with the same key marks one correction" {
     _ = simulate(() => client.post("/regions/bogor/corrections", `{}`))
     expect client.post("/regions/bogor/corrections", `{}`).status() == 201
     expect anonymous().get("/regions/bogor/corrections").int_at("items.size") == 1
+  })
+}
+
+test "the revision rises with each correction and added region, and never falls" {
+  with_server(() => {
+    expect anonymous().get("/revision").body == `{"revision":0}`
+    add_java()
+    expect read_revision() == 6
+    _ = correct("bogor")
+    expect read_revision() == 7
+    _ = put_region("depok", "district", "jabar")
+    expect read_revision() == 8
+    expect editor().delete("/regions/depok").status() == 204
+    power_loss()
+    start([])
+    expect read_revision() == 8
+  })
+}
+
+test "whatever fails during a correction, a revision that was read isn't lost" {
+  with_server(() => {
+    add_java()
+    (_, replies) = simulate(
+      () => tasks.all(
+        () => correct("bogor"),
+        () => tasks.map_index(2, _ => anonymous().get("/revision")),
+      )
+    )
+
+    power_loss()
+    start([])
+    for reply in replies {
+      if reply.end is :status(200) { expect reply.int_at("revision") <= read_revision() }
+    }
   })
 }

@@ -40,6 +40,8 @@ pub fn correct(district: Str, body: Str = `{}`) -> Reply {
   editor().post("/regions/{district}/corrections", body)
 }
 
+pub fn read_revision() -> Int { anonymous().get("/revision").int_at("revision") }
+
 // Uploads a pack for March 2027, and returns its id.
 pub fn add_pack(region: Str, contents: Str) -> Text {
   put_pack(region, "2027-03", contents).text_at("id")
