@@ -1,35 +1,16 @@
 // Packs that have the same region, month and bytes.
-import json { Json }
+import json
 import tasks
 import server/scenarios { Reply, anonymous, kill, power_loss, start, wait }
 import ./scenes {
-  add_java, add_pack, ask, correct, editor, put_pack, put_region, with_server, with_server_on,
+  Fetched, Gap, Governed, Plan, add_java, add_pack, ask, correct, editor, plan_in, put_pack,
+  put_region, with_server, with_server_on, withdraw,
 }
 
 with scenarios
 
 const times = "West Java times"
 const both: List<Str> = ["bandung", "bogor"]
-
-data Fetched { id: Text }
-data Governed { district: Text, month: Text = "2027-03", pack: Text }
-data Gap { district: Text, month: Text = "2027-03", reason: Text, fallback: Text? }
-
-// A whole plan, so that a comparison also says which lists are empty.
-data Plan is Json {
-  fetch: List<Fetched> = [],
-  fetch_bytes: Int = 0,
-  governing: List<Governed> = [],
-  gaps: List<Gap> = [],
-  discard_now: List<Text> = [],
-  discard_after_fetch: List<Text> = [],
-  unknown: List<Text> = [],
-}
-
-fn plan_in(reply: Reply) -> Plan {
-  expect reply.status() == 200
-  json.decode<Plan>(reply.body)
-}
 
 fn plan_holding(held: [Text]) -> Plan { plan_in(ask(both, held)) }
 
@@ -196,8 +177,6 @@ test "bytes that are up to date through a copy aren't refused as older" {
     expect plan_holding([]) == fetches_for_both(again.text_at("id"))
   })
 }
-
-fn withdraw(id: Str) { expect editor().delete("/packs/{id}").status() == 204 }
 
 fn status_of(id: Str) -> Text { anonymous().get("/packs/{id}").text_at("status") }
 

@@ -1,5 +1,5 @@
 // Steps that the scenes share. A scene runs the real server on a simulated network, disk and clock.
-import json
+import json { Json }
 import server/scenarios { Reply, TestClient, anonymous, as_user }
 import ./main
 
@@ -47,8 +47,30 @@ pub fn add_pack(region: Str, contents: Str) -> Text {
   put_pack(region, "2027-03", contents).text_at("id")
 }
 
+pub fn withdraw(id: Str) { expect editor().delete("/packs/{id}").status() == 204 }
+
 // Asks for a plan for March 2027.
 pub fn ask(districts: [Str], held: [Text] = []) -> Reply {
   needs = districts.map(id => json.object().put("district", id).put("months", ["2027-03"]).finish())
   anonymous().post("/plan", "\{\"held\":{json.encode(held)},\"needs\":[{needs.join(",")}]}")
+}
+
+pub data Fetched { id: Text }
+pub data Governed { district: Text, month: Text = "2027-03", pack: Text }
+pub data Gap { district: Text, month: Text = "2027-03", reason: Text, fallback: Text? }
+
+// A whole plan, so that a comparison also says which lists are empty.
+pub data Plan is Json {
+  fetch: List<Fetched> = [],
+  fetch_bytes: Int = 0,
+  governing: List<Governed> = [],
+  gaps: List<Gap> = [],
+  discard_now: List<Text> = [],
+  discard_after_fetch: List<Text> = [],
+  unknown: List<Text> = [],
+}
+
+pub fn plan_in(reply: Reply) -> Plan {
+  expect reply.status() == 200
+  json.decode<Plan>(reply.body)
 }
