@@ -1,5 +1,4 @@
 // Uploads that say which revision they were built from.
-import json
 import server/scenarios { Reply, anonymous, kill, start }
 import ./scenes {
   Fetched, Gap, Governed, Plan, add_java, add_pack, ask, correct, editor, plan_in, put_pack,

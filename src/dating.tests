@@ -3,14 +3,17 @@
 import random
 import tasks
 import server/scenarios { Reply, anonymous, wait }
-import ./scenes { add_java, ask, correct, editor, with_server }
+import ./scenes { add_java, ask, correct, editor, read_revision, with_server }
 
 with scenarios
 
-// `includes` says how many of the corrections so far each file can be taken to have.
-data History { corrections: Int = 0, includes: Map<Text, Int> = Map(), files: List<Text> = [] }
+// `includes` says the latest revision that each file can be taken to have.
+data History { revision: Int, includes: Map<Text, Int> = Map(), files: List<Text> = [] }
 
-data Upload { contents: Text, is_vouched_for: Bool, corrections_before: Int }
+data Upload { contents: Text, is_vouched_for: Bool, began: Int, built_from: Int? }
+
+// The latest revision that the editor could mean it to have.
+fn Upload.reach(self) -> Int { @built_from else @began }
 
 // A new file, or one that has been sent before.
 fn History.begin_upload(edit self, edit rng: random.Rng) -> Upload {
@@ -19,26 +22,28 @@ fn History.begin_upload(edit self, edit rng: random.Rng) -> Upload {
   Upload {
     contents: recent[rng.below(recent.size)],
     is_vouched_for: rng.below(5) == 0,
-    corrections_before: @corrections,
+    began: @revision,
+    built_from: if rng.below(3) == 0 { @revision - rng.below(3) } else { none },
   }
 }
 
 fn Upload.send(self, takes: Duration) -> Reply {
-  path = "/regions/bogor/packs/2027-03?up_to_date={@is_vouched_for}"
+  var path = "/regions/bogor/packs/2027-03?up_to_date={@is_vouched_for}"
+  if @built_from is some(revision) { path += "&built_from={revision}" }
   editor().with_slow_body(takes).put(path, @contents, :text)
 }
 
 // A file dates from the first upload that brought all of it, whatever the answer was.
 fn History.end_upload(edit self, upload: Upload, reply: Reply, was_covered: Bool) {
   expect reply.status() is 200 | 201 | 409
-  edit included = @includes.get_or_insert(upload.contents, upload.corrections_before)
-  if upload.is_vouched_for { included = max(included, upload.corrections_before) }
+  edit included = @includes.get_or_insert(upload.contents, upload.reach())
+  if upload.is_vouched_for { included = max(included, upload.reach()) }
 
   @check_nothing_outdated_governs()
   expect governing_times() is not none or not was_covered
 
   // A file that was vouched for since the last correction is always taken.
-  if upload.is_vouched_for and upload.corrections_before == @corrections {
+  if upload.is_vouched_for and upload.reach() == @revision {
     expect governing_times() == upload.contents
   }
 }
@@ -63,7 +68,7 @@ fn History.take_step(edit self, edit rng: random.Rng) {
     }
     3..=4 => {
       expect correct("bogor").status() == 201
-      @corrections += 1
+      @revision += 1
     }
     else => {
       offers = anonymous().get("/regions/bogor/packs")
@@ -90,20 +95,19 @@ fn History.overtake_an_upload(edit self, edit rng: random.Rng) {
   @end_upload(upload, reply, was_covered)
 
   // The editor's script may send it again.
-  if rng.below(2) == 0 {
-    @upload_at_once(Upload { ..upload, corrections_before: @corrections })
-  }
+  if rng.below(2) == 0 { @upload_at_once(Upload { ..upload, began: @revision }) }
 }
 
 fn History.check_nothing_outdated_governs(self) {
-  if governing_times() is some(contents) { expect @includes.get(contents) == @corrections }
+  if governing_times() is some(contents) { expect @includes.get(contents) == @revision }
 }
 
 test "no order of uploads passes old times off as corrected, or makes a gap" (seed: Int) {
   set_time_limit(120s)
   with_server(() => {
     add_java()
-    var rng = random.new(seed), history = History {}
+    _ = correct("bogor")  // From here on, every revision is one of its corrections.
+    var rng = random.new(seed), history = History { revision: read_revision() }
     for _ in 0..40 {
       if rng.below(2) == 0 {
         history.overtake_an_upload(edit rng)

@@ -6,7 +6,9 @@ import tasks
 import server/access_test { Customer }
 import server/request_search
 import server/scenarios { anonymous, kill, start }
-import ./scenes { add_java, add_pack, ask, correct, editor, put_pack, put_region, with_server }
+import ./scenes {
+  add_java, add_pack, ask, correct, editor, put_pack, put_region, read_revision, with_server,
+}
 
 with scenarios
 
@@ -25,7 +27,7 @@ const months = ["2027-03", "2027-04"]
 data Upload { region: Text, month: Text, contents: Text }
 
 // A pack lists the districts that it covers, and a correction strikes them off. `date` is only
-// for telling which of two packs is newer.
+// for telling which of two packs is newer. New bytes that were refused have no `id`.
 data ModelPack {
   id: Text,
   upload: Upload,
@@ -34,8 +36,15 @@ data ModelPack {
   status: Text = "offered",
 }
 
-// `today` counts the corrections and the added districts. The packs are in the order of upload.
-data Model { packs: List<ModelPack> = [], district_count: Int = 4, today: Int = 0 }
+// A correction or an added district, and the revision that the server gave just before it.
+data Change { district: Text, month: Text?, revision_before: Int }
+
+// A date is a count of the changes. The packs are in the order of upload.
+data Model { packs: List<ModelPack> = [], district_count: Int = 4, changes: List<Change> = [] }
+
+fn Change.outdates(self, district: Str, month: Str) -> Bool {
+  @district == district and (@month is none or @month == month)
+}
 
 fn Model.tree(self) -> List<(Str, [Str; 3])> { copy regions_of[..@district_count] }
 
@@ -64,16 +73,26 @@ fn Model.newest(self, among: [ModelPack], district: Str, month: Str) -> ModelPac
   candidates.max_by(pack => (pack.date, @packs.find_where(other => other.id == pack.id) else 0))
 }
 
-fn Model.upload(edit self, upload: Upload, is_vouched_for: Bool) {
+// `built` is the date that the editor says it was built on.
+fn Model.upload(edit self, upload: Upload, is_vouched_for: Bool, built: Int?) {
   Upload { region, month, contents } = upload
-  reply = put_pack(region, "{month}?up_to_date={is_vouched_for}", contents)
+  var query = "up_to_date={is_vouched_for}"
   var districts = @tree().filter(((_, above)) => above.has(region)).map(((name, _)) => "{name}")
-  var date = @today
-  if not is_vouched_for and @packs.last_where(pack => pack.upload == upload) is some(earlier) {
+  var date = @changes.size
+  copies = @packs.filter(pack => pack.upload == upload)
+  if not is_vouched_for and copies.last() is some(earlier) {
     districts = earlier.districts
     date = earlier.date
   }
 
+  if built is some(day) {
+    query += "&built_from={@changes.get(day)?.revision_before else read_revision()}"
+    districts.retain(name => not @changes[day..].any(change => change.outdates(name, month)))
+    date = min(date, day)
+  }
+
+  reply = put_pack(region, "{month}?{query}", contents)
+  lent = @as_held().filter(pack => pack.status != "withdrawn")
   for edit pack in @packs {
     if pack.upload.region != region or pack.upload.month != month { continue }
     if pack.status != "offered" { continue }
@@ -82,12 +101,18 @@ fn Model.upload(edit self, upload: Upload, is_vouched_for: Bool) {
       return
     }
 
-    if pack.date > date {
-      expect reply.status() == 409
-      return
+    own_date = max(date, lent.first_where(other => other.upload == upload)?.date else date)
+    if not lent.any(other => other.id == pack.id and other.date > own_date) {
+      pack.status = "replaced"
+      continue
     }
 
-    pack.status = "replaced"
+    expect reply.status() == 409
+    if copies.is_empty() {
+      @packs.push(ModelPack { id: "", upload, districts, date, status: "replaced" })
+    }
+
+    return
   }
 
   expect reply.status() == 201
@@ -98,6 +123,7 @@ fn Model.withdraw(edit self, chosen: ModelPack) {
   expect editor().delete("/packs/{chosen.id}").status() == 204
   for edit pack in @packs {
     if pack.upload == chosen.upload and chosen.status != "withdrawn" { pack.status = "withdrawn" }
+    if pack.id == "" { continue }
     expect anonymous().get("/packs/{pack.id}").text_at("status") == pack.status
   }
 }
@@ -106,30 +132,38 @@ fn take_random_step(edit rng: random.Rng, edit model: Model) {
   (district, lineage) = regions_of[rng.below(model.district_count)]
   region = lineage[rng.below(3)]
   month = months[rng.below(2)]
+  built = if rng.below(3) == 0 { some(rng.below(model.changes.size + 1)) } else { none }
   match rng.below(16) {
     0..=4 => {
       contents = "{model.packs.size}{"x".repeat(rng.below(9))}"
-      model.upload(Upload { region, month, contents }, rng.below(4) == 0)
+      model.upload(Upload { region, month, contents }, rng.below(4) == 0, built)
     }
     5..=9 => if rng.choice(model.packs) is some(earlier) {
       // The same bytes again, and usually for the same region and month.
       var again = earlier.upload
       if rng.below(6) == 0 { again.region = region }
       if rng.below(6) == 0 { again.month = month }
-      model.upload(again, rng.below(3) > 0)
+      model.upload(again, rng.below(3) > 0, built)
     }
     10..=12 => {
       is_one_month = rng.below(2) == 0
       one_month = json.object().put("from", month).put("through", month).finish()
-      expect correct(district, if is_one_month { one_month } else { `{}` }).status() == 201
-      model.today += 1
-      for edit pack in model.packs {
-        if pack.upload.month == month or not is_one_month {
-          pack.districts.retain(name => name != district)
-        }
+      change = Change {
+        district,
+        month: if is_one_month { some(month) } else { none },
+        revision_before: read_revision(),
       }
+
+      expect correct(district, if is_one_month { one_month } else { `{}` }).status() == 201
+      for edit pack in model.packs {
+        pack.districts.retain(name => not change.outdates(name, pack.upload.month))
+      }
+
+      model.changes.push(change)
     }
-    13..=14 => if rng.choice(model.packs) is some(chosen) { model.withdraw(chosen) }
+    13..=14 => if rng.choice(model.packs) is some(chosen) and chosen.id != "" {
+      model.withdraw(chosen)
+    }
     else => {
       kill()
       start([])
@@ -137,9 +171,9 @@ fn take_random_step(edit rng: random.Rng, edit model: Model) {
   }
 
   if model.district_count == 4 and rng.below(20) == 0 {
+    model.changes.push(Change { district: "depok", month: none, revision_before: read_revision() })
     expect put_region("depok", "district", "jabar").status() == 201
     model.district_count += 1
-    model.today += 1
   }
 }
 
@@ -234,7 +268,7 @@ fn checked_answer(edit rng: random.Rng, model: Model, held: [ModelPack], needs: 
 
 fn check_random_trip(edit rng: random.Rng, model: Model) {
   packs = model.as_held()
-  held = packs.filter(_ => rng.below(4) == 0)
+  held = packs.filter(pack => pack.id != "" and rng.below(4) == 0)
   needs = model.tree().map(((district, _)) => {
     Stay { district, months: months.filter(_ => rng.below(4) > 0).map(month => "{month}") }
   })
