@@ -1,11 +1,6 @@
 # Notes
 
 ## Open questions
-- **Should an editor say when a pack was built?** Today its bytes date from the first upload that
-  brings all of them. Say an upload of old times is cut off, fails with a 5xx or is still on its
-  way, and is sent again after a correction. The service can't tell that from a new pack, so it
-  counts as corrected, and replaces the corrected one. Stopping that means that each upload names
-  the last correction that it has, which changes every editor's script.
 - **Should a withdrawal take back the vouching too?** Today it doesn't. If an editor vouches for old
   bytes by mistake and withdraws them, a later plain upload of them keeps the vouched date. It can
   then replace the corrected pack, unless the correction is marked again. The alternative is to date
@@ -37,6 +32,8 @@
 8. Vouching counts only for those very bytes, in that region and month, and never for a correction
    that's marked afterward.
 9. Once an editor withdraws a pack, no copy from before then governs a district or is a fallback.
+10. Sending bytes with `built_from` never makes them count for a correction marked, or a district
+    added, after that revision.
 
 ## Other rules
 - Months are Gregorian, written as 2027-03, and a pack is for exactly one.
@@ -47,8 +44,7 @@
   count.
 - A region's id has 1 to 64 of a-z, 0-9, `-` and `.`, and doesn't begin with a dot. Its name may
   have 200 bytes, and a correction's note 1,000.
-- "Predates" goes by when the upload began, unless an editor vouches for the bytes. So a pack that's
-  built before a correction, and first uploaded after it, counts as corrected.
+- `built_from` is written in digits alone. One that's empty, or is sent twice, gets 400.
 - In a plan, a pack that isn't withdrawn is as up to date as the newest of its copies that's on
   offer or replaced, for added districts as well as corrections. That goes for one to fetch too.
 - A plan names a held pack by the id that the phone sent. Of several held copies, the latest upload
@@ -69,7 +65,8 @@
 - An upload that predates a correction or a region that the pack on offer doesn't predate gets 409
   `newer_on_offer`. Each is as up to date as its newest copy, as in a plan. To go back to older
   bytes, withdraw the newer pack first.
-- New bytes that get that 409 keep their date, so sending them again doesn't make them newer.
+- New bytes that get that 409 keep their date, so sending them again doesn't make them newer. They
+  lend it as any copy does, until a later copy is accepted and withdrawn.
 - A pack on offer whose file can't be read gets 503, and not 410.
 - A correction can't be taken back. If it was a mistake, upload the packs again with `up_to_date`.
 - A plan that names an unknown district is refused with 422, since there's no telling which held

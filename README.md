@@ -37,7 +37,7 @@ That plan fetches the province's 15 bytes, and not the districts' 24. After a co
 | `PUT /regions/:id` | editor | Adds or renames a region: `name`, `level`, and `parent` unless it's an island |
 | `DELETE /regions/:id` | editor | Removes one that has no regions, packs or corrections, unless it's a district that a wider pack has times for |
 | `GET /regions`, `GET /regions/:id` | anyone | Lists or shows regions |
-| `PUT /regions/:id/packs/:month` | editor | Uploads the body, of 1 byte to 256 MiB, in place of the pack on offer |
+| `PUT /regions/:id/packs/:month` | editor | Uploads the body, of 1 byte to 256 MiB, in place of the pack on offer. It takes `?built_from=` and `?up_to_date=` |
 | `GET /regions/:id/packs` | anyone | Lists a region's packs on offer |
 | `GET /packs/:id` | anyone | Shows a pack's `region`, `month`, `bytes`, `sha256`, `status` and `url` |
 | `GET /packs/:id/content` | anyone | Downloads it, or gives 410 if it's no longer on offer. Resume with `Range` and `If-Range` |
@@ -49,7 +49,27 @@ That plan fetches the province's 15 bytes, and not the districts' 24. After a co
 
 A list has `items` and `next`, and takes `?limit=` and `?from=NEXT`. An error has `error`, `message` and sometimes `field`.
 
-**Editors: add the districts, then mark corrections, then upload.** A pack doesn't cover a district that was added or corrected after its upload began. Uploading bytes that were already accepted, or refused as older than the pack on offer, doesn't make them newer, unless you vouch for them with `?up_to_date=true`. Packs with the same region, month and bytes are *copies*, and vouching counts for every copy that isn't withdrawn, so phones that hold one have nothing to fetch.
+### Uploading safely
+
+**Editors: add the districts and mark the corrections, read the revision, build, and then upload with `built_from`.** Send the same number with every pack of that build, and with every retry.
+
+    built=$(curl -s $api/revision | tr -dc 0-9)
+    # Now build the packs, from times that have every correction marked so far.
+    editor -X PUT "$api/regions/bogor/packs/2027-03?built_from=$built" --data-binary 'Corrected Bogor times'
+
+A pack doesn't cover a district that was added or corrected after its date, and gets 409 `newer_on_offer` if the pack on offer is newer. Packs with the same region, month and bytes are *copies*.
+
+| The bytes | Date from | With `?built_from=N` |
+|-|-|-|
+| New | When their upload began | N |
+| Already accepted, or refused with that 409 | The date of their last copy | The earlier of that and N |
+| Vouched for, with `?up_to_date=true` | When this upload began | N |
+
+**Without `built_from`, the service can't see when a pack was built.** One that's built before a correction and first uploaded after it counts as corrected, and so does a cut-off upload that's sent again after one.
+
+A copy that isn't withdrawn lends its date to the others, so after vouching, phones that hold one have nothing to fetch. `built_from` takes nothing from a stored pack, and the bytes on offer still get 200. To undo a date that's too late, withdraw the pack, and send it again with `built_from`.
+
+A `built_from` that isn't a whole number, or is negative, gets 400 `bad_request`. One above the revision when the upload begins gets 422 `unknown_revision`. Each names its `field`, and stores nothing.
 
 ### A plan
 

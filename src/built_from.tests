@@ -1,5 +1,6 @@
 // Uploads that say which revision they were built from.
-import server/scenarios { Reply, anonymous, kill, start }
+import tasks
+import server/scenarios { Reply, anonymous, kill, start, wait }
 import ./scenes {
   Fetched, Gap, Governed, Plan, add_java, add_pack, ask, correct, editor, plan_in, put_pack,
   put_region, read_revision, with_server, withdraw,
@@ -21,6 +22,12 @@ fn outdated(district: Str, fallback: Text? = none, month: Str = "2027-03") -> Ga
 }
 
 fn governs_bogor() -> Text { ask(["bogor"]).text_at("governing.0.pack") }
+
+fn expect_refusal(query: Str, status: Int, code: Str, field: Str) {
+  reply = put_pack("bogor", "2027-03?{query}", "x")
+  expect (reply.status(), reply.text_at("error"), reply.text_at("field")) == (status, code, field)
+  expect anonymous().get("/regions/bogor/packs").int_at("items.size") == 0
+}
 
 test "a pack that's built before a correction doesn't cover it, however late it's uploaded" {
   with_server(() => {
@@ -121,5 +128,40 @@ test "a date that's too late stands until the pack is withdrawn" {
     withdraw(late)
     _ = id_of_new(put_built_from(built, "bogor", "old"))
     expect plan_in(ask(["bogor"])) == Plan { gaps: [outdated("bogor")] }
+  })
+}
+
+test "built_from has to be a revision that the service has reached" {
+  with_server(() => {
+    add_java()
+    for value in ["soon", "1.5", "-1", "", "1e0", "1&built_from=2"] {
+      expect_refusal("built_from={value}", 400, "bad_request", "built_from")
+    }
+
+    for value in ["{read_revision() + 1}", "9".repeat(30)] {
+      expect_refusal("built_from={value}", 422, "unknown_revision", "built_from")
+    }
+
+    // None of those left a date behind.
+    _ = correct("bogor")
+    id = id_of_new(put_pack("bogor", "2027-03", "x"))
+    expect governs_bogor() == id
+    expect put_built_from(0, "bogor", "x").status() == 200
+  })
+}
+
+test "a revision that's only reached while the upload is on its way is unknown" {
+  with_server(() => {
+    add_java()
+    path = "/regions/bogor/packs/2027-03?built_from={read_revision() + 1}"
+    (slow, _) = tasks.all(
+      () => editor().with_slow_body(10s).put(path, "x", :text),
+      () => {
+        wait(5s)
+        correct("bogor")
+      },
+    )
+
+    expect slow.text_at("error") == "unknown_revision"
   })
 }

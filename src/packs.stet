@@ -184,10 +184,47 @@ fn missed_copies(state: State) -> List<Text> {
 }
 
 // With `up_to_date`, the editor vouches that bytes from an earlier upload have every correction.
-data UploadOptions is http.Query { up_to_date: Bool = false }
+// With `built_from`, they say that the bytes have none after that revision. It's text, so that a
+// number too large for an Int is still an unknown revision.
+data UploadOptions { up_to_date: Bool = false, built_from: Text? }
+
+// An empty `built_from`, as from a script's unset variable, mustn't pass for one that's left out.
+UploadOptions is http.Query { null_is_none = false }
+
+// The revision that `built_from` names, which can't be after `began`.
+fn UploadOptions.built_revision(self, began: Revision) -> Revision? {
+  claim if succeeds {
+    match @built_from {
+      none => result is none
+      some(text) =>
+        result is some(named) and named <= began and text.bytes.parse_size_clamped() == named
+    }
+  }
+
+  text = try @built_from
+  named = error.check_field(
+    "built_from",
+    text.bytes.parse_size_clamped(),
+    "must be a whole number, and not negative",
+  )
+
+  if named > began {
+    unknown = error.new(422, "is above the current revision", code: "unknown_revision")
+    fail error.with_field(unknown, "built_from")
+  }
+
+  named
+}
 
 // An upload that has arrived.
-data Upload { region: Text, month: YearMonth, file: File, began: Revision, is_vouched_for: Bool }
+data Upload {
+  region: Text,
+  month: YearMonth,
+  file: File,
+  began: Revision,
+  built_from: Revision?,
+  is_vouched_for: Bool,
+}
 
 fn upload(
   editor: SignedIn<Text>,
@@ -205,16 +242,22 @@ fn upload(
     arrived.region == id
       and arrived.month == month
       and arrived.is_vouched_for == options.up_to_date
-      and any current_revision() returned revision { arrived.began == revision }
+      and (any current_revision() returned revision { arrived.began == revision })
+      and any UploadOptions.built_revision(sent, _) returned named {
+        sent == options and arrived.built_from == named
+      }
   }
 
   claim before keep_date(_, _, region, its_month, _, as_of) {
-    region == id
-      and its_month == month
-      and any current_revision() returned revision { as_of == revision }
+    region == id and its_month == month and any current_revision() returned revision {
+      any UploadOptions.built_revision(sent, _) returned named {
+        sent == options and as_of <= revision and as_of == (named else revision)
+      }
+    }
   }
 
   began = current_revision()
+  built_from = options.built_revision(began)
   attachments.receive(
     request,
     rules.caller(editor),
@@ -227,7 +270,15 @@ fn upload(
       "editors"  // Whose quota the file counts against.
     },
     (state, tx, file) => {
-      arrived = Upload { region: id, month, file, began, is_vouched_for: options.up_to_date }
+      arrived = Upload {
+        region: id,
+        month,
+        file,
+        began,
+        built_from,
+        is_vouched_for: options.up_to_date,
+      }
+
       publish(edit state, edit tx, arrived)
     },
   ) catch e {
@@ -237,7 +288,7 @@ fn upload(
       tasks.uncanceled(5s, () => {
         database.change(
           editor,
-          (state, tx) => keep_date(edit state, edit tx, id, month, file, began),
+          (state, tx) => keep_date(edit state, edit tx, id, month, file, built_from else began),
         )
       })
     }
@@ -257,14 +308,32 @@ spec fn Upload.repeats(self, state: State, id: Text) -> Bool {
   state.has_contents(id, @region, @month, @file.sha256)
 }
 
+spec fn Upload.has_good_copy(self, state: State, id: Text) -> Bool {
+  @repeats(state, id) and not is_withdrawn(state, id)
+}
+
+// Whether a stored copy that isn't withdrawn is dated this late.
+spec fn Upload.has_copy_since(self, state: State, revision: Int) -> Bool {
+  any id: Text {
+    @has_good_copy(state, id) and state.packs.row(id) is some(pack) and pack.as_of >= revision
+  }
+}
+
 // New bytes, and those that an editor vouches for, date from when their upload began. Sending the
 // same bytes again, as a retry or a nightly job does, leaves them with their last upload's date.
-spec fn Upload.dates_from(self, state: State, revision: Int) -> Bool {
+spec fn Upload.usually_dates_from(self, state: State, revision: Int) -> Bool {
   if @is_vouched_for or every id: Text { not @repeats(state, id) } { return revision == @began }
   any id: Text {
     @repeats(state, id) and state.packs.row(id)?.as_of == revision and every other: Text {
       if @repeats(state, other) { other <= id }
     }
+  }
+}
+
+// An upload takes the earlier of that date and its `built_from`.
+spec fn Upload.dates_from(self, state: State, revision: Int) -> Bool {
+  any usual: Int {
+    @usually_dates_from(state, usual) and revision == min(usual, @built_from else usual)
   }
 }
 
@@ -279,6 +348,13 @@ spec fn Upload.predates(self, state: State, revision: Int) -> Bool {
 
 fn Upload.as_of(self, state: State) -> Revision {
   claim @dates_from(state, result)
+
+  usual = @usual_date(state)
+  min(usual, @built_from else usual)
+}
+
+fn Upload.usual_date(self, state: State) -> Revision {
+  claim @usually_dates_from(state, result)
 
   if @is_vouched_for { return @began }
   last = state.last_copy(@region, @month, @file.sha256) else return @began
@@ -336,6 +412,13 @@ fn publish(edit state: State, edit tx: Tx, arrived: Upload) -> Response {
         and pack.status is not :withdrawn
         and not arrived.repeats(old state, id) {
       date_of(state, id) == date_of(old state, id)
+    }
+  }
+
+  // With `built_from`, the bytes count for nothing after it that a stored copy didn't count for.
+  claim every id: Text {
+    if arrived.built_from is some(built) and arrived.has_good_copy(state, id) {
+      date_of(state, id) <= built or arrived.has_copy_since(old state, date_of(state, id))
     }
   }
 
