@@ -69,7 +69,7 @@ A pack doesn't cover a district that was added or corrected after its date, and 
 
 A copy that isn't withdrawn lends its date to the others, so after vouching, phones that hold one have nothing to fetch. `built_from` takes nothing from a stored pack, and the bytes on offer still get 200. To undo a date that's too late, withdraw the pack, and send it again with `built_from`.
 
-A `built_from` that isn't a whole number, or is negative, gets 400 `bad_request`. One above the revision when the upload begins gets 422 `unknown_revision`. Each names its `field`, and stores nothing.
+A `built_from` that isn't a whole number, or is negative, gets 400 `bad_request`. One above the revision when the upload begins gets 422 `unknown_revision`. Any query name but these two gets 400 `unknown_name`. Each names its `field`, and stores nothing.
 
 ### A plan
 

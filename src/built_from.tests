@@ -131,7 +131,7 @@ test "a date that's too late stands until the pack is withdrawn" {
   })
 }
 
-test "built_from has to be a revision that the service has reached" {
+test "built_from has to be spelled right, and be a revision that the service has reached" {
   with_server(() => {
     add_java()
     for value in ["soon", "1.5", "-1", "", "1e0", "1&built_from=2"] {
@@ -140,6 +140,16 @@ test "built_from has to be a revision that the service has reached" {
 
     for value in ["{read_revision() + 1}", "9".repeat(30)] {
       expect_refusal("built_from={value}", 422, "unknown_revision", "built_from")
+    }
+
+    for (query, name) in [
+      ("built_form=1", "built_form"),
+      ("built_from=1&up_to_date=true&Built_From", "Built_From"),
+      ("up_to_date=true&built+from=1", "built from"),
+      ("built_from%3D1", "built_from=1"),
+      ("?built_from=1", "?built_from"),
+    ] {
+      expect_refusal(query, 400, "unknown_name", name)
     }
 
     // None of those left a date behind.
@@ -163,5 +173,15 @@ test "a revision that's only reached while the upload is on its way is unknown" 
     )
 
     expect slow.text_at("error") == "unknown_revision"
+  })
+}
+
+test "an escaped name is read as built_from, and an empty pair is no name" {
+  with_server(() => {
+    add_java()
+    built = read_revision()
+    _ = correct("bogor")
+    _ = id_of_new(put_pack("bogor", "2027-03?&built%5Ffrom={built}&", "old"))
+    expect plan_in(ask(["bogor"])) == Plan { gaps: [outdated("bogor")] }
   })
 }

@@ -3,6 +3,7 @@ import error
 import json { Json }
 import tasks
 import time { YearMonth }
+import url
 import server/attachments { File }
 import server/http { Anyone, Request, Response, SignedIn, Stream }
 import server/rules
@@ -191,6 +192,18 @@ data UploadOptions { up_to_date: Bool = false, built_from: Text? }
 // An empty `built_from`, as from a script's unset variable, mustn't pass for one that's left out.
 UploadOptions is http.Query { null_is_none = false }
 
+// The server ignores a query's other names, so a misspelled `built_from` would date a pack too
+// late.
+fn refuse_unknown_names(request: Request) {
+  query = request.target().cut('?').1 else return
+  for param in url.parse_query(query) {
+    if param.name is not "built_from" | "up_to_date" {
+      unknown = error.bad_request("isn't a known name", code: "unknown_name")
+      fail error.with_field(unknown, param.name)
+    }
+  }
+}
+
 // The revision that `built_from` names, which can't be after `began`.
 fn UploadOptions.built_revision(self, began: Revision) -> Revision? {
   claim if succeeds {
@@ -256,6 +269,7 @@ fn upload(
     }
   }
 
+  refuse_unknown_names(request)
   began = current_revision()
   built_from = options.built_revision(began)
   attachments.receive(
