@@ -7,10 +7,23 @@ import ./scenes { add_java, ask, correct, editor, read_revision, with_server }
 
 with scenarios
 
-// `includes` says the latest revision that each file can be taken to have.
-data History { revision: Int, includes: Map<Text, Int> = Map(), files: List<Text> = [] }
+// The latest revision that a file can be taken to have, as it was first sent and with vouching.
+data Reach { first: Int, vouched: Int = 0 }
 
-data Upload { contents: Text, is_vouched_for: Bool, began: Int, built_from: Int? }
+data History {
+  revision: Int,
+  includes: Map<Text, Reach> = Map(),
+  files: List<Text> = [],
+  withdrawn: List<Text> = [],  // The file of each withdrawal, in order.
+}
+
+data Upload {
+  contents: Text,
+  is_vouched_for: Bool,
+  built_from: Int?,
+  began: Int,
+  withdrawals_before: Int,
+}
 
 // The latest revision that the editor could mean it to have.
 fn Upload.reach(self) -> Int { @built_from else @began }
@@ -23,6 +36,7 @@ fn History.begin_upload(edit self, edit rng: random.Rng) -> Upload {
     contents: recent[rng.below(recent.size)],
     is_vouched_for: rng.below(5) == 0,
     began: @revision,
+    withdrawals_before: @withdrawn.size,
     built_from: if rng.below(3) == 0 { @revision - rng.below(3) } else { none },
   }
 }
@@ -33,19 +47,20 @@ fn Upload.send(self, takes: Duration) -> Reply {
   editor().with_slow_body(takes).put(path, @contents, :text)
 }
 
-// A file dates from the first upload that brought all of it, whatever the answer was.
+// A file dates from the first upload that brought all of it, whatever the answer was. Vouching
+// lasts from when it's begun until the file is withdrawn.
 fn History.end_upload(edit self, upload: Upload, reply: Reply, was_covered: Bool) {
   expect reply.status() is 200 | 201 | 409
-  edit included = @includes.get_or_insert(upload.contents, upload.reach())
-  if upload.is_vouched_for { included = max(included, upload.reach()) }
+  edit included = @includes.get_or_insert(upload.contents, Reach { first: upload.reach() })
+  vouches =
+    upload.is_vouched_for and not @withdrawn[upload.withdrawals_before..].has(upload.contents)
+  if vouches { included.vouched = max(included.vouched, upload.reach()) }
 
   @check_nothing_outdated_governs()
   expect governing_times() is not none or not was_covered
 
   // A file that was vouched for since the last correction is always taken.
-  if upload.is_vouched_for and upload.reach() == @revision {
-    expect governing_times() == upload.contents
-  }
+  if vouches and upload.reach() == @revision { expect governing_times() == upload.contents }
 }
 
 // What a phone that holds nothing would pray by.
@@ -73,7 +88,10 @@ fn History.take_step(edit self, edit rng: random.Rng) {
     else => {
       offers = anonymous().get("/regions/bogor/packs")
       if offers.int_at("items.size") == 1 {
+        contents = anonymous().get(offers.text_at("items.0.url")).body
         expect editor().delete("/packs/{offers.text_at("items.0.id")}").status() == 204
+        if edit @includes.get(contents) is some(included) { included.vouched = 0 }
+        @withdrawn.push(contents)
       }
     }
   }
@@ -95,11 +113,14 @@ fn History.overtake_an_upload(edit self, edit rng: random.Rng) {
   @end_upload(upload, reply, was_covered)
 
   // The editor's script may send it again.
-  if rng.below(2) == 0 { @upload_at_once(Upload { ..upload, began: @revision }) }
+  if rng.below(2) == 0 {
+    @upload_at_once(Upload { ..upload, began: @revision, withdrawals_before: @withdrawn.size })
+  }
 }
 
 fn History.check_nothing_outdated_governs(self) {
-  if governing_times() is some(contents) { expect @includes.get(contents) == @revision }
+  contents = governing_times() else return
+  expect @includes.get(contents).map(reach => max(reach.first, reach.vouched)) == @revision
 }
 
 test "no order of uploads passes old times off as corrected, or makes a gap" (seed: Int) {

@@ -80,7 +80,9 @@ fn Model.upload(edit self, upload: Upload, is_vouched_for: Bool, built: Int?) {
   var districts = @tree().filter(((_, above)) => above.has(region)).map(((name, _)) => "{name}")
   var date = @changes.size
   copies = @packs.filter(pack => pack.upload == upload)
-  if not is_vouched_for and copies.last() is some(earlier) {
+  is_withdrawn = copies.all(pack => pack.status == "withdrawn")
+  source = if is_withdrawn { copies.min_by(pack => pack.date) } else { copies.last() }
+  if not is_vouched_for and source is some(earlier) {
     districts = earlier.districts
     date = earlier.date
   }

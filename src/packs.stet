@@ -333,6 +333,13 @@ spec fn Upload.has_copy_since(self, state: State, revision: Int) -> Bool {
   }
 }
 
+// Whether every stored copy, withdrawn or not, is dated this late.
+spec fn Upload.has_no_copy_before(self, state: State, revision: Int) -> Bool {
+  every id: Text {
+    if @repeats(state, id) { state.packs.row(id) is some(pack) and pack.as_of >= revision }
+  }
+}
+
 // New bytes, and those that an editor vouches for, date from when their upload began. Sending the
 // same bytes again, as a retry or a nightly job does, leaves them with their last upload's date.
 spec fn Upload.usually_dates_from(self, state: State, revision: Int) -> Bool {
@@ -433,6 +440,15 @@ fn publish(edit state: State, edit tx: Tx, arrived: Upload) -> Response {
   claim every id: Text {
     if arrived.built_from is some(built) and arrived.has_good_copy(state, id) {
       date_of(state, id) <= built or arrived.has_copy_since(old state, date_of(state, id))
+    }
+  }
+
+  // Without vouching, bytes are no newer than a copy that isn't withdrawn, or than their earliest.
+  // So a withdrawn copy can't pass on a date that vouching gave it.
+  claim every id: Text {
+    if not arrived.is_vouched_for and arrived.has_good_copy(state, id) {
+      arrived.has_copy_since(old state, date_of(state, id))
+        or arrived.has_no_copy_before(old state, date_of(state, id))
     }
   }
 
