@@ -1,10 +1,10 @@
 # Notes
 
 ## Open questions
-- **Should a withdrawal take back the vouching too?** Today it doesn't. If an editor vouches for old
-  bytes by mistake and withdraws them, a later plain upload of them keeps the vouched date. It can
-  then replace the corrected pack, unless the correction is marked again. The alternative is to date
-  it by the bytes' first upload, so that the editor has to vouch again.
+- **Does a withdrawal take back vouching that's still on its way?** Today it does, since the editor
+  vouched before they withdrew (rule 11). The upload is dated as if it had no `up_to_date`, so it
+  gets 201 or 409, and they have to vouch again. The alternative is to count it from when it
+  arrives, and then withdrawing wouldn't stop a slow mistake.
 - **Should a correction be saved when the disk or memory is full?** Today it gets 507, so the old
   pack goes on covering the district until there's room. A withdrawal still works. The alternative
   is to let corrections use up the small reserve that withdrawals rely on.
@@ -34,6 +34,8 @@
 9. Once an editor withdraws a pack, no copy from before then governs a district or is a fallback.
 10. Sending bytes with `built_from` never makes them count for a correction marked, or a district
     added, after that revision.
+11. Once an editor withdraws a pack, no vouching from before then ever makes its bytes cover a
+    district.
 
 ## Other rules
 - Months are Gregorian, written as 2027-03, and a pack is for exactly one.
@@ -60,6 +62,8 @@
   an id that's already withdrawn changes nothing.
 - The same bytes, uploaded after a withdrawal, are a new pack, which revives none of the withdrawn
   ones. So is an upload that was still on its way.
+- A pack that an older version stored keeps its date, even if that came from withdrawn vouching.
+  Withdraw it to take that back.
 - Uploading the bytes that are already on offer gets 200 and the same pack. A new pack gets 201. So
   does vouching for the offer after any correction or new region, which replaces it with a copy.
 - An upload that predates a correction or a region that the pack on offer doesn't predate gets 409

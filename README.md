@@ -63,11 +63,14 @@ A pack doesn't cover a district that was added or corrected after its date, and 
 |-|-|-|
 | New | When their upload began | N |
 | Already accepted, or refused with that 409 | The date of their last copy | The earlier of that and N |
+| Withdrawn, and not accepted since | The earliest date that any copy had | The earlier of that and N |
 | Vouched for, with `?up_to_date=true` | When this upload began | N |
 
 **Without `built_from`, the service can't see when a pack was built.** One that's built before a correction and first uploaded after it counts as corrected, and so does a cut-off upload that's sent again after one.
 
 A copy that isn't withdrawn lends its date to the others, so after vouching, phones that hold one have nothing to fetch. `built_from` takes nothing from a stored pack, and the bytes on offer still get 200. To undo a date that's too late, withdraw the pack, and send it again with `built_from`.
+
+A withdrawal takes back all vouching for those bytes so far, even in an upload that's still on its way. Vouching that begins afterward counts as usual.
 
 A `built_from` that isn't a whole number, or is negative, gets 400 `bad_request`. One above the revision when the upload begins gets 422 `unknown_revision`. Any query name but these two gets 400 `unknown_name`. Each names its `field`, and stores nothing.
 

@@ -249,12 +249,19 @@ test "a copy that races with a withdrawal is withdrawn too, or is a new pack" {
     // No plan sees one copy withdrawn and the other not.
     expect during.all(made => made.discard_now == [first] or made.discard_now == [first, second])
     after = plan_holding([first, second])
-    expect after
-      == if status_of(third) == "withdrawn" {
-        only_discards([first, second])
-      } else {
-        Plan { ..fetches_for_both(third), discard_now: [first, second] }
+    if status_of(third) == "withdrawn" {
+      expect after == only_discards([first, second])
+    } else {
+      // Its vouching counts only if it began after the withdrawal.
+      vouched = Plan { ..fetches_for_both(third), discard_now: [first, second] }
+      taken_back = Plan {
+        ..vouched,
+        governing: [Governed { district: "bandung", pack: third }],
+        gaps: [outdated("bogor", third)],
       }
+
+      expect after == vouched or after == taken_back
+    }
   })
 }
 

@@ -237,6 +237,7 @@ data Upload {
   began: Revision,
   built_from: Revision?,
   is_vouched_for: Bool,
+  withdrawn_before: Set<Text>,  // If it's vouched for, what `withdrawn_so_far` gave as it began.
 }
 
 fn upload(
@@ -261,6 +262,20 @@ fn upload(
       }
   }
 
+  // So are the withdrawn packs, since any that joins them later takes back this upload's vouching.
+  claim before attachments.receive {
+    if options.up_to_date { withdrawn_so_far called }
+  }
+
+  claim withdrawn_so_far.calls.size <= 1
+  claim before publish(_, _, arrived) {
+    if options.up_to_date {
+      any withdrawn_so_far(region, its_month) returned ids {
+        region == id and its_month == month and arrived.withdrawn_before == ids
+      }
+    }
+  }
+
   claim before keep_date(_, _, region, its_month, _, as_of) {
     region == id and its_month == month and any current_revision() returned revision {
       any UploadOptions.built_revision(sent, _) returned named {
@@ -272,6 +287,7 @@ fn upload(
   refuse_unknown_names(request)
   began = current_revision()
   built_from = options.built_revision(began)
+  withdrawn_before = if options.up_to_date { withdrawn_so_far(id, month) } else { Set<Text>() }
   attachments.receive(
     request,
     rules.caller(editor),
@@ -291,6 +307,7 @@ fn upload(
         began,
         built_from,
         is_vouched_for: options.up_to_date,
+        withdrawn_before,
       }
 
       publish(edit state, edit tx, arrived)
@@ -317,6 +334,14 @@ fn current_revision() -> Revision {
   database.state().revision
 }
 
+fn withdrawn_so_far(region: Str, month: YearMonth) -> Set<Text> {
+  claim any saved_state.Database<State>.state(_) returned state {
+    result == state.withdrawn_packs(region, month)
+  }
+
+  database.state().withdrawn_packs(region, month)
+}
+
 // Whether the stored pack has this upload's region, month and bytes, even if it's withdrawn.
 spec fn Upload.repeats(self, state: State, id: Text) -> Bool {
   state.has_contents(id, @region, @month, @file.sha256)
@@ -340,14 +365,37 @@ spec fn Upload.has_no_copy_before(self, state: State, revision: Int) -> Bool {
   }
 }
 
-// New bytes, and those that an editor vouches for, date from when their upload began. Sending the
-// same bytes again, as a retry or a nightly job does, leaves them with their last upload's date.
-spec fn Upload.usually_dates_from(self, state: State, revision: Int) -> Bool {
-  if @is_vouched_for or every id: Text { not @repeats(state, id) } { return revision == @began }
+spec fn Upload.has_copy_dated(self, state: State, revision: Int) -> Bool {
   any id: Text {
-    @repeats(state, id) and state.packs.row(id)?.as_of == revision and every other: Text {
-      if @repeats(state, other) { other <= id }
-    }
+    @repeats(state, id) and state.packs.row(id)?.as_of == revision
+  }
+}
+
+// Whether it's vouched for, and no copy has been withdrawn since it began.
+spec fn Upload.has_vouching(self, state: State) -> Bool {
+  @is_vouched_for and every id: Text {
+    if @repeats(state, id) and is_withdrawn(state, id) { @withdrawn_before.has(id) }
+  }
+}
+
+// New bytes, and those that an editor vouches for, date from when their upload began. Sending the
+// same bytes again, as a retry or a nightly job does, leaves them with their last upload's date. If
+// that was withdrawn, they take the earliest date of any copy, which owes nothing to vouching.
+spec fn Upload.usually_dates_from(self, state: State, revision: Int) -> Bool {
+  if @has_vouching(state) or every id: Text { not @repeats(state, id) } {
+    return revision == @began
+  }
+
+  any last: Text {
+    @repeats(state, last)
+      and (every other: Text {
+        if @repeats(state, other) { other <= last }
+      })
+      and if is_withdrawn(state, last) {
+        @has_copy_dated(state, revision) and @has_no_copy_before(state, revision)
+      } else {
+        state.packs.row(last)?.as_of == revision
+      }
   }
 }
 
@@ -377,9 +425,15 @@ fn Upload.as_of(self, state: State) -> Revision {
 fn Upload.usual_date(self, state: State) -> Revision {
   claim @usually_dates_from(state, result)
 
-  if @is_vouched_for { return @began }
+  if @is_vouched_for and not @was_withdrawn_meanwhile(state) { return @began }
   last = state.last_copy(@region, @month, @file.sha256) else return @began
-  state.packs.get(last)?.as_of else panic("a copy is a stored pack")
+  pack = state.packs.get(last) else panic("a copy is a stored pack")
+  if pack.status is :withdrawn { state.earliest_date(pack) } else { pack.as_of }
+}
+
+fn Upload.was_withdrawn_meanwhile(self, state: State) -> Bool {
+  copies = state.packs.all_with_key(it => it.contents, (@region, @month, @file.sha256)).to_list()
+  copies.any(((id, pack)) => pack.status is :withdrawn and not @withdrawn_before.has(id))
 }
 
 // Puts an upload on offer, in place of any other for its region and month.
@@ -446,7 +500,7 @@ fn publish(edit state: State, edit tx: Tx, arrived: Upload) -> Response {
   // Without vouching, bytes are no newer than a copy that isn't withdrawn, or than their earliest.
   // So a withdrawn copy can't pass on a date that vouching gave it.
   claim every id: Text {
-    if not arrived.is_vouched_for and arrived.has_good_copy(state, id) {
+    if not arrived.has_vouching(old state) and arrived.has_good_copy(state, id) {
       arrived.has_copy_since(old state, date_of(state, id))
         or arrived.has_no_copy_before(old state, date_of(state, id))
     }

@@ -245,6 +245,36 @@ pub fn State.date_with_copies(self, pack: StoredPack) -> Revision {
   max(pack.as_of, @packs.get(newest)?.as_of else panic("a copy is a stored pack"))
 }
 
+// The earliest date of this pack and its copies, even those that are withdrawn.
+pub fn State.earliest_date(self, pack: StoredPack) -> Revision {
+  claim result <= pack.as_of and every id: Text {
+    if @has_contents(id, pack.region, pack.month, pack.sha256) {
+      @packs.row(id) is some(row) and result <= row.as_of
+    }
+  }
+
+  claim result == pack.as_of or any id: Text {
+    @has_contents(id, pack.region, pack.month, pack.sha256) and @packs.row(id)?.as_of == result
+  }
+
+  copies = @packs.all_with_key(it => it.contents, (pack.region, pack.month, pack.sha256)).to_list()
+  var earliest = pack.as_of
+  for (_, other) in copies { earliest = min(earliest, other.as_of) }
+  earliest
+}
+
+// The ids of a region's withdrawn packs for one month.
+pub fn State.withdrawn_packs(self, region: Str, month: YearMonth) -> Set<Text> {
+  claim every id: Text {
+    if @packs.row(id) is some(pack) and pack.region == region and pack.month == month {
+      result.has(id) == (pack.status is :withdrawn)
+    }
+  }
+
+  ids = @packs.all_by(it => it.contents).under((region, month)).keys()
+  Set.of(ids.filter(id => @packs.get(id)?.status is some(:withdrawn)))
+}
+
 // Whether a copy that was uploaded after this pack has been withdrawn. Ids sort in upload order.
 fn State.has_later_withdrawn_copy(self, id: Str, pack: StoredPack) -> Bool {
   copies = @packs.all_with_key(it => it.contents, (pack.region, pack.month, pack.sha256))
