@@ -19,6 +19,7 @@ const max_pack_bytes = 256 << 20
 
 data Region is Json { name: Text, level: Text, parent: Text? }
 data Pack is Json { id: Text, sha256: Text, url: Text }
+data Current is Json { revision: Int }
 data Stay { district: Text, months: List<YearMonth> }
 data Trip is Json { held: List<Text>, needs: List<Stay> }
 data Entry { district: Text }
@@ -68,8 +69,9 @@ fn upload(
     timeout: 5m,
   }
 
+  built = api.get_json<Current>("/revision").revision
   api.request(
-    "/regions/{region}/packs/{month}?up_to_date={is_vouched_for}",
+    "/regions/{region}/packs/{month}?built_from={built}&up_to_date={is_vouched_for}",
     call,
   ).parse_json<Pack>()
 }
@@ -144,6 +146,10 @@ fn check_copies(api: web.Client, months: [YearMonth], district_packs: [Text]) {
   withdrawn = api.post_json<Plan>("/plan", trip)
   verify(withdrawn.discard_now == district_packs[..months.size], "withdrawn copies are discarded")
   verify(withdrawn.gaps.size == months.size, "their months are gaps")
+
+  _ = upload_each(api, "district-0", months, 10)
+  resent = api.post_json<Plan>("/plan", trip)
+  verify(resent.gaps.size == months.size, "sending them again revives no vouching")
 }
 
 fn main() {
