@@ -262,7 +262,7 @@ fn upload(
       }
   }
 
-  // So are the withdrawn packs, since any that joins them later takes back this upload's vouching.
+  // The withdrawn packs are read then too, since a later withdrawal takes back its vouching.
   claim before attachments.receive {
     if options.up_to_date { withdrawn_so_far called }
   }
@@ -408,11 +408,8 @@ spec fn Upload.dates_from(self, state: State, revision: Int) -> Bool {
 
 // Whether the upload, and each copy of it that isn't withdrawn, dates from before this revision.
 spec fn Upload.predates(self, state: State, revision: Int) -> Bool {
-  (any own: Int { @dates_from(state, own) and own < revision }) and every id: Text {
-    if @repeats(state, id) and not is_withdrawn(state, id) {
-      state.packs.row(id) is some(pack) and pack.as_of < revision
-    }
-  }
+  (any own: Int { @dates_from(state, own) and own < revision })
+    and not @has_copy_since(state, revision)
 }
 
 fn Upload.as_of(self, state: State) -> Revision {
