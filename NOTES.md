@@ -1,28 +1,22 @@
 # Notes
 
 ## Open questions
+- **Should repeated bytes keep a `built_from` that gets 200 or 409?** Today only new bytes keep one
+  that's refused. Say old times are uploaded too late without it, and withdrawn, and the corrected
+  pack is uploaded. Sent with `built_from`, the old times get 409. Sent once more without it, they
+  have their only stored date, and replace the corrected pack. The alternative is to store the
+  earlier date whatever the answer is.
 - **Does a withdrawal take back vouching that's still on its way?** Today it does, since the editor
   vouched before they withdrew (rule 11). The upload is dated as if it had no `up_to_date`, so it
   gets 201 or 409, and they have to vouch again. The alternative is to count it from when it
   arrives, and then withdrawing wouldn't stop a slow mistake.
-- **Should a correction be saved when the disk or memory is full?** Today it gets 507, so the old
-  pack goes on covering the district until there's room. A withdrawal still works. The alternative
-  is to let corrections use up the small reserve that withdrawals rely on.
-- **In older data, did a copy come before or after the withdrawal?** Older versions withdrew one id
-  at a time, and saved no time for it. At startup, we withdraw each copy that was uploaded before a
-  withdrawn one. A copy that was uploaded after it may be a new pack, so it's left as it is. If an
-  editor withdrew the earlier id and meant both, they have to withdraw the later one too.
-- **Which governs, if two different packs are equally up to date?** The one that was uploaded later.
-  A copy lends a held pack its corrections, but not its place in that order. So if a district's own
-  pack is uploaded after a correction, and the province's old bytes are then vouched for, a phone
-  that holds the district's pack and the old copy goes on reading the district's.
 
 ## Rules that must always hold
 1. Every district and month that I ask for gets a pack that covers it, or is named as a gap. It's a
    gap only if no pack that I hold or could fetch covers it.
 2. I'm never told to download more bytes than it takes.
 3. A pack from before my district's correction never counts as covering it, unless an editor has
-   vouched for its bytes since.
+   vouched for its bytes since. README.md says how a pack is dated.
 4. I'm never told to discard a pack that I still need, even if I lose signal before my downloads
    finish.
 5. A pack that I download is, byte for byte, the one that the plan named.
@@ -53,7 +47,9 @@
   is in use, and the others are in `discard_now`.
 - A phone keeps outdated times that nothing replaces. The district is still named as a gap.
 - If a wide pack and narrower ones come to the same bytes, the wide one is fetched.
-- Of the packs that cover a district and month, the newest governs, whatever its level.
+- Of the packs that cover a district and month, the newest governs, whatever its level. Of two that
+  are equally up to date, that's the later upload. A copy lends its date, but not its place in that
+  order.
 - A replaced pack can't be downloaded, but still counts on a phone that holds it. To make phones
   fetch different bytes that replaced it, mark a correction or withdraw it.
 - A withdrawn pack is always in `discard_now`, and is never a fallback. Withdrawing is final, and
@@ -65,12 +61,15 @@
 - A pack that an older version stored keeps its date, even if that came from withdrawn vouching.
   Withdraw it to take that back.
 - Uploading the bytes that are already on offer gets 200 and the same pack. A new pack gets 201. So
-  does vouching for the offer after any correction or new region, which replaces it with a copy.
+  does vouching for the offer up to a later revision than its own, which replaces it with a copy.
 - An upload that predates a correction or a region that the pack on offer doesn't predate gets 409
   `newer_on_offer`. Each is as up to date as its newest copy, as in a plan. To go back to older
   bytes, withdraw the newer pack first.
 - New bytes that get that 409 keep their date, so sending them again doesn't make them newer. They
   lend it as any copy does, until a later copy is accepted and withdrawn.
+- In older data, a copy that was uploaded before a withdrawn one is withdrawn at startup. One that
+  was uploaded after it is left alone.
+- A correction gets 507 when there's no room. The reserve is for withdrawals.
 - A pack on offer whose file can't be read gets 503, and not 410.
 - A correction can't be taken back. If it was a mistake, upload the packs again with `up_to_date`.
 - A plan that names an unknown district is refused with 422, since there's no telling which held

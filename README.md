@@ -68,7 +68,7 @@ A pack doesn't cover a district that was added or corrected after its date, and 
 
 **Without `built_from`, the service can't see when a pack was built.** One that's built before a correction and first uploaded after it counts as corrected, and so does a cut-off upload that's sent again after one.
 
-A copy that isn't withdrawn lends its date to the others, so after vouching, phones that hold one have nothing to fetch. `built_from` takes nothing from a stored pack, and the bytes on offer still get 200. To undo a date that's too late, withdraw the pack, and send it again with `built_from`.
+A copy that isn't withdrawn lends its date to the others, so after vouching, phones that hold one have nothing to fetch. `built_from` takes nothing from a stored pack, and the bytes on offer still get 200. To undo a date that's too late, withdraw the pack, and only send it again with `built_from`. The earlier date is stored once that gets 201.
 
 A withdrawal takes back all vouching for those bytes so far, even in an upload that's still on its way. Vouching that begins afterward counts as usual.
 
@@ -98,16 +98,16 @@ A `built_from` that isn't a whole number, or is negative, gets 400 `bad_request`
 - A withdrawn pack never governs, is never a fallback, and is in `discard_now` if it's held.
 - The search for the smallest download ends.
 
-**Proved of an upload:** new bytes, and those that are vouched for, are dated from before the body is read. Repeated bytes keep the date of their last stored upload. The step that stores a refused upload's date changes no pack, and puts nothing on offer. An upload never makes other bytes, regions or months newer, and never leaves a pack on offer that a plan finds older than the one before. Once it has arrived, the step that publishes it refuses only a wrong size, or bytes that are older than the offer.
+**Proved of an upload:** a pack that it adds is dated as the table above says, and its revision is read before its body is. With `built_from`, its bytes count for nothing after that revision, unless a copy that isn't withdrawn already did. Without vouching, or if a copy was withdrawn while it was on its way, they're no newer than a copy that isn't withdrawn, or than their earliest copy. So vouching from before a withdrawal never comes back. The step that stores a refused upload's date changes no pack, and puts nothing on offer. An upload never makes other bytes, regions or months newer, and never leaves a pack on offer that a plan finds older than the one before. Once it has arrived, the step that publishes it refuses only a wrong size, or bytes that are older than the offer.
 
 **Proved of a withdrawal:** its step withdraws the pack and all of its copies, and changes no other pack. Repeating it changes nothing.
 
 **Proved of a download:** the file that it sends is recorded with the size and hash of the pack that was asked for.
 
-**Proved of every route:** one that writes needs a token. A correction is never edited, removed or backdated. A pack is never forgotten, only its status changes, and a withdrawal is final. A region is added one level below its parent, and keeps its level and parent. It isn't removed while it has regions, packs or corrections, or while any pack covers it.
+**Proved of every route:** one that writes needs a token. A correction is never edited, removed or backdated. The stored revision rises with each correction and added region, and never falls. A pack is never forgotten, only its status changes, and a withdrawal is final. A region is added one level below its parent, and keeps its level and parent. It isn't removed while it has regions, packs or corrections, or while any pack covers it.
 
-**Where the proofs stop.** They're about calls that return, so they don't rule out a 500 or say how long a plan takes. They take the store's and the server library's word for what those do, including that ids sort in the order of upload. Packs with the same SHA-256 count as the same bytes. A pack's date is when it was uploaded or vouched for, since the service can't tell what's inside it.
+**Where the proofs stop.** They're about calls that return, so they don't rule out a 500 or say how long a plan takes. They take the store's and the server library's word for what those do, including that ids sort in the order of upload. Packs with the same SHA-256 count as the same bytes. A pack's date is its `built_from`, or when it was uploaded or vouched for, since the service can't tell what's inside it. A pack that an older version dated by withdrawn vouching keeps that date.
 
 **Checked on every change, and not proved:** a new pack is for a region that exists, and is never dated ahead of the corrections so far, which is what keeps vouching from counting for a later one. No change withdraws a pack and leaves a copy from before it.
 
-**Only tested:** reading and writing JSON, the limits on a request, that a valid request gets its answer, that the routes which correct and withdraw act on what was sent, that a 409 is sent only once its upload's date is stored, that a plan lists no discard twice, that a tie in bytes goes to the wider pack, withdrawing at startup the copies that an older version missed, checking a token, the 410 for a file that has just been freed, and that uploads survive crashes and come back byte for byte. The tests compare whole plans with a slow model of two islands, and run the built program on 514 districts over 19 months, where the largest plan takes about 0.1 s.
+**Only tested:** reading and writing JSON, the limits on a request, that a valid request gets its answer, that `GET /revision` gives the stored revision, reading an upload's query and refusing a bad one, that the routes which correct and withdraw act on what was sent, that a 409 is sent only once its upload's date is stored, that a plan lists no discard twice, that a tie in bytes goes to the wider pack, withdrawing at startup the copies that an older version missed, checking a token, the 410 for a file that has just been freed, and that uploads survive crashes and come back byte for byte. The tests compare whole plans with a slow model of two islands, and run the built program on 514 districts over 19 months, where the largest plan takes about 0.1 s.
