@@ -237,11 +237,15 @@ test "a copy that races with a withdrawal is withdrawn too, or is a new pack" {
   with_server(() => {
     (first, second) = add_two_copies()
     _ = correct("bogor")
+    head_start = each(0s, 1s)  // Without one, the withdrawal is saved before the copy arrives.
     (third, _, during) = simulate(
       only: [],
       () => tasks.all(
         () => vouch(),
-        () => withdraw(first),
+        () => {
+          if head_start > 0s { wait(head_start) }
+          withdraw(first)
+        },
         () => tasks.map_index(2, _ => plan_holding([first, second])),
       ),
     )
