@@ -1,19 +1,11 @@
 # Notes
 
 ## Open questions
-- **Should repeated bytes keep a `built_from` that gets 200 or 409?** Today only new bytes keep one
-  that's refused. Say old times are uploaded too late without it, and withdrawn, and the corrected
-  pack is uploaded. Sent with `built_from`, the old times get 409. Sent once more without it, they
-  have their only stored date, and replace the corrected pack. The alternative is to store the
-  earlier date whatever the answer is.
-- **Does a withdrawal take back vouching that's still on its way?** Today it does, since the editor
-  vouched before they withdrew (rule 11). The upload is dated as if it had no `up_to_date`, so it
-  gets 201 or 409, and they have to vouch again. The alternative is to count it from when it
-  arrives, and then withdrawing wouldn't stop a slow mistake.
+None.
 
 ## Rules that must always hold
 1. Every district and month that I ask for gets a pack that covers it, or is named as a gap. It's a
-   gap only if no pack that I hold or could fetch covers it.
+   gap only if no pack that I hold or could fetch covers it, or if it's put off as `over_limit`.
 2. I'm never told to download more bytes than it takes.
 3. A pack from before my district's correction never counts as covering it, unless an editor has
    vouched for its bytes since. README.md says how a pack is dated.
@@ -30,6 +22,10 @@
     added, after that revision.
 11. Once an editor withdraws a pack, no vouching from before then ever makes its bytes cover a
     district.
+12. I'm never told to download more than my `max_bytes`.
+13. A district and month is put off only if no download within my limit covers it along with the
+    more urgent ones that were taken.
+14. A limit never leaves me with older times than I had, for any need, even if I lose signal.
 
 ## Other rules
 - Months are Gregorian, written as 2027-03, and a pack is for exactly one.
@@ -52,8 +48,8 @@
   order.
 - A replaced pack can't be downloaded, but still counts on a phone that holds it. To make phones
   fetch different bytes that replaced it, mark a correction or withdraw it.
-- A withdrawn pack is always in `discard_now`, and is never a fallback. Withdrawing is final, and
-  doesn't put the pack that it replaced back on offer.
+- A withdrawn pack is always in `discard_now`, and is never a fallback, even for a need that's put
+  off. Withdrawing is final, and doesn't put the pack that it replaced back on offer.
 - Withdrawing a pack also withdraws every copy uploaded so far, including one on offer. Withdrawing
   an id that's already withdrawn changes nothing.
 - The same bytes, uploaded after a withdrawal, are a new pack, which revives none of the withdrawn
@@ -67,11 +63,16 @@
   bytes, withdraw the newer pack first.
 - New bytes that get that 409 keep their date, so sending them again doesn't make them newer. They
   lend it as any copy does, until a later copy is accepted and withdrawn.
+- Repeated bytes don't keep a `built_from` that gets 200 or 409.
+- An upload whose vouching a withdrawal takes back on its way is dated as if it had no `up_to_date`.
 - In older data, a copy that was uploaded before a withdrawn one is withdrawn at startup. One that
   was uploaded after it is left alone.
 - A correction gets 507 when there's no room. The reserve is for withdrawals.
 - A pack on offer whose file can't be read gets 503, and not 410.
 - A correction can't be taken back. If it was a mistake, upload the packs again with `up_to_date`.
 - A plan that names an unknown district is refused with 422, since there's no telling which held
-  packs it needs. A district and month that's asked for twice is answered once.
+  packs it needs. A district and month that's asked for twice is answered once, and is as urgent as
+  its first mention.
+- A need that a held pack covers isn't *taken*, so it doesn't move a download up in `fetch`, even
+  one that will govern it.
 - Packs for past months stay on offer until an editor withdraws them.
