@@ -5,6 +5,9 @@
 // and left, and covers what remains with the narrower ones. Different months, and regions that are
 // side by side, have no pack in common, so they're solved apart. With one offer for each region and
 // month, a district is then looked at in at most eight combinations.
+//
+// Those steps depend only on the offers, so they're kept, as a tree, and each has its cost so far.
+// Adding a need revisits just the steps that lead to its district.
 import ./coverage { Need, Pack, Scope, is_covered, total_bytes }
 
 // Whether `chosen` comes from the offers, and covers every need.
@@ -20,106 +23,125 @@ pub spec fn is_cheapest(answer: List<Pack>?, needs: [Need], offers: [Pack]) -> B
   }
 }
 
+// The cheapest way to cover the needs that have been added so far.
+pub type Search {
+  bytes: Int?,  // This is none if some need has no offer that covers it.
+  step: Step,
+  pub readonly needs: ProofOnly<List<Need>> = proof_only([]),
+  pub readonly offers: ProofOnly<List<Pack>>,
+}
+
+type Step =
+  // No need has come this far, or else there are no offers.
+  | unsearched(offers: List<Pack>, depth: Size)
+  | take_or_leave(widest: Pack, taken: Search, left: Search)
+  // By whether the part of a scope at `depth` sorts before `pivot`.
+  | apart(depth: Size, pivot: Text, low: Search, high: Search)
+
+// A search that has no needs yet. The offers' scopes all begin with the same `depth` parts.
+pub fn Search.among(take offers: List<Pack>, depth: Size = 0) -> Search {
+  claim result.needs.is_empty() and result.offers == offers
+
+  Search { bytes: 0, offers: proof_only(offers), step: :unsearched(offers, depth) }
+}
+
+// allow(deep-input): a scope has at most four parts.
+fn first_step(take offers: List<Pack>, depth: Size) -> Step {
+  proved require not offers.is_empty()
+  claim terminates
+  decreases max(offers[0].scope.size - depth, 0)
+
+  if offers.find_where(offer => offer.scope.size <= depth) is some(at) {
+    widest = copy offers[at]
+    others = Search.among(offers.into_filtered(offer => offer != widest), depth)
+    return :take_or_leave(widest, others, others)
+  }
+
+  parts = Set.of(offers.map(offer => offer.scope[depth][..])).keys().sorted()
+  if parts.size == 1 { return first_step(offers, depth + 1) }
+
+  // The first part sorts before the pivot and the pivot doesn't, so neither half is empty.
+  pivot: Text = copy parts[parts.size / 2]
+  prove parts[0] < pivot
+  prove any offer in offers { offer.scope[depth] == parts[0] }
+  prove any offer in offers { offer.scope[depth] == pivot }
+
+  var low = List<Pack>(), high = List<Pack>()
+  for offer in take offers {
+    if is_low(offer.scope, depth, pivot) { low.push(offer) } else { high.push(offer) }
+  }
+
+  :apart(depth, pivot, Search.among(low, depth), Search.among(high, depth))
+}
+
+// A step is worked out when a need first reaches it, so a phone that lacks little costs little.
+fn Search.begin(edit self) {
+  if edit @step is :unsearched(offers, depth) and not offers.is_empty() {
+    @step = first_step(offers.take(), depth)
+  }
+}
+
+// allow(deep-input): a scope has at most four parts, one offer, and each split halves its siblings.
+pub fn Search.add(edit self, need: Need) {
+  claim @needs == old @needs + [need] and @offers == old @offers
+  claim terminates
+
+  @begin()
+  match edit @step {
+    :unsearched(_, _) => @bytes = none
+    :take_or_leave(widest, taken, left) => {
+      if not widest.covers(need) { taken.add(need) }
+      left.add(need)
+      @bytes = fewer(total(Int(widest.bytes), taken.bytes), left.bytes)
+    }
+    :apart(depth, pivot, low, high) => {
+      if is_low(need.scope, depth, pivot) { low.add(need) } else { high.add(need) }
+      @bytes = total(low.bytes, high.bytes)
+    }
+  }
+
+  @needs = proof_only(@needs + [need])
+}
+
+// Returns none if some need has no offer that covers it.
+pub fn Search.cover(self) -> List<Pack>? {
+  claim is_cheapest(result, @needs, @offers)
+  claim terminates
+
+  bytes = try @bytes
+  match @step {
+    :unsearched(_, _) => []
+
+    // A tie goes to the wider pack, which is one download that covers more.
+    :take_or_leave(widest, taken, left) => if total(Int(widest.bytes), taken.bytes) == bytes {
+      [widest] + try taken.cover()
+    } else {
+      left.cover()
+    }
+    :apart(_, _, low, high) => (try low.cover()) + try high.cover()
+  }
+}
+
 // Returns none if some need has no offer that covers it.
 pub fn cheapest_cover(needs: [Need], offers: [Pack]) -> List<Pack>? {
   claim is_cheapest(result, needs, offers)
   claim terminates
 
-  search(needs, offers, 0)
+  var search = Search.among(offers)
+  for need in needs { search.add(need) }
+  search.cover()
 }
 
-// The offers' scopes all begin with the same `depth` parts.
-// allow(deep-input): a scope has at most four parts, one offer, and each split halves its siblings.
-fn search(needs: [Need], offers: [Pack], depth: Size) -> List<Pack>? {
-  claim is_cheapest(result, needs, offers)
-  claim terminates
+// In these two, none is the cost of what can't be done.
+fn total(first: Int?, second: Int?) -> Int? { (try first) + try second }
 
-  // Each call has fewer offers, or is one part further into their scopes.
-  decreases (offers.size, 1 + max((offers.first()?.scope.size else 0) - depth, 0))
-
-  if needs.is_empty() { return [] }
-  if offers.is_empty() { return none }
-  if offers.first_where(offer => offer.scope.size <= depth) is some(widest) {
-    return take_or_leave(widest, needs, offers, depth)
-  }
-
-  parts = Set.of(offers.map(offer => offer.scope[depth][..])).keys().sorted()
-  if parts.size == 1 { return search(needs, offers, depth + 1) }
-
-  // The first part sorts before the pivot and the pivot doesn't, so neither half is empty.
-  pivot = parts[parts.size / 2]
-  prove parts[0] < pivot
-  prove any offer in offers { offer.scope[depth] == parts[0] }
-  prove any offer in offers { offer.scope[depth] == pivot }
-  solve_apart(needs, offers, depth, pivot)
-}
-
-// A tie goes to the wider pack, which is one download that covers more.
-fn take_or_leave(widest: Pack, needs: [Need], offers: [Pack], depth: Size) -> List<Pack>? {
-  proved require offers.has(widest)
-  claim is_cheapest(result, needs, offers)
-  claim terminates
-  decreases (offers.size, 0)
-
-  others = offers.filter(offer => offer != widest)
-  uncovered = needs.filter(need => not widest.covers(need))
-  taken = [widest] + try search(uncovered, others, depth)
-  left = search(needs, others, depth)
-
-  // Any other cover either has the widest pack, and can't beat `taken`, or can't beat `left`.
-  prove every other: List<Pack> {
-    if is_cover(other, needs, offers) {
-      if other.has(widest) {
-        total_bytes(taken) <= total_bytes(other)
-      } else {
-        left is some(packs) and total_bytes(packs) <= total_bytes(other)
-      }
-    }
-  } by {
-    spec rest = other.filter(offer => offer != widest)
-    prove is_cover(rest, uncovered, others)
-    removing_saves(other, widest)
-
-    // Without the widest pack, it's one of the covers that `left` was chosen from.
-    prove if not other.has(widest) { is_cover(other, needs, others) }
-  }
-
-  if left is some(packs) and bytes_of(packs) < bytes_of(taken) { packs } else { taken }
+fn fewer(first: Int?, second: Int?) -> Int? {
+  min(first else return second, second else return first)
 }
 
 pub proof fn removing_saves(packs: [Pack], removed: Pack) {
   claim total_bytes(packs.filter(pack => pack != removed))
     <= total_bytes(packs) - if packs.has(removed) { removed.bytes } else { 0 }
-}
-
-// Splits the problem in two, by whether the part of a scope at `depth` sorts before `pivot`.
-fn solve_apart(needs: [Need], offers: [Pack], depth: Size, pivot: Str) -> List<Pack>? {
-  proved require every offer in offers { offer.scope.size > depth }
-  proved require any offer in offers { is_low(offer.scope, depth, pivot) }
-  proved require any offer in offers { not is_low(offer.scope, depth, pivot) }
-  claim is_cheapest(result, needs, offers)
-  claim terminates
-  decreases (offers.size, 0)
-
-  low_needs = needs.filter(need => is_low(need.scope, depth, pivot))
-  low_offers = offers.filter(offer => is_low(offer.scope, depth, pivot))
-  high_needs = needs.filter(need => not is_low(need.scope, depth, pivot))
-  high_offers = offers.filter(offer => not is_low(offer.scope, depth, pivot))
-  low = try search(low_needs, low_offers, depth)
-  high = try search(high_needs, high_offers, depth)
-
-  // Any other cover splits in the same way, and neither of its halves can beat ours.
-  prove every other: List<Pack> {
-    if is_cover(other, needs, offers) { total_bytes(low) + total_bytes(high) <= total_bytes(other) }
-  } by {
-    spec other_low = other.filter(offer => is_low(offer.scope, depth, pivot))
-    spec other_high = other.filter(offer => not is_low(offer.scope, depth, pivot))
-    prove is_cover(other_low, low_needs, low_offers)
-    prove is_cover(other_high, high_needs, high_offers)
-    prove total_bytes(other) == total_bytes(other_low) + total_bytes(other_high)
-  }
-
-  low + high
 }
 
 fn is_low(scope: Scope, depth: Size, pivot: Str) -> Bool {

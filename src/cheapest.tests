@@ -59,3 +59,22 @@ test "the search agrees with trying every subset" (seed: Int) {
     expect needs.all(wanted => packs.any(offer => model_covers(offer, wanted)))
   }
 }
+
+test "a wider pack takes over as needs are added, and the earlier ones stay covered" {
+  var search = Search.among([
+    pack(:jawa, 20),
+    pack(:jabar, 16),
+    pack(:bandung, 10),
+    pack(:bogor, 9),
+    pack(:malang, 5),
+  ])
+
+  steps = [(need(:bandung), "bandung@0"), (need(:bogor), "jabar@0"), (need(:malang), "jawa@0")]
+  for (wanted, cheapest) in steps {
+    search.add(wanted)
+    expect search.cover().map(packs => ids(packs)) == [cheapest]
+  }
+
+  search.add(need(:badung))
+  expect search.cover() is none
+}
