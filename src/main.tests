@@ -221,12 +221,15 @@ fn Model.answer(self, trip: Trip, fetch: [Fetched]) -> Answer {
   fetched = packs.filter(pack => fetch.has(Fetched { id: pack.id }))
   offers = packs.filter(pack => pack.status == "offered")
   var governing = List<Entry>(), gaps = List<Entry>()
-  var read_now = List<Text?>(), read_later = List<Text?>()
+  var read_now = List<Text?>(), read_later = List<Text?>(), in_order = List<Fetched>()
   for Stay { district, months: wanted } in trip.needs {
     for month in wanted {
       best = @newest(held + fetched, district, month)?.id
       if covers(held + fetched, district, month) {
         governing.push_unique(Entry { district, month, pack: best })
+        if not covers(held, district, month) and best is some(id) {
+          in_order.push_unique(Fetched { id })
+        }
       } else {
         reason = if @newest(held + offers, district, month) is none {
           "no_pack"
@@ -244,7 +247,7 @@ fn Model.answer(self, trip: Trip, fetch: [Fetched]) -> Answer {
 
   spare = ids(held).filter(id => not read_later.has(id))
   Answer {
-    fetch,
+    fetch: in_order,
     fetch_bytes: fetched.sum(pack => pack.upload.contents.size),
     governing,
     gaps,
@@ -254,12 +257,14 @@ fn Model.answer(self, trip: Trip, fetch: [Fetched]) -> Answer {
   }
 }
 
-// Asks for a plan, with the held ids in any order, and perhaps with repeats and an unknown id.
+// Asks for a plan, with the held ids and needs in any order, and perhaps with repeats and an
+// unknown id.
 fn checked_answer(edit rng: random.Rng, model: Model, held: [ModelPack], needs: [Stay]) -> Answer {
   var trip = Trip { held: ids(held) + ids(held.filter(_ => rng.below(8) == 0)), needs }
   if rng.below(4) == 0 { trip.held.push("stranger") }
   if rng.below(4) == 0 { trip.needs.push(needs[rng.below(needs.size)]) }
   rng.shuffle(edit trip.held)
+  rng.shuffle(edit trip.needs)
 
   var answer = json.decode<Answer>(anonymous().post("/plan", json.encode(trip)).body)
   answer.discard_now.sort()

@@ -21,7 +21,7 @@ pub fn Outcome.pack(self) -> read Pack? {
 }
 
 pub data Plan {
-  fetch: List<Pack>,
+  fetch: List<Pack>,        // in the order to download
   outcomes: List<Outcome>,  // one for each need, in the same order
   discard_now: List<Pack>,
   discard_after_fetch: List<Pack>,  // These are in use until the downloads replace them.
@@ -55,7 +55,8 @@ pub spec fn is_read(id: Text, needs: [Need], packs: [Pack]) -> Bool {
   }
 }
 
-// `held` is what the phone has, and `offers` is what it could download.
+// `needs` has the most urgent first. `held` is what the phone has, and `offers` is what it could
+// download.
 pub fn plan(needs: [Need], held: [Pack], offers: [Pack]) -> Plan {
   claim terminates
 
@@ -129,7 +130,7 @@ pub fn plan(needs: [Need], held: [Pack], offers: [Pack]) -> Plan {
   missing = needs.filter(need => on_offer.covers(need) and not on_phone.covers(need))
   cover = cheapest_cover(missing, offers)
   prove cover is not none  // So the claims above don't rest on the panic below.
-  fetch = cover else panic("each missing need has an offer")
+  fetch = in_download_order(cover else panic("each missing need has an offer"), missing)
 
   // An offer that covers nothing that's missing could be left out, for fewer bytes.
   prove every offer in fetch {
@@ -152,6 +153,14 @@ pub fn plan(needs: [Need], held: [Pack], offers: [Pack]) -> Plan {
     discard_now: spare.filter(pack => not used_now.has(pack.id)),
     discard_after_fetch: spare.filter(pack => used_now.has(pack.id)),
   }
+}
+
+// Places each download by the first of these needs that it governs. No held pack covers them, so
+// that's the newest download for the need.
+fn in_download_order(downloads: [Pack], taken: [Need]) -> List<Pack> {
+  shelf = Shelf.of(downloads)
+  in_order = Set.of(taken.filter_map(need => shelf.newest_for(need)?.id))
+  downloads.sorted_by(pack => in_order.position(pack.id) else panic("no download is in vain"))
 }
 
 fn ids_read(needs: [Need], shelf: Shelf) -> Set<Text> {

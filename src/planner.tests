@@ -63,6 +63,21 @@ test "an outdated pack is kept while nothing replaces it" {
   expect ids(made.discard_now) == ["jabar@0"] and made.discard_after_fetch.is_empty()
 }
 
+fn download_order(made: Plan) -> List<Text> { made.fetch.map(one => copy one.id) }
+
+test "a download is placed by the first need that it governs, and not one that it only covers" {
+  needs = [need(:bandung), need(:badung), need(:malang), need(:bogor, 1)]
+  offers = [pack(:jawa, 9), pack(:jabar, 9, as_of: 1), pack(:bali, 9)]
+  expect download_order(plan(needs, [], offers)) == ["jabar@1", "bali@0", "jawa@0"]
+}
+
+test "a need that a held pack covers doesn't hurry the download that will govern it" {
+  needs = [need(:bandung), need(:malang), need(:bogor)]
+  made = plan(needs, [pack(:bandung, 9)], [pack(:jabar, 9, as_of: 1), pack(:malang, 9)])
+  expect governors(made) == ["jabar@1", "malang@0", "jabar@1"]
+  expect download_order(made) == ["malang@0", "jabar@1"]
+}
+
 data World { needs: List<Need> = [], held: List<Pack> = [], offers: List<Pack> = [] }
 
 fn random_world(seed: Int) -> World {
