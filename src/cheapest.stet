@@ -103,6 +103,27 @@ pub fn Search.add(edit self, need: Need) {
   @needs = proof_only(@needs + [need])
 }
 
+// What the cheapest cover would come to if this need were added. It isn't added.
+// allow(deep-input): it goes just as deep as `add`.
+pub fn Search.bytes_with(edit self, need: Need) -> Int? {
+  claim @needs == old @needs and @offers == old @offers
+  claim terminates
+
+  @begin()
+  match edit @step {
+    :unsearched(_, _) => none
+    :take_or_leave(widest, taken, left) => {
+      rest = if widest.covers(need) { taken.bytes } else { taken.bytes_with(need) }
+      fewer(total(Int(widest.bytes), rest), left.bytes_with(need))
+    }
+    :apart(depth, pivot, low, high) => if is_low(need.scope, depth, pivot) {
+      total(low.bytes_with(need), high.bytes)
+    } else {
+      total(low.bytes, high.bytes_with(need))
+    }
+  }
+}
+
 // Returns none if some need has no offer that covers it.
 pub fn Search.cover(self) -> List<Pack>? {
   claim is_cheapest(result, @needs, @offers)
