@@ -73,6 +73,7 @@ None.
 - A plan that names an unknown district is refused with 422, since there's no telling which held
   packs it needs. A district and month that's asked for twice is answered once, and is as urgent as
   its first mention.
+- `max_bytes` may be written as 15 or 15.0. One that has an exponent, or is sent twice, gets 400.
 - A need that a held pack covers isn't *taken*, so it doesn't move a download up in `fetch`, even
   one that will govern it.
 - Packs for past months stay on offer until an editor withdraws them.

@@ -1,11 +1,12 @@
 // Works out what a phone should fetch, which pack governs each of its needs, and what it can
 // discard.
-import ./cheapest { cheapest_cover, is_cover, removing_saves }
+import ./allowance { MaxBytes }
 import ./coverage { Need, Pack, is_covered, is_spanned, total_bytes }
 import ./shelf { Shelf }
 
 // `outdated` means that there's a pack for the district and month, but it's too old.
-pub type GapReason = no_pack | outdated
+// `over_limit` means that an offer covers it, but it's put off.
+pub type GapReason = no_pack | outdated | over_limit
 
 // `fallback` is the newest outdated pack that the phone will have, kept for want of a better one.
 pub data Gap { reason: GapReason, fallback: Pack? }
@@ -34,6 +35,23 @@ pub spec fn is_enough(fetch: [Pack], needs: [Need], held: [Pack], offers: [Pack]
   }
 }
 
+// Whether a phone that fetches these offers has a pack for each of the first `count` needs that the
+// plan governs.
+pub spec fn Plan.could_fetch(
+  self,
+  other: [Pack],
+  count: Int,
+  needs: [Need],
+  held: [Pack],
+  offers: [Pack],
+) -> Bool {
+  (every pack in other { offers.has(pack) }) and every at, need in needs {
+    if at < count and @outcomes.get(at) is some(:governed_by(_)) {
+      is_covered(need, held) or is_covered(need, other)
+    }
+  }
+}
+
 // Whether each held pack that spans the need is matched by one, as new, that isn't discarded.
 pub spec fn keeps_newest(need: Need, held: [Pack], discarded: [Pack]) -> Bool {
   every pack in held {
@@ -57,13 +75,16 @@ pub spec fn is_read(id: Text, needs: [Need], packs: [Pack]) -> Bool {
 
 // `needs` has the most urgent first. `held` is what the phone has, and `offers` is what it could
 // download.
-pub fn plan(needs: [Need], held: [Pack], offers: [Pack]) -> Plan {
+pub fn plan(needs: [Need], held: [Pack], offers: [Pack], max_bytes: MaxBytes? = none) -> Plan {
   claim terminates
 
-  // The downloads are enough, and nothing smaller is.
-  claim is_enough(result.fetch, needs, held, offers)
+  // The downloads are within the limit, and nothing smaller would govern as much.
+  claim every pack in result.fetch { offers.has(pack) }
+  claim if max_bytes is some(limit) { total_bytes(result.fetch) <= limit }
   claim every other: List<Pack> {
-    if is_enough(other, needs, held, offers) { total_bytes(result.fetch) <= total_bytes(other) }
+    if result.could_fetch(other, needs.size, needs, held, offers) {
+      total_bytes(result.fetch) <= total_bytes(other)
+    }
   }
 
   // Nothing is fetched if the phone holds a pack as new for the same region and month, as a copy
@@ -72,12 +93,25 @@ pub fn plan(needs: [Need], held: [Pack], offers: [Pack]) -> Plan {
     every pack in held { pack.scope != offer.scope or pack.as_of < offer.as_of }
   }
 
-  // Each need is governed by a pack that the phone will have, unless nothing could cover it.
+  // Each need is governed by a pack that the phone will have, unless nothing could cover it or
+  // it's put off.
   claim result.outcomes.size == needs.size
   claim every at, need in needs {
     match result.outcomes[at] {
       :governed_by(pack) => pack.covers(need) and (held.has(pack) or result.fetch.has(pack))
-      :gap(_) => not is_covered(need, held) and not is_covered(need, offers)
+      :gap(gap) =>
+        not is_covered(need, held) and (gap.reason is :over_limit) == is_covered(need, offers)
+    }
+  }
+
+  // It's put off only if no download within the limit covers it along with the earlier ones.
+  claim every at, need in needs {
+    if result.outcomes[at] is :gap(gap) and gap.reason is :over_limit {
+      max_bytes is some(limit) and every other: List<Pack> {
+        if result.could_fetch(other, at, needs, held, offers) and is_covered(need, other) {
+          total_bytes(other) > limit
+        }
+      }
     }
   }
 
@@ -89,9 +123,9 @@ pub fn plan(needs: [Need], held: [Pack], offers: [Pack]) -> Plan {
     }
   }
 
-  // A gap is `outdated` just when there's a pack for its place and month.
+  // Any other gap is `outdated` just when there's a pack for its place and month.
   claim every at, need in needs {
-    if result.outcomes[at] is :gap(gap) {
+    if result.outcomes[at] is :gap(gap) and gap.reason is not :over_limit {
       (gap.reason is :outdated) == (is_spanned(need, held) or is_spanned(need, offers))
     }
   }
@@ -128,19 +162,8 @@ pub fn plan(needs: [Need], held: [Pack], offers: [Pack]) -> Plan {
   on_phone = Shelf.of(held)
   on_offer = Shelf.of(offers)
   missing = needs.filter(need => on_offer.covers(need) and not on_phone.covers(need))
-  cover = cheapest_cover(missing, offers)
-  prove cover is not none  // So the claims above don't rest on the panic below.
-  fetch = in_download_order(cover else panic("each missing need has an offer"), missing)
-
-  // An offer that covers nothing that's missing could be left out, for fewer bytes.
-  prove every offer in fetch {
-    any need in missing { offer.covers(need) }
-  } by {
-    spec rest = fetch.filter(pack => pack != offer)
-    removing_saves(fetch, offer)
-    prove not is_cover(rest, missing, offers)
-  }
-
+  choice = allowance.choose(missing, offers, max_bytes)
+  fetch = in_download_order(choice.downloads, choice.taken)
   after_fetch = Shelf.of(held + fetch)
   outcomes = needs.map(need => outcome(need, after_fetch, on_offer))
 
@@ -181,10 +204,11 @@ fn ids_read(needs: [Need], shelf: Shelf) -> Set<Text> {
 fn outcome(need: Need, after_fetch: Shelf, on_offer: Shelf) -> Outcome {
   claim match result {
     :governed_by(pack) => pack.covers(need) and after_fetch.packs.has(pack)
-    :gap(_) => not is_covered(need, after_fetch.packs)
+    :gap(gap) => not is_covered(need, after_fetch.packs)
+      and (gap.reason is :over_limit) == is_covered(need, on_offer.packs)
   }
 
-  claim if result is :gap(gap) {
+  claim if result is :gap(gap) and gap.reason is not :over_limit {
     (gap.reason is :outdated)
       == (is_spanned(need, after_fetch.packs) or is_spanned(need, on_offer.packs))
   }
@@ -193,6 +217,7 @@ fn outcome(need: Need, after_fetch: Shelf, on_offer: Shelf) -> Outcome {
 
   if after_fetch.newest_for(need) is some(pack) and pack.covers(need) { return :governed_by(pack) }
   fallback = after_fetch.newest_for(need)
+  if on_offer.covers(need) { return :gap(Gap { reason: :over_limit, fallback }) }
   is_outdated = fallback is not none or on_offer.newest_for(need) is not none
   :gap(Gap { reason: if is_outdated { :outdated } else { :no_pack }, fallback })
 }

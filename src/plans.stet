@@ -6,6 +6,7 @@ import json { Json }
 import time { YearMonth }
 import server/http { Anyone, Request }
 import server/verbs { Verbs }
+import ./allowance { MaxBytes }
 import ./catalog { DistrictMonth, Held, Inputs }
 import ./cheapest { bytes_of }
 import ./coverage { Need, Pack, is_covered, is_spanned, total_bytes }
@@ -27,7 +28,7 @@ pub fn add_routes(edit router: http.Router<Text>) {
 type HeldIds = List<Text> where it.size <= max_held, "can have at most 10,000 packs"
 
 data Stay { district: RegionId, months: List<YearMonth> }
-data Trip is Json { held: HeldIds = [], needs: List<Stay> }
+data Trip is Json { held: HeldIds = [], needs: List<Stay>, max_bytes: MaxBytes? = none }
 
 data Governing { district: Text, month: YearMonth, pack: Text }
 data GapView { district: Text, month: YearMonth, reason: GapReason, fallback: Text? }
@@ -45,9 +46,12 @@ data PlanView is Json {
 
 fn plan(_: Anyone, request: Request, trip: Trip) -> PlanView {
   // The reply is the plan for just what the phone sent.
-  claim before plan_for(_, wanted, held) { lists_once(wanted, trip.needs) and held == trip.held }
+  claim before plan_for(_, wanted, held, max_bytes) {
+    lists_once(wanted, trip.needs) and held == trip.held and max_bytes == trip.max_bytes
+  }
+
   claim if succeeds {
-    any plan_for(_, _, _) returned reply { reply == result }
+    any plan_for(_, _, _, _) returned reply { reply == result }
   }
 
   if trip.needs.sum(stay => stay.months.size) > max_needs {
@@ -55,10 +59,13 @@ fn plan(_: Anyone, request: Request, trip: Trip) -> PlanView {
     fail error.with_field(too_many, "needs")
   }
 
-  database.read(request, state => plan_for(state, district_months(state, trip.needs), trip.held))
+  database.read(
+    request,
+    state => plan_for(state, district_months(state, trip.needs), trip.held, trip.max_bytes),
+  )
 }
 
-fn plan_for(state: State, wanted: [DistrictMonth], held: [Text]) -> PlanView {
+fn plan_for(state: State, wanted: [DistrictMonth], held: [Text], max_bytes: MaxBytes?) -> PlanView {
   // Rule 1
   claim answers_each_need(result, wanted)
   claim governors_cover(result, state, held)
@@ -83,16 +90,25 @@ fn plan_for(state: State, wanted: [DistrictMonth], held: [Text]) -> PlanView {
   // Rule 9
   claim withdrawn_packs_go(result, state, held)
 
+  // Rule 12
+  claim if max_bytes is some(limit) { result.fetch.sum(pack => pack.bytes) <= limit }
+
+  // Rule 13
+  claim only_what_cannot_fit_is_put_off(result, state, wanted, held, max_bytes)
+
+  // Rule 14, with `lost_signal_loses_nothing` for the time until the downloads are done
+  claim times_get_no_older(result, state, held)
+
   inputs = catalog.inputs_for(state, wanted, held)
-  made = planner.plan(inputs.needs, inputs.held.usable, inputs.offers)
+  made = planner.plan(inputs.needs, inputs.held.usable, inputs.offers, max_bytes)
   reply = view(state, wanted, inputs.held, made)
-  proof needs_are_met(state, wanted, held, inputs, made, reply)
-  proof downloads_are_new(state, wanted, held, inputs, made, reply)
-  proof downloads_are_smallest(state, wanted, held, inputs, made, reply)
-  proof newest_is_chosen(state, wanted, held, inputs, made, reply)
-  proof unread_packs_are_discarded(state, wanted, held, inputs, made, reply)
-  proof read_packs_wait(state, wanted, held, inputs, made, reply)
-  proof newest_times_are_kept(state, wanted, held, inputs, made, reply)
+  proof needs_are_met(state, wanted, held, max_bytes, inputs, made, reply)
+  proof downloads_are_new(state, wanted, held, max_bytes, inputs, made, reply)
+  proof downloads_are_smallest(state, wanted, held, max_bytes, inputs, made, reply)
+  proof newest_is_chosen(state, wanted, held, max_bytes, inputs, made, reply)
+  proof unread_packs_are_discarded(state, wanted, held, max_bytes, inputs, made, reply)
+  proof read_packs_wait(state, wanted, held, max_bytes, inputs, made, reply)
+  proof newest_times_are_kept(state, wanted, held, max_bytes, inputs, made, reply)
   reply
 }
 

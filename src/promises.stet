@@ -11,6 +11,18 @@ spec fn PlanView.reads(self, id: Text) -> Bool {
   (any entry in @governing { entry.pack == id }) or any gap in @gaps { gap.fallback == id }
 }
 
+spec fn PlanView.governs(self, asked: DistrictMonth) -> Bool {
+  any entry in @governing { entry.district == asked.0 and entry.month == asked.1 }
+}
+
+spec fn is_on_offer(state: State, district: Text, month: YearMonth) -> Bool {
+  any id: Text { is_offered(state, id) and covers(state, id, district, month) }
+}
+
+spec fn any_covers(state: State, ids: [Text], asked: DistrictMonth) -> Bool {
+  any id in ids { covers(state, id, asked.0, asked.1) }
+}
+
 // Each wanted district and month has one entry, in `governing` or in `gaps`.
 spec fn answers_each_need(reply: PlanView, wanted: [DistrictMonth]) -> Bool {
   opaque
@@ -29,15 +41,17 @@ spec fn governors_cover(reply: PlanView, state: State, held: [Text]) -> Bool {
   }
 }
 
-// Nothing that's held or on offer covers a gap. It's `outdated` just if one of those spans it.
+// Nothing that's held covers a gap, and it's `over_limit` just if an offer does. Any other gap is
+// `outdated` just if a pack that's held or on offer spans it.
 spec fn gaps_are_real(reply: PlanView, state: State, held: [Text]) -> Bool {
   opaque
   every gap in reply.gaps {
-    (every id: Text {
-      if held.has(id) or is_offered(state, id) { not covers(state, id, gap.district, gap.month) }
-    })
-      and (gap.reason is :outdated) == any id: Text {
-        (held.has(id) or is_offered(state, id)) and spans(state, id, gap.district, gap.month)
+    (every id in held { not covers(state, id, gap.district, gap.month) })
+      and (gap.reason is :over_limit) == is_on_offer(state, gap.district, gap.month)
+      and if gap.reason is not :over_limit {
+        (gap.reason is :outdated) == any id: Text {
+          (held.has(id) or is_offered(state, id)) and spans(state, id, gap.district, gap.month)
+        }
       }
   }
 }
@@ -76,6 +90,43 @@ spec fn no_download_is_smaller(reply: PlanView, state: State, held: [Text]) -> B
   opaque
   every other: List<Text> {
     if would_do(other, reply, state, held) { reply.fetch_bytes <= bytes_in(state, other) }
+  }
+}
+
+// Whether these packs are on offer and cover the need at `at`, and with those that are held, cover
+// each more urgent one that the plan does.
+spec fn would_take(
+  other: [Text],
+  at: Int,
+  reply: PlanView,
+  state: State,
+  wanted: [DistrictMonth],
+  held: [Text],
+) -> Bool {
+  (every id in other { is_offered(state, id) }) and every earlier, asked in wanted {
+    if earlier == at or (earlier < at and reply.governs(asked)) {
+      any_covers(state, held, asked) or any_covers(state, other, asked)
+    }
+  }
+}
+
+// A need is put off only if there's a limit, and each download that would take it is larger.
+spec fn only_what_cannot_fit_is_put_off(
+  reply: PlanView,
+  state: State,
+  wanted: [DistrictMonth],
+  held: [Text],
+  max_bytes: MaxBytes?,
+) -> Bool {
+  opaque
+  every gap in reply.gaps {
+    if gap.reason is :over_limit {
+      max_bytes is some(limit) and any at, asked in wanted {
+        asked == (gap.district, gap.month) and every other: List<Text> {
+          if would_take(other, at, reply, state, wanted, held) { bytes_in(state, other) > limit }
+        }
+      }
+    }
   }
 }
 
@@ -170,4 +221,33 @@ spec fn lost_signal_loses_nothing(
 ) -> Bool {
   opaque
   every (district, month) in wanted { keeps_times(reply, state, held, district, month) }
+}
+
+// Whether the phone ends up reading a pack that isn't discarded, and is as new as any that it had.
+spec fn reads_no_older(
+  reply: PlanView,
+  state: State,
+  held: [Text],
+  asked: DistrictMonth,
+  pack: Text?,
+) -> Bool {
+  every id in held {
+    if spans(state, id, asked.0, asked.1) {
+      pack is some(kept)
+        and date_of(state, kept) >= date_of(state, id)
+        and not reply.discard_now.has(kept)
+        and not reply.discard_after_fetch.has(kept)
+    }
+  }
+}
+
+// A phone that follows the plan to its end is no worse off, even for a need that's put off.
+spec fn times_get_no_older(reply: PlanView, state: State, held: [Text]) -> Bool {
+  opaque
+  (every entry in reply.governing {
+    reads_no_older(reply, state, held, (entry.district, entry.month), entry.pack)
+  })
+    and every gap in reply.gaps {
+      reads_no_older(reply, state, held, (gap.district, gap.month), gap.fallback)
+    }
 }

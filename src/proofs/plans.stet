@@ -6,14 +6,15 @@ spec fn is_planned(
   state: State,
   wanted: [DistrictMonth],
   held: [Text],
+  max_bytes: MaxBytes?,
   inputs: Inputs,
   made: Plan,
   reply: PlanView,
 ) -> Bool {
   catalog.are_inputs(state, inputs, wanted, held)
     and shows(reply, state, wanted, inputs.held, made)
-    and planner.plan(inputs.needs, inputs.held.usable, inputs.offers) returns _
-    and planner.plan(inputs.needs, inputs.held.usable, inputs.offers) == made
+    and planner.plan(inputs.needs, inputs.held.usable, inputs.offers, max_bytes) returns _
+    and planner.plan(inputs.needs, inputs.held.usable, inputs.offers, max_bytes) == made
 }
 
 spec fn Governing.shows(self, asked: DistrictMonth, outcome: Outcome) -> Bool {
@@ -81,11 +82,12 @@ proof fn needs_are_met(
   state: State,
   wanted: [DistrictMonth],
   held: [Text],
+  max_bytes: MaxBytes?,
   inputs: Inputs,
   made: Plan,
   reply: PlanView,
 ) {
-  require is_planned(state, wanted, held, inputs, made, reply)
+  require is_planned(state, wanted, held, max_bytes, inputs, made, reply)
   claim answers_each_need(reply, wanted)
   claim governors_cover(reply, state, held)
   claim gaps_are_real(reply, state, held)
@@ -98,11 +100,12 @@ proof fn downloads_are_new(
   state: State,
   wanted: [DistrictMonth],
   held: [Text],
+  max_bytes: MaxBytes?,
   inputs: Inputs,
   made: Plan,
   reply: PlanView,
 ) {
-  require is_planned(state, wanted, held, inputs, made, reply)
+  require is_planned(state, wanted, held, max_bytes, inputs, made, reply)
   claim downloads_are_offers(reply, state)
   claim no_copy_is_fetched(reply, state, held)
 
@@ -160,11 +163,12 @@ proof fn downloads_are_smallest(
   state: State,
   wanted: [DistrictMonth],
   held: [Text],
+  max_bytes: MaxBytes?,
   inputs: Inputs,
   made: Plan,
   reply: PlanView,
 ) {
-  require is_planned(state, wanted, held, inputs, made, reply)
+  require is_planned(state, wanted, held, max_bytes, inputs, made, reply)
   claim no_download_is_smaller(reply, state, held)
 
   // Any ids that would do name offers that are enough for the planner, and no larger.
@@ -211,11 +215,12 @@ proof fn newest_is_chosen(
   state: State,
   wanted: [DistrictMonth],
   held: [Text],
+  max_bytes: MaxBytes?,
   inputs: Inputs,
   made: Plan,
   reply: PlanView,
 ) {
-  require is_planned(state, wanted, held, inputs, made, reply)
+  require is_planned(state, wanted, held, max_bytes, inputs, made, reply)
   claim newest_is_read(reply, state, held)
 
   spec listed = inputs.held.usable + made.fetch
@@ -235,11 +240,12 @@ proof fn unread_packs_are_discarded(
   state: State,
   wanted: [DistrictMonth],
   held: [Text],
+  max_bytes: MaxBytes?,
   inputs: Inputs,
   made: Plan,
   reply: PlanView,
 ) {
-  require is_planned(state, wanted, held, inputs, made, reply)
+  require is_planned(state, wanted, held, max_bytes, inputs, made, reply)
   claim withdrawn_packs_go(reply, state, held)
   claim just_the_unread_go(reply, state, held)
 
@@ -256,11 +262,12 @@ proof fn read_packs_wait(
   state: State,
   wanted: [DistrictMonth],
   held: [Text],
+  max_bytes: MaxBytes?,
   inputs: Inputs,
   made: Plan,
   reply: PlanView,
 ) {
-  require is_planned(state, wanted, held, inputs, made, reply)
+  require is_planned(state, wanted, held, max_bytes, inputs, made, reply)
   claim discards_wait_while_read(reply, state, wanted, held)
 
   spec usable = inputs.held.usable
@@ -287,11 +294,12 @@ proof fn newest_times_are_kept(
   state: State,
   wanted: [DistrictMonth],
   held: [Text],
+  max_bytes: MaxBytes?,
   inputs: Inputs,
   made: Plan,
   reply: PlanView,
 ) {
-  require is_planned(state, wanted, held, inputs, made, reply)
+  require is_planned(state, wanted, held, max_bytes, inputs, made, reply)
   claim lost_signal_loses_nothing(reply, state, wanted, held)
 
   prove every at, asked in wanted { keeps_times(reply, state, held, asked.0, asked.1) } by {
