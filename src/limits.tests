@@ -49,6 +49,10 @@ fn ask(districts: [Str], max_bytes: Str?, held: [Text] = []) -> Reply {
   ask_for(districts.map(district => stay(district)), max_bytes, held)
 }
 
+fn totals(made: Reply) -> (Int, Int, Int) {
+  (made.int_at("fetch_bytes"), made.int_at("full_bytes"), made.int_at("later_bytes"))
+}
+
 fn fetched(ids: [Text]) -> List<Fetched> { ids.map(id => Fetched { id }) }
 
 fn governed(districts: [Str], pack: Str) -> List<Governed> {
@@ -63,6 +67,7 @@ test "a limit that has room for everything changes nothing" {
   with_packs(packs => {
     for limit in [none, some("null"), some("20"), some("20.0"), some("1000000000000")] {
       made = ask(all_four, limit)
+      expect totals(made) == (20, 20, 0)
       expect plan_in(made) == Plan {
         fetch: fetched([packs.jawa]),
         fetch_bytes: 20,
@@ -75,6 +80,7 @@ test "a limit that has room for everything changes nothing" {
 test "one byte less puts off the least urgent district" {
   with_packs(packs => {
     made = ask(all_four, "19")
+    expect totals(made) == (16, 20, 5)
     expect plan_in(made) == Plan {
       fetch: fetched([packs.jabar]),
       fetch_bytes: 16,
@@ -90,6 +96,7 @@ test "one byte less puts off the least urgent district" {
 test "a later district is taken after others are put off, and the rest can be fetched later" {
   with_packs(packs => {
     made = ask(all_four, "15")
+    expect totals(made) == (15, 20, 16)
     expect plan_in(made) == Plan {
       fetch: fetched([packs.bandung, packs.solo]),
       fetch_bytes: 15,
@@ -105,6 +112,7 @@ test "a later district is taken after others are put off, and the rest can be fe
 test "a limit of 0 puts off everything" {
   with_packs(_ => {
     made = ask(all_four, "0")
+    expect totals(made) == (0, 20, 20)
     expect plan_in(made) == Plan { gaps: all_four.map(district => put_off(district)) }
   })
 }
@@ -112,6 +120,7 @@ test "a limit of 0 puts off everything" {
 test "the order of the needs decides what's taken, and the order of the downloads" {
   with_packs(packs => {
     made = ask(["solo", "bogor", "bandung", "depok"], "16")
+    expect totals(made) == (14, 20, 16)
     expect plan_in(made) == Plan {
       fetch: fetched([packs.solo, packs.bogor]),
       fetch_bytes: 14,
@@ -127,6 +136,7 @@ test "a district that's listed twice has each month where it's first asked for" 
     stays = [stay("bandung", ["2027-04"]), stay("solo"), stay("bandung", ["2027-03", "2027-04"])]
     expect plan_in(ask_for(stays, none)).fetch == fetched([april, packs.solo, packs.bandung])
     made = ask_for(stays, "15")
+    expect totals(made) == (15, 25, 10)
     expect plan_in(made) == Plan {
       fetch: fetched([april, packs.solo]),
       fetch_bytes: 15,
@@ -144,6 +154,7 @@ test "a district that's put off falls back on the newest outdated pack that the 
     _ = correct("bogor")
     _ = add_pack("bogor", bytes(12))
     kept = ask(["bandung", "bogor"], "12", [packs.bogor])
+    expect totals(kept) == (10, 22, 12)
     expect plan_in(kept) == Plan {
       fetch: fetched([packs.bandung]),
       fetch_bytes: 10,
@@ -152,6 +163,7 @@ test "a district that's put off falls back on the newest outdated pack that the 
     }
 
     replaced = ask(["bandung", "depok", "bogor"], "16", [packs.bogor])
+    expect totals(replaced) == (16, 28, 12)
     expect plan_in(replaced) == Plan {
       fetch: fetched([packs.jabar]),
       fetch_bytes: 16,
@@ -166,6 +178,7 @@ test "a need that nothing covers keeps its reason, and uses none of the limit" {
   with_packs(packs => {
     _ = correct("solo")
     made = ask_for([stay("solo", ["2027-04", "2027-03"]), stay("bandung")], "10")
+    expect totals(made) == (10, 10, 0)
     expect plan_in(made) == Plan {
       fetch: fetched([packs.bandung]),
       fetch_bytes: 10,
@@ -183,11 +196,13 @@ test "a held pack governs at any limit, until it's withdrawn" {
     _ = correct("bogor")
     expect put_pack("jabar", "2027-03?up_to_date=true", bytes(16)).status() == 201
     vouched = ask(all_four, "0", [packs.jabar])
+    expect totals(vouched) == (0, 5, 5)
     expect plan_in(vouched)
       == Plan { governing: governed(all_four[..3], packs.jabar), gaps: [put_off("solo")] }
 
     withdraw(packs.jabar)
     withdrawn = ask(all_four, "10", [packs.jabar])
+    expect totals(withdrawn) == (10, 20, 12)
     expect plan_in(withdrawn) == Plan {
       fetch: fetched([packs.bandung]),
       fetch_bytes: 10,

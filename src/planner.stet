@@ -1,6 +1,7 @@
 // Works out what a phone should fetch, which pack governs each of its needs, and what it can
 // discard.
 import ./allowance { MaxBytes }
+import ./cheapest { cheapest_cover, is_cheapest }
 import ./coverage { Need, Pack, is_covered, is_spanned, total_bytes }
 import ./shelf { Shelf }
 
@@ -23,6 +24,8 @@ pub fn Outcome.pack(self) -> read Pack? {
 
 pub data Plan {
   fetch: List<Pack>,        // in the order to download
+  full_fetch: List<Pack>,   // what would be fetched with no limit
+  later_fetch: List<Pack>,  // the same, once this plan has been followed
   outcomes: List<Outcome>,  // one for each need, in the same order
   discard_now: List<Pack>,
   discard_after_fetch: List<Pack>,  // These are in use until the downloads replace them.
@@ -32,6 +35,13 @@ pub data Plan {
 pub spec fn is_enough(fetch: [Pack], needs: [Need], held: [Pack], offers: [Pack]) -> Bool {
   (every pack in fetch { offers.has(pack) }) and every need in needs {
     if is_covered(need, offers) { is_covered(need, held) or is_covered(need, fetch) }
+  }
+}
+
+// Whether they're enough, and nothing smaller is.
+pub spec fn is_just_enough(fetch: [Pack], needs: [Need], held: [Pack], offers: [Pack]) -> Bool {
+  is_enough(fetch, needs, held, offers) and every other: List<Pack> {
+    if is_enough(other, needs, held, offers) { total_bytes(fetch) <= total_bytes(other) }
   }
 }
 
@@ -86,6 +96,9 @@ pub fn plan(needs: [Need], held: [Pack], offers: [Pack], max_bytes: MaxBytes? = 
       total_bytes(result.fetch) <= total_bytes(other)
     }
   }
+
+  claim is_just_enough(result.full_fetch, needs, held, offers)
+  claim is_just_enough(result.later_fetch, needs, held + result.fetch, offers)
 
   // Nothing is fetched if the phone holds a pack as new for the same region and month, as a copy
   // is.
@@ -167,15 +180,30 @@ pub fn plan(needs: [Need], held: [Pack], offers: [Pack], max_bytes: MaxBytes? = 
   after_fetch = Shelf.of(held + fetch)
   outcomes = needs.map(need => outcome(need, after_fetch, on_offer))
 
+  put_off = missing.filter(need => not after_fetch.covers(need))
+  full_fetch = if put_off.is_empty() { fetch } else { download_for(missing, offers) }
+  later_fetch = if put_off.is_empty() { [] } else { download_for(put_off, offers) }
+
   used_now = ids_read(needs, on_phone)
   used_later = Set.of(outcomes.filter_map(each => each.pack()?.id))
   spare = held.filter(pack => not used_later.has(pack.id))
   Plan {
     fetch,
+    full_fetch,
+    later_fetch,
     outcomes,
     discard_now: spare.filter(pack => not used_now.has(pack.id)),
     discard_after_fetch: spare.filter(pack => used_now.has(pack.id)),
   }
+}
+
+fn download_for(needs: [Need], offers: [Pack]) -> List<Pack> {
+  proved require every need in needs { is_covered(need, offers) }
+  claim is_cheapest(result, needs, offers)
+
+  cover = cheapest_cover(needs, offers)
+  prove cover is not none  // So the claim above doesn't rest on the panic below.
+  cover else panic("each need has an offer")
 }
 
 // Places each download by the first of these needs that it governs. No held pack covers them, so

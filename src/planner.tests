@@ -127,6 +127,14 @@ test "a phone that follows its plan loses nothing on the way, and ends with noth
   expect needs.all(wanted => any_covers(meanwhile, wanted) == any_covers(held, wanted))
 
   finally = meanwhile.filter(one => not made.discard_after_fetch.has(one)) + made.fetch
-  settled = Plan { fetch: [], outcomes: made.outcomes, discard_now: [], discard_after_fetch: [] }
+  settled = Plan {
+    fetch: [],
+    full_fetch: [],
+    later_fetch: [],
+    outcomes: made.outcomes,
+    discard_now: [],
+    discard_after_fetch: [],
+  }
+
   expect plan(needs, finally, offers) == settled
 }

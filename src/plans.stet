@@ -37,6 +37,8 @@ GapView is Json { writes_null = true }
 data PlanView is Json {
   fetch: List<PackView>,
   fetch_bytes: Int,
+  full_bytes: Int,
+  later_bytes: Int,
   governing: List<Governing>,
   gaps: List<GapView>,
   discard_now: List<Text>,
@@ -131,6 +133,8 @@ fn view(state: State, wanted: [DistrictMonth], held: Held, made: Plan) -> PlanVi
       packs.view(pack.id, state.packs.get(pack.id) else panic("an offer is a stored pack"))
     }),
     fetch_bytes: bytes_of(made.fetch),
+    full_bytes: bytes_of(made.full_fetch),
+    later_bytes: bytes_of(made.later_fetch),
     governing,
     gaps,
     discard_now: ids_of(made.discard_now) + held.withdrawn,

@@ -69,6 +69,8 @@ spec fn shows(
       reply.fetch[at].id == pack.id and reply.fetch[at].describes(state)
     })
     and reply.fetch_bytes == total_bytes(made.fetch)
+    and reply.full_bytes == total_bytes(made.full_fetch)
+    and reply.later_bytes == total_bytes(made.later_fetch)
     and (every id: Text {
       reply.discard_now.has(id) == (held.withdrawn.has(id) or has_id(made.discard_now, id))
     })
