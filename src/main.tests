@@ -191,7 +191,7 @@ fn fewest_bytes(districts: [Text], month: Str, offers: [ModelPack]) -> Int {
 }
 
 data Stay { district: Text, months: List<Text> }
-data Trip is Json { held: List<Text>, needs: List<Stay> }
+data Trip is Json { held: List<Text>, needs: List<Stay>, max_bytes: Int? = none }
 data Fetched { id: Text }
 
 data Entry {
@@ -205,6 +205,8 @@ data Entry {
 data Answer is Json {
   fetch: List<Fetched>,
   fetch_bytes: Int,
+  full_bytes: Int,
+  later_bytes: Int,
   governing: List<Entry>,
   gaps: List<Entry>,
   discard_now: List<Text>,
@@ -213,6 +215,27 @@ data Answer is Json {
 }
 
 fn ids(packs: [ModelPack]) -> List<Text> { packs.map(pack => copy pack.id) }
+
+// Each district and month, most urgent first, that only a download would cover.
+fn lacking(needs: [Stay], held: [ModelPack], offers: [ModelPack]) -> List<Entry> {
+  var found = List<Entry>()
+  for Stay { district, months: wanted } in needs {
+    for month in wanted {
+      if covers(offers, district, month) and not covers(held, district, month) {
+        found.push_unique(Entry { district, month })
+      }
+    }
+  }
+
+  found
+}
+
+fn bytes_for(wanted: [Entry], offers: [ModelPack]) -> Int {
+  months.sum(month => {
+    districts = wanted.filter(entry => entry.month == month).map(entry => copy entry.district)
+    fewest_bytes(districts, month, offers.filter(pack => pack.upload.month == month))
+  })
+}
 
 // Once the downloads are chosen, there's just one right answer for the rest of a plan.
 fn Model.answer(self, trip: Trip, fetch: [Fetched]) -> Answer {
@@ -231,7 +254,9 @@ fn Model.answer(self, trip: Trip, fetch: [Fetched]) -> Answer {
           in_order.push_unique(Fetched { id })
         }
       } else {
-        reason = if @newest(held + offers, district, month) is none {
+        reason = if covers(offers, district, month) {
+          "over_limit"
+        } else if @newest(held + offers, district, month) is none {
           "no_pack"
         } else {
           "outdated"
@@ -246,9 +271,12 @@ fn Model.answer(self, trip: Trip, fetch: [Fetched]) -> Answer {
   }
 
   spare = ids(held).filter(id => not read_later.has(id))
+  kept = held.filter(pack => not spare.has(pack.id))
   Answer {
     fetch: in_order,
     fetch_bytes: fetched.sum(pack => pack.upload.contents.size),
+    full_bytes: bytes_for(lacking(trip.needs, held, offers), offers),
+    later_bytes: bytes_for(lacking(trip.needs, kept + fetched, offers), offers),
     governing,
     gaps,
     discard_now: spare.filter(id => not read_now.has(id)).sorted(),
@@ -257,20 +285,66 @@ fn Model.answer(self, trip: Trip, fetch: [Fetched]) -> Answer {
   }
 }
 
-// Asks for a plan, with the held ids and needs in any order, and perhaps with repeats and an
+// Asks for a plan, with the held ids in any order, and perhaps with repeats and an
 // unknown id.
-fn checked_answer(edit rng: random.Rng, model: Model, held: [ModelPack], needs: [Stay]) -> Answer {
-  var trip = Trip { held: ids(held) + ids(held.filter(_ => rng.below(8) == 0)), needs }
+fn checked_answer(
+  edit rng: random.Rng,
+  model: Model,
+  held: [ModelPack],
+  needs: [Stay],
+  max_bytes: Int? = none,
+) -> Answer {
+  var trip = Trip { held: ids(held) + ids(held.filter(_ => rng.below(8) == 0)), needs, max_bytes }
   if rng.below(4) == 0 { trip.held.push("stranger") }
   if rng.below(4) == 0 { trip.needs.push(needs[rng.below(needs.size)]) }
   rng.shuffle(edit trip.held)
-  rng.shuffle(edit trip.needs)
 
   var answer = json.decode<Answer>(anonymous().post("/plan", json.encode(trip)).body)
   answer.discard_now.sort()
   answer.discard_after_fetch.sort()
   expect answer == model.answer(trip, answer.fetch)
   answer
+}
+
+// Asks for the same needs in another order, with a limit that's usually less than they take.
+fn check_with_limit(edit rng: random.Rng, model: Model, held: [ModelPack], stays: [Stay]) {
+  var needs = stays.flat_map(stay => stay.months.map(month => Stay { ..stay, months: [month] }))
+  if needs.is_empty() { return }
+  rng.shuffle(edit needs)
+  packs = model.as_held()
+  offers = packs.filter(pack => pack.status == "offered")
+  wanted = lacking(needs, held, offers)
+  limit = rng.below(bytes_for(wanted, offers) + 2)
+
+  var taken = List<Entry>()
+  for entry in wanted {
+    if bytes_for(taken + [entry], offers) <= limit { taken.push(entry) }
+  }
+
+  answer = checked_answer(edit rng, model, held, needs, limit)
+  put_off = answer.gaps.filter(gap => gap.reason == "over_limit")
+  expect put_off.map(gap => Entry { district: gap.district, month: gap.month })
+    == wanted.filter(entry => not taken.has(entry))
+  expect answer.fetch_bytes == bytes_for(taken, offers) and answer.fetch_bytes <= limit
+
+  // Wherever the signal goes, no need has older times than it had.
+  var on_phone = held.filter(pack => not answer.discard_now.has(pack.id))
+  expect model.has_times_as_new(on_phone, held, needs)
+  for download in answer.fetch {
+    on_phone.append(offers.filter(pack => pack.id == download.id))
+    expect model.has_times_as_new(on_phone, held, needs)
+  }
+
+  on_phone.retain(pack => not answer.discard_after_fetch.has(pack.id))
+  expect model.has_times_as_new(on_phone, held, needs)
+  expect checked_answer(edit rng, model, on_phone, needs).fetch_bytes == answer.later_bytes
+}
+
+fn Model.has_times_as_new(self, now: [ModelPack], before: [ModelPack], needs: [Stay]) -> Bool {
+  needs.all(stay => stay.months.all(month => {
+    had = @newest(before, stay.district, month) else return true
+    @newest(now, stay.district, month) is some(has) and has.date >= had.date
+  }))
 }
 
 fn check_random_trip(edit rng: random.Rng, model: Model) {
@@ -324,6 +398,8 @@ fn check_random_trip(edit rng: random.Rng, model: Model) {
       expect answer.discard_now.has(pack.id)
     }
   }
+
+  check_with_limit(edit rng, model, held, needs)
 }
 
 test "the server's plans agree with a slow model" (seed: Int) {
