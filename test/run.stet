@@ -21,12 +21,14 @@ data Region is Json { name: Text, level: Text, parent: Text? }
 data Pack is Json { id: Text, sha256: Text, url: Text }
 data Current is Json { revision: Int }
 data Stay { district: Text, months: List<YearMonth> }
-data Trip is Json { held: List<Text>, needs: List<Stay> }
+data Trip is Json { held: List<Text>, needs: List<Stay>, max_bytes: Int? = none }
 data Entry { district: Text }
 
 data Plan is Json {
   fetch: List<Pack>,
   fetch_bytes: Int,
+  full_bytes: Int,
+  later_bytes: Int,
   governing: List<Entry>,
   gaps: List<Entry>,
   discard_now: List<Text>,
@@ -126,6 +128,27 @@ fn check_longest_trip(api: web.Client, months: [YearMonth], district_packs: [Tex
   verify(refused is :response(reply) and reply.status == 400, "one more month is refused")
 }
 
+// The limits run from nothing to the whole download, and the rest is fetched afterward.
+fn check_limits(api: web.Client, months: [YearMonth]) {
+  needs = List.filled_by(district_count, n => Stay { district: "district-{n}", months })
+  full = months.size * (island_count * 400 + 10)
+  for limit in [0, 10, 1_000, full / 2, full - 1, full] {
+    trip = json.encode(Trip { held: [], needs, max_bytes: limit })
+    began = Clock.monotonic()
+    made = api.post_json<Plan>("/plan", trip)
+    verify(Clock.monotonic() - began < 1s, "a plan within {limit} bytes takes under a second")
+    verify(limit - 10 < made.fetch_bytes <= limit, "no room is left for a district that's put off")
+    verify(made.gaps.is_empty() == (limit == full), "needs are put off unless they all fit")
+
+    rest = api.post_json<Plan>("/plan", json.encode(Trip {
+      held: made.fetch.map(pack => copy pack.id),
+      needs,
+    }))
+
+    verify(made.full_bytes == full and made.later_bytes == rest.fetch_bytes, "the totals are right")
+  }
+}
+
 // A phone holds every district's packs, and the first district's are vouched for again and again.
 fn check_copies(api: web.Client, months: [YearMonth], district_packs: [Text]) {
   var copies = List<Pack>()
@@ -166,6 +189,7 @@ fn main() {
   _ = exec.stop(server, :kill, 0s)
   server = start()
   check_longest_trip(api, months, district_packs)
+  check_limits(api, months)
   check_copies(api, months, district_packs)
   download = web.Request { max_body: max_pack_bytes, timeout: 5m }
   verify(
