@@ -1,7 +1,9 @@
 // Works out what a phone should fetch, which pack governs each of its needs, and what it can
 // discard.
+part proofs/planner
+
 import ./allowance { MaxBytes }
-import ./cheapest { cheapest_cover, is_cheapest }
+import ./cheapest { cheapest_cover, is_cheapest, is_cover, removing_saves }
 import ./coverage { Need, Pack, is_covered, is_spanned, total_bytes }
 import ./shelf { Shelf }
 
@@ -40,24 +42,50 @@ pub spec fn is_enough(fetch: [Pack], needs: [Need], held: [Pack], offers: [Pack]
 
 // Whether they're enough, and nothing smaller is.
 pub spec fn is_just_enough(fetch: [Pack], needs: [Need], held: [Pack], offers: [Pack]) -> Bool {
+  opaque
   is_enough(fetch, needs, held, offers) and every other: List<Pack> {
     if is_enough(other, needs, held, offers) { total_bytes(fetch) <= total_bytes(other) }
   }
 }
 
-// Whether a phone that fetches these offers has a pack for each of the first `count` needs that the
-// plan governs.
-pub spec fn Plan.could_fetch(
-  self,
+// Whether these offers would do in place of `fetch`, for the first `count` needs.
+pub spec fn could_replace(
   other: [Pack],
+  fetch: [Pack],
   count: Int,
   needs: [Need],
   held: [Pack],
   offers: [Pack],
 ) -> Bool {
   (every pack in other { offers.has(pack) }) and every at, need in needs {
-    if at < count and @outcomes.get(at) is some(:governed_by(_)) {
-      is_covered(need, held) or is_covered(need, other)
+    if at < count and is_covered(need, fetch) { is_covered(need, held) or is_covered(need, other) }
+  }
+}
+
+// Whether no smaller download would do in its place.
+pub spec fn is_smallest(fetch: [Pack], needs: [Need], held: [Pack], offers: [Pack]) -> Bool {
+  opaque
+  every other: List<Pack> {
+    if could_replace(other, fetch, needs.size, needs, held, offers) {
+      total_bytes(fetch) <= total_bytes(other)
+    }
+  }
+}
+
+// Whether the limit rules out each download that covers the need at `at`, along with the earlier
+// ones that `fetch` does.
+pub spec fn cannot_fit(
+  at: Int,
+  fetch: [Pack],
+  needs: [Need],
+  held: [Pack],
+  offers: [Pack],
+  max_bytes: MaxBytes?,
+) -> Bool {
+  opaque
+  needs.get(at) is some(need) and max_bytes is some(limit) and every other: List<Pack> {
+    if could_replace(other, fetch, at, needs, held, offers) and is_covered(need, other) {
+      total_bytes(other) > limit
     }
   }
 }
@@ -91,12 +119,9 @@ pub fn plan(needs: [Need], held: [Pack], offers: [Pack], max_bytes: MaxBytes? = 
   // The downloads are within the limit, and nothing smaller would govern as much.
   claim every pack in result.fetch { offers.has(pack) }
   claim if max_bytes is some(limit) { total_bytes(result.fetch) <= limit }
-  claim every other: List<Pack> {
-    if result.could_fetch(other, needs.size, needs, held, offers) {
-      total_bytes(result.fetch) <= total_bytes(other)
-    }
-  }
+  claim is_smallest(result.fetch, needs, held, offers)
 
+  // The other two are the smallest that leave nothing out, now and afterward.
   claim is_just_enough(result.full_fetch, needs, held, offers)
   claim is_just_enough(result.later_fetch, needs, held + result.fetch, offers)
 
@@ -118,13 +143,9 @@ pub fn plan(needs: [Need], held: [Pack], offers: [Pack], max_bytes: MaxBytes? = 
   }
 
   // It's put off only if no download within the limit covers it along with the earlier ones.
-  claim every at, need in needs {
-    if result.outcomes[at] is :gap(gap) and gap.reason is :over_limit {
-      max_bytes is some(limit) and every other: List<Pack> {
-        if result.could_fetch(other, at, needs, held, offers) and is_covered(need, other) {
-          total_bytes(other) > limit
-        }
-      }
+  claim every at, each in result.outcomes {
+    if each is :gap(gap) and gap.reason is :over_limit {
+      cannot_fit(at, result.fetch, needs, held, offers, max_bytes)
     }
   }
 
@@ -174,15 +195,10 @@ pub fn plan(needs: [Need], held: [Pack], offers: [Pack], max_bytes: MaxBytes? = 
 
   on_phone = Shelf.of(held)
   on_offer = Shelf.of(offers)
-  missing = needs.filter(need => on_offer.covers(need) and not on_phone.covers(need))
-  choice = allowance.choose(missing, offers, max_bytes)
-  fetch = in_download_order(choice.downloads, choice.taken)
+  Downloads { fetch, full_fetch, later_fetch } =
+    downloads(needs, on_phone, on_offer, offers, max_bytes)
   after_fetch = Shelf.of(held + fetch)
   outcomes = needs.map(need => outcome(need, after_fetch, on_offer))
-
-  put_off = missing.filter(need => not after_fetch.covers(need))
-  full_fetch = if put_off.is_empty() { fetch } else { download_for(missing, offers) }
-  later_fetch = if put_off.is_empty() { [] } else { download_for(put_off, offers) }
 
   used_now = ids_read(needs, on_phone)
   used_later = Set.of(outcomes.filter_map(each => each.pack()?.id))
@@ -197,6 +213,59 @@ pub fn plan(needs: [Need], held: [Pack], offers: [Pack], max_bytes: MaxBytes? = 
   }
 }
 
+data Downloads { fetch: List<Pack>, full_fetch: List<Pack>, later_fetch: List<Pack> }
+
+fn downloads(
+  needs: [Need],
+  on_phone: Shelf,
+  on_offer: Shelf,
+  offers: [Pack],
+  max_bytes: MaxBytes?,
+) -> Downloads {
+  proved require on_offer.packs == offers
+  spec held = on_phone.packs
+  claim every offer in result.fetch {
+    offers.has(offer)
+      and every pack in held { pack.scope != offer.scope or pack.as_of < offer.as_of }
+  }
+
+  claim if max_bytes is some(limit) { total_bytes(result.fetch) <= limit }
+  claim is_smallest(result.fetch, needs, held, offers)
+  claim is_just_enough(result.full_fetch, needs, held, offers)
+  claim is_just_enough(result.later_fetch, needs, held + result.fetch, offers)
+  claim every at, need in needs {
+    if is_missing(need, held, offers) and not is_covered(need, result.fetch) {
+      cannot_fit(at, result.fetch, needs, held, offers, max_bytes)
+    }
+  }
+
+  missing = needs.filter(need => on_offer.covers(need) and not on_phone.covers(need))
+  prove missing == needs.filter(need => is_missing(need, held, offers))
+  choice = allowance.choose(missing, offers, max_bytes)
+  proof each_download_is_needed(choice.downloads, choice.taken, offers)
+  fetched = Shelf.of(choice.downloads)
+  fetch = in_download_order(choice.downloads, fetched, choice.taken)
+  proof cheapest_is_smallest(fetch, choice.taken, needs, held, offers)
+  prove every at, need in needs {
+    if is_missing(need, held, offers) and not is_covered(need, fetch) {
+      cannot_fit(at, fetch, needs, held, offers, max_bytes)
+    }
+  } by {
+    put_off_cannot_fit(at, fetch, needs, missing, choice.taken, held, offers, max_bytes)
+  }
+
+  prove every need: Need {
+    is_covered(need, held + fetch) == (is_covered(need, held) or is_covered(need, fetched.packs))
+  }
+
+  put_off = missing.filter(need => not fetched.covers(need))
+  full_fetch = if put_off.is_empty() { fetch } else { download_for(missing, offers) }
+  later_fetch = if put_off.is_empty() { [] } else { download_for(put_off, offers) }
+  proof cheapest_is_just_enough(full_fetch, missing, needs, held, offers)
+  proof cheapest_is_just_enough(later_fetch, put_off, needs, held + fetch, offers)
+  Downloads { fetch, full_fetch, later_fetch }
+}
+
 fn download_for(needs: [Need], offers: [Pack]) -> List<Pack> {
   proved require every need in needs { is_covered(need, offers) }
   claim is_cheapest(result, needs, offers)
@@ -208,10 +277,12 @@ fn download_for(needs: [Need], offers: [Pack]) -> List<Pack> {
 
 // Places each download by the first of these needs that it governs. No held pack covers them, so
 // that's the newest download for the need.
-fn in_download_order(downloads: [Pack], taken: [Need]) -> List<Pack> {
-  shelf = Shelf.of(downloads)
+fn in_download_order(packs: [Pack], shelf: Shelf, taken: [Need]) -> List<Pack> {
+  claim every pack: Pack { result.has(pack) == packs.has(pack) }
+  claim total_bytes(result) == total_bytes(packs)
+
   in_order = Set.of(taken.filter_map(need => shelf.newest_for(need)?.id))
-  downloads.sorted_by(pack => in_order.position(pack.id) else panic("no download is in vain"))
+  packs.sorted_by(pack => in_order.position(pack.id) else panic("no download is in vain"))
 }
 
 fn ids_read(needs: [Need], shelf: Shelf) -> Set<Text> {

@@ -101,6 +101,9 @@ fn plan_for(state: State, wanted: [DistrictMonth], held: [Text], max_bytes: MaxB
   // Rule 14, with `lost_signal_loses_nothing` for the time until the downloads are done
   claim times_get_no_older(result, state, held)
 
+  claim is_whole_download(result.full_bytes, state, wanted, held)
+  claim is_whole_download(result.later_bytes, state, wanted, result.leaves(held))
+
   inputs = catalog.inputs_for(state, wanted, held)
   made = planner.plan(inputs.needs, inputs.held.usable, inputs.offers, max_bytes)
   reply = view(state, wanted, inputs.held, made)
@@ -111,6 +114,9 @@ fn plan_for(state: State, wanted: [DistrictMonth], held: [Text], max_bytes: MaxB
   proof unread_packs_are_discarded(state, wanted, held, max_bytes, inputs, made, reply)
   proof read_packs_wait(state, wanted, held, max_bytes, inputs, made, reply)
   proof newest_times_are_kept(state, wanted, held, max_bytes, inputs, made, reply)
+  proof put_off_needs_cannot_fit(state, wanted, held, max_bytes, inputs, made, reply)
+  proof unread_packs_are_no_newer(reply, state, held)
+  proof totals_are_whole_downloads(state, wanted, held, max_bytes, inputs, made, reply)
   reply
 }
 

@@ -110,7 +110,21 @@ spec fn would_take(
   }
 }
 
-// A need is put off only if there's a limit, and each download that would take it is larger.
+// Whether there's a limit, and each download that would take the need at `at` is larger.
+spec fn is_over_limit(
+  at: Int,
+  reply: PlanView,
+  state: State,
+  wanted: [DistrictMonth],
+  held: [Text],
+  max_bytes: MaxBytes?,
+) -> Bool {
+  opaque
+  max_bytes is some(limit) and every other: List<Text> {
+    if would_take(other, at, reply, state, wanted, held) { bytes_in(state, other) > limit }
+  }
+}
+
 spec fn only_what_cannot_fit_is_put_off(
   reply: PlanView,
   state: State,
@@ -121,13 +135,48 @@ spec fn only_what_cannot_fit_is_put_off(
   opaque
   every gap in reply.gaps {
     if gap.reason is :over_limit {
-      max_bytes is some(limit) and any at, asked in wanted {
-        asked == (gap.district, gap.month) and every other: List<Text> {
-          if would_take(other, at, reply, state, wanted, held) { bytes_in(state, other) > limit }
-        }
+      any at, asked in wanted {
+        asked == (gap.district, gap.month)
+          and is_over_limit(at, reply, state, wanted, held, max_bytes)
       }
     }
   }
+}
+
+// Whether these packs are on offer, and with those on the phone, cover all that any offers could.
+spec fn leave_nothing_out(
+  other: [Text],
+  state: State,
+  wanted: [DistrictMonth],
+  on_phone: [Text],
+) -> Bool {
+  (every id in other { is_offered(state, id) }) and every asked in wanted {
+    if is_on_offer(state, asked.0, asked.1) {
+      any_covers(state, on_phone, asked) or any_covers(state, other, asked)
+    }
+  }
+}
+
+// Whether `bytes` is the size of the smallest download that leaves nothing out.
+spec fn is_whole_download(
+  bytes: Int,
+  state: State,
+  wanted: [DistrictMonth],
+  on_phone: [Text],
+) -> Bool {
+  opaque
+  (any ids: List<Text> {
+    leave_nothing_out(ids, state, wanted, on_phone) and bytes_in(state, ids) == bytes
+  })
+    and every other: List<Text> {
+      if leave_nothing_out(other, state, wanted, on_phone) { bytes <= bytes_in(state, other) }
+    }
+}
+
+// What the phone holds once the downloads and discards are done.
+spec fn PlanView.leaves(self, held: [Text]) -> [Text] {
+  held.filter(id => not @discard_now.has(id) and not @discard_after_fetch.has(id))
+    + @fetch.map(pack => pack.id)
 }
 
 // Nothing is fetched if the phone holds it, or a copy of it that isn't withdrawn.

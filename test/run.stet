@@ -133,7 +133,7 @@ fn check_limits(api: web.Client, months: [YearMonth]) {
   needs = List.filled_by(district_count, n => Stay { district: "district-{n}", months })
   full = months.size * (island_count * 400 + 10)
   for limit in [0, 10, 1_000, full / 2, full - 1, full] {
-    trip = json.encode(Trip { held: [], needs, max_bytes: limit })
+    trip = json.encode(Trip { held: [], needs: copy needs, max_bytes: limit })
     began = Clock.monotonic()
     made = api.post_json<Plan>("/plan", trip)
     verify(Clock.monotonic() - began < 1s, "a plan within {limit} bytes takes under a second")
@@ -142,7 +142,7 @@ fn check_limits(api: web.Client, months: [YearMonth]) {
 
     rest = api.post_json<Plan>("/plan", json.encode(Trip {
       held: made.fetch.map(pack => copy pack.id),
-      needs,
+      needs: copy needs,
     }))
 
     verify(made.full_bytes == full and made.later_bytes == rest.fetch_bytes, "the totals are right")

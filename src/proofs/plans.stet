@@ -161,6 +161,46 @@ proof fn cover_carries_over(
   catalog.inputs_agree(state, inputs, wanted, held)
 }
 
+proof fn would_take_carries_over(
+  state: State,
+  wanted: [DistrictMonth],
+  held: [Text],
+  max_bytes: MaxBytes?,
+  inputs: Inputs,
+  made: Plan,
+  reply: PlanView,
+  other: [Text],
+  count: Int,
+) {
+  require is_planned(state, wanted, held, max_bytes, inputs, made, reply)
+  require every id in other { is_offered(state, id) }
+  require every at, asked in wanted {
+    if at < count and reply.governs(asked) {
+      any_covers(state, held, asked) or any_covers(state, other, asked)
+    }
+  }
+
+  claim planner.could_replace(
+    offers_with(state, inputs.offers, other),
+    made.fetch,
+    count,
+    inputs.needs,
+    inputs.held.usable,
+    inputs.offers,
+  )
+
+  prove every at, need in inputs.needs {
+    if at < count and is_covered(need, made.fetch) {
+      is_covered(need, inputs.held.usable)
+        or is_covered(need, offers_with(state, inputs.offers, other))
+    }
+  } by {
+    prove made.outcomes[at] is :governed_by(_)
+    prove reply.governs(wanted[at])
+    cover_carries_over(state, wanted, held, inputs, other, at)
+  }
+}
+
 proof fn downloads_are_smallest(
   state: State,
   wanted: [DistrictMonth],
@@ -173,18 +213,15 @@ proof fn downloads_are_smallest(
   require is_planned(state, wanted, held, max_bytes, inputs, made, reply)
   claim no_download_is_smaller(reply, state, held)
 
-  // Any ids that would do name offers that are enough for the planner, and no larger.
+  // Any ids that would do name offers that would do for the planner, and no larger.
   prove every other: List<Text> {
     if would_do(other, reply, state, held) { reply.fetch_bytes <= bytes_in(state, other) }
   } by {
     spec chosen = offers_with(state, inputs.offers, other)
-    prove every at, need in inputs.needs {
-      if is_covered(need, inputs.offers) {
-        is_covered(need, inputs.held.usable) or is_covered(need, chosen)
-      }
-    } by {
-      cover_carries_over(state, wanted, held, inputs, other, at)
-    }
+    would_take_carries_over(state, wanted, held, max_bytes, inputs, made, reply, other, wanted.size)
+    prove planner.could_replace(
+      chosen, made.fetch, wanted.size, inputs.needs, inputs.held.usable, inputs.offers,
+    )
   }
 }
 
@@ -332,4 +369,138 @@ proof fn kept_packs_carry_over(
   require planner.keeps_newest(need, held.usable, discarded)
   require every id in reply.discard_now { held.withdrawn.has(id) or has_id(discarded, id) }
   claim keeps_times(reply, state, ids, asked.0, asked.1)
+}
+
+proof fn put_off_needs_cannot_fit(
+  state: State,
+  wanted: [DistrictMonth],
+  held: [Text],
+  max_bytes: MaxBytes?,
+  inputs: Inputs,
+  made: Plan,
+  reply: PlanView,
+) {
+  require is_planned(state, wanted, held, max_bytes, inputs, made, reply)
+  claim only_what_cannot_fit_is_put_off(reply, state, wanted, held, max_bytes)
+
+  prove every at in 0..wanted.size {
+    if made.outcomes[at] is :gap(gap) and gap.reason is :over_limit {
+      is_over_limit(at, reply, state, wanted, held, max_bytes)
+    }
+  } by {
+    prove planner.cannot_fit(
+      at, made.fetch, inputs.needs, inputs.held.usable, inputs.offers, max_bytes,
+    )
+    prove every other: List<Text> {
+      if would_take(other, at, reply, state, wanted, held) {
+        max_bytes is some(limit) and bytes_in(state, other) > limit
+      }
+    } by {
+      would_take_carries_over(state, wanted, held, max_bytes, inputs, made, reply, other, at)
+      cover_carries_over(state, wanted, held, inputs, other, at)
+      prove is_covered(inputs.needs[at], offers_with(state, inputs.offers, other))
+    }
+  }
+}
+
+proof fn unread_packs_are_no_newer(reply: PlanView, state: State, held: [Text]) {
+  require newest_is_read(reply, state, held), just_the_unread_go(reply, state, held)
+  claim times_get_no_older(reply, state, held)
+}
+
+proof fn offers_agree(state: State, wanted: [DistrictMonth], held: [Text], inputs: Inputs) {
+  require catalog.are_inputs(state, inputs, wanted, held)
+  claim every at, asked in wanted {
+    is_covered(inputs.needs[at], inputs.offers) == is_on_offer(state, asked.0, asked.1)
+  }
+
+  claim every at, asked in wanted {
+    is_covered(inputs.needs[at], inputs.held.usable) == any_covers(state, held, asked)
+  }
+
+  catalog.inputs_agree(state, inputs, wanted, held)
+}
+
+// `listed` and `on_phone` are the same packs, as far as the needs go.
+proof fn total_carries_over(
+  state: State,
+  wanted: [DistrictMonth],
+  held: [Text],
+  inputs: Inputs,
+  listed: [Pack],
+  on_phone: [Text],
+  fetch: List<Pack>,
+) {
+  require catalog.are_inputs(state, inputs, wanted, held), fetch.size <= 1 << 48
+  require every at, asked in wanted {
+    is_covered(inputs.needs[at], listed) == any_covers(state, on_phone, asked)
+  }
+
+  require planner.is_just_enough(fetch, inputs.needs, listed, inputs.offers)
+  claim is_whole_download(total_bytes(fetch), state, wanted, on_phone)
+
+  offers_agree(state, wanted, held, inputs)
+  spec ids = fetch.map(pack => pack.id)
+  prove every pack in fetch { inputs.offers.has(pack) and catalog.is_stored(state, pack) }
+  prove bytes_in(state, ids) == total_bytes(fetch)
+  prove every at, asked in wanted {
+    if is_covered(inputs.needs[at], fetch) { any_covers(state, ids, asked) }
+  } by {
+    catalog.each_agrees(state, fetch, inputs.needs[at], asked)
+  }
+
+  prove leave_nothing_out(ids, state, wanted, on_phone)
+  prove every other: List<Text> {
+    if leave_nothing_out(other, state, wanted, on_phone) {
+      total_bytes(fetch) <= bytes_in(state, other)
+    }
+  } by {
+    spec chosen = offers_with(state, inputs.offers, other)
+    prove every at, need in inputs.needs {
+      if is_covered(need, inputs.offers) { is_covered(need, listed) or is_covered(need, chosen) }
+    } by {
+      cover_carries_over(state, wanted, held, inputs, other, at)
+    }
+
+    prove planner.is_enough(chosen, inputs.needs, listed, inputs.offers)
+  }
+}
+
+proof fn totals_are_whole_downloads(
+  state: State,
+  wanted: [DistrictMonth],
+  held: [Text],
+  max_bytes: MaxBytes?,
+  inputs: Inputs,
+  made: Plan,
+  reply: PlanView,
+) {
+  require is_planned(state, wanted, held, max_bytes, inputs, made, reply)
+  require governors_cover(reply, state, held), just_the_unread_go(reply, state, held)
+  claim is_whole_download(reply.full_bytes, state, wanted, held)
+  claim is_whole_download(reply.later_bytes, state, wanted, reply.leaves(held))
+
+  offers_agree(state, wanted, held, inputs)
+  total_carries_over(state, wanted, held, inputs, inputs.held.usable, held, made.full_fetch)
+
+  // The discards uncover nothing, since each need keeps the pack that governs it.
+  spec listed = inputs.held.usable + made.fetch
+  prove every at, asked in wanted {
+    is_covered(inputs.needs[at], listed) == any_covers(state, reply.leaves(held), asked)
+  } by {
+    catalog.each_agrees(state, listed, inputs.needs[at], asked)
+    prove if is_covered(inputs.needs[at], listed) {
+      made.outcomes[at] is :governed_by(_) and reply.governs(asked)
+    }
+
+    governors_are_left(reply, state, held, asked)
+    prove stand_for(state, listed, held + reply.fetch.map(pack => pack.id))
+  }
+
+  total_carries_over(state, wanted, held, inputs, listed, reply.leaves(held), made.later_fetch)
+}
+
+proof fn governors_are_left(reply: PlanView, state: State, held: [Text], asked: DistrictMonth) {
+  require governors_cover(reply, state, held), just_the_unread_go(reply, state, held)
+  claim if reply.governs(asked) { any_covers(state, reply.leaves(held), asked) }
 }
