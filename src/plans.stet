@@ -49,7 +49,10 @@ data PlanView is Json {
 fn plan(_: Anyone, request: Request, trip: Trip) -> PlanView {
   // The reply is the plan for just what the phone sent.
   claim before plan_for(_, wanted, held, max_bytes) {
-    lists_once(wanted, trip.needs) and held == trip.held and max_bytes == trip.max_bytes
+    lists_once(wanted, trip.needs)
+      and wanted == first_mentions(mentions(trip.needs))
+      and held == trip.held
+      and max_bytes == trip.max_bytes
   }
 
   claim if succeeds {
@@ -159,15 +162,29 @@ spec fn is_asked_for(asked: DistrictMonth, stays: [Stay]) -> Bool {
   any stay in stays { stay.district == asked.0 and stay.months.has(asked.1) }
 }
 
+spec fn mentions(stays: [Stay]) -> [DistrictMonth] {
+  stays.flat_map(stay => stay.months.map(month => (stay.district, month)))
+}
+
+// The list without its repeats, which is the order of urgency.
+spec fn first_mentions(listed: [DistrictMonth]) -> [DistrictMonth] {
+  last = listed.last() else return []
+  earlier = first_mentions(listed[..listed.size - 1])
+  if earlier.has(last) { earlier } else { earlier + [last] }
+}
+
 // Each district and month once, in the order that they were first asked for. A district that isn't
 // known fails the whole request, since there's no telling which held packs it needs.
 fn district_months(state: State, stays: [Stay]) -> List<DistrictMonth> {
   claim fails == any stay in stays { state.regions.row(stay.district)?.level != :district }
-  claim if succeeds { lists_once(result, stays) }
+  claim if succeeds {
+    lists_once(result, stays) and result == first_mentions(mentions(stays))
+  }
 
   var wanted = Set<DistrictMonth>()
   for at, stay in stays {
     invariant every each: DistrictMonth { wanted.has(each) == is_asked_for(each, stays[..at]) }
+    invariant wanted.keys() == first_mentions(mentions(stays[..at]))
 
     if state.regions.get(stay.district)?.level != :district {
       unknown = error.new(422, "isn't a known district", code: "unknown_district")
@@ -180,6 +197,10 @@ fn district_months(state: State, stays: [Stay]) -> List<DistrictMonth> {
           == (is_asked_for(each, stays[..at])
             or (each.0 == stay.district and stay.months[..done].has(each.1)))
       }
+
+      invariant wanted.keys() == first_mentions(
+        mentions(stays[..at]) + stay.months[..done].map(each => (stay.district, each))
+      )
 
       wanted.add((stay.district, month))
     }
