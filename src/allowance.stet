@@ -1,5 +1,5 @@
 // Chooses the needs to download for, when a phone's data won't stretch to them all.
-import ./cheapest { Search, is_cheapest, is_cover, none_is_smaller }
+import ./cheapest { Search, is_cheapest, is_cover }
 import ./coverage { Need, Pack, is_covered, total_bytes }
 
 pub type MaxBytes = Int where 0 <= it <= 1_000_000_000_000
@@ -49,6 +49,8 @@ pub fn choose(needs: [Need], offers: [Pack], max_bytes: MaxBytes?) -> Choice {
   for done, need in needs {
     invariant search.needs == taken and search.offers == offers
     invariant every each in taken { needs[..done].has(each) }
+
+    // What's taken always fits, and what didn't fit never will, since `taken` only grows.
     invariant if max_bytes is some(limit) { search.bytes is some(bytes) and bytes <= limit }
     invariant every at in 0..done {
       taken.has(needs[at]) or is_over_limit(at, needs, taken, offers, max_bytes)
@@ -58,7 +60,6 @@ pub fn choose(needs: [Need], offers: [Pack], max_bytes: MaxBytes?) -> Choice {
     if max_bytes is some(limit) {
       bytes = search.bytes_with(need)
       if not (bytes is some(total) and total <= limit) {
-        proof none_is_smaller(bytes, taken + [need], offers)
         prove every other: List<Pack> {
           if would_take(other, done, needs, taken, offers) {
             is_cover(other, taken + [need], offers)
@@ -97,10 +98,4 @@ proof fn stays_over_limit(
 ) {
   require is_over_limit(at, needs, taken, offers, max_bytes)
   claim is_over_limit(at, needs, taken + [next], offers, max_bytes)
-
-  prove every other: List<Pack> {
-    if would_take(other, at, needs, taken + [next], offers) {
-      would_take(other, at, needs, taken, offers)
-    }
-  }
 }

@@ -240,7 +240,6 @@ fn downloads(
   }
 
   missing = needs.filter(need => on_offer.covers(need) and not on_phone.covers(need))
-  prove missing == needs.filter(need => is_missing(need, held, offers))
   choice = allowance.choose(missing, offers, max_bytes)
   proof each_download_is_needed(choice.downloads, choice.taken, offers)
   fetched = Shelf.of(choice.downloads)

@@ -70,7 +70,7 @@ pub proof fn removing_saves(packs: [Pack], removed: Pack) {
     <= total_bytes(packs) - if packs.has(removed) { removed.bytes } else { 0 }
 }
 
-// The cover that `is_fewest` says there is.
+// Whether this is the cover that `is_fewest` says there is.
 spec fn is_witness(packs: [Pack], bytes: Int?, needs: [Need], offers: [Pack]) -> Bool {
   is_cover(packs, needs, offers) and bytes is some(fewest) and total_bytes(packs) == fewest
 }
@@ -78,17 +78,13 @@ spec fn is_witness(packs: [Pack], bytes: Int?, needs: [Need], offers: [Pack]) ->
 proof fn is_no_smaller(other: [Pack], bytes: Int?, needs: [Need], offers: [Pack]) {
   require is_fewest(bytes, needs, offers), is_cover(other, needs, offers)
   claim bytes is some(fewest) and fewest <= total_bytes(other)
-
-  prove is_cover(Selection { packs: other }.packs, needs, offers)
 }
 
-pub proof fn none_is_smaller(bytes: Int?, needs: [Need], offers: [Pack]) {
+proof fn none_is_smaller(bytes: Int?, needs: [Need], offers: [Pack]) {
   require is_fewest(bytes, needs, offers)
   claim (bytes is none) == any need in needs { not is_covered(need, offers) }
   claim every other: List<Pack> {
     if is_cover(other, needs, offers) { bytes is some(fewest) and fewest <= total_bytes(other) }
-  } by {
-    is_no_smaller(other, bytes, needs, offers)
   }
 }
 
@@ -108,8 +104,6 @@ proof fn witness_is_fewest(packs: [Pack], bytes: Int?, needs: [Need], offers: [P
   }
 
   claim is_fewest(bytes, needs, offers)
-
-  prove is_cover(Selection { packs }.packs, needs, offers)
 }
 
 proof fn nothing_is_free(offers: [Pack]) {
@@ -141,7 +135,6 @@ proof fn better_way_is_fewest(
     }
   } by {
     is_no_smaller(without(other.packs, widest), taken, rest, others)
-    removing_saves(other.packs, widest)
     if not other.packs.has(widest) { is_no_smaller(other.packs, left, needs, others) }
   }
 
@@ -216,7 +209,7 @@ proof fn step_is_fewest(step: Step, bytes: Int?, needs: [Need], offers: [Pack]) 
   claim is_fewest(bytes, needs, offers)
 
   match step {
-    :unsearched(_, _) => { prove not is_covered(needs[0], offers) }
+    :unsearched(_, _) => {}
     :take_or_leave(widest, taken, left) =>
       better_way_is_fewest(widest, taken.bytes, left.bytes, bytes, needs, offers)
     :apart(depth, pivot, low, high) =>

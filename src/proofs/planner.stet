@@ -46,12 +46,6 @@ proof fn cheapest_is_smallest(
   require is_cheapest(fetch, taken, offers),
     every need in taken { needs.has(need) and not is_covered(need, held) }
   claim is_smallest(fetch, needs, held, offers)
-
-  prove every other: List<Pack> {
-    if could_replace(other, fetch, needs.size, needs, held, offers) {
-      is_cover(other, taken, offers)
-    }
-  }
 }
 
 proof fn put_off_cannot_fit(
@@ -77,7 +71,6 @@ proof fn put_off_cannot_fit(
   spec earlier = needs[..at].filter(need => is_missing(need, held, offers))
   prove missing
     == earlier + [needs[at]] + needs[at + 1..].filter(need => is_missing(need, held, offers))
-  prove allowance.is_over_limit(earlier.size, missing, taken, offers, max_bytes)
   prove every other: List<Pack> {
     if could_replace(other, fetch, at, needs, held, offers) and is_covered(needs[at], other) {
       allowance.would_take(other, earlier.size, missing, taken, offers)

@@ -196,7 +196,6 @@ proof fn would_take_carries_over(
     }
   } by {
     prove made.outcomes[at] is :governed_by(_)
-    prove reply.governs(wanted[at])
     cover_carries_over(state, wanted, held, inputs, other, at)
   }
 }
@@ -217,11 +216,7 @@ proof fn downloads_are_smallest(
   prove every other: List<Text> {
     if would_do(other, reply, state, held) { reply.fetch_bytes <= bytes_in(state, other) }
   } by {
-    spec chosen = offers_with(state, inputs.offers, other)
     would_take_carries_over(state, wanted, held, max_bytes, inputs, made, reply, other, wanted.size)
-    prove planner.could_replace(
-      chosen, made.fetch, wanted.size, inputs.needs, inputs.held.usable, inputs.offers,
-    )
   }
 }
 
@@ -319,10 +314,6 @@ proof fn read_packs_wait(
   }
 
   prove every pack in made.discard_now {
-    usable.has(pack) and not planner.is_read(pack.id, inputs.needs, usable)
-  }
-
-  prove every pack in made.discard_now {
     every at, (district, month) in wanted { not is_newest(state, pack.id, held, district, month) }
   } by {
     prove not pack.is_newest(inputs.needs[at], usable)
@@ -398,7 +389,6 @@ proof fn put_off_needs_cannot_fit(
     } by {
       would_take_carries_over(state, wanted, held, max_bytes, inputs, made, reply, other, at)
       cover_carries_over(state, wanted, held, inputs, other, at)
-      prove is_covered(inputs.needs[at], offers_with(state, inputs.offers, other))
     }
   }
 }
@@ -449,7 +439,6 @@ proof fn total_carries_over(
     catalog.each_agrees(state, fetch, inputs.needs[at], asked)
   }
 
-  prove leave_nothing_out(ids, state, wanted, on_phone)
   prove every other: List<Text> {
     if leave_nothing_out(other, state, wanted, on_phone) {
       total_bytes(fetch) <= bytes_in(state, other)
@@ -461,8 +450,6 @@ proof fn total_carries_over(
     } by {
       cover_carries_over(state, wanted, held, inputs, other, at)
     }
-
-    prove planner.is_enough(chosen, inputs.needs, listed, inputs.offers)
   }
 }
 
@@ -483,7 +470,6 @@ proof fn totals_are_whole_downloads(
   offers_agree(state, wanted, held, inputs)
   total_carries_over(state, wanted, held, inputs, inputs.held.usable, held, made.full_fetch)
 
-  // The discards uncover nothing, since each need keeps the pack that governs it.
   spec listed = inputs.held.usable + made.fetch
   prove every at, asked in wanted {
     is_covered(inputs.needs[at], listed) == any_covers(state, reply.leaves(held), asked)
@@ -493,6 +479,7 @@ proof fn totals_are_whole_downloads(
       made.outcomes[at] is :governed_by(_) and reply.governs(asked)
     }
 
+    // The discards uncover nothing, since each need keeps the pack that governs it.
     governors_are_left(reply, state, held, asked)
     prove stand_for(state, listed, held + reply.fetch.map(pack => pack.id))
   }
