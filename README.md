@@ -1,6 +1,6 @@
 # Offline prayer timetable packs
 
-An HTTP service that stores monthly prayer timetable packs for islands, provinces and districts. A phone says which packs it holds, and which districts and months it needs. The service answers with the smallest download that covers them, the pack that governs each one, any gaps, and what can be discarded.
+An HTTP service that stores monthly prayer timetable packs for islands, provinces and districts. A phone says which packs it holds, and which districts and months it needs. The service answers with the smallest download that covers them, the pack that governs each one, any gaps, and what can be discarded. A phone with little data can set a limit, and its most urgent needs come first.
 
 ## Run it
 
@@ -24,7 +24,17 @@ In another terminal, add a tree, upload three packs, and plan a trip:
     trip='{"held":[],"needs":[{"district":"bandung","months":["2027-03"]},{"district":"bogor","months":["2027-03"]}]}'
     curl -s $api/plan --json "$trip"
 
-That plan fetches the province's 15 bytes, and not the districts' 24. After a correction, it fetches Bandung's 13 bytes, and names Bogor as a gap until a new pack comes:
+That plan fetches the province's 15 bytes, and not the districts' 24. With only 14 to spare, it fetches Bandung's 13, and puts Bogor off:
+
+    curl -s $api/plan --json '{"max_bytes":14,"needs":[{"district":"bandung","months":["2027-03"]},{"district":"bogor","months":["2027-03"]}]}'
+
+    {"fetch":[{"id":"…","region":"bandung",…}],"fetch_bytes":13,"full_bytes":15,"later_bytes":11,
+     "governing":[{"district":"bandung","month":"2027-03","pack":"…"}],
+     "gaps":[{"district":"bogor","month":"2027-03","reason":"over_limit","fallback":null}],…}
+
+So the app can say "15 bytes now, or 13 now and 11 later".
+
+After a correction, the plan with no limit fetches Bandung's 13 bytes, and names Bogor as a gap until a new pack comes:
 
     editor $api/regions/bogor/corrections --json '{"note":"Wrong elevation"}'
     curl -s $api/plan --json "$trip"
@@ -76,25 +86,31 @@ A `built_from` that isn't a whole number, or is negative, gets 400 `bad_request`
 
 ### A plan
 
-`held` is the ids of the phone's packs, and `needs` is **everything** that it still needs, since any other pack is marked for discarding. Each may have 10,000 packs or district-months.
+`held` is the ids of the phone's packs, and `needs` is **everything** that it still needs, since any other pack is marked for discarding. Each may have 10,000 packs or district-months. `max_bytes` is an optional limit on the download, a whole number from 0 to 1,000,000,000,000. Left out or null, there's no limit.
 
 | Field | Meaning |
 |-|-|
-| `fetch`, `fetch_bytes` | The packs to download, as `GET /packs/:id` shows them, and their total size |
+| `fetch`, `fetch_bytes` | The packs to download, as `GET /packs/:id` shows them, and their total size. They're in the order to download: each is placed by the most urgent taken district and month that it governs |
+| `full_bytes` | What `fetch_bytes` would be with no limit |
+| `later_bytes` | What a plan with no limit would fetch for the same needs, once this one's downloads and discards are done |
 | `governing` | Each covered `district` and `month`, with the `pack` to read once the downloads are done |
-| `gaps` | Each of the others, with a `reason` (`no_pack` or `outdated`), and as `fallback` any outdated pack that the phone keeps for it |
+| `gaps` | Each of the others, with a `reason` (`no_pack`, `outdated` or `over_limit`), and as `fallback` any outdated pack that the phone keeps for it |
 | `discard_now` | Held packs that can go at once |
 | `discard_after_fetch` | Held packs that can go once every download has finished |
 | `unknown` | Held ids that the service doesn't know. They cover nothing, and aren't marked for discarding |
 
+Districts and months are most urgent first, in the order that they're first asked for, so list a district several times to get the order that you want. One that a held pack covers costs nothing, and nor does one that no offer covers. Each of the others, in turn, is *taken* if some choice of offers within `max_bytes` covers it along with those taken before it. Otherwise it's put off as `over_limit`, and later ones may still be taken. `fetch` is the smallest download that covers those taken.
+
 ## What's proved, and what isn't
 
 **Proved of every plan,** from the stored rows and the phone's request to the lists in the reply. src/promises.stet states these, in the words of src/terms.stet.
-- Each district and month that's asked for is answered once. It's governed by a held or fetched pack that covers it, or is a gap. It's a gap only if nothing held or on offer covers it, and is `outdated` just if one of those is for its place and month.
+- Each district and month that's asked for is answered once. It's governed by a held or fetched pack that covers it, or is a gap. It's a gap only if nothing held covers it, and is `over_limit` just if an offer does. Any other gap is `outdated` just if a pack that's held or on offer is for its place and month.
 - A pack covers a district only if it's for that month, and for the district, its province or its island. It, or a copy that isn't withdrawn, has to be dated no earlier than the district and its corrections for that month.
 - The pack that governs, or is a gap's fallback, is the newest that the phone will have.
 - The downloads are on offer, with their stored size and hash. No other choice covers the same needs in fewer bytes, and none is a copy of a held pack that isn't withdrawn.
-- A held pack that the service knows is discarded just if it won't govern or be a fallback. It waits for the downloads just if it's read until then, so a phone that loses signal still has its newest times for every need.
+- The downloads come to no more than `max_bytes`. A district and month is put off only if there's a limit, and no download within it covers that one along with those that were asked for earlier and taken.
+- `full_bytes` is the size of the smallest download that would leave nothing put off. `later_bytes` is the same, for the packs that the phone holds once it has followed the plan.
+- A held pack that the service knows is discarded just if it won't govern or be a fallback. It waits for the downloads just if it's read until then, so a phone that loses signal still has its newest times for every need. At the end, too, no need has older times than it had, even if it's put off. Withdrawn packs don't count as times.
 - A withdrawn pack never governs, is never a fallback, and is in `discard_now` if it's held.
 - The search for the smallest download ends.
 
@@ -110,4 +126,4 @@ A `built_from` that isn't a whole number, or is negative, gets 400 `bad_request`
 
 **Checked on every change, and not proved:** a new pack is for a region that exists, and is never dated ahead of the corrections so far, which is what keeps vouching from counting for a later one. No change withdraws a pack and leaves a copy from before it.
 
-**Only tested:** reading and writing JSON, the limits on a request, that a valid request gets its answer, that `GET /revision` gives the stored revision, reading an upload's query and refusing a bad one, that the routes which correct and withdraw act on what was sent, that a 409 is sent only once its upload's date is stored, that a plan lists no discard twice, that a tie in bytes goes to the wider pack, withdrawing at startup the copies that an older version missed, checking a token, the 410 for a file that has just been freed, and that uploads survive crashes and come back byte for byte. The tests compare whole plans with a slow model of two islands, and run the built program on 514 districts over 19 months, where the largest plan takes about 0.1 s.
+**Only tested:** reading and writing JSON, the limits on a request and on `max_bytes`, that a valid request gets its answer, that `GET /revision` gives the stored revision, reading an upload's query and refusing a bad one, that the routes which correct and withdraw act on what was sent, that a 409 is sent only once its upload's date is stored, that a plan lists no discard twice, that a tie in bytes goes to the wider pack, the order of `fetch`, withdrawing at startup the copies that an older version missed, checking a token, the 410 for a file that has just been freed, and that uploads survive crashes and come back byte for byte. The tests compare whole plans with a slow model of two islands, and run the built program on 514 districts over 19 months, where the largest plan takes about 0.1 s, or 0.15 s with a limit.
