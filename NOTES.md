@@ -1,7 +1,12 @@
 # Notes
 
 ## Open questions
-None.
+1. The same bytes can be uploaded for several regions or months. Should a file that's named by its
+   hash count for all of them? It does for now, since the phone "holds what was uploaded with those
+   bytes". So an editor has to withdraw a file that went to the wrong place, and not just replace it.
+2. Should a hash count for new bytes that got 409 `newer_on_offer`? It does for now, with their own
+   date, since they're stored just as a replaced pack is. But nobody is told that pack's id, so to
+   withdraw it, an editor first has to get the bytes accepted there, as by vouching.
 
 ## Rules that must always hold
 1. Every district and month that I ask for gets a pack that covers it, or is named as a gap. It's a
@@ -18,6 +23,7 @@ None.
 8. Vouching counts only for those very bytes, in that region and month, and never for a correction
    that's marked afterward.
 9. Once an editor withdraws a pack, no copy from before then governs a district or is a fallback.
+   A file that I name by its hash counts as the latest copy.
 10. Sending bytes with `built_from` never makes them count for a correction marked, or a district
     added, after that revision.
 11. Once an editor withdraws a pack, no vouching from before then ever makes its bytes cover a
@@ -26,6 +32,8 @@ None.
 13. A district and month is put off only if no download within my limit covers it along with the
     more urgent ones that were taken.
 14. A limit never leaves me with older times than I had, for any need, even if I lose signal.
+15. A file that I name by its hash is never taken for a pack with other bytes.
+16. A plan calls each of my files by the name that I sent.
 
 ## Other rules
 - Months are Gregorian, written as 2027-03, and a pack is for exactly one.
@@ -39,8 +47,10 @@ None.
 - `built_from` is written in digits alone. One that's empty, or is sent twice, gets 400.
 - In a plan, a pack that isn't withdrawn is as up to date as the newest of its copies that's on
   offer or replaced, for added districts as well as corrections. That goes for one to fetch too.
-- A plan names a held pack by the id that the phone sent. Of several held copies, the latest upload
-  is in use, and the others are in `discard_now`.
+- Of several held copies, the latest upload is in use, and the others are in `discard_now`. If
+  that upload is sent both by id and by hash, the id is in use.
+- A file that counts for several regions or months is still one file. It's kept while any of them
+  is read, even if another is withdrawn or is also held by its id (rule 4).
 - A phone keeps outdated times that nothing replaces. The district is still named as a gap.
 - If a wide pack and narrower ones come to the same bytes, the wide one is fetched.
 - Of the packs that cover a district and month, the newest governs, whatever its level. Of two that
@@ -48,8 +58,8 @@ None.
   order.
 - A replaced pack can't be downloaded, but still counts on a phone that holds it. To make phones
   fetch different bytes that replaced it, mark a correction or withdraw it.
-- A withdrawn pack is always in `discard_now`, and is never a fallback, even for a need that's put
-  off. Withdrawing is final, and doesn't put the pack that it replaced back on offer.
+- A withdrawn pack's id is always in `discard_now`, and is never a fallback, even for a need that's
+  put off. Withdrawing is final, and doesn't put the pack that it replaced back on offer.
 - Withdrawing a pack also withdraws every copy uploaded so far, including one on offer. Withdrawing
   an id that's already withdrawn changes nothing.
 - The same bytes, uploaded after a withdrawal, are a new pack, which revives none of the withdrawn
