@@ -62,12 +62,15 @@ pub data PackIndexes {
   contents: store.Index<(Text, YearMonth, Text)>,
   // The copies that aren't withdrawn, by their `as_of`.
   good_copies: store.Index<(Text, YearMonth, Text, Int)>,
+  // The regions and months that each hash was uploaded for.
+  places: store.Index<(Text, Text, YearMonth)>,
 }
 
 PackIndexes is store.Indexes<Text, StoredPack> {
   fn add_keys(edit self, _id: Text, pack: StoredPack) {
     @region.add(pack.region)
     @contents.add((pack.region, pack.month, pack.sha256))
+    @places.add((pack.sha256, pack.region, pack.month))
     if pack.status is :offered(_) { @offered.add_unique((pack.region, pack.month)) }
     if pack.status is not :withdrawn {
       @good_copies.add((pack.region, pack.month, pack.sha256, pack.as_of))
@@ -205,6 +208,20 @@ pub fn State.last_copy(self, region: Str, month: YearMonth, sha256: Str) -> Text
 
   same_bytes = @packs.all_with_key(it => it.contents, (region, month, sha256))
   same_bytes.reversed().limit(1).keys().first()
+}
+
+// The id of the last pack with this hash, for each region and month that has one. It steps over
+// the earlier copies, since vouching can leave any number of them.
+pub fn State.last_copies(self, sha256: Str) -> List<Text> {
+  var ids = List<Text>()
+  var next = @packs.all_by(it => it.places).under(sha256).reversed().limit(1).to_list()
+  while next.first() is some((id, pack)) {
+    ids.push(id)
+    rest = @packs.all_by(it => it.places).under(sha256).before((sha256, pack.region, pack.month))
+    next = rest.reversed().limit(1).to_list()
+  }
+
+  ids
 }
 
 // Whether the pack with this id is a copy of `pack`, and hasn't been withdrawn.
