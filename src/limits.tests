@@ -1,9 +1,8 @@
 // Plans with a `max_bytes`, through the whole server.
-import json
-import server/scenarios { Reply, anonymous }
+import server/scenarios { Reply }
 import ./scenes {
-  Fetched, Gap, Governed, Plan, add_pack, correct, plan_in, put_pack, put_region, with_server,
-  withdraw,
+  Gap, Governed, Plan, add_pack, ask_for, correct, fetched, governed, plan_in, put_pack, put_region,
+  stay, totals, with_server, withdraw,
 }
 
 with scenarios
@@ -35,28 +34,8 @@ fn with_packs(scene: fn(Packs)) {
   })
 }
 
-fn stay(district: Str, months: [Str] = ["2027-03"]) -> Text {
-  json.object().put("district", district).put("months", months).finish()
-}
-
-// `max_bytes` is JSON, or none to leave it out.
-fn ask_for(stays: [Text], max_bytes: Str?, held: [Text] = []) -> Reply {
-  limit = if max_bytes is some(value) { ",\"max_bytes\":{value}" } else { "" }
-  anonymous().post("/plan", "\{\"held\":{json.encode(held)},\"needs\":[{stays.join(",")}]{limit}}")
-}
-
 fn ask(districts: [Str], max_bytes: Str?, held: [Text] = []) -> Reply {
   ask_for(districts.map(district => stay(district)), max_bytes, held)
-}
-
-fn totals(made: Reply) -> (Int, Int, Int) {
-  (made.int_at("fetch_bytes"), made.int_at("full_bytes"), made.int_at("later_bytes"))
-}
-
-fn fetched(ids: [Text]) -> List<Fetched> { ids.map(id => Fetched { id }) }
-
-fn governed(districts: [Str], pack: Str) -> List<Governed> {
-  districts.map(district => Governed { district, pack })
 }
 
 fn put_off(district: Str, fallback: Text? = none) -> Gap {

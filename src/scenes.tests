@@ -49,10 +49,19 @@ pub fn add_pack(region: Str, contents: Str) -> Text {
 
 pub fn withdraw(id: Str) { expect editor().delete("/packs/{id}").status() == 204 }
 
+pub fn stay(district: Str, months: [Str] = ["2027-03"]) -> Text {
+  json.object().put("district", district).put("months", months).finish()
+}
+
+// `max_bytes` is JSON, or none to leave it out.
+pub fn ask_for(stays: [Text], max_bytes: Str?, held: [Text] = []) -> Reply {
+  limit = if max_bytes is some(value) { ",\"max_bytes\":{value}" } else { "" }
+  anonymous().post("/plan", "\{\"held\":{json.encode(held)},\"needs\":[{stays.join(",")}]{limit}}")
+}
+
 // Asks for a plan for March 2027.
 pub fn ask(districts: [Str], held: [Text] = []) -> Reply {
-  needs = districts.map(id => json.object().put("district", id).put("months", ["2027-03"]).finish())
-  anonymous().post("/plan", "\{\"held\":{json.encode(held)},\"needs\":[{needs.join(",")}]}")
+  ask_for(districts.map(district => stay(district)), none, held)
 }
 
 pub data Fetched { id: Text }
@@ -73,4 +82,14 @@ pub data Plan is Json {
 pub fn plan_in(reply: Reply) -> Plan {
   expect reply.status() == 200
   json.decode<Plan>(reply.body)
+}
+
+pub fn totals(made: Reply) -> (Int, Int, Int) {
+  (made.int_at("fetch_bytes"), made.int_at("full_bytes"), made.int_at("later_bytes"))
+}
+
+pub fn fetched(ids: [Text]) -> List<Fetched> { ids.map(id => Fetched { id }) }
+
+pub fn governed(districts: [Str], pack: Str) -> List<Governed> {
+  districts.map(district => Governed { district, pack })
 }
