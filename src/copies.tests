@@ -3,8 +3,8 @@ import json
 import tasks
 import server/scenarios { Reply, anonymous, kill, power_loss, start, wait }
 import ./scenes {
-  Fetched, Gap, Governed, Plan, add_java, add_pack, ask, correct, editor, plan_in, put_pack,
-  put_region, with_server, with_server_on, withdraw,
+  Fetched, Gap, Governed, Plan, add_java, add_pack, ask, correct, editor, hash_of, plan_in,
+  put_pack, put_region, with_server, with_server_on, withdraw,
 }
 
 with scenarios
@@ -294,5 +294,11 @@ test "a withdrawal in older data reaches the copies from before it, and no later
       power_loss()
       start([])
     }
+  })
+}
+
+test "a hash finds a pack in older data" {
+  with_server_on([("data/state.1", old_journal)], () => {
+    expect plan_holding([hash_of(times)]) == governs_both(hash_of(times))
   })
 }

@@ -10,6 +10,7 @@ import ./allowance { MaxBytes }
 import ./catalog { DistrictMonth, Held, Inputs }
 import ./cheapest { bytes_of }
 import ./coverage { Need, Pack, is_covered, is_spanned, total_bytes }
+import ./held_files { HeldFiles }
 import ./packs { PackView }
 import ./planner { GapReason, Outcome, Plan }
 import ./state { database, RegionId, State }
@@ -25,10 +26,10 @@ pub fn add_routes(edit router: http.Router<Text>) {
   router.with(http.Options { max_body: 2 << 20 }, group => group.read("POST /plan", plan))
 }
 
-type HeldIds = List<Text> where it.size <= max_held, "can have at most 10,000 packs"
+type HeldEntries = List<Text> where it.size <= max_held, "can have at most 10,000 packs"
 
 data Stay { district: RegionId, months: List<YearMonth> }
-data Trip is Json { held: HeldIds = [], needs: List<Stay>, max_bytes: MaxBytes? = none }
+data Trip is Json { held: HeldEntries = [], needs: List<Stay>, max_bytes: MaxBytes? = none }
 
 data Governing { district: Text, month: YearMonth, pack: Text }
 data GapView { district: Text, month: YearMonth, reason: GapReason, fallback: Text? }
@@ -48,7 +49,7 @@ data PlanView is Json {
 
 fn plan(_: Anyone, request: Request, trip: Trip) -> PlanView {
   // The reply is the plan for just what the phone sent.
-  claim before plan_for(_, wanted, held, max_bytes) {
+  claim before plan_for_files(_, wanted, held, max_bytes) {
     lists_once(wanted, trip.needs)
       and wanted == first_mentions(mentions(trip.needs))
       and held == trip.held
@@ -56,7 +57,7 @@ fn plan(_: Anyone, request: Request, trip: Trip) -> PlanView {
   }
 
   claim if succeeds {
-    any plan_for(_, _, _, _) returned reply { reply == result }
+    any plan_for_files(_, _, _, _) returned reply { reply == result }
   }
 
   if trip.needs.sum(stay => stay.months.size) > max_needs {
@@ -66,10 +67,40 @@ fn plan(_: Anyone, request: Request, trip: Trip) -> PlanView {
 
   database.read(
     request,
-    state => plan_for(state, district_months(state, trip.needs), trip.held, trip.max_bytes),
+    state => plan_for_files(state, district_months(state, trip.needs), trip.held, trip.max_bytes),
   )
 }
 
+// `held` has an entry for each of the phone's files, which is an id or a hash.
+fn plan_for_files(
+  state: State,
+  wanted: [DistrictMonth],
+  held: [Text],
+  max_bytes: MaxBytes?,
+) -> PlanView {
+  files = held_files.look_up(state, held)
+  by_file(plan_for(state, wanted, files.ids, max_bytes), files)
+}
+
+// Gives each held pack its file's name. A file can count as several packs, so it's discarded only
+// when all of them can be. A hash that counts as none is a spare copy.
+fn by_file(take by_id: PlanView, files: HeldFiles) -> PlanView {
+  governing = by_id.governing.map(entry => Governing { ..entry, pack: files.name_of(entry.pack) })
+  gaps =
+    by_id.gaps.map(gap => GapView { ..gap, fallback: gap.fallback.map(id => files.name_of(id)) })
+  kept = Set.of(governing.map(entry => copy entry.pack) + gaps.filter_map(gap => copy gap.fallback))
+  waiting = Set.of(by_id.discard_after_fetch.map(id => files.name_of(id)))
+  others = Set.of(by_id.discard_now.map(id => files.name_of(id)) + files.hashes)
+  PlanView {
+    ..by_id,
+    governing,
+    gaps,
+    discard_now: others.keys().filter(name => not kept.has(name) and not waiting.has(name)),
+    discard_after_fetch: waiting.keys().filter(name => not kept.has(name)),
+  }
+}
+
+// The plan for a phone that has a file for each of these ids.
 fn plan_for(state: State, wanted: [DistrictMonth], held: [Text], max_bytes: MaxBytes?) -> PlanView {
   // Rule 1
   claim answers_each_need(result, wanted)

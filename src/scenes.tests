@@ -1,5 +1,7 @@
 // Steps that the scenes share. A scene runs the real server on a simulated network, disk and clock.
+import codec
 import json { Json }
+import sha256
 import server/scenarios { Reply, TestClient, anonymous, as_user }
 import ./main
 
@@ -48,6 +50,9 @@ pub fn add_pack(region: Str, contents: Str) -> Text {
 }
 
 pub fn withdraw(id: Str) { expect editor().delete("/packs/{id}").status() == 204 }
+
+// The entry in `held` for a file with these bytes.
+pub fn hash_of(contents: Str) -> Text { "sha256:{codec.hex(sha256.sha256(contents))}" }
 
 pub fn stay(district: Str, months: [Str] = ["2027-03"]) -> Text {
   json.object().put("district", district).put("months", months).finish()
