@@ -7,7 +7,8 @@ import server/access_test { Customer }
 import server/request_search
 import server/scenarios { anonymous, kill, start }
 import ./scenes {
-  add_java, add_pack, ask, correct, editor, put_pack, put_region, read_revision, with_server,
+  add_java, add_pack, ask, correct, editor, hash_of, put_pack, put_region, read_revision,
+  with_server,
 }
 
 with scenarios
@@ -27,14 +28,18 @@ const months = ["2027-03", "2027-04"]
 data Upload { region: Text, month: Text, contents: Text }
 
 // A pack lists the districts that it covers, and a correction strikes them off. `date` is only
-// for telling which of two packs is newer. New bytes that were refused have no `id`.
+// for telling which of two packs is newer. Nobody is told the id of new bytes that were refused.
 data ModelPack {
   id: Text,
   upload: Upload,
   districts: List<Text>,
   date: Int,
   status: Text = "offered",
+  is_refused: Bool = false,
+  held_as: Text? = none,  // The hash that a phone sent for it, if it didn't send the id.
 }
+
+fn ModelPack.name(self) -> Text { @held_as else @id }
 
 // A correction or an added district, and the revision that the server gave just before it.
 data Change { district: Text, month: Text?, revision_before: Int }
@@ -56,6 +61,22 @@ fn Model.as_held(self) -> List<ModelPack> {
     date = copies.map(other => other.date).max() else pack.date
     ModelPack { ..pack, date, districts: if pack.status == "withdrawn" { [] } else { districts } }
   })
+}
+
+// The packs on a phone that sends these entries. A hash is the latest upload of its bytes in each
+// region and month, unless that upload's id is sent too.
+fn Model.holding(self, entries: [Text]) -> List<ModelPack> {
+  var held = List<ModelPack>()
+  for at, pack in @as_held() {
+    hash = hash_of(pack.upload.contents)
+    if entries.has(pack.id) {
+      held.push(pack)
+    } else if entries.has(hash) and @packs[at + 1..].all(later => later.upload != pack.upload) {
+      held.push(ModelPack { ..pack, held_as: hash })
+    }
+  }
+
+  held
 }
 
 fn covers(listed: [ModelPack], district: Str, month: Str) -> Bool {
@@ -111,7 +132,8 @@ fn Model.upload(edit self, upload: Upload, is_vouched_for: Bool, built: Int?) {
 
     expect reply.status() == 409
     if copies.is_empty() {
-      @packs.push(ModelPack { id: "", upload, districts, date, status: "replaced" })
+      id = "refused-{@packs.size}"
+      @packs.push(ModelPack { id, upload, districts, date, status: "replaced", is_refused: true })
     }
 
     return
@@ -125,7 +147,7 @@ fn Model.withdraw(edit self, chosen: ModelPack) {
   expect editor().delete("/packs/{chosen.id}").status() == 204
   for edit pack in @packs {
     if pack.upload == chosen.upload and chosen.status != "withdrawn" { pack.status = "withdrawn" }
-    if pack.id == "" { continue }
+    if pack.is_refused { continue }
     expect anonymous().get("/packs/{pack.id}").text_at("status") == pack.status
   }
 }
@@ -163,7 +185,7 @@ fn take_random_step(edit rng: random.Rng, edit model: Model) {
 
       model.changes.push(change)
     }
-    13..=14 => if rng.choice(model.packs) is some(chosen) and chosen.id != "" {
+    13..=14 => if rng.choice(model.packs) is some(chosen) and not chosen.is_refused {
       model.withdraw(chosen)
     }
     else => {
@@ -240,14 +262,14 @@ fn bytes_for(wanted: [Entry], offers: [ModelPack]) -> Int {
 // Once the downloads are chosen, there's just one right answer for the rest of a plan.
 fn Model.answer(self, trip: Trip, fetch: [Fetched]) -> Answer {
   packs = @as_held()
-  held = packs.filter(pack => trip.held.has(pack.id))
+  held = @holding(trip.held)
   fetched = packs.filter(pack => fetch.has(Fetched { id: pack.id }))
   offers = packs.filter(pack => pack.status == "offered")
   var governing = List<Entry>(), gaps = List<Entry>()
   var read_now = List<Text?>(), read_later = List<Text?>(), in_order = List<Fetched>()
   for Stay { district, months: wanted } in trip.needs {
     for month in wanted {
-      best = @newest(held + fetched, district, month)?.id
+      best = @newest(held + fetched, district, month)?.name()
       if covers(held + fetched, district, month) {
         governing.push_unique(Entry { district, month, pack: best })
         if not covers(held, district, month) and best is some(id) {
@@ -265,13 +287,14 @@ fn Model.answer(self, trip: Trip, fetch: [Fetched]) -> Answer {
         gaps.push_unique(Entry { district, month, reason, fallback: best })
       }
 
-      read_now.push(@newest(held, district, month)?.id)
+      read_now.push(@newest(held, district, month)?.name())
       read_later.push(best)
     }
   }
 
-  spare = ids(held).filter(id => not read_later.has(id))
-  kept = held.filter(pack => not spare.has(pack.id))
+  known = ids(packs) + packs.map(pack => hash_of(pack.upload.contents))
+  spare = Set.of(trip.held).keys().filter(name => known.has(name) and not read_later.has(name))
+  kept = @holding(trip.held.filter(name => not spare.has(name)))
   Answer {
     fetch: in_order,
     fetch_bytes: fetched.sum(pack => pack.upload.contents.size),
@@ -279,23 +302,23 @@ fn Model.answer(self, trip: Trip, fetch: [Fetched]) -> Answer {
     later_bytes: bytes_for(lacking(trip.needs, kept + fetched, offers), offers),
     governing,
     gaps,
-    discard_now: spare.filter(id => not read_now.has(id)).sorted(),
-    discard_after_fetch: spare.filter(id => read_now.has(id)).sorted(),
-    unknown: trip.held.filter(id => not ids(packs).has(id)),
+    discard_now: spare.filter(name => not read_now.has(name)).sorted(),
+    discard_after_fetch: spare.filter(name => read_now.has(name)).sorted(),
+    unknown: trip.held.filter(name => not known.has(name)),
   }
 }
 
-// Asks for a plan, with the held ids in any order, and perhaps with repeats and an
-// unknown id.
+// Asks for a plan, with the files in any order, and perhaps with repeats and unknown entries.
 fn checked_answer(
   edit rng: random.Rng,
   model: Model,
-  held: [ModelPack],
+  files: [Text],
   needs: [Stay],
   max_bytes: Int? = none,
 ) -> Answer {
-  var trip = Trip { held: ids(held) + ids(held.filter(_ => rng.below(8) == 0)), needs, max_bytes }
+  var trip = Trip { held: files + files.filter(_ => rng.below(8) == 0), needs, max_bytes }
   if rng.below(4) == 0 { trip.held.push("stranger") }
+  if rng.below(4) == 0 { trip.held.push(hash_of("stranger")) }
   if rng.below(4) == 0 { trip.needs.push(needs[rng.below(needs.size)]) }
   rng.shuffle(edit trip.held)
 
@@ -307,12 +330,13 @@ fn checked_answer(
 }
 
 // Asks for the same needs in another order, with a limit that's usually less than they take.
-fn check_with_limit(edit rng: random.Rng, model: Model, held: [ModelPack], stays: [Stay]) {
+fn check_with_limit(edit rng: random.Rng, model: Model, files: [Text], stays: [Stay]) {
   var needs = stays.flat_map(stay => stay.months.map(month => Stay { ..stay, months: [month] }))
   if needs.is_empty() { return }
   rng.shuffle(edit needs)
   packs = model.as_held()
   offers = packs.filter(pack => pack.status == "offered")
+  held = model.holding(files)
   wanted = lacking(needs, held, offers)
   limit = rng.below(bytes_for(wanted, offers) + 2)
 
@@ -321,26 +345,27 @@ fn check_with_limit(edit rng: random.Rng, model: Model, held: [ModelPack], stays
     if bytes_for(taken + [entry], offers) <= limit { taken.push(entry) }
   }
 
-  answer = checked_answer(edit rng, model, held, needs, limit)
+  answer = checked_answer(edit rng, model, files, needs, limit)
   put_off = answer.gaps.filter(gap => gap.reason == "over_limit")
   expect put_off.map(gap => Entry { district: gap.district, month: gap.month })
     == wanted.filter(entry => not taken.has(entry))
   expect answer.fetch_bytes == bytes_for(taken, offers) and answer.fetch_bytes <= limit
 
   // Wherever the signal goes, no need has older times than it had.
-  var on_phone = held.filter(pack => not answer.discard_now.has(pack.id))
+  var on_phone = files.filter(name => not answer.discard_now.has(name))
   expect model.has_times_as_new(on_phone, held, needs)
   for download in answer.fetch {
-    on_phone.append(offers.filter(pack => pack.id == download.id))
+    on_phone.push(download.id)
     expect model.has_times_as_new(on_phone, held, needs)
   }
 
-  on_phone.retain(pack => not answer.discard_after_fetch.has(pack.id))
+  on_phone.retain(name => not answer.discard_after_fetch.has(name))
   expect model.has_times_as_new(on_phone, held, needs)
   expect checked_answer(edit rng, model, on_phone, needs).fetch_bytes == answer.later_bytes
 }
 
-fn Model.has_times_as_new(self, now: [ModelPack], before: [ModelPack], needs: [Stay]) -> Bool {
+fn Model.has_times_as_new(self, files: [Text], before: [ModelPack], needs: [Stay]) -> Bool {
+  now = @holding(files)
   needs.all(stay => stay.months.all(month => {
     had = @newest(before, stay.district, month) else return true
     @newest(now, stay.district, month) is some(has) and has.date >= had.date
@@ -349,16 +374,21 @@ fn Model.has_times_as_new(self, now: [ModelPack], before: [ModelPack], needs: [S
 
 fn check_random_trip(edit rng: random.Rng, model: Model) {
   packs = model.as_held()
-  held = packs.filter(pack => pack.id != "" and rng.below(4) == 0)
+  var files = ids(packs.filter(pack => not pack.is_refused and rng.below(4) == 0))
+  if rng.below(2) == 0 {
+    for pack in packs.filter(_ => rng.below(4) == 0) { files.push(hash_of(pack.upload.contents)) }
+  }
+
+  held = model.holding(files)
   needs = model.tree().map(((district, _)) => {
     Stay { district, months: months.filter(_ => rng.below(4) > 0).map(month => "{month}") }
   })
 
-  answer = checked_answer(edit rng, model, held, needs)
+  answer = checked_answer(edit rng, model, files, needs)
   offers = packs.filter(pack => pack.status == "offered")
   fetched = offers.filter(pack => answer.fetch.has(Fetched { id: pack.id }))
-  meanwhile = held.filter(pack => not answer.discard_now.has(pack.id))
-  finally = meanwhile.filter(pack => not answer.discard_after_fetch.has(pack.id)) + fetched
+  meanwhile = held.filter(pack => not answer.discard_now.has(pack.name()))
+  finally = meanwhile.filter(pack => not answer.discard_after_fetch.has(pack.name())) + fetched
 
   var fewest = 0
   for month in months {
@@ -368,7 +398,7 @@ fn check_random_trip(edit rng: random.Rng, model: Model) {
       is_gap = not covers(held + offers, district, month)
       expect answer.gaps.any(gap => gap.district == district and gap.month == month) == is_gap
       governors =
-        finally.filter(pack => answer.governing.has(Entry { district, month, pack: pack.id }))
+        finally.filter(pack => answer.governing.has(Entry { district, month, pack: pack.name() }))
 
       expect covers(governors, district, month) == not is_gap
       expect covers(meanwhile, district, month) == covers(held, district, month)
@@ -382,16 +412,16 @@ fn check_random_trip(edit rng: random.Rng, model: Model) {
   expect answer.fetch_bytes == fewest and fetched.sum(pack => pack.upload.contents.size) == fewest
   expect answer.fetch.size == fetched.size
 
-  // A withdrawn pack goes at once, and is never read.
-  for pack in held.filter(pack => pack.status == "withdrawn") {
-    expect answer.discard_now.has(pack.id)
+  // A file that has only withdrawn packs goes at once, and is never read.
+  good = held.filter(pack => pack.status != "withdrawn")
+  for pack in held.filter(pack => good.all(other => other.name() != pack.name())) {
+    expect answer.discard_now.has(pack.name())
     expect (answer.governing + answer.gaps).all(
-      entry => (entry.pack else entry.fallback) != pack.id
+      entry => (entry.pack else entry.fallback) != pack.name()
     )
   }
 
   // No copy of a good held pack is fetched, and only the latest of several is kept.
-  good = held.filter(pack => pack.status != "withdrawn")
   for at, pack in good {
     expect not fetched.any(other => other.upload == pack.upload)
     if good[at + 1..].any(later => later.upload == pack.upload) {
@@ -399,7 +429,7 @@ fn check_random_trip(edit rng: random.Rng, model: Model) {
     }
   }
 
-  check_with_limit(edit rng, model, held, needs)
+  check_with_limit(edit rng, model, files, needs)
 }
 
 test "the server's plans agree with a slow model" (seed: Int) {
