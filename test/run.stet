@@ -15,6 +15,7 @@ const island_count = 7
 const province_count = 38
 const district_count = 514
 const max_needs = 10_000
+const max_held = 10_000
 const max_pack_bytes = 256 << 20
 
 data Region is Json { name: Text, level: Text, parent: Text? }
@@ -22,7 +23,7 @@ data Pack is Json { id: Text, sha256: Text, url: Text }
 data Current is Json { revision: Int }
 data Stay { district: Text, months: List<YearMonth> }
 data Trip is Json { held: List<Text>, needs: List<Stay>, max_bytes: Int? = none }
-data Entry { district: Text }
+data Entry { district: Text, pack: Text? }
 
 data Plan is Json {
   fetch: List<Pack>,
@@ -32,6 +33,7 @@ data Plan is Json {
   governing: List<Entry>,
   gaps: List<Entry>,
   discard_now: List<Text>,
+  unknown: List<Text>,
 }
 
 fn verify(holds: Bool, what: Str) {
@@ -185,6 +187,39 @@ fn check_copies(api: web.Client, months: [YearMonth], district_packs: [Text]) {
   verify(resent.gaps.size == months.size, "sending them again revives no vouching")
 }
 
+fn hash_of(contents: Str) -> Text { "sha256:{codec.hex(sha256.sha256(contents))}" }
+
+// Each district and month gets bytes of its own, and a phone names them all by their hashes.
+fn check_hashes(api: web.Client, months: [YearMonth]) {
+  var held = List<Text>()
+  for n in 0..district_count {
+    held.append(tasks.map(months, month => {
+      "sha256:{upload(api, "district-{n}", month, "Times of {n} for {month}").sha256}"
+    }))
+  }
+
+  strangers = List.filled_by(max_held - held.size, n => hash_of("stranger {n}"))
+  needs = List.filled_by(district_count, n => Stay { district: "district-{n}", months })
+  for max_bytes in [none, some(1_000)] {
+    trip = json.encode(Trip { held: held + strangers, needs: copy needs, max_bytes })
+    verify(is_planned_within(api, trip, 1s), "a plan for 10,000 hashes takes under a second")
+    made = api.post_json<Plan>("/plan", trip)
+    verify(
+      made.governing.map(entry => copy entry.pack) == held.map(hash => some(hash)),
+      "each file governs by its hash",
+    )
+    verify(made.fetch.is_empty() and made.discard_now.is_empty(), "the phone is left alone")
+    verify(made.unknown == strangers, "the other hashes are unknown")
+  }
+
+  // Every district's first packs had these same bytes. The first district's are outdated.
+  shared = json.encode(Trip { held: [hash_of("x".repeat(10))], needs })
+  verify(is_planned_within(api, shared, 1s), "a plan for one widely used hash takes under a second")
+  patched = api.post_json<Plan>("/plan", shared)
+  verify(patched.fetch.size == months.size and patched.gaps.is_empty(), "one file covers the rest")
+  verify(patched.discard_now.is_empty(), "that file is kept")
+}
+
 fn main() {
   url = settings.url("URL") else panic("URL isn't set")
   api = web.Client { site: web.site(url), auth: web.bearer_from_secret(copy token, url) }
@@ -201,6 +236,7 @@ fn main() {
   check_longest_trip(api, months, district_packs)
   check_limits(api, months)
   check_copies(api, months, district_packs)
+  check_hashes(api, months)
   download = web.Request { max_body: max_pack_bytes, timeout: 5m }
   verify(
     api.request("/packs/{largest.id}/content", download).body == contents,
