@@ -210,18 +210,68 @@ pub fn State.last_copy(self, region: Str, month: YearMonth, sha256: Str) -> Text
   same_bytes.reversed().limit(1).keys().first()
 }
 
-// The id of the last pack with this hash, for each region and month that has one. It steps over
-// the earlier copies, since vouching can leave any number of them.
+pub spec fn State.is_last_copy(self, id: Text) -> Bool {
+  pack = @packs.row(id) else return false
+  every other: Text {
+    if @has_contents(other, pack.region, pack.month, pack.sha256) { other <= id }
+  }
+}
+
+// The id of the last pack with this hash, for each region and month that has one.
 pub fn State.last_copies(self, sha256: Str) -> List<Text> {
-  var ids = List<Text>()
-  var next = @packs.all_by(it => it.places).under(sha256).reversed().limit(1).to_list()
-  while next.first() is some((id, pack)) {
-    ids.push(id)
-    rest = @packs.all_by(it => it.places).under(sha256).before((sha256, pack.region, pack.month))
-    next = rest.reversed().limit(1).to_list()
+  claim every id: Text {
+    result.has(id) == (@packs.row(id)?.sha256 == sha256 and @is_last_copy(id))
   }
 
-  ids
+  claim every id: Text {
+    if @packs.row(id)?.sha256 == sha256 { not result.is_empty() }
+  }
+
+  @places_of(sha256).map(((region, month)) => {
+    @last_copy(region, month, sha256) else panic("each of those places has a copy")
+  })
+}
+
+type Place = (Text, YearMonth)
+
+fn StoredPack.place(self) -> Place { (@region, @month) }
+
+// The regions and months that have a pack with this hash.
+fn State.places_of(self, sha256: Str) -> List<Place> {
+  claim every id: Text {
+    if @packs.row(id) is some(pack) and pack.sha256 == sha256 { result.has(pack.place()) }
+  }
+
+  // There's usually just one, and then its copies aren't read. Vouching can leave any number.
+  (first, last) = @first_and_last_place(sha256) else return []
+  if first == last { return [first] }
+  same_bytes = @packs.all_by(it => it.places).under(sha256).to_list()
+  Set.of(same_bytes.map(((_, pack)) => pack.place())).keys()
+}
+
+fn State.first_and_last_place(self, sha256: Str) -> (Place, Place)? {
+  claim every id: Text {
+    if @packs.row(id) is some(pack) and pack.sha256 == sha256 {
+      result is some((first, last)) and first <= pack.place() <= last
+    }
+  }
+
+  same_bytes = @packs.all_by(it => it.places).under(sha256)
+  first = @place_of(try same_bytes.limit(1).keys().first())
+  last = @place_of(same_bytes.reversed().limit(1).keys()[0])
+  prove every id: Text {
+    if @packs.row(id) is some(pack) and pack.sha256 == sha256 { first <= pack.place() }
+  }
+
+  prove every id: Text {
+    if @packs.row(id) is some(pack) and pack.sha256 == sha256 { pack.place() <= last }
+  }
+
+  (first, last)
+}
+
+fn State.place_of(self, id: Str) -> Place {
+  @packs.get(id)?.place() else panic("an index has only stored packs")
 }
 
 // Whether the pack with this id is a copy of `pack`, and hasn't been withdrawn.

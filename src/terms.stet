@@ -93,3 +93,32 @@ pub spec fn is_newest(
 pub spec fn bytes_in(state: State, ids: [Text]) -> Int {
   ids.sum(id => state.packs.row(id)?.bytes else 0)
 }
+
+// Whether this entry in `held` is the hash of the pack's bytes.
+pub spec fn is_hash_of(state: State, entry: Text, id: Text) -> Bool {
+  state.packs.row(id) is some(pack) and entry == "sha256:{pack.sha256}"
+}
+
+pub spec fn is_known(state: State, entry: Text) -> Bool {
+  state.packs.row(entry) is not none or any id: Text { is_hash_of(state, entry, id) }
+}
+
+// Whether the phone sent this entry, and its file counts as this pack. A hash counts as the latest
+// of each set of copies, unless the phone sent that one's id too.
+pub spec fn counts_as(state: State, held: [Text], entry: Text, id: Text) -> Bool {
+  held.has(entry)
+    and if state.packs.row(entry) is not none {
+      id == entry
+    } else {
+      is_hash_of(state, entry, id) and state.is_last_copy(id) and not held.has(id)
+    }
+}
+
+// Whether the stored packs among `ids` are just those that the phone's files count as.
+pub spec fn are_packs_of(state: State, ids: [Text], held: [Text]) -> Bool {
+  every id: Text {
+    if state.packs.row(id) is not none {
+      ids.has(id) == any entry in held { counts_as(state, held, entry, id) }
+    }
+  }
+}

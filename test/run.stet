@@ -199,9 +199,10 @@ fn check_hashes(api: web.Client, months: [YearMonth]) {
   }
 
   strangers = List.filled_by(max_held - held.size, n => hash_of("stranger {n}"))
+  entries = held + strangers
   needs = List.filled_by(district_count, n => Stay { district: "district-{n}", months })
   for max_bytes in [none, some(1_000)] {
-    trip = json.encode(Trip { held: held + strangers, needs: copy needs, max_bytes })
+    trip = json.encode(Trip { held: copy entries, needs: copy needs, max_bytes })
     verify(is_planned_within(api, trip, 1s), "a plan for 10,000 hashes takes under a second")
     made = api.post_json<Plan>("/plan", trip)
     verify(
