@@ -1,5 +1,5 @@
 // The route that a phone asks for a plan. Nothing about the phone or its trip is saved.
-part promises, proofs/plans
+part promises, file_promises, proofs/plans, proofs/files
 
 import error
 import json { Json }
@@ -15,7 +15,8 @@ import ./packs { PackView }
 import ./planner { GapReason, Outcome, Plan }
 import ./state { database, RegionId, State }
 import ./terms {
-  bytes_in, covers, date_of, is_newest, is_offered, is_withdrawn, spans, was_corrected,
+  are_packs_of, bytes_in, counts_as, covers, date_of, is_hash_of, is_known, is_newest, is_offered,
+  is_withdrawn, spans, was_corrected,
 }
 
 // Enough for each of Indonesia's 514 districts, for over a year and a half.
@@ -78,13 +79,43 @@ fn plan_for_files(
   held: [Text],
   max_bytes: MaxBytes?,
 ) -> PlanView {
+  // It's the plan for the packs that those files count as. That and the next are rules 15 and 16.
+  claim any plan_for(seen, asked, ids, limit) returned by_id {
+    identical(seen, state)
+      and asked == wanted
+      and limit == max_bytes
+      and are_packs_of(state, ids, held)
+      and is_same_plan(result, by_id, state, held)
+  }
+
+  claim files_have_their_times(result, state) and names_are_the_phones(result, held)
+
+  // Rule 4
+  claim just_the_unread_files_go(result, state, held)
+  claim any plan_for(_, _, ids, _) returned _ {
+    are_packs_of(state, ids, held) and files_wait_while_read(result, state, wanted, held, ids)
+  }
+
+  claim later_bytes_suit_the_files(result, state, wanted, held)
+
   files = held_files.look_up(state, held)
-  by_file(plan_for(state, wanted, files.ids, max_bytes), files)
+  made = plan_for(state, wanted, files.ids, max_bytes)
+  spec by_id = made
+  reply = by_file(made, files)
+  proof names_agree(state, held, files)
+  proof plan_is_the_same(state, held, files, by_id, reply)
+  proof read_files_are_right(state, held, files, by_id, reply)
+  proof unread_files_are_discarded(state, held, files, by_id, reply)
+  proof read_files_wait(state, wanted, held, files, by_id, reply)
+  proof later_bytes_carry_over(state, wanted, held, files, by_id, reply)
+  reply
 }
 
 // Gives each held pack its file's name. A file can count as several packs, so it's discarded only
 // when all of them can be. A hash that counts as none is a spare copy.
 fn by_file(take by_id: PlanView, files: HeldFiles) -> PlanView {
+  claim renames(result, old by_id, files)
+
   governing = by_id.governing.map(entry => Governing { ..entry, pack: files.name_of(entry.pack) })
   gaps =
     by_id.gaps.map(gap => GapView { ..gap, fallback: gap.fallback.map(id => files.name_of(id)) })

@@ -1,5 +1,5 @@
 // The rules of NOTES.md, as they apply to the stored rows and the reply that a phone gets.
-// `plan_for` claims each of them. `held` is the ids that the phone sent.
+// `plan_for` claims each of them. `held` is the ids of the packs that the phone's files count as.
 part of plans
 
 spec fn PlanView.fetches(self, id: Text) -> Bool {
