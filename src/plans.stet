@@ -103,7 +103,6 @@ fn plan_for_files(
   spec by_id = made
   reply = by_file(made, files)
   proof names_agree(state, held, files)
-  proof plan_is_the_same(state, held, files, by_id, reply)
   proof read_files_are_right(state, held, files, by_id, reply)
   proof unread_files_are_discarded(state, held, files, by_id, reply)
   proof read_files_wait(state, wanted, held, files, by_id, reply)

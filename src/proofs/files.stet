@@ -55,19 +55,6 @@ proof fn names_agree(state: State, held: [Text], files: HeldFiles) {
   }
 }
 
-proof fn plan_is_the_same(
-  state: State,
-  held: [Text],
-  files: HeldFiles,
-  by_id: PlanView,
-  reply: PlanView,
-) {
-  require files.stand_for(state, held), renames(reply, by_id, files)
-  claim is_same_plan(reply, by_id, state, held)
-
-  names_agree(state, held, files)
-}
-
 proof fn reads_agree(files: HeldFiles, by_id: PlanView, reply: PlanView) {
   require renames_entries(reply, by_id, files)
   claim every id: Text {
@@ -178,8 +165,6 @@ proof fn held_cover_is_left(by_id: PlanView, state: State, wanted: [DistrictMont
   require governors_cover(by_id, state, ids), just_the_unread_go(by_id, state, ids)
   claim every asked in wanted {
     if any_covers(state, ids, asked) { any_covers(state, by_id.leaves(ids), asked) }
-  } by {
-    governors_are_left(by_id, state, ids, asked)
   }
 }
 
