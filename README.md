@@ -34,7 +34,16 @@ That plan fetches the province's 15 bytes, and not the districts' 24. With only 
 
 So the app can say "15 bytes now, or 13 now and 11 later".
 
-After a correction, the plan with no limit fetches Bandung's 13 bytes, and names Bogor as a gap until a new pack comes:
+A phone that got the province's file from another phone has no id for it, so it sends the file's hash. Then there's nothing to fetch:
+
+    hash=$(printf 'West Java times' | sha256sum | cut -c1-64)
+    curl -s $api/plan --json '{"held":["sha256:'$hash'"],"needs":[{"district":"bandung","months":["2027-03"]},{"district":"bogor","months":["2027-03"]}]}'
+
+    {"fetch":[],"fetch_bytes":0,"full_bytes":0,"later_bytes":0,
+     "governing":[{"district":"bandung","month":"2027-03","pack":"sha256:332e5860…"},
+                  {"district":"bogor","month":"2027-03","pack":"sha256:332e5860…"}],…}
+
+After a correction, the first plan fetches Bandung's 13 bytes, and names Bogor as a gap until a new pack comes:
 
     editor $api/regions/bogor/corrections --json '{"note":"Wrong elevation"}'
     curl -s $api/plan --json "$trip"
@@ -86,7 +95,7 @@ A `built_from` that isn't a whole number, or is negative, gets 400 `bad_request`
 
 ### A plan
 
-`held` is the ids of the phone's packs, and `needs` is **everything** that it still needs, since any other pack is marked for discarding. Each may have 10,000 packs or district-months. `max_bytes` is an optional limit on the download, a whole number from 0 to 1,000,000,000,000. Left out or null, there's no limit.
+`held` has an id or a hash for each of the phone's files, and `needs` is **everything** that it still needs, since any other file is marked for discarding. Each may have 10,000 entries or district-months. `max_bytes` is an optional limit on the download, a whole number from 0 to 1,000,000,000,000. Left out or null, there's no limit.
 
 | Field | Meaning |
 |-|-|
@@ -95,23 +104,35 @@ A `built_from` that isn't a whole number, or is negative, gets 400 `bad_request`
 | `later_bytes` | What a plan with no limit would fetch for the same needs, once this one's downloads and discards are done |
 | `governing` | Each covered `district` and `month`, with the `pack` to read once the downloads are done |
 | `gaps` | Each of the others, with a `reason` (`no_pack`, `outdated` or `over_limit`), and as `fallback` any outdated pack that the phone keeps for it |
-| `discard_now` | Held packs that can go at once |
-| `discard_after_fetch` | Held packs that can go once every download has finished |
-| `unknown` | Held ids that the service doesn't know. They cover nothing, and aren't marked for discarding |
+| `discard_now` | Held files that can go at once |
+| `discard_after_fetch` | Held files that can go once every download has finished |
+| `unknown` | Held entries that match no pack, including hashes in any other form. They cover nothing, and aren't marked for discarding |
 
 Districts and months are most urgent first, in the order that they're first asked for, so list a district several times to get the order that you want. One that a held pack covers costs nothing, and nor does one that no offer covers. Each of the others, in turn, is *taken* if some choice of offers within `max_bytes` covers it along with those taken before it. Otherwise it's put off as `over_limit`, and later ones may still be taken. `fetch` is the smallest download that covers those taken.
 
+### A file from another phone
+
+An entry in `held` may be `sha256:` and then the file's SHA-256, in 64 lowercase hex digits. The phone then holds what was uploaded with those bytes, whether it's on offer or replaced. The reply calls each file by the entry that was sent, and `fetch` gives ids.
+
+**Apps: send each file's id or its hash, but not both.** Each entry stands for one file, so both would count as two, and one of them would be marked for discarding as a spare copy. An entry that's sent twice counts once.
+
+Among copies, the file counts as the latest upload. So it's in `discard_now` once they're withdrawn, and is good again if a new copy is accepted afterward.
+
+If the same bytes were uploaded for several regions or months, the file counts for each, and is kept while any of them is read. So **editors: withdraw a file that went to the wrong region or month,** since replacing it leaves it counting there.
+
 ## What's proved, and what isn't
 
-**Proved of every plan,** from the stored rows and the phone's request to the lists in the reply. src/promises.stet states these, in the words of src/terms.stet.
+**Proved of every plan,** from the stored rows and the phone's request to the lists in the reply. src/promises.stet and src/file_promises.stet state these, in the words of src/terms.stet.
+- The phone holds the packs whose ids it sent, and for each hash, the latest upload of those bytes in each region and month. It holds no others. A hash governs, or is a fallback, only where those very bytes cover the district and month, or are for them.
+- A held pack is called by its id if that was sent, and otherwise by the hash that was. An entry is `unknown` just if it's no pack's id or hash.
 - Each district and month that's asked for is answered once. It's governed by a held or fetched pack that covers it, or is a gap. It's a gap only if nothing held covers it, and is `over_limit` just if an offer does. Any other gap is `outdated` just if a pack that's held or on offer is for its place and month.
 - A pack covers a district only if it's for that month, and for the district, its province or its island. It, or a copy that isn't withdrawn, has to be dated no earlier than the district and its corrections for that month.
 - The pack that governs, or is a gap's fallback, is the newest that the phone will have.
 - The downloads are on offer, with their stored size and hash. No other choice covers the same needs in fewer bytes, and none is a copy of a held pack that isn't withdrawn.
 - The downloads come to no more than `max_bytes`. A district and month is put off only if there's a limit, and no download within it covers that one along with those that were asked for earlier and taken.
-- `full_bytes` is the size of the smallest download that would leave nothing put off. `later_bytes` is the same, for the packs that the phone holds once it has followed the plan.
-- A held pack that the service knows is discarded just if it won't govern or be a fallback. It waits for the downloads just if it's read until then, so a phone that loses signal still has its newest times for every need. At the end, too, no need has older times than it had, even if it's put off. Withdrawn packs don't count as times.
-- A withdrawn pack never governs, is never a fallback, and is in `discard_now` if it's held.
+- `full_bytes` is the size of the smallest download that would leave nothing put off. `later_bytes` is the same, for the files that the phone holds once it has followed the plan.
+- A held file that the service knows is discarded just if it won't govern or be a fallback. It waits for the downloads just if it's read until then, so a phone that loses signal still has its newest times for every need. At the end, too, no need has older times than it had, even if it's put off. Withdrawn packs don't count as times.
+- A withdrawn pack never governs, and is never a fallback. A held file that counts only as withdrawn packs is in `discard_now`.
 - The search for the smallest download ends.
 
 **Proved of an upload:** a pack that it adds is dated as the table above says, and its revision is read before its body is. With `built_from`, its bytes count for nothing after that revision, unless a copy that isn't withdrawn already did. Without vouching, or if a copy was withdrawn while it was on its way, they're no newer than a copy that isn't withdrawn, or than their earliest copy. So vouching from before a withdrawal never comes back. The step that stores a refused upload's date changes no pack, and puts nothing on offer. An upload never makes other bytes, regions or months newer, and never leaves a pack on offer that a plan finds older than the one before. Once it has arrived, the step that publishes it refuses only a wrong size, or bytes that are older than the offer.
@@ -122,8 +143,8 @@ Districts and months are most urgent first, in the order that they're first aske
 
 **Proved of every route:** one that writes needs a token. A correction is never edited, removed or backdated. The stored revision rises with each correction and added region, and never falls. A pack is never forgotten, only its status changes, and a withdrawal is final. A region is added one level below its parent, and keeps its level and parent. It isn't removed while it has regions, packs or corrections, or while any pack covers it.
 
-**Where the proofs stop.** They're about calls that return, so they don't rule out a 500 or say how long a plan takes. They take the store's and the server library's word for what those do, including that ids sort in the order of upload. Packs with the same SHA-256 count as the same bytes. A pack's date is its `built_from`, or when it was uploaded or vouched for, since the service can't tell what's inside it. A pack that an older version dated by withdrawn vouching keeps that date.
+**Where the proofs stop.** They're about calls that return, so they don't rule out a 500 or say how long a plan takes. They take the store's and the server library's word for what those do, including that ids sort in the order of upload, and that none looks like a `sha256:` entry. Packs with the same SHA-256 count as the same bytes. A pack's date is its `built_from`, or when it was uploaded or vouched for, since the service can't tell what's inside it. A pack that an older version dated by withdrawn vouching keeps that date.
 
 **Checked on every change, and not proved:** a new pack is for a region that exists, and is never dated ahead of the corrections so far, which is what keeps vouching from counting for a later one. No change withdraws a pack and leaves a copy from before it.
 
-**Only tested:** reading and writing JSON, the limits on a request and on `max_bytes`, that a valid request gets its answer, that `GET /revision` gives the stored revision, reading an upload's query and refusing a bad one, that the routes which correct and withdraw act on what was sent, that a 409 is sent only once its upload's date is stored, that a plan lists no discard twice, that a tie in bytes goes to the wider pack, the order of `fetch`, withdrawing at startup the copies that an older version missed, checking a token, the 410 for a file that has just been freed, and that uploads survive crashes and come back byte for byte. The tests compare whole plans with a slow model of two islands, and run the built program on 514 districts over 19 months, where the largest plan takes about 0.1 s, or 0.15 s with a limit.
+**Only tested:** reading and writing JSON, the limits on a request and on `max_bytes`, that a valid request gets its answer, that `GET /revision` gives the stored revision, reading an upload's query and refusing a bad one, that the routes which correct and withdraw act on what was sent, that a 409 is sent only once its upload's date is stored, that a plan lists no discard twice, that a hash finds packs in older data, that a tie in bytes goes to the wider pack, the order of `fetch`, withdrawing at startup the copies that an older version missed, checking a token, the 410 for a file that has just been freed, and that uploads survive crashes and come back byte for byte. The tests compare whole plans with a slow model of two islands, and run the built program on 514 districts over 19 months, where the largest plan takes about 0.1 s, or 0.15 s with a limit, and about 0.2 s with 10,000 hashes.
