@@ -123,28 +123,51 @@ If the same bytes were uploaded for several regions or months, the file counts f
 ## What's proved, and what isn't
 
 **Proved of every plan,** from the stored rows and the phone's request to the lists in the reply. src/promises.stet and src/file_promises.stet state these, in the words of src/terms.stet.
-- The phone holds the packs whose ids it sent, and for each hash, the latest upload of those bytes in each region and month. It holds no others. A hash governs, or is a fallback, only where those very bytes cover the district and month, or are for them.
-- A held pack is called by its id if that was sent, and otherwise by the hash that was. An entry is `unknown` just if it's no pack's id or hash.
-- Each district and month that's asked for is answered once. It's governed by a held or fetched pack that covers it, or is a gap. It's a gap only if nothing held covers it, and is `over_limit` just if an offer does. Any other gap is `outdated` just if a pack that's held or on offer is for its place and month.
+- The phone holds the packs whose ids it sent. For each hash, it holds the latest upload of those bytes in every region and month that has one. It holds no others.
+- A file that's named by its hash is never taken for a pack with other bytes.
+- A held pack is called by its id if that was sent, and otherwise by the hash that was. An entry is `unknown` exactly when it's no pack's id or hash.
+- Each district and month that's asked for is answered once. It's governed by a held or fetched pack that covers it, or it's a gap, which nothing held covers.
+- A gap is `over_limit` if a pack on offer covers it. Otherwise it's `outdated` if a pack that's held or on offer is for its place and month, and `no_pack` if none is.
 - A pack covers a district only if it's for that month, and for the district, its province or its island. It, or a copy that isn't withdrawn, has to be dated no earlier than the district and its corrections for that month.
-- The pack that governs, or is a gap's fallback, is the newest that the phone will have.
-- The downloads are on offer, with their stored size and hash. No other choice covers the same needs in fewer bytes, and none is a copy of a held pack that isn't withdrawn.
-- The downloads come to no more than `max_bytes`. A district and month is put off only if there's a limit, and no download within it covers that one along with those that were asked for earlier and taken.
+- The pack that governs, or is a gap's fallback, is the newest that the phone will have. Of two with the same date, that's the later upload.
+- The downloads are on offer, with their stored size and hash. No other choice covers the same needs in fewer bytes, and none is a copy of a held pack that isn't withdrawn. The search for them always ends.
+- The downloads come to no more than `max_bytes`. A district and month is put off only if no download within that limit covers it along with the more urgent ones that were taken.
 - `full_bytes` is the size of the smallest download that would leave nothing put off. `later_bytes` is the same, for the files that the phone holds once it has followed the plan.
-- A held file that the service knows is discarded just if it won't govern or be a fallback. It waits for the downloads just if it's read until then, so a phone that loses signal still has its newest times for every need. At the end, too, no need has older times than it had, even if it's put off. Withdrawn packs don't count as times.
-- A withdrawn pack never governs, and is never a fallback. A held file that counts only as withdrawn packs is in `discard_now`.
-- The search for the smallest download ends.
+- A held file that the service knows is discarded exactly when it won't govern or be a fallback. It goes at once, unless the phone reads it until the downloads are done.
+- No need is left with older times than it had, even if it's put off or the phone loses signal. Withdrawn packs don't count as times.
+- A withdrawn pack never governs, and is never a fallback. Its id is in `discard_now`, and so is a hash whose bytes are withdrawn in every region and month that they were uploaded for.
 
-**Proved of an upload:** a pack that it adds is dated as the table above says, and its revision is read before its body is. With `built_from`, its bytes count for nothing after that revision, unless a copy that isn't withdrawn already did. Without vouching, or if a copy was withdrawn while it was on its way, they're no newer than a copy that isn't withdrawn, or than their earliest copy. So vouching from before a withdrawal never comes back. The step that stores a refused upload's date changes no pack, and puts nothing on offer. An upload never makes other bytes, regions or months newer, and never leaves a pack on offer that a plan finds older than the one before. Once it has arrived, the step that publishes it refuses only a wrong size, or bytes that are older than the offer.
+**Proved of an upload:**
+- A pack that it adds is dated as the table above says, and the revision is read before the body is.
+- With `built_from`, its bytes count for no later correction or district, unless a copy that isn't withdrawn already did.
+- Without vouching, repeated bytes are no newer than a copy that isn't withdrawn, or than their earliest copy. The same goes for a vouched upload if a copy is withdrawn while it's on its way. So vouching from before a withdrawal never comes back.
+- It never changes the date of a pack with other bytes, or for another region or month. It never replaces the pack on offer with an older one.
+- Once it has arrived, the step that publishes it refuses only a wrong size, or bytes that are older than the offer.
+- New bytes that are refused as older never go on offer, and change no other pack. But they're recorded as a replaced pack, which a phone can hold by its hash.
 
-**Proved of a withdrawal:** its step withdraws the pack and all of its copies, and changes no other pack. Repeating it changes nothing.
+**Proved of a withdrawal:** its step withdraws the pack and all of its copies, and changes no other pack, even one with the same bytes in another region or month. Repeating it changes nothing.
 
 **Proved of a download:** the file that it sends is recorded with the size and hash of the pack that was asked for.
 
-**Proved of every route:** one that writes needs a token. A correction is never edited, removed or backdated. The stored revision rises with each correction and added region, and never falls. A pack is never forgotten, only its status changes, and a withdrawal is final. A region is added one level below its parent, and keeps its level and parent. It isn't removed while it has regions, packs or corrections, or while any pack covers it.
+**Proved of every route:**
+- One that writes needs a token.
+- A correction is never edited, removed or backdated. The stored revision rises with each correction and added region, and never falls.
+- A pack is never forgotten, only its status changes, and a withdrawal is final.
+- A region is added one level below its parent, and keeps its level and parent. It isn't removed while it has regions, packs or corrections, or while any pack covers it.
 
-**Where the proofs stop.** They're about calls that return, so they don't rule out a 500 or say how long a plan takes. They take the store's and the server library's word for what those do, including that ids sort in the order of upload, and that none looks like a `sha256:` entry. Packs with the same SHA-256 count as the same bytes. A pack's date is its `built_from`, or when it was uploaded or vouched for, since the service can't tell what's inside it. A pack that an older version dated by withdrawn vouching keeps that date.
+**Where the proofs stop.**
+- The service can't see inside a pack, so it takes the upload's word for the region, month and date. A file that was sent to the wrong place counts there by its hash, even if it was replaced, or refused as older. A plan can then have a phone read it, and discard the right one.
+- A pack that an older version dated by withdrawn vouching keeps that date.
+- The proofs are about the stored rows, and not the files on disk. A pack whose file is lost or damaged stays on offer, and plans still name it.
+- They're about calls that return, so they don't rule out a 500 or say how long a plan takes.
+- They take the store's and the server library's word for what those do, including that ids sort in the order of upload, and that none looks like a `sha256:` entry. Packs with the same SHA-256 count as the same bytes.
 
 **Checked on every change, and not proved:** a new pack is for a region that exists, and is never dated ahead of the corrections so far, which is what keeps vouching from counting for a later one. No change withdraws a pack and leaves a copy from before it.
 
-**Only tested:** reading and writing JSON, the limits on a request and on `max_bytes`, that a valid request gets its answer, that `GET /revision` gives the stored revision, reading an upload's query and refusing a bad one, that the routes which correct and withdraw act on what was sent, that a 409 is sent only once its upload's date is stored, that a plan lists no discard twice, that a hash finds packs in older data, that a tie in bytes goes to the wider pack, the order of `fetch`, withdrawing at startup the copies that an older version missed, checking a token, the 410 for a file that has just been freed, and that uploads survive crashes and come back byte for byte. The tests compare whole plans with a slow model of two islands, and run the built program on 514 districts over 19 months, where the largest plan takes about 0.1 s, or 0.15 s with a limit, and about 0.2 s with 10,000 hashes.
+**Only tested:**
+- Requests: reading and writing JSON, checking a token, the limits on a request and on `max_bytes`, and that a valid request gets its answer.
+- Plans: the order of `fetch`, that a tie in bytes goes to the wider pack, that no discard is listed twice, and that a hash finds packs in older data.
+- Uploads: reading the query and refusing a bad one, that a 409 is sent only once its upload's date is stored, and that uploads survive crashes and come back byte for byte.
+- The rest: that the routes which correct and withdraw act on what was sent, that `GET /revision` gives the stored revision, the 410 for a file that has just been freed, and withdrawing at startup the copies that an older version missed.
+
+The tests compare whole plans with a slow model of two islands, and run the built program on 514 districts over 19 months. There the largest plan takes about 0.1 s, or 0.15 s with a limit, and about 0.2 s with 10,000 hashes.
