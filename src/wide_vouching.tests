@@ -1,0 +1,94 @@
+// Vouching for a province's or an island's pack, while narrower packs are on offer.
+import tasks
+import server/scenarios { Reply, anonymous, wait }
+import ./scenes {
+  Gap, Plan, add_java, add_pack, ask, correct, editor, governed, plan_in, put_pack, read_revision,
+  with_server, withdraw,
+}
+
+with scenarios
+
+const jabar_times = "West Java times"
+
+fn vouch(region: Str, contents: Str, query: Str = "") -> Reply {
+  put_pack(region, "2027-03?up_to_date=true{query}", contents)
+}
+
+fn expect_refusal(reply: Reply) {
+  expect reply.status() == 409 and reply.text_at("error") == "corrected_on_offer"
+}
+
+test "vouching for a province doesn't undo the correction that a district's pack was made for" {
+  with_server(() => {
+    add_java()
+    built = read_revision()
+    jabar = add_pack("jabar", jabar_times)
+    _ = correct("bandung")
+    corrected = add_pack("bandung", "Corrected Bandung times")
+    _ = correct("bogor")
+    expect_refusal(vouch("jabar", jabar_times))
+    expect anonymous().get("/regions/jabar/packs").text_at("items.0.id") == jabar
+    expect plan_in(ask(["bandung", "bogor"], [jabar, corrected])) == Plan {
+      governing: governed(["bandung"], corrected),
+      gaps: [Gap { district: "bogor", reason: "outdated", fallback: jabar }],
+    }
+
+    expect vouch("jabar", jabar_times, "&built_from={built}").status() == 200
+    _ = add_pack("jabar", "New West Java times")
+    _ = correct("bogor")
+    expect vouch("jabar", "New West Java times").status() == 201
+  })
+}
+
+test "only a narrower pack on offer that was made for the correction stands in the way" {
+  with_server(() => {
+    add_java()
+    _ = add_pack("jabar", jabar_times)
+    _ = correct("bandung", `{"from":"2027-04"}`)
+    _ = add_pack("bandung", "Bandung times")
+    expect vouch("jabar", jabar_times).status() == 201
+
+    _ = add_pack("bogor", "Bogor times")
+    _ = correct("bogor")
+    expect vouch("bogor", "Bogor times").status() == 201
+    expect vouch("jabar", jabar_times).status() == 201
+
+    _ = add_pack("jawa", "Java times")
+    _ = correct("bandung")
+    corrected = add_pack("jabar", "New West Java times")
+    expect_refusal(vouch("jawa", "Java times"))
+    withdraw(corrected)
+    expect vouch("jawa", "Java times").status() == 201
+  })
+}
+
+test "bytes that were replaced or withdrawn can't be vouched past such a correction either" {
+  with_server(() => {
+    add_java()
+    region = each("jabar", "jawa")
+    old_times = add_pack(region, "old")
+    if each(true, false) { withdraw(old_times) } else { _ = add_pack(region, "other") }
+    _ = correct("bandung")
+    _ = add_pack("bandung", "corrected")
+    expect_refusal(vouch(region, "old"))
+    expect vouch(region, "new").status() == 201
+  })
+}
+
+test "a corrected pack that arrives while vouching is on its way stands in its way" {
+  with_server(() => {
+    add_java()
+    _ = add_pack("jabar", jabar_times)
+    _ = correct("bandung")
+    path = "/regions/jabar/packs/2027-03?up_to_date=true"
+    (slow, _) = tasks.all(
+      () => editor().with_slow_body(10s).put(path, jabar_times, :text),
+      () => {
+        wait(5s)
+        add_pack("bandung", "corrected")
+      },
+    )
+
+    expect_refusal(slow)
+  })
+}
