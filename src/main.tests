@@ -42,7 +42,7 @@ data ModelPack {
 fn ModelPack.name(self) -> Text { @held_as else @id }
 
 // A correction or an added district, and the revision that the server gave just before it.
-data Change { district: Text, month: Text?, revision_before: Int }
+data Change { district: Text, month: Text?, revision_before: Int, is_correction: Bool = true }
 
 // A date is a count of the changes. The packs are in the order of upload.
 data Model { packs: List<ModelPack> = [], district_count: Int = 4, changes: List<Change> = [] }
@@ -94,6 +94,28 @@ fn Model.newest(self, among: [ModelPack], district: Str, month: Str) -> ModelPac
   candidates.max_by(pack => (pack.date, @packs.find_where(other => other.id == pack.id) else 0))
 }
 
+// Whether giving these bytes this date would make them newly count for a correction that a narrower
+// pack on offer was made for.
+fn Model.undoes_a_correction(self, upload: Upload, date: Int) -> Bool {
+  copies = @packs.filter(pack => pack.upload == upload)
+  first_sent = copies.map(pack => pack.date).min() else return false
+  lent = copies.filter(pack => pack.status != "withdrawn").map(pack => pack.date).max()
+  for day in (lent else first_sent)..date {
+    change = @changes[day]
+    if not change.is_correction or not change.outdates(change.district, upload.month) { continue }
+    (_, above) = regions_of.first_where(((name, _)) => name == change.district) else continue
+    narrower = above[(above.find(upload.region) else continue) + 1..]
+    for offer in @packs.filter(pack => pack.status == "offered") {
+      is_narrower = offer.upload.month == upload.month and narrower.has(offer.upload.region)
+      if is_narrower and @packs.all(pack => pack.upload != offer.upload or pack.date > day) {
+        return true
+      }
+    }
+  }
+
+  false
+}
+
 // `built` is the date that the editor says it was built on.
 fn Model.upload(edit self, upload: Upload, is_vouched_for: Bool, built: Int?) {
   Upload { region, month, contents } = upload
@@ -116,7 +138,7 @@ fn Model.upload(edit self, upload: Upload, is_vouched_for: Bool, built: Int?) {
 
   reply = put_pack(region, "{month}?{query}", contents)
   lent = @as_held().filter(pack => pack.status != "withdrawn")
-  for edit pack in @packs {
+  for pack in copy @packs {
     if pack.upload.region != region or pack.upload.month != month { continue }
     if pack.status != "offered" { continue }
     if pack.upload == upload and pack.date >= date {
@@ -125,12 +147,8 @@ fn Model.upload(edit self, upload: Upload, is_vouched_for: Bool, built: Int?) {
     }
 
     own_date = max(date, lent.first_where(other => other.upload == upload)?.date else date)
-    if not lent.any(other => other.id == pack.id and other.date > own_date) {
-      pack.status = "replaced"
-      continue
-    }
-
-    expect reply.status() == 409
+    if not lent.any(other => other.id == pack.id and other.date > own_date) { continue }
+    expect reply.status() == 409 and reply.text_at("error") == "newer_on_offer"
     if copies.is_empty() {
       id = "refused-{@packs.size}"
       @packs.push(ModelPack { id, upload, districts, date, status: "replaced", is_refused: true })
@@ -139,7 +157,17 @@ fn Model.upload(edit self, upload: Upload, is_vouched_for: Bool, built: Int?) {
     return
   }
 
+  if is_vouched_for and @undoes_a_correction(upload, date) {
+    expect reply.status() == 409 and reply.text_at("error") == "corrected_on_offer"
+    return
+  }
+
   expect reply.status() == 201
+  for edit pack in @packs {
+    is_same_place = pack.upload.region == region and pack.upload.month == month
+    if is_same_place and pack.status == "offered" { pack.status = "replaced" }
+  }
+
   @packs.push(ModelPack { id: reply.text_at("id"), upload, districts, date })
 }
 
@@ -195,7 +223,14 @@ fn take_random_step(edit rng: random.Rng, edit model: Model) {
   }
 
   if model.district_count == 4 and rng.below(20) == 0 {
-    model.changes.push(Change { district: "depok", month: none, revision_before: read_revision() })
+    revision_before = read_revision()
+    model.changes.push(Change {
+      district: "depok",
+      month: none,
+      revision_before,
+      is_correction: false,
+    })
+
     expect put_region("depok", "district", "jabar").status() == 201
     model.district_count += 1
   }

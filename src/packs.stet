@@ -12,7 +12,7 @@ import server/verbs { Verbs }
 import ./coverage { PackSize, Revision, max_pack_bytes }
 import ./paging { Page, WantedPage }
 import ./state { database, State, StoredPack }
-import ./terms { date_of, is_withdrawn }
+import ./terms { date_of, has_narrower_offer_for, is_withdrawn }
 
 pub fn add_routes(edit router: http.Router<Text>) {
   router.read("GET /regions/:id/packs", list)
@@ -365,6 +365,11 @@ spec fn Upload.has_no_copy_before(self, state: State, revision: Int) -> Bool {
   }
 }
 
+// Whether its bytes were first sent before this revision, and no copy now counts for it.
+spec fn Upload.is_older_than(self, state: State, revision: Int) -> Bool {
+  not @has_no_copy_before(state, revision) and not @has_copy_since(state, revision)
+}
+
 spec fn Upload.has_copy_dated(self, state: State, revision: Int) -> Bool {
   any id: Text {
     @repeats(state, id) and state.packs.row(id)?.as_of == revision
@@ -500,6 +505,17 @@ fn publish(edit state: State, edit tx: Tx, arrived: Upload) -> Response {
     if not arrived.has_vouching(old state) and arrived.has_good_copy(state, id) {
       arrived.has_copy_since(old state, date_of(state, id))
         or arrived.has_no_copy_before(old state, date_of(state, id))
+    }
+  }
+
+  // Rule 17. No upload takes old bytes past a correction that a narrower offer was made for.
+  claim every at: Int {
+    every id: Text {
+      if has_narrower_offer_for(old state, arrived.region, arrived.month, at)
+          and arrived.has_good_copy(state, id)
+          and arrived.is_older_than(old state, at) {
+        date_of(state, id) < at
+      }
     }
   }
 

@@ -1,7 +1,7 @@
 // What the rules in NOTES.md mean, in terms of the stored rows. Only claims use these, and they
 // share no code with the planner or the catalog, so that one slip can't change both.
 import time { YearMonth }
-import ./state { State }
+import ./state { State, StoredPack }
 
 pub spec fn parent_of(state: State, region: Text) -> Text? {
   row = try state.regions.row(region)
@@ -69,6 +69,32 @@ pub spec fn covers(state: State, id: Text, district: Text, month: YearMonth) -> 
   region = state.regions.row(district) else return false
   spans(state, id, district, month) and date_of(state, id) >= region.added and every at: Int {
     if was_corrected(state, district, month, at) { date_of(state, id) >= at }
+  }
+}
+
+// Whether the pack was made for the correction at this revision: it's for the corrected district or
+// its province, in a corrected month, and none of its copies is from before then.
+spec fn was_made_for(state: State, pack: StoredPack, at: Int) -> Bool {
+  (any district: Text {
+    was_corrected(state, district, pack.month, at)
+      and (district == pack.region or parent_of(state, district) == pack.region)
+  })
+    and every id: Text {
+      if state.has_contents(id, pack.region, pack.month, pack.sha256) {
+        state.packs.row(id) is some(row) and row.as_of >= at
+      }
+    }
+}
+
+// Whether a pack on offer, for this month and a smaller part of the region, was made for the
+// correction at this revision.
+pub spec fn has_narrower_offer_for(state: State, region: Text, month: YearMonth, at: Int) -> Bool {
+  any id: Text {
+    state.packs.row(id) is some(pack)
+      and state.is_offer_for(id, pack.region, month)
+      and parent_of(state, pack.region) is some(parent)
+      and (parent == region or parent_of(state, parent) == region)
+      and was_made_for(state, pack, at)
   }
 }
 
