@@ -34,6 +34,8 @@
 14. A limit never leaves me with older times than I had, for any need, even if I lose signal.
 15. A file that I name by its hash is never taken for a pack with other bytes.
 16. A plan calls each of my files by the name that I sent.
+17. Vouching for a wider pack never passes over a correction that a narrower pack on offer was made
+    for.
 
 ## Other rules
 - Months are Gregorian, written as 2027-03, and a pack is for exactly one.
@@ -79,7 +81,11 @@
   was uploaded after it is left alone.
 - A correction gets 507 when there's no room. The reserve is for withdrawals.
 - A pack on offer whose file can't be read gets 503, and not 410.
-- A correction can't be taken back. If it was a mistake, upload the packs again with `up_to_date`.
+- A correction can't be taken back. If it was a mistake, vouch for the district's pack again. Vouch
+  for a wider pack only if it has every real correction so far, and otherwise upload new bytes.
+- For 409 `corrected_on_offer`, the narrower pack's copies include those that were withdrawn or
+  refused. The vouched bytes newly count for a correction if they wouldn't without vouching. An
+  upload that's also older than its own region's offer gets `newer_on_offer` instead.
 - A plan that names an unknown district is refused with 422, since there's no telling which held
   packs it needs. A district and month that's asked for twice is answered once, and is as urgent as
   its first mention.

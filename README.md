@@ -89,6 +89,8 @@ A pack doesn't cover a district that was added or corrected after its date, and 
 
 A copy that isn't withdrawn lends its date to the others, so after vouching, phones that hold one have nothing to fetch. `built_from` takes nothing from a stored pack, and the bytes on offer still get 200. To undo a date that's too late, withdraw the pack, and only send it again with `built_from`. The earlier date is stored once that gets 201.
 
+**Vouching speaks for every earlier correction,** in every district of the pack, and not just the one that you have in mind. So it gets 409 `corrected_on_offer`, and stores nothing, if it would make repeated bytes newly count for a correction that a narrower pack on offer was made for. That's a pack for the same month, for the corrected district or its province, none of whose copies predates the correction. Upload new bytes instead, or withdraw that pack first. With no such pack, the service takes your word.
+
 A withdrawal takes back all vouching for those bytes so far, even in an upload that's still on its way. Vouching that begins afterward counts as usual.
 
 A `built_from` that isn't a whole number, or is negative, gets 400 `bad_request`. One above the revision when the upload begins gets 422 `unknown_revision`. Any query name but these two gets 400 `unknown_name`. Each names its `field`, and stores nothing.
@@ -142,7 +144,8 @@ If the same bytes were uploaded for several regions or months, the file counts f
 - With `built_from`, its bytes count for no later correction or district, unless a copy that isn't withdrawn already did.
 - Without vouching, repeated bytes are no newer than a copy that isn't withdrawn, or than their earliest copy. The same goes for a vouched upload if a copy is withdrawn while it's on its way. So vouching from before a withdrawal never comes back.
 - It never changes the date of a pack with other bytes, or for another region or month. It never replaces the pack on offer with an older one.
-- Once it has arrived, the step that publishes it refuses only a wrong size, or bytes that are older than the offer.
+- It never makes repeated bytes newly count for a correction that a narrower pack on offer was made for.
+- Once it has arrived, the step that publishes it refuses only that, a wrong size, or bytes that are older than the offer.
 - New bytes that are refused as older never go on offer, and change no other pack. But they're recorded as a replaced pack, which a phone can hold by its hash.
 
 **Proved of a withdrawal:** its step withdraws the pack and all of its copies, and changes no other pack, even one with the same bytes in another region or month. Repeating it changes nothing.

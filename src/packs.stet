@@ -9,6 +9,7 @@ import server/http { Anyone, Request, Response, SignedIn, Stream }
 import server/rules
 import server/saved_state { Tx }
 import server/verbs { Verbs }
+import ./corrected_offers
 import ./coverage { PackSize, Revision, max_pack_bytes }
 import ./paging { Page, WantedPage }
 import ./state { database, State, StoredPack }
@@ -417,6 +418,20 @@ spec fn Upload.predates(self, state: State, revision: Int) -> Bool {
     and not @has_copy_since(state, revision)
 }
 
+spec fn Upload.is_older_than_offer(self, state: State) -> Bool {
+  any id: Text {
+    state.is_offer_for(id, @region, @month) and @predates(state, date_of(state, id))
+  }
+}
+
+spec fn Upload.would_undo_correction(self, state: State) -> Bool {
+  @has_vouching(state) and any at: Int {
+    has_narrower_offer_for(state, @region, @month, at)
+      and @is_older_than(state, at)
+      and at <= min(@began, @built_from else @began)
+  }
+}
+
 fn Upload.as_of(self, state: State) -> Revision {
   claim @dates_from(state, result)
 
@@ -440,12 +455,13 @@ fn Upload.was_withdrawn_meanwhile(self, state: State) -> Bool {
 
 // Puts an upload on offer, in place of any other for its region and month.
 fn publish(edit state: State, edit tx: Tx, arrived: Upload) -> Response {
-  // It's refused only if its size is wrong, or it's older than the pack on offer.
+  // It's refused only if its size is wrong, it's older than the pack on offer, or its vouching
+  // would pass over a correction that a narrower offer was made for.
   claim if fails {
-    arrived.file.blob.size == 0 or arrived.file.blob.size > max_pack_bytes or any id: Text {
-      (old state).is_offer_for(id, arrived.region, arrived.month)
-        and arrived.predates(old state, date_of(old state, id))
-    }
+    arrived.file.blob.size == 0
+      or arrived.file.blob.size > max_pack_bytes
+      or arrived.is_older_than_offer(old state)
+      or arrived.would_undo_correction(old state)
   }
 
   // Otherwise its bytes are now on offer, and are no older than its date.
@@ -533,7 +549,8 @@ fn publish(edit state: State, edit tx: Tx, arrived: Upload) -> Response {
     status: :offered(arrived.file),
   }
 
-  if state.offered_pack(pack.region, pack.month) is some((offered_id, offered)) {
+  offer = state.offered_pack(pack.region, pack.month)
+  if offer is some((offered_id, offered)) {
     if offered.sha256 == pack.sha256 and offered.as_of >= pack.as_of {
       return http.json_of(200, view(offered_id, offered))
     }
@@ -541,7 +558,15 @@ fn publish(edit state: State, edit tx: Tx, arrived: Upload) -> Response {
     if state.date_with_copies(offered) > state.date_with_copies(pack) {
       fail newer_on_offer(RefusedFile { bytes, sha256: pack.sha256 })
     }
+  }
 
+  // What the bytes count for without vouching. Only vouching can date a repeat any later.
+  counted = state.date_with_copies(StoredPack { ..pack, as_of: state.earliest_date(pack) })
+  if corrected_offers.any_within(state, pack.region, pack.month, counted, pack.as_of) {
+    fail error.conflict("a corrected pack is on offer for part of it", code: "corrected_on_offer")
+  }
+
+  if offer is some((offered_id, offered)) {
     state.packs.put(offered_id, StoredPack { ..offered, status: :replaced })
   }
 

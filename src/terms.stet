@@ -74,7 +74,7 @@ pub spec fn covers(state: State, id: Text, district: Text, month: YearMonth) -> 
 
 // Whether the pack was made for the correction at this revision: it's for the corrected district or
 // its province, in a corrected month, and none of its copies is from before then.
-spec fn was_made_for(state: State, pack: StoredPack, at: Int) -> Bool {
+pub spec fn was_made_for(state: State, pack: StoredPack, at: Int) -> Bool {
   (any district: Text {
     was_corrected(state, district, pack.month, at)
       and (district == pack.region or parent_of(state, district) == pack.region)
