@@ -213,13 +213,45 @@ test "a file that's outdated for one region is kept for another, and is never di
   })
 }
 
-test "new bytes that were refused as older count with their own date" {
+test "bytes that were only ever refused are unknown by their hash, and keep their date" {
   with_packs(_ => {
     built = read_revision()
     _ = correct("bogor")
     corrected = add_pack("bogor", "Corrected Bogor times")
     expect put_pack("bogor", "2027-03?built_from={built}", "Stale").status() == 409
-    expect plan_in(ask(["bogor"], [hash_of("Stale")]))
-      == Plan { ..fetches_for(["bogor"], corrected, 21), discard_after_fetch: [hash_of("Stale")] }
+    held = [hash_of("Stale")]
+    expect plan_in(ask(["bogor"], held))
+      == Plan { ..fetches_for(["bogor"], corrected, 21), unknown: held }
+
+    // Once they're accepted, they count from when they were first sent.
+    withdraw(corrected)
+    expect put_pack("bogor", "2027-03", "Stale").status() == 201
+    expect plan_in(ask(["bogor"], held))
+      == Plan { gaps: [Gap { district: "bogor", reason: "outdated", fallback: held[0] }] }
+  })
+}
+
+test "a file counts for nothing where it was refused, and as usual where it was accepted" {
+  with_server(() => {
+    add_java()
+    built = read_revision()
+    bandung = add_pack("bandung", "Bandung times")
+    _ = correct("bogor")
+    _ = add_pack("jabar", jabar_times)
+    for query in ["?built_from={built}", ""] {
+      expect put_pack("jabar", "2027-03{query}", "Bogor times").text_at("error") == "newer_on_offer"
+    }
+
+    expect plan_in(ask(["bandung"], [bandung, bogor_hash]))
+      == Plan { governing: governed(["bandung"], bandung), unknown: [bogor_hash] }
+
+    _ = add_pack("bogor", "Bogor times")
+    _ = add_pack("bogor", "New Bogor times")
+    kill()
+    start([])
+    expect plan_holding([bogor_hash])
+      == Plan { ..governs_each(bandung, bogor_hash), fetch: fetched([bandung]), fetch_bytes: 13 }
+    expect plan_in(ask(["bandung"], [bandung, bogor_hash]))
+      == Plan { governing: governed(["bandung"], bandung), discard_now: [bogor_hash] }
   })
 }
