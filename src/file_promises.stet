@@ -36,9 +36,11 @@ spec fn is_same_plan(reply: PlanView, by_id: PlanView, state: State, held: [Text
     }
 }
 
-// Whether the name is this pack's id, or is no pack's id and is the hash of this one's bytes.
-spec fn has_bytes_of(state: State, name: Text, id: Text) -> Bool {
-  if state.packs.row(name) is none { is_hash_of(state, name, id) } else { name == id }
+// Whether the name is this pack's id, or is no pack's id and is the hash of this one's bytes. A
+// hash is never read where it was refused.
+spec fn may_be_read_as(state: State, name: Text, id: Text) -> Bool {
+  if state.packs.row(name) is not none { return name == id }
+  is_hash_of(state, name, id) and was_accepted(state, id)
 }
 
 // Nobody prays by another pack's times: the very bytes that govern a district cover it, and those
@@ -47,13 +49,13 @@ spec fn files_have_their_times(reply: PlanView, state: State) -> Bool {
   opaque
   (every entry in reply.governing {
     any id: Text {
-      has_bytes_of(state, entry.pack, id) and covers(state, id, entry.district, entry.month)
+      may_be_read_as(state, entry.pack, id) and covers(state, id, entry.district, entry.month)
     }
   })
     and every gap in reply.gaps {
       if gap.fallback is some(name) {
         any id: Text {
-          has_bytes_of(state, name, id) and spans(state, id, gap.district, gap.month)
+          may_be_read_as(state, name, id) and spans(state, id, gap.district, gap.month)
         }
       }
     }

@@ -64,10 +64,11 @@ fn Model.as_held(self) -> List<ModelPack> {
 }
 
 // The packs on a phone that sends these entries. A hash is the latest upload of its bytes in each
-// region and month, unless that upload's id is sent too.
+// region and month that accepted them, unless that upload's id is sent too.
 fn Model.holding(self, entries: [Text]) -> List<ModelPack> {
   var held = List<ModelPack>()
   for at, pack in @as_held() {
+    if pack.is_refused { continue }
     hash = hash_of(pack.upload.contents)
     if entries.has(pack.id) {
       held.push(pack)
@@ -327,7 +328,8 @@ fn Model.answer(self, trip: Trip, fetch: [Fetched]) -> Answer {
     }
   }
 
-  known = ids(packs) + packs.map(pack => hash_of(pack.upload.contents))
+  accepted = packs.filter(pack => not pack.is_refused)
+  known = ids(accepted) + accepted.map(pack => hash_of(pack.upload.contents))
   spare = Set.of(trip.held).keys().filter(name => known.has(name) and not read_later.has(name))
   kept = @holding(trip.held.filter(name => not spare.has(name)))
   Answer {

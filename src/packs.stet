@@ -58,6 +58,7 @@ pub fn view(id: Str, pack: StoredPack) -> PackView {
     :offered(_) => ("offered", some("/packs/{id}/content"))
     :replaced => ("replaced", none)
     :withdrawn => ("withdrawn", none)
+    :refused => ("refused", none)
   }
 
   PackView {
@@ -588,8 +589,8 @@ fn refused_file(e: error.Error) -> RefusedFile? {
   json.decode<RefusedFile>(encoded) catch _ { panic("newer_on_offer wrote it") }
 }
 
-// Stores new bytes that were refused as a pack that's already replaced. If they're sent again, they
-// then keep this date, as any repeat does. No phone learns its id.
+// Records new bytes that were refused. If they're sent again, they then keep this date, as any
+// repeat does. No phone learns the row's id.
 fn keep_date(
   edit state: State,
   edit tx: Tx,
@@ -605,7 +606,7 @@ fn keep_date(
     match ((old state).packs.row(id), state.packs.row(id)) {
       (none, some(pack)) => state.has_contents(id, region, month, file.sha256)
         and pack.as_of == as_of
-        and pack.status is :replaced
+        and pack.status is :refused
         and every other: Text {
           not (old state).has_contents(other, region, month, file.sha256)
         }
@@ -615,6 +616,6 @@ fn keep_date(
 
   RefusedFile { bytes, sha256 } = file
   if state.last_copy(region, month, sha256) is not none { return }
-  pack = StoredPack { region, month, bytes, sha256, as_of, uploaded_at: tx.now, status: :replaced }
+  pack = StoredPack { region, month, bytes, sha256, as_of, uploaded_at: tx.now, status: :refused }
   state.packs.insert(tx.new_id(), pack)
 }

@@ -16,7 +16,7 @@ import ./planner { GapReason, Outcome, Plan }
 import ./state { database, RegionId, State }
 import ./terms {
   are_packs_of, bytes_in, counts_as, covers, date_of, is_hash_of, is_known, is_newest, is_offered,
-  is_withdrawn, spans, was_corrected,
+  is_withdrawn, spans, was_accepted, was_corrected,
 }
 
 // Enough for each of Indonesia's 514 districts, for over a year and a half.

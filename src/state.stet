@@ -42,8 +42,9 @@ RegionIndexes is store.Indexes<Text, Region> {
 
 // Only a pack on offer keeps its file. The rest keep their rows, since phones may still hold them.
 // A replaced pack is still good on a phone that has it, and a withdrawn one isn't. New bytes that
-// were refused as older than the offer are `replaced` from the start.
-pub type Status = offered(File) | replaced | withdrawn
+// were `refused` as older than the offer have a row only for their date. In older data, those are
+// `replaced`.
+pub type Status = offered(File) | replaced | withdrawn | refused
 
 pub data StoredPack {
   region: Text,

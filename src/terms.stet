@@ -22,6 +22,11 @@ pub spec fn is_offered(state: State, id: Text) -> Bool {
   state.packs.row(id) is some(pack) and pack.status is :offered(_)
 }
 
+// Whether the pack went on offer, even if it has since been replaced or withdrawn.
+pub spec fn was_accepted(state: State, id: Text) -> Bool {
+  state.packs.row(id) is some(pack) and pack.status is not :refused
+}
+
 // Whether the pack has the district's times for the month, however old, and isn't withdrawn.
 pub spec fn spans(state: State, id: Text, district: Text, month: YearMonth) -> Bool {
   pack = state.packs.row(id) else return false
