@@ -4,9 +4,6 @@
 1. The same bytes can be uploaded for several regions or months. Should a file that's named by its
    hash count for all of them? It does for now, since the phone "holds what was uploaded with those
    bytes". So an editor has to withdraw a file that went to the wrong place, and not just replace it.
-2. Should a hash count for new bytes that got 409 `newer_on_offer`? It does for now, with their own
-   date, since they're stored just as a replaced pack is. But nobody is told that pack's id, so to
-   withdraw it, an editor first has to get the bytes accepted there, as by vouching.
 
 ## Rules that must always hold
 1. Every district and month that I ask for gets a pack that covers it, or is named as a gap. It's a
@@ -36,6 +33,7 @@
 16. A plan calls each of my files by the name that I sent.
 17. Vouching for a wider pack never passes over a correction that a narrower pack on offer was made
     for.
+18. A file that I name by its hash is never read where its bytes were only refused.
 
 ## Other rules
 - Months are Gregorian, written as 2027-03, and a pack is for exactly one.

@@ -114,7 +114,7 @@ Districts and months are most urgent first, in the order that they're first aske
 
 ### A file from another phone
 
-An entry in `held` may be `sha256:` and then the file's SHA-256, in 64 lowercase hex digits. The phone then holds what was uploaded with those bytes, whether it's on offer or replaced. The reply calls each file by the entry that was sent, and `fetch` gives ids.
+An entry in `held` may be `sha256:` and then the file's SHA-256, in 64 lowercase hex digits. The phone then holds what was accepted with those bytes, whether it's on offer or replaced. Bytes that were only ever refused for a region and month count for nothing there, and a hash that was never accepted anywhere is `unknown`. Refusals that an older version stored pass for replaced packs. The reply calls each file by the entry that was sent, and `fetch` gives ids.
 
 **Apps: send each file's id or its hash, but not both.** Each entry stands for one file, so both would count as two, and one of them would be marked for discarding as a spare copy. An entry that's sent twice counts once.
 
@@ -125,9 +125,9 @@ If the same bytes were uploaded for several regions or months, the file counts f
 ## What's proved, and what isn't
 
 **Proved of every plan,** from the stored rows and the phone's request to the lists in the reply. src/promises.stet and src/file_promises.stet state these, in the words of src/terms.stet.
-- The phone holds the packs whose ids it sent. For each hash, it holds the latest upload of those bytes in every region and month that has one. It holds no others.
-- A file that's named by its hash is never taken for a pack with other bytes.
-- A held pack is called by its id if that was sent, and otherwise by the hash that was. An entry is `unknown` exactly when it's no pack's id or hash.
+- The phone holds the packs whose ids it sent. For each hash, it holds the latest accepted upload of those bytes in every region and month that has one. It holds no others.
+- A file that's named by its hash is never taken for a pack with other bytes, and is never read where its bytes were only refused.
+- A held pack is called by its id if that was sent, and otherwise by the hash that was. An entry is `unknown` exactly when it's no pack's id, and no accepted pack's hash.
 - Each district and month that's asked for is answered once. It's governed by a held or fetched pack that covers it, or it's a gap, which nothing held covers.
 - A gap is `over_limit` if a pack on offer covers it. Otherwise it's `outdated` if a pack that's held or on offer is for its place and month, and `no_pack` if none is.
 - A pack covers a district only if it's for that month, and for the district, its province or its island. It, or a copy that isn't withdrawn, has to be dated no earlier than the district and its corrections for that month.
@@ -137,7 +137,7 @@ If the same bytes were uploaded for several regions or months, the file counts f
 - `full_bytes` is the size of the smallest download that would leave nothing put off. `later_bytes` is the same, for the files that the phone holds once it has followed the plan.
 - A held file that the service knows is discarded exactly when it won't govern or be a fallback. It goes at once, unless the phone reads it until the downloads are done.
 - No need is left with older times than it had, even if it's put off or the phone loses signal. Withdrawn packs don't count as times.
-- A withdrawn pack never governs, and is never a fallback. Its id is in `discard_now`, and so is a hash whose bytes are withdrawn in every region and month that they were uploaded for.
+- A withdrawn pack never governs, and is never a fallback. Its id is in `discard_now`, and so is a hash whose bytes are withdrawn in every region and month that they were accepted for.
 
 **Proved of an upload:**
 - A pack that it adds is dated as the table above says, and the revision is read before the body is.
@@ -146,7 +146,7 @@ If the same bytes were uploaded for several regions or months, the file counts f
 - It never changes the date of a pack with other bytes, or for another region or month. It never replaces the pack on offer with an older one.
 - It never makes repeated bytes newly count for a correction that a narrower pack on offer was made for.
 - Once it has arrived, the step that publishes it refuses only that, a wrong size, or bytes that are older than the offer.
-- New bytes that are refused as older never go on offer, and change no other pack. But they're recorded as a replaced pack, which a phone can hold by its hash.
+- New bytes that are refused as older never go on offer, and change no other pack. They're recorded as refused, with their date.
 
 **Proved of a withdrawal:** its step withdraws the pack and all of its copies, and changes no other pack, even one with the same bytes in another region or month. Repeating it changes nothing.
 
@@ -159,7 +159,7 @@ If the same bytes were uploaded for several regions or months, the file counts f
 - A region is added one level below its parent, and keeps its level and parent. It isn't removed while it has regions, packs or corrections, or while any pack covers it.
 
 **Where the proofs stop.**
-- The service can't see inside a pack, so it takes the upload's word for the region, month and date. A file that was sent to the wrong place counts there by its hash, even if it was replaced, or refused as older. A plan can then have a phone read it, and discard the right one.
+- The service can't see inside a pack, so it takes the upload's word for the region, month and date. A file that was sent to the wrong place counts there by its hash, even if it was replaced. A plan can then have a phone read it, and discard the right one.
 - A pack that an older version dated by withdrawn vouching keeps that date.
 - The proofs are about the stored rows, and not the files on disk. A pack whose file is lost or damaged stays on offer, and plans still name it.
 - They're about calls that return, so they don't rule out a 500 or say how long a plan takes.

@@ -5,7 +5,7 @@ import ./terms { counts_as, is_hash_of, is_known }
 pub data HeldFiles {
   // The packs that the files count as, and each entry that matches nothing.
   ids: List<Text> = [],
-  // The entries that are the hash of some pack.
+  // The entries that are the hash of some accepted pack.
   hashes: List<Text> = [],
   // The entry for each pack that's held by its hash, and not by its id.
   names: Map<Text, Text> = Map(),
@@ -14,7 +14,7 @@ pub data HeldFiles {
 // What the phone calls the file that has this pack.
 pub fn HeldFiles.name_of(self, id: Text) -> Text { @names.get(id) else id }
 
-// Whether the entry isn't an id, and is the hash of some pack.
+// Whether the entry isn't an id, and is the hash of some accepted pack.
 pub spec fn is_known_hash(state: State, entry: Text) -> Bool {
   state.packs.row(entry) is none and is_known(state, entry)
 }
@@ -79,7 +79,7 @@ fn HeldFiles.add_hash(edit self, entry: Text, ids: [Text]) {
   for id in ids { @names[id] = entry }
 }
 
-// The same bytes may have been uploaded for several regions or months, so there can be many. Stored
+// The same bytes may have been accepted for several regions or months, so there can be many. Stored
 // hashes are 64 lowercase hex digits, so one in any other form finds nothing.
 fn packs_by_hash(state: State, entry: Str) -> List<Text> {
   claim result.is_empty() == not is_known_hash(state, entry)
@@ -87,9 +87,9 @@ fn packs_by_hash(state: State, entry: Str) -> List<Text> {
     result.has(id)
       == (state.packs.row(entry) is none
         and is_hash_of(state, entry, id)
-        and state.is_last_copy(id))
+        and state.is_last_accepted(id))
   }
 
   sha256 = entry.strip_prefix("sha256:") else return []
-  if state.packs.has(entry) { [] } else { state.last_copies(sha256) }
+  if state.packs.has(entry) { [] } else { state.last_accepted(sha256) }
 }

@@ -341,7 +341,7 @@ fn Model.answer(self, trip: Trip, fetch: [Fetched]) -> Answer {
     gaps,
     discard_now: spare.filter(name => not read_now.has(name)).sorted(),
     discard_after_fetch: spare.filter(name => read_now.has(name)).sorted(),
-    unknown: trip.held.filter(name => not known.has(name)),
+    unknown: Set.of(trip.held).keys().filter(name => not known.has(name)),
   }
 }
 

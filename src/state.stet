@@ -63,7 +63,7 @@ pub data PackIndexes {
   contents: store.Index<(Text, YearMonth, Text)>,
   // The copies that aren't withdrawn, by their `as_of`.
   good_copies: store.Index<(Text, YearMonth, Text, Int)>,
-  // The regions and months that each hash was uploaded for.
+  // The regions and months that each hash was accepted for.
   places: store.Index<(Text, Text, YearMonth)>,
 }
 
@@ -71,7 +71,7 @@ PackIndexes is store.Indexes<Text, StoredPack> {
   fn add_keys(edit self, _id: Text, pack: StoredPack) {
     @region.add(pack.region)
     @contents.add((pack.region, pack.month, pack.sha256))
-    @places.add((pack.sha256, pack.region, pack.month))
+    if pack.status is not :refused { @places.add((pack.sha256, pack.region, pack.month)) }
     if pack.status is :offered(_) { @offered.add_unique((pack.region, pack.month)) }
     if pack.status is not :withdrawn {
       @good_copies.add((pack.region, pack.month, pack.sha256, pack.as_of))
@@ -211,36 +211,60 @@ pub fn State.last_copy(self, region: Str, month: YearMonth, sha256: Str) -> Text
   same_bytes.reversed().limit(1).keys().first()
 }
 
-pub spec fn State.is_last_copy(self, id: Text) -> Bool {
+// Whether the pack with this id has this hash, and wasn't refused.
+pub spec fn State.is_accepted_with(self, id: Text, sha256: Text) -> Bool {
+  @packs.row(id) is some(pack) and pack.sha256 == sha256 and pack.status is not :refused
+}
+
+// Whether this pack was accepted, and no copy has been since.
+pub spec fn State.is_last_accepted(self, id: Text) -> Bool {
   pack = @packs.row(id) else return false
-  every other: Text {
-    if @has_contents(other, pack.region, pack.month, pack.sha256) { other <= id }
+  pack.status is not :refused and every other: Text {
+    if @has_contents(other, pack.region, pack.month, pack.sha256)
+        and @is_accepted_with(other, pack.sha256) {
+      other <= id
+    }
   }
 }
 
-// The id of the last pack with this hash, for each region and month that has one.
-pub fn State.last_copies(self, sha256: Str) -> List<Text> {
+// The id of the last pack to be accepted with this hash, for each region and month that has one.
+pub fn State.last_accepted(self, sha256: Str) -> List<Text> {
   claim every id: Text {
-    result.has(id) == (@packs.row(id)?.sha256 == sha256 and @is_last_copy(id))
+    result.has(id) == (@packs.row(id)?.sha256 == sha256 and @is_last_accepted(id))
   }
 
   claim every id: Text {
-    if @packs.row(id)?.sha256 == sha256 { not result.is_empty() }
+    if @is_accepted_with(id, sha256) { not result.is_empty() }
   }
 
   @places_of(sha256).map(((region, month)) => {
-    @last_copy(region, month, sha256) else panic("each of those places has a copy")
+    @last_accepted_at(region, month, sha256) else panic("each of those places has a copy")
   })
+}
+
+fn State.last_accepted_at(self, region: Str, month: YearMonth, sha256: Str) -> Text? {
+  claim if result is some(id) {
+    @has_contents(id, region, month, sha256) and @is_accepted_with(id, sha256)
+  }
+
+  claim every other: Text {
+    if @has_contents(other, region, month, sha256) and @is_accepted_with(other, sha256) {
+      result is some(id) and other <= id
+    }
+  }
+
+  accepted = @packs.all_with_key(it => it.places, (sha256, region, month))
+  accepted.reversed().limit(1).keys().first()
 }
 
 type Place = (Text, YearMonth)
 
 fn StoredPack.place(self) -> Place { (@region, @month) }
 
-// The regions and months that have a pack with this hash.
+// The regions and months that have accepted a pack with this hash.
 fn State.places_of(self, sha256: Str) -> List<Place> {
   claim every id: Text {
-    if @packs.row(id) is some(pack) and pack.sha256 == sha256 { result.has(pack.place()) }
+    if @packs.row(id) is some(pack) and @is_accepted_with(id, sha256) { result.has(pack.place()) }
   }
 
   // There's usually just one, and then its copies aren't read. Vouching can leave any number.
@@ -252,7 +276,7 @@ fn State.places_of(self, sha256: Str) -> List<Place> {
 
 fn State.first_and_last_place(self, sha256: Str) -> (Place, Place)? {
   claim every id: Text {
-    if @packs.row(id) is some(pack) and pack.sha256 == sha256 {
+    if @packs.row(id) is some(pack) and @is_accepted_with(id, sha256) {
       result is some((first, last)) and first <= pack.place() <= last
     }
   }
@@ -261,11 +285,11 @@ fn State.first_and_last_place(self, sha256: Str) -> (Place, Place)? {
   first = @place_of(try same_bytes.limit(1).keys().first())
   last = @place_of(same_bytes.reversed().limit(1).keys()[0])
   prove every id: Text {
-    if @packs.row(id) is some(pack) and pack.sha256 == sha256 { first <= pack.place() }
+    if @packs.row(id) is some(pack) and @is_accepted_with(id, sha256) { first <= pack.place() }
   }
 
   prove every id: Text {
-    if @packs.row(id) is some(pack) and pack.sha256 == sha256 { pack.place() <= last }
+    if @packs.row(id) is some(pack) and @is_accepted_with(id, sha256) { pack.place() <= last }
   }
 
   (first, last)

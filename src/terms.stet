@@ -131,17 +131,18 @@ pub spec fn is_hash_of(state: State, entry: Text, id: Text) -> Bool {
 }
 
 pub spec fn is_known(state: State, entry: Text) -> Bool {
-  state.packs.row(entry) is not none or any id: Text { is_hash_of(state, entry, id) }
+  state.packs.row(entry) is not none
+    or any id: Text { is_hash_of(state, entry, id) and was_accepted(state, id) }
 }
 
 // Whether the phone sent this entry, and its file counts as this pack. A hash counts as the latest
-// of each set of copies, unless the phone sent that one's id too.
+// accepted of each set of copies, unless the phone sent that one's id too.
 pub spec fn counts_as(state: State, held: [Text], entry: Text, id: Text) -> Bool {
   held.has(entry)
     and if state.packs.row(entry) is not none {
       id == entry
     } else {
-      is_hash_of(state, entry, id) and state.is_last_copy(id) and not held.has(id)
+      is_hash_of(state, entry, id) and state.is_last_accepted(id) and not held.has(id)
     }
 }
 
