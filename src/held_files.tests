@@ -255,3 +255,65 @@ test "a file counts for nothing where it was refused, and as usual where it was 
       == Plan { governing: governed(["bandung"], bandung), discard_now: [bogor_hash] }
   })
 }
+
+test "a file that was misfiled and then replaced counts only where it's on offer" {
+  with_server(() => {
+    add_java()
+    bandung = add_pack("bandung", "Bandung times")
+    _ = add_pack("bogor", "Bogor times")
+    _ = add_pack("bandung", "Bogor times")
+    again = add_pack("bandung", "Bandung times")
+    expect plan_holding([bandung, bogor_hash]) == governs_each(bandung, bogor_hash)
+    expect plan_holding([bogor_hash])
+      == Plan { ..governs_each(again, bogor_hash), fetch: fetched([again]), fetch_bytes: 13 }
+    expect plan_in(ask_for([stay("bandung"), stay("bogor")], "0", [bogor_hash])) == Plan {
+      governing: governed(["bogor"], bogor_hash),
+      gaps: [Gap { district: "bandung", reason: "over_limit", fallback: none }],
+    }
+  })
+}
+
+test "a shared file isn't read where it was replaced, but is kept while it may be right there" {
+  with_server(() => {
+    add_java()
+    shared_id = add_pack("bandung", "Shared times")
+    _ = add_pack("bogor", "Shared times")
+    hash = hash_of("Shared times")
+    expect plan_holding([hash]) == governs_both(hash)
+
+    bandung = add_pack("bandung", "Bandung times")
+    expect plan_in(ask(["bandung"], [hash])) == fetches_for(["bandung"], bandung, 13)
+    expect plan_in(ask_for([stay("bandung", ["2027-04"])], none, [hash])) == Plan {
+      gaps: [Gap { district: "bandung", month: "2027-04", reason: "no_pack", fallback: none }],
+      discard_now: [hash],
+    }
+
+    by_id = Plan { governing: governed(["bandung"], shared_id) }
+    expect plan_in(ask(["bandung"], [shared_id])) == by_id
+    expect plan_in(ask(["bandung"], [shared_id, hash])) == by_id
+  })
+}
+
+test "a file is shared even if one of its two places has withdrawn it" {
+  with_server(() => {
+    add_java()
+    _ = add_pack("jawa", "Wrong")
+    jawa = add_pack("jawa", "Java times")
+    hash = hash_of("Wrong")
+    expect plan_holding([hash]) == governs_both(hash)
+    withdraw(add_pack("jabar", "Wrong"))
+    expect plan_holding([hash]) == fetches_for(both, jawa, 10)
+  })
+}
+
+test "a file that went to the wrong month, and was replaced, isn't read for it" {
+  with_packs(_ => {
+    _ = put_pack("bogor", "2027-04", "Bogor times")
+    april = put_pack("bogor", "2027-04", "April").text_at("id")
+    expect plan_in(ask_for([stay("bogor", ["2027-04"])], none, [bogor_hash])) == Plan {
+      fetch: fetched([april]),
+      fetch_bytes: 5,
+      governing: [Governed { district: "bogor", month: "2027-04", pack: april }],
+    }
+  })
+}
