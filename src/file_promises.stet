@@ -37,10 +37,12 @@ spec fn is_same_plan(reply: PlanView, by_id: PlanView, state: State, held: [Text
 }
 
 // Whether the name is this pack's id, or is no pack's id and is the hash of this one's bytes. A
-// hash is never read where it was refused.
+// hash is never read where it was refused, and a shared one is read only where it's on offer.
 spec fn may_be_read_as(state: State, name: Text, id: Text) -> Bool {
   if state.packs.row(name) is not none { return name == id }
-  is_hash_of(state, name, id) and was_accepted(state, id)
+  is_hash_of(state, name, id)
+    and was_accepted(state, id)
+    and (is_offered(state, id) or not is_shared(state, id))
 }
 
 // Nobody prays by another pack's times: the very bytes that govern a district cover it, and those
@@ -69,12 +71,29 @@ spec fn names_are_the_phones(reply: PlanView, held: [Text]) -> Bool {
   }
 }
 
-// A file is discarded just if it's held and known, and won't be read once the downloads are done.
-spec fn just_the_unread_files_go(reply: PlanView, state: State, held: [Text]) -> Bool {
+// Whether the file is in doubt for some district and month that the phone needs.
+spec fn may_be_right(state: State, name: Text, wanted: [DistrictMonth]) -> Bool {
+  any id: Text {
+    is_in_doubt(state, name, id)
+      and any (district, month) in wanted { spans(state, id, district, month) }
+  }
+}
+
+// A file is discarded just if it's held and known, won't be read once the downloads are done, and
+// isn't in doubt for any need.
+spec fn just_the_unread_files_go(
+  reply: PlanView,
+  state: State,
+  wanted: [DistrictMonth],
+  held: [Text],
+) -> Bool {
   opaque
   every name: Text {
     (reply.discard_now.has(name) or reply.discard_after_fetch.has(name))
-        == (held.has(name) and is_known(state, name) and not reply.reads(name))
+        == (held.has(name)
+          and is_known(state, name)
+          and not reply.reads(name)
+          and not may_be_right(state, name, wanted))
       and reply.unknown.has(name) == (held.has(name) and not is_known(state, name))
   }
 }

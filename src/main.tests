@@ -63,8 +63,16 @@ fn Model.as_held(self) -> List<ModelPack> {
   })
 }
 
+// Whether these bytes were accepted for more than one region or month.
+fn Model.is_shared(self, upload: Upload) -> Bool {
+  @packs.any(pack => {
+    not pack.is_refused and pack.upload.contents == upload.contents and pack.upload != upload
+  })
+}
+
 // The packs on a phone that sends these entries. A hash is the latest upload of its bytes in each
-// region and month that accepted them, unless that upload's id is sent too.
+// region and month that accepted them, unless that upload's id is sent too. If there's more than
+// one of those, it's only the uploads that are on offer.
 fn Model.holding(self, entries: [Text]) -> List<ModelPack> {
   var held = List<ModelPack>()
   for at, pack in @as_held() {
@@ -73,11 +81,28 @@ fn Model.holding(self, entries: [Text]) -> List<ModelPack> {
     if entries.has(pack.id) {
       held.push(pack)
     } else if entries.has(hash) and @packs[at + 1..].all(later => later.upload != pack.upload) {
-      held.push(ModelPack { ..pack, held_as: hash })
+      if pack.status == "offered" or not @is_shared(pack.upload) {
+        held.push(ModelPack { ..pack, held_as: hash })
+      }
     }
   }
 
   held
+}
+
+// The hashes of shared bytes that were replaced somewhere that the phone needs.
+fn Model.may_be_right(self, needs: [Stay]) -> List<Text> {
+  replaced = @packs.filter(pack => {
+    pack.status == "replaced"
+      and not pack.is_refused
+      and @is_shared(pack.upload)
+      and not @packs.any(other => other.upload == pack.upload and other.status == "offered")
+      and needs.any(
+        stay => stay.months.any(month => @newest([pack], stay.district, month) is not none)
+      )
+  })
+
+  replaced.map(pack => hash_of(pack.upload.contents))
 }
 
 fn covers(listed: [ModelPack], district: Str, month: Str) -> Bool {
@@ -330,7 +355,11 @@ fn Model.answer(self, trip: Trip, fetch: [Fetched]) -> Answer {
 
   accepted = packs.filter(pack => not pack.is_refused)
   known = ids(accepted) + accepted.map(pack => hash_of(pack.upload.contents))
-  spare = Set.of(trip.held).keys().filter(name => known.has(name) and not read_later.has(name))
+  may_be_right = @may_be_right(trip.needs)
+  spare = Set.of(trip.held).keys().filter(name => {
+    known.has(name) and not read_later.has(name) and not may_be_right.has(name)
+  })
+
   kept = @holding(trip.held.filter(name => not spare.has(name)))
   Answer {
     fetch: in_order,

@@ -15,7 +15,7 @@ import ./packs { PackView }
 import ./planner { GapReason, Outcome, Plan }
 import ./state { database, RegionId, State }
 import ./terms {
-  are_packs_of, bytes_in, counts_as, covers, date_of, is_hash_of, is_known, is_newest, is_offered,
+  are_packs_of, bytes_in, counts_as, covers, date_of, is_hash_of, is_in_doubt, is_known, is_newest, is_offered, is_shared,
   is_withdrawn, spans, was_accepted, was_corrected,
 }
 
@@ -91,7 +91,7 @@ fn plan_for_files(
   claim files_have_their_times(result, state) and names_are_the_phones(result, held)
 
   // Rule 4
-  claim just_the_unread_files_go(result, state, held)
+  claim just_the_unread_files_go(result, state, wanted, held)
   claim any plan_for(_, _, ids, _) returned _ {
     are_packs_of(state, ids, held) and files_wait_while_read(result, state, wanted, held, ids)
   }
@@ -104,7 +104,7 @@ fn plan_for_files(
   reply = by_file(made, files)
   proof names_agree(state, held, files)
   proof read_files_are_right(state, held, files, by_id, reply)
-  proof unread_files_are_discarded(state, held, files, by_id, reply)
+  proof unread_files_are_discarded(state, wanted, held, files, by_id, reply)
   proof read_files_wait(state, wanted, held, files, by_id, reply)
   proof later_bytes_carry_over(state, wanted, held, files, by_id, reply)
   reply

@@ -130,6 +130,24 @@ pub spec fn is_hash_of(state: State, entry: Text, id: Text) -> Bool {
   state.packs.row(id) is some(pack) and entry == "sha256:{pack.sha256}"
 }
 
+// Whether the pack's bytes were accepted for another region or month, even if they were withdrawn.
+pub spec fn is_shared(state: State, id: Text) -> Bool {
+  state.packs.row(id) is some(pack) and any other: Text {
+    state.is_accepted_with(other, pack.sha256)
+      and not state.has_contents(other, pack.region, pack.month, pack.sha256)
+  }
+}
+
+// Whether the entry is the hash of shared bytes, and this pack is where they were replaced. That
+// may have mended a slip, or they may still be right there.
+pub spec fn is_in_doubt(state: State, entry: Text, id: Text) -> Bool {
+  state.packs.row(entry) is none
+    and is_hash_of(state, entry, id)
+    and state.is_last_accepted(id)
+    and is_shared(state, id)
+    and state.packs.row(id)?.status is some(:replaced)
+}
+
 pub spec fn is_known(state: State, entry: Text) -> Bool {
   state.packs.row(entry) is not none
     or any id: Text { is_hash_of(state, entry, id) and was_accepted(state, id) }

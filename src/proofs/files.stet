@@ -85,6 +85,7 @@ proof fn read_files_are_right(
 
 proof fn unread_files_are_discarded(
   state: State,
+  wanted: [DistrictMonth],
   held: [Text],
   files: HeldFiles,
   by_id: PlanView,
@@ -92,7 +93,7 @@ proof fn unread_files_are_discarded(
 ) {
   require files.stand_for(state, held), renames(reply, by_id, files)
   require just_the_unread_go(by_id, state, files.ids)
-  claim just_the_unread_files_go(reply, state, held)
+  claim just_the_unread_files_go(reply, state, wanted, held)
 
   reads_agree(files, by_id, reply)
 }
