@@ -1,9 +1,7 @@
 # Notes
 
 ## Open questions
-1. The same bytes can be uploaded for several regions or months. Should a file that's named by its
-   hash count for all of them? It does for now, since the phone "holds what was uploaded with those
-   bytes". So an editor has to withdraw a file that went to the wrong place, and not just replace it.
+None.
 
 ## Rules that must always hold
 1. Every district and month that I ask for gets a pack that covers it, or is named as a gap. It's a
@@ -33,7 +31,8 @@
 16. A plan calls each of my files by the name that I sent.
 17. Vouching for a wider pack never passes over a correction that a narrower pack on offer was made
     for.
-18. A file that I name by its hash is never read where its bytes were only refused.
+18. A file that I name by its hash is never read where its bytes were only refused. If they
+    were accepted for several regions or months, it's read only where they're on offer.
 
 ## Other rules
 - Months are Gregorian, written as 2027-03, and a pack is for exactly one.
@@ -51,6 +50,8 @@
   that upload is sent both by id and by hash, the id is in use.
 - A file that counts for several regions or months is still one file. It's kept while any of them
   is read, even if another is withdrawn or is also held by its id (rule 4).
+- A shared file that's kept because it may be right is in neither list of discards. That's so even
+  if it's outdated there, or the phone holds that pack by its id too.
 - A phone keeps outdated times that nothing replaces. The district is still named as a gap.
 - If a wide pack and narrower ones come to the same bytes, the wide one is fetched.
 - Of the packs that cover a district and month, the newest governs, whatever its level. Of two that

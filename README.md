@@ -114,19 +114,21 @@ Districts and months are most urgent first, in the order that they're first aske
 
 ### A file from another phone
 
-An entry in `held` may be `sha256:` and then the file's SHA-256, in 64 lowercase hex digits. The phone then holds what was accepted with those bytes, whether it's on offer or replaced. Bytes that were only ever refused for a region and month count for nothing there, and a hash that was never accepted anywhere is `unknown`. Refusals that an older version stored pass for replaced packs. The reply calls each file by the entry that was sent, and `fetch` gives ids.
+An entry in `held` may be `sha256:` and then the file's SHA-256, in 64 lowercase hex digits. The phone then holds what was accepted with those bytes, whether it's on offer or replaced, unless they're shared (below). Bytes that were only ever refused for a region and month count for nothing there, and a hash that was never accepted anywhere is `unknown`. Refusals that an older version stored pass for replaced packs. The reply calls each file by the entry that was sent, and `fetch` gives ids.
 
 **Apps: send each file's id or its hash, but not both.** Each entry stands for one file, so both would count as two, and one of them would be marked for discarding as a spare copy. An entry that's sent twice counts once.
 
 Among copies, the file counts as the latest upload. So it's in `discard_now` once they're withdrawn, and is good again if a new copy is accepted afterward.
 
-If the same bytes were uploaded for several regions or months, the file counts for each, and is kept while any of them is read. So **editors: withdraw a file that went to the wrong region or month,** since replacing it leaves it counting there.
+Bytes are *shared* if they were accepted for more than one region or month, even one since withdrawn. The service can't tell a slip from a file that suits several places, so their hash counts only where they're on offer. Where they were replaced, the file neither governs nor is a fallback. But it may be right, so it isn't marked for discarding while the phone needs a district and month there. Ids count as usual.
+
+That rule has limits. A file that really was shared stops counting wherever it's replaced, so the phone downloads again, or has a gap. A misfiled pack counts while it's on offer, and once it's replaced it still counts by its id, or by its hash if its bytes were accepted nowhere else. So **editors: withdraw a file that went to the wrong region or month,** to stop every phone from reading it there.
 
 ## What's proved, and what isn't
 
 **Proved of every plan,** from the stored rows and the phone's request to the lists in the reply. src/promises.stet and src/file_promises.stet state these, in the words of src/terms.stet.
-- The phone holds the packs whose ids it sent. For each hash, it holds the latest accepted upload of those bytes in every region and month that has one. It holds no others.
-- A file that's named by its hash is never taken for a pack with other bytes, and is never read where its bytes were only refused.
+- The phone holds the packs whose ids it sent. For each hash, it holds the latest accepted upload of those bytes in every region and month that has one, or if they're shared, just those on offer. It holds no others.
+- A file that's named by its hash is never taken for a pack with other bytes, and is never read where its bytes were only refused. If they're shared, it's read only where they're on offer.
 - A held pack is called by its id if that was sent, and otherwise by the hash that was. An entry is `unknown` exactly when it's no pack's id, and no accepted pack's hash.
 - Each district and month that's asked for is answered once. It's governed by a held or fetched pack that covers it, or it's a gap, which nothing held covers.
 - A gap is `over_limit` if a pack on offer covers it. Otherwise it's `outdated` if a pack that's held or on offer is for its place and month, and `no_pack` if none is.
@@ -135,7 +137,7 @@ If the same bytes were uploaded for several regions or months, the file counts f
 - The downloads are on offer, with their stored size and hash. No other choice covers the same needs in fewer bytes, and none is a copy of a held pack that isn't withdrawn. The search for them always ends.
 - The downloads come to no more than `max_bytes`. A district and month is put off only if no download within that limit covers it along with the more urgent ones that were taken.
 - `full_bytes` is the size of the smallest download that would leave nothing put off. `later_bytes` is the same, for the files that the phone holds once it has followed the plan.
-- A held file that the service knows is discarded exactly when it won't govern or be a fallback. It goes at once, unless the phone reads it until the downloads are done.
+- A held file that the service knows is discarded exactly when it won't govern or be a fallback, and isn't a shared file that was replaced somewhere the phone needs. It goes at once, unless the phone reads it until the downloads are done.
 - No need is left with older times than it had, even if it's put off or the phone loses signal. Withdrawn packs don't count as times.
 - A withdrawn pack never governs, and is never a fallback. Its id is in `discard_now`, and so is a hash whose bytes are withdrawn in every region and month that they were accepted for.
 
@@ -159,7 +161,7 @@ If the same bytes were uploaded for several regions or months, the file counts f
 - A region is added one level below its parent, and keeps its level and parent. It isn't removed while it has regions, packs or corrections, or while any pack covers it.
 
 **Where the proofs stop.**
-- The service can't see inside a pack, so it takes the upload's word for the region, month and date. A file that was sent to the wrong place counts there by its hash, even if it was replaced. A plan can then have a phone read it, and discard the right one.
+- The service can't see inside a pack, so it takes the upload's word for the region, month and date. A file that was sent to the wrong place counts there while it's on offer. Until it's withdrawn, it also counts there by its id, and by its hash unless it's shared. A plan can then have a phone read it, and discard the right one.
 - A pack that an older version dated by withdrawn vouching keeps that date.
 - The proofs are about the stored rows, and not the files on disk. A pack whose file is lost or damaged stays on offer, and plans still name it.
 - They're about calls that return, so they don't rule out a 500 or say how long a plan takes.

@@ -125,7 +125,11 @@ fn offers_for(state: State, wanted: [DistrictMonth]) -> List<Pack> {
 }
 
 // Each district, its province and its island, in the months that the district is wanted.
-fn places_around(state: State, wanted: [DistrictMonth]) -> List<(Text, YearMonth)> {
+pub fn places_around(state: State, wanted: [DistrictMonth]) -> List<(Text, YearMonth)> {
+  claim every (region, month) in result {
+    any asked in wanted { asked.1 == month and is_in(state, asked.0, region) }
+  }
+
   claim every (district, month) in wanted {
     every region: Text {
       if is_in(state, district, region) { result.has((region, month)) }

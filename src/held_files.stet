@@ -1,6 +1,7 @@
 // The files on a phone. It names each by a pack's id, or by its hash if it came from another phone.
+import ./catalog { DistrictMonth }
 import ./state { State }
-import ./terms { counts_as, is_hash_of, is_known }
+import ./terms { counts_as, is_hash_of, is_in_doubt, is_known, is_offered, is_shared, is_in }
 
 pub data HeldFiles {
   // The packs that the files count as, and each entry that matches nothing.
@@ -9,6 +10,8 @@ pub data HeldFiles {
   hashes: List<Text> = [],
   // The entry for each pack that's held by its hash, and not by its id.
   names: Map<Text, Text> = Map(),
+  // The entry for each replaced pack that a hash doesn't count as, because its bytes are shared.
+  doubts: Map<Text, Text> = Map(),
 }
 
 // What the phone calls the file that has this pack.
@@ -26,9 +29,14 @@ pub spec fn HeldFiles.stand_for(self, state: State, entries: [Text]) -> Bool {
     and (every id: Text {
       @ids.has(id) == (@names.has(id) or (entries.has(id) and not @hashes.has(id)))
     })
-    and every id: Text {
+    and (every id: Text {
       every entry: Text {
         (@names.get(id) == entry) == (entry != id and counts_as(state, entries, entry, id))
+      }
+    })
+    and every id: Text {
+      every entry: Text {
+        (@doubts.get(id) == entry) == (entries.has(entry) and is_in_doubt(state, entry, id))
       }
     }
 }
@@ -57,39 +65,109 @@ pub fn look_up(state: State, entries: [Text]) -> HeldFiles {
       }
     }
 
-    found = packs_by_hash(state, entry)
-    if found.is_empty() {
-      files.ids.push(entry)
-    } else {
-      files.add_hash(entry, found.filter(id => not sent.has(id)))
+    invariant every id: Text {
+      every other: Text {
+        (files.doubts.get(id) == other)
+          == (sent.has(other) and not _rest.has(other) and is_in_doubt(state, other, id))
+      }
+    }
+
+    match packs_by_hash(state, entry) {
+      none => files.ids.push(entry)
+      some(found) =>
+        files.add_hash(entry, found.counted.filter(id => not sent.has(id)), found.doubted)
     }
   }
 
   files
 }
 
-fn HeldFiles.add_hash(edit self, entry: Text, ids: [Text]) {
+fn HeldFiles.add_hash(edit self, entry: Text, ids: [Text], doubted: [Text]) {
   claim @hashes == old @hashes + [entry] and @ids == old @ids + ids
   claim every id: Text {
     @names.get(id) == if ids.has(id) { some(entry) } else { (old @names).get(id) }
   }
 
+  claim every id: Text {
+    @doubts.get(id) == if doubted.has(id) { some(entry) } else { (old @doubts).get(id) }
+  }
+
   @hashes.push(entry)
   @ids.extend(ids)
   for id in ids { @names[id] = entry }
+  for id in doubted { @doubts[id] = entry }
 }
 
-// The same bytes may have been accepted for several regions or months, so there can be many. Stored
-// hashes are 64 lowercase hex digits, so one in any other form finds nothing.
-fn packs_by_hash(state: State, entry: Str) -> List<Text> {
-  claim result.is_empty() == not is_known_hash(state, entry)
-  claim every id: Text {
-    result.has(id)
-      == (state.packs.row(entry) is none
-        and is_hash_of(state, entry, id)
-        and state.is_last_accepted(id))
+// The ids of the packs that a hash counts as, and of those where it's in doubt.
+data Found { counted: List<Text>, doubted: List<Text> = [] }
+
+// Stored hashes are 64 lowercase hex digits, so one in any other form finds nothing.
+fn packs_by_hash(state: State, entry: Str) -> Found? {
+  claim (result is not none) == is_known_hash(state, entry)
+  claim if result is some(found) {
+    every id: Text {
+      found.doubted.has(id) == is_in_doubt(state, entry, id)
+        and found.counted.has(id)
+          == (is_hash_of(state, entry, id)
+            and state.is_last_accepted(id)
+            and (is_offered(state, id) or not is_shared(state, id)))
+    }
   }
 
-  sha256 = entry.strip_prefix("sha256:") else return []
-  if state.packs.has(entry) { [] } else { state.last_accepted(sha256) }
+  sha256 = try entry.strip_prefix("sha256:")
+  if state.packs.has(entry) { return none }
+  ids = state.last_accepted(sha256)
+  first = try ids.first()
+  if ids.all(id => id == first) { return Found { counted: ids } }
+
+  // There's no telling a shared file from a slip, which an editor may have mended by replacing it.
+  Found {
+    counted: ids.filter(id => state.packs.get(id)?.status is some(:offered(_))),
+    doubted: ids.filter(id => state.packs.get(id)?.status is some(:replaced)),
+  }
+}
+
+// Whether the pack is for a wanted district and month, at any level.
+spec fn is_wanted(state: State, id: Text, wanted: [DistrictMonth]) -> Bool {
+  state.packs.row(id) is some(pack) and any (district, month) in wanted {
+    month == pack.month and is_in(state, district, pack.region)
+  }
+}
+
+// Whether just these entries are in doubt for some wanted district and month.
+pub spec fn HeldFiles.are_doubts_for(
+  self,
+  entries: [Text],
+  state: State,
+  wanted: [DistrictMonth],
+) -> Bool {
+  every entry: Text {
+    entries.has(entry) == any id: Text { @doubts.get(id) == entry and is_wanted(state, id, wanted) }
+  }
+}
+
+// The files that the phone keeps because they may be right for a need, though they aren't read.
+pub fn HeldFiles.in_doubt_for(self, state: State, wanted: [DistrictMonth]) -> List<Text> {
+  claim @are_doubts_for(result, state, wanted)
+
+  if @doubts.is_empty() { return [] }
+  places = Set.of(catalog.places_around(state, wanted))
+  var entries = List<Text>()
+  for id, entry in @doubts {
+    invariant every found in entries {
+      any other: Text {
+        @doubts.get(other) == found and is_wanted(state, other, wanted)
+      }
+    }
+
+    invariant every other, its_entry in @doubts {
+      if not _rest.has(other) and is_wanted(state, other, wanted) { entries.has(its_entry) }
+    }
+
+    pack = state.packs.get(id) else panic("a hash finds only stored packs")
+    prove places.has((pack.region, pack.month)) == is_wanted(state, id, wanted)
+    if places.has((pack.region, pack.month)) { entries.push(entry) }
+  }
+
+  entries
 }

@@ -196,18 +196,24 @@ test "a file isn't a spare copy while it's read for a region that the id isn't f
   })
 }
 
-test "a file that's outdated for one region is kept for another, and is never discarded twice" {
+test "a file that's outdated for one region is kept for another" {
   with_packs(_ => {
     _ = add_pack("bogor", "Bandung times")
     _ = correct("bogor")
     bogor = add_pack("bogor", "Corrected")
     expect plan_holding([bandung_hash])
       == Plan { ..governs_each(bandung_hash, bogor), fetch: fetched([bogor]), fetch_bytes: 9 }
-    expect plan_in(ask(["bogor"], [bandung_hash]))
-      == Plan { ..fetches_for(["bogor"], bogor, 9), discard_after_fetch: [bandung_hash] }
+    expect plan_in(ask(["bogor"], [bandung_hash])) == fetches_for(["bogor"], bogor, 9)
+  })
+}
 
-    _ = correct("bandung")
+test "a file that's outdated in two regions waits for the download, and is never discarded twice" {
+  with_packs(_ => {
+    _ = add_pack("bogor", "Bandung times")
+    for district in both { _ = correct(district) }
     jabar = add_pack("jabar", "Corrected")
+    expect plan_in(ask(["bogor"], [bandung_hash]))
+      == Plan { ..fetches_for(["bogor"], jabar, 9), discard_after_fetch: [bandung_hash] }
     expect plan_holding([bandung_hash])
       == Plan { ..fetches_for(both, jabar, 9), discard_after_fetch: [bandung_hash] }
   })

@@ -15,8 +15,8 @@ import ./packs { PackView }
 import ./planner { GapReason, Outcome, Plan }
 import ./state { database, RegionId, State }
 import ./terms {
-  are_packs_of, bytes_in, counts_as, covers, date_of, is_hash_of, is_in_doubt, is_known, is_newest, is_offered, is_shared,
-  is_withdrawn, spans, was_accepted, was_corrected,
+  are_packs_of, bytes_in, counts_as, covers, date_of, is_hash_of, is_in_doubt, is_known, is_newest,
+  is_offered, is_shared, is_withdrawn, spans, was_accepted, was_corrected,
 }
 
 // Enough for each of Indonesia's 514 districts, for over a year and a half.
@@ -101,24 +101,28 @@ fn plan_for_files(
   files = held_files.look_up(state, held)
   made = plan_for(state, wanted, files.ids, max_bytes)
   spec by_id = made
-  reply = by_file(made, files)
+  in_doubt = files.in_doubt_for(state, wanted)
+  reply = by_file(made, files, in_doubt)
   proof names_agree(state, held, files)
-  proof read_files_are_right(state, held, files, by_id, reply)
-  proof unread_files_are_discarded(state, wanted, held, files, by_id, reply)
-  proof read_files_wait(state, wanted, held, files, by_id, reply)
-  proof later_bytes_carry_over(state, wanted, held, files, by_id, reply)
+  proof doubts_agree(state, wanted, held, files, in_doubt)
+  proof read_files_are_right(state, held, files, in_doubt, by_id, reply)
+  proof unread_files_are_discarded(state, wanted, held, files, in_doubt, by_id, reply)
+  proof read_files_wait(state, wanted, held, files, in_doubt, by_id, reply)
+  proof later_bytes_carry_over(state, wanted, held, files, in_doubt, by_id, reply)
   reply
 }
 
 // Gives each held pack its file's name. A file can count as several packs, so it's discarded only
-// when all of them can be. A hash that counts as none is a spare copy.
-fn by_file(take by_id: PlanView, files: HeldFiles) -> PlanView {
-  claim renames(result, old by_id, files)
+// when all of them can be. A hash that counts as none is discarded too, unless it's `in_doubt`.
+fn by_file(take by_id: PlanView, files: HeldFiles, in_doubt: [Text]) -> PlanView {
+  claim renames(result, old by_id, files, in_doubt)
 
   governing = by_id.governing.map(entry => Governing { ..entry, pack: files.name_of(entry.pack) })
   gaps =
     by_id.gaps.map(gap => GapView { ..gap, fallback: gap.fallback.map(id => files.name_of(id)) })
-  kept = Set.of(governing.map(entry => copy entry.pack) + gaps.filter_map(gap => copy gap.fallback))
+  in_use = governing.map(entry => copy entry.pack) + gaps.filter_map(gap => copy gap.fallback)
+  var kept = Set.of(in_use)
+  kept.extend(in_doubt)
   waiting = Set.of(by_id.discard_after_fetch.map(id => files.name_of(id)))
   others = Set.of(by_id.discard_now.map(id => files.name_of(id)) + files.hashes)
   PlanView {

@@ -234,7 +234,9 @@ pub fn State.last_accepted(self, sha256: Str) -> List<Text> {
   }
 
   claim every id: Text {
-    if @is_accepted_with(id, sha256) { not result.is_empty() }
+    if @packs.row(id) is some(pack) and @is_accepted_with(id, sha256) {
+      any last in result { @has_contents(last, pack.region, pack.month, sha256) }
+    }
   }
 
   @places_of(sha256).map(((region, month)) => {

@@ -154,13 +154,17 @@ pub spec fn is_known(state: State, entry: Text) -> Bool {
 }
 
 // Whether the phone sent this entry, and its file counts as this pack. A hash counts as the latest
-// accepted of each set of copies, unless the phone sent that one's id too.
+// accepted of each set of copies, unless the phone sent that one's id too. If its bytes are
+// shared, it counts only as those on offer.
 pub spec fn counts_as(state: State, held: [Text], entry: Text, id: Text) -> Bool {
   held.has(entry)
     and if state.packs.row(entry) is not none {
       id == entry
     } else {
-      is_hash_of(state, entry, id) and state.is_last_accepted(id) and not held.has(id)
+      is_hash_of(state, entry, id)
+        and state.is_last_accepted(id)
+        and (is_offered(state, id) or not is_shared(state, id))
+        and not held.has(id)
     }
 }
 

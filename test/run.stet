@@ -213,12 +213,22 @@ fn check_hashes(api: web.Client, months: [YearMonth]) {
     verify(made.unknown == strangers, "the other hashes are unknown")
   }
 
-  // Every district's first packs had these same bytes. The first district's are outdated.
+  // Every district's first packs had these same bytes, so they don't count now they're replaced.
   shared = json.encode(Trip { held: [hash_of("x".repeat(10))], needs })
   verify(is_planned_within(api, shared, 1s), "a plan for one widely used hash takes under a second")
-  patched = api.post_json<Plan>("/plan", shared)
-  verify(patched.fetch.size == months.size and patched.gaps.is_empty(), "one file covers the rest")
-  verify(patched.discard_now.is_empty(), "that file is kept")
+  doubted = api.post_json<Plan>("/plan", shared)
+  verify(doubted.governing.all(entry => entry.pack != hash_of("x".repeat(10))), "it isn't read")
+  verify(doubted.gaps.is_empty() and doubted.discard_now.is_empty(), "that file is kept")
+}
+
+// Every district has the same bytes on offer. The first district's are outdated.
+fn check_shared_hash(api: web.Client, months: [YearMonth]) {
+  needs = List.filled_by(district_count, n => Stay { district: "district-{n}", months })
+  shared = json.encode(Trip { held: [hash_of("x".repeat(10))], needs })
+  verify(is_planned_within(api, shared, 1s), "a plan for one widely used hash takes under a second")
+  made = api.post_json<Plan>("/plan", shared)
+  verify(made.fetch.is_empty() and made.gaps.size == months.size, "one file covers the rest")
+  verify(made.discard_now.is_empty(), "that file is kept")
 }
 
 fn main() {
@@ -237,6 +247,7 @@ fn main() {
   check_longest_trip(api, months, district_packs)
   check_limits(api, months)
   check_copies(api, months, district_packs)
+  check_shared_hash(api, months)
   check_hashes(api, months)
   download = web.Request { max_body: max_pack_bytes, timeout: 5m }
   verify(

@@ -26,23 +26,29 @@ spec fn renames_entries(reply: PlanView, by_id: PlanView, files: HeldFiles) -> B
     }
 }
 
-spec fn renames_discards(reply: PlanView, by_id: PlanView, files: HeldFiles) -> Bool {
+spec fn renames_discards(
+  reply: PlanView,
+  by_id: PlanView,
+  files: HeldFiles,
+  in_doubt: [Text],
+) -> Bool {
   every name: Text {
     waits = any_is_named(files, by_id.discard_after_fetch, name)
     may_go = any_is_named(files, by_id.discard_now, name) or files.hashes.has(name)
-    reply.discard_after_fetch.has(name) == (waits and not reply.reads(name))
-      and reply.discard_now.has(name) == (may_go and not waits and not reply.reads(name))
+    is_kept = reply.reads(name) or in_doubt.has(name)
+    reply.discard_after_fetch.has(name) == (waits and not is_kept)
+      and reply.discard_now.has(name) == (may_go and not waits and not is_kept)
   }
 }
 
-spec fn renames(reply: PlanView, by_id: PlanView, files: HeldFiles) -> Bool {
+spec fn renames(reply: PlanView, by_id: PlanView, files: HeldFiles, in_doubt: [Text]) -> Bool {
   reply.fetch == by_id.fetch
     and reply.fetch_bytes == by_id.fetch_bytes
     and reply.full_bytes == by_id.full_bytes
     and reply.later_bytes == by_id.later_bytes
     and reply.unknown == by_id.unknown
     and renames_entries(reply, by_id, files)
-    and renames_discards(reply, by_id, files)
+    and renames_discards(reply, by_id, files, in_doubt)
 }
 
 proof fn names_agree(state: State, held: [Text], files: HeldFiles) {
@@ -52,6 +58,19 @@ proof fn names_agree(state: State, held: [Text], files: HeldFiles) {
 
   prove every id in files.ids {
     if state.packs.row(id) is not none { counts_as(state, held, files.name_of(id), id) }
+  }
+}
+
+proof fn doubts_agree(
+  state: State,
+  wanted: [DistrictMonth],
+  held: [Text],
+  files: HeldFiles,
+  in_doubt: [Text],
+) {
+  require files.stand_for(state, held), files.are_doubts_for(in_doubt, state, wanted)
+  claim every name: Text {
+    in_doubt.has(name) == (held.has(name) and may_be_right(state, name, wanted))
   }
 }
 
@@ -72,10 +91,11 @@ proof fn read_files_are_right(
   state: State,
   held: [Text],
   files: HeldFiles,
+  in_doubt: [Text],
   by_id: PlanView,
   reply: PlanView,
 ) {
-  require files.stand_for(state, held), renames(reply, by_id, files)
+  require files.stand_for(state, held), renames(reply, by_id, files, in_doubt)
   require governors_cover(by_id, state, files.ids), newest_is_read(by_id, state, files.ids)
   claim files_have_their_times(reply, state)
   claim names_are_the_phones(reply, held)
@@ -88,14 +108,38 @@ proof fn unread_files_are_discarded(
   wanted: [DistrictMonth],
   held: [Text],
   files: HeldFiles,
+  in_doubt: [Text],
   by_id: PlanView,
   reply: PlanView,
 ) {
-  require files.stand_for(state, held), renames(reply, by_id, files)
+  require files.stand_for(state, held), renames(reply, by_id, files, in_doubt)
   require just_the_unread_go(by_id, state, files.ids)
+  require every name: Text {
+    in_doubt.has(name) == (held.has(name) and may_be_right(state, name, wanted))
+  }
+
   claim just_the_unread_files_go(reply, state, wanted, held)
 
   reads_agree(files, by_id, reply)
+  names_agree(state, held, files)
+  prove every name: Text {
+    reply.unknown.has(name) == (held.has(name) and not is_known(state, name))
+  }
+
+  prove every name: Text {
+    if reply.discard_now.has(name) or reply.discard_after_fetch.has(name) {
+      held.has(name) and is_known(state, name) and not reply.reads(name) and not in_doubt.has(name)
+    }
+  }
+
+  prove every name: Text {
+    if held.has(name)
+        and is_known(state, name)
+        and not reply.reads(name)
+        and not in_doubt.has(name) {
+      reply.discard_now.has(name) or reply.discard_after_fetch.has(name)
+    }
+  }
 }
 
 proof fn read_files_wait(
@@ -103,10 +147,11 @@ proof fn read_files_wait(
   wanted: [DistrictMonth],
   held: [Text],
   files: HeldFiles,
+  in_doubt: [Text],
   by_id: PlanView,
   reply: PlanView,
 ) {
-  require files.stand_for(state, held), renames(reply, by_id, files)
+  require files.stand_for(state, held), renames(reply, by_id, files, in_doubt)
   require just_the_unread_go(by_id, state, files.ids),
     discards_wait_while_read(by_id, state, wanted, files.ids)
   claim files_wait_while_read(reply, state, wanted, held, files.ids)
@@ -120,13 +165,14 @@ proof fn packs_left_agree(
   state: State,
   held: [Text],
   files: HeldFiles,
+  in_doubt: [Text],
   by_id: PlanView,
   reply: PlanView,
   left: [Text],
   ids: [Text],
   id: Text,
 ) {
-  require files.stand_for(state, held), renames(reply, by_id, files)
+  require files.stand_for(state, held), renames(reply, by_id, files, in_doubt)
   require just_the_unread_go(by_id, state, files.ids), downloads_are_offers(by_id, state)
   require left == reply.leaves(held), are_packs_of(state, ids, left)
   require state.packs.row(id) is not none
@@ -174,10 +220,11 @@ proof fn later_bytes_carry_over(
   wanted: [DistrictMonth],
   held: [Text],
   files: HeldFiles,
+  in_doubt: [Text],
   by_id: PlanView,
   reply: PlanView,
 ) {
-  require files.stand_for(state, held), renames(reply, by_id, files)
+  require files.stand_for(state, held), renames(reply, by_id, files, in_doubt)
   require answers_each_need(by_id, wanted), gaps_are_real(by_id, state, files.ids)
   require governors_cover(by_id, state, files.ids), just_the_unread_go(by_id, state, files.ids)
   require downloads_are_offers(by_id, state)
@@ -199,7 +246,7 @@ proof fn later_bytes_carry_over(
           and if ids.has(id) { files.ids.has(id) or left_by_id.has(id) }
       }
     } by {
-      packs_left_agree(state, held, files, by_id, reply, left, ids, id)
+      packs_left_agree(state, held, files, in_doubt, by_id, reply, left, ids, id)
     }
 
     whole_downloads_agree(reply.later_bytes, state, wanted, left_by_id, ids)
