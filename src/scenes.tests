@@ -5,7 +5,7 @@ import sha256
 import server/scenarios { Reply, TestClient, anonymous, as_user }
 import ./main
 
-const token = "a-token-for-the-tests"
+pub const token = "a-token-for-the-tests"
 pub const editor_setting = "EDITOR_TOKENS=siti:{token}"
 
 pub fn with_server(scene: fn()) { with_server_on([], scene) }

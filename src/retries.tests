@@ -1,0 +1,48 @@
+// Uploads of the same old bytes that end at almost the same moment.
+import tasks
+import server/scenarios { anonymous, wait, write_bytes, write_bytes_until }
+import ./scenes { add_java, add_pack, correct, token, with_server }
+
+with scenarios
+
+// Sends all of an upload of "old" but its last byte, on the connection with this name.
+fn begin_upload(connection: Str) {
+  lines = [
+    "PUT /regions/bogor/packs/2027-03 HTTP/1.1",
+    "host: localhost",
+    "authorization: Bearer {token}",
+    "content-length: 3",
+  ]
+
+  _ = write_bytes(connection, "{lines.join("\r\n")}\r\n\r\nol", 1s)
+}
+
+// Sends that byte, and returns the reply's status.
+fn end_upload(connection: Str) -> Int {
+  reply = write_bytes_until(connection, "d", 60s, so_far => so_far.bytes().ends_with("}"))
+  reply.bytes().words().get(1)?.to_int() else panic("there's no reply")
+}
+
+fn bogor_times() -> Text {
+  anonymous().get(anonymous().get("/regions/bogor/packs").text_at("items.0.url")).body
+}
+
+test "a retry that ends just after a refused upload is refused too" {
+  with_server(() => {
+    add_java()
+    begin_upload("first")
+    _ = correct("bogor")
+    _ = add_pack("bogor", "corrected")
+    begin_upload("retry")
+    scenarios.set_disk_fault(:slow(1ms))
+    statuses = tasks.all(
+      () => end_upload("first"),
+      () => {
+        wait(200us)
+        end_upload("retry")
+      },
+    )
+
+    expect statuses == (409, 409) and bogor_times() == "corrected"
+  })
+}
