@@ -465,6 +465,11 @@ fn publish(edit state: State, edit tx: Tx, arrived: Upload) -> Response {
       or arrived.would_undo_correction(old state)
   }
 
+  // A failure saves nothing, so new bytes that failed would lose their date to a retry.
+  claim if fails and 1 <= arrived.file.blob.size <= max_pack_bytes {
+    any id: Text { arrived.repeats(old state, id) }
+  }
+
   // Otherwise its bytes are now on offer, and are no older than its date.
   claim if succeeds {
     any id: Text {

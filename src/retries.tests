@@ -27,13 +27,18 @@ fn bogor_times() -> Text {
   anonymous().get(anonymous().get("/regions/bogor/packs").text_at("items.0.url")).body
 }
 
+// An upload is overtaken by a correction and its pack, and then its retries begin.
+fn overtake_and_retry(retries: [Str]) {
+  add_java()
+  begin_upload("first")
+  _ = correct("bogor")
+  _ = add_pack("bogor", "corrected")
+  for connection in retries { begin_upload(connection) }
+}
+
 test "a retry that ends just after a refused upload is refused too" {
   with_server(() => {
-    add_java()
-    begin_upload("first")
-    _ = correct("bogor")
-    _ = add_pack("bogor", "corrected")
-    begin_upload("retry")
+    overtake_and_retry(["retry"])
     scenarios.set_disk_fault(:slow(1ms))
     statuses = tasks.all(
       () => end_upload("first"),
@@ -44,5 +49,18 @@ test "a retry that ends just after a refused upload is refused too" {
     )
 
     expect statuses == (409, 409) and bogor_times() == "corrected"
+  })
+}
+
+test "in whatever order an upload and its retries end, they're all refused or all taken" {
+  with_server(() => {
+    connections = ["first", "second", "third"]
+    overtake_and_retry(connections[1..])
+    statuses = simulate(only: [], () => tasks.map(connections, name => end_upload(name)))
+    if statuses[0] == 409 {
+      expect statuses == [409, 409, 409] and bogor_times() == "corrected"
+    } else {
+      expect statuses[0] == 200 and statuses.sorted() == [200, 200, 201] and bogor_times() == "old"
+    }
   })
 }
