@@ -73,7 +73,8 @@ None.
   `newer_on_offer`. Each is as up to date as its newest copy, as in a plan. To go back to older
   bytes, withdraw the newer pack first.
 - New bytes that get that 409 keep their date, so sending them again doesn't make them newer. They
-  lend it as any copy does, until a later copy is accepted and withdrawn.
+  lend it as any copy does, until a later copy is accepted and withdrawn. Since that date is saved,
+  their upload uses up its `idempotency-key`, if it has one.
 - Repeated bytes don't keep a `built_from` that gets 200 or 409.
 - An upload whose vouching a withdrawal takes back on its way is dated as if it had no `up_to_date`.
 - In older data, a copy that was uploaded before a withdrawn one is withdrawn at startup. One that

@@ -148,7 +148,7 @@ That rule has limits. A file that really was shared stops counting wherever it's
 - It never changes the date of a pack with other bytes, or for another region or month. It never replaces the pack on offer with an older one.
 - It never makes repeated bytes newly count for a correction that a narrower pack on offer was made for.
 - Once it has arrived, the step that publishes it refuses only that, a wrong size, or bytes that are older than the offer.
-- New bytes that are refused as older never go on offer, and change no other pack. They're recorded as refused, with their date.
+- New bytes that are refused as older never go on offer, and change no other pack. They're recorded as refused, with their date, in the very change that refuses them. So no retry can come between.
 
 **Proved of a withdrawal:** its step withdraws the pack and all of its copies, and changes no other pack, even one with the same bytes in another region or month. Repeating it changes nothing.
 
@@ -172,7 +172,7 @@ That rule has limits. A file that really was shared stops counting wherever it's
 **Only tested:**
 - Requests: reading and writing JSON, checking a token, the limits on a request and on `max_bytes`, and that a valid request gets its answer.
 - Plans: the order of `fetch`, that a tie in bytes goes to the wider pack, that no discard is listed twice, and that a hash finds packs in older data.
-- Uploads: reading the query and refusing a bad one, that a 409 is sent only once its upload's date is stored, and that uploads survive crashes and come back byte for byte.
+- Uploads: reading the query and refusing a bad one, that such a refusal is sent as a 409, and only once it's stored, and that uploads survive crashes and come back byte for byte.
 - The rest: that the routes which correct and withdraw act on what was sent, that `GET /revision` gives the stored revision, the 410 for a file that has just been freed, and withdrawing at startup the copies that an older version missed.
 
 The tests compare whole plans with a slow model of two islands, and run the built program on 514 districts over 19 months. There the largest plan takes about 0.1 s, or 0.15 s with a limit, and about 0.2 s with 10,000 hashes.

@@ -1,7 +1,6 @@
 // The routes for packs. The service never looks inside one.
 import error
 import json { Json }
-import tasks
 import time { YearMonth }
 import url
 import server/attachments { File }
@@ -13,7 +12,7 @@ import ./corrected_offers
 import ./coverage { PackSize, Revision, max_pack_bytes }
 import ./paging { Page, WantedPage }
 import ./state { database, State, StoredPack }
-import ./terms { date_of, has_narrower_offer_for, is_withdrawn }
+import ./terms { date_of, has_narrower_offer_for, is_withdrawn, was_accepted }
 
 pub fn add_routes(edit router: http.Router<Text>) {
   router.read("GET /regions/:id/packs", list)
@@ -278,14 +277,6 @@ fn upload(
     }
   }
 
-  claim before keep_date(_, _, region, its_month, _, as_of) {
-    region == id and its_month == month and any current_revision() returned revision {
-      any UploadOptions.built_revision(sent, _) returned named {
-        sent == options and as_of <= revision and as_of == (named else revision)
-      }
-    }
-  }
-
   refuse_unknown_names(request)
   began = current_revision()
   built_from = options.built_revision(began)
@@ -312,22 +303,23 @@ fn upload(
         withdrawn_before,
       }
 
-      publish(edit state, edit tx, arrived)
+      publish(edit state, edit tx, arrived) else http.empty(saved_refusal)
     },
-  ) catch e {
-    // A refusal undoes its own change, so the date takes another. It's saved before the 409 is
-    // sent.
-    if refused_file(e) is some(file) {
-      tasks.uncanceled(5s, () => {
-        database.change(
-          editor,
-          (state, tx) => keep_date(edit state, edit tx, id, month, file, built_from else began),
-        )
-      })
-    }
+  )
 
-    fail e
+  // Nothing is sent until the handler returns, so the editor gets the 409 in that reply's place.
+  if out.status() == saved_refusal {
+    out.abort()
+    fail newer_on_offer()
   }
+}
+
+// The store discards a change that answers 409. So one that refuses new bytes, and has to save
+// their date, answers with this status. It's never sent.
+const saved_refusal = 202
+
+fn newer_on_offer() -> error.Error {
+  error.conflict("a newer pack is on offer", code: "newer_on_offer")
 }
 
 fn current_revision() -> Revision {
@@ -454,8 +446,9 @@ fn Upload.was_withdrawn_meanwhile(self, state: State) -> Bool {
   copies.any(((id, pack)) => pack.status is :withdrawn and not @withdrawn_before.has(id))
 }
 
-// Puts an upload on offer, in place of any other for its region and month.
-fn publish(edit state: State, edit tx: Tx, arrived: Upload) -> Response {
+// Puts an upload on offer, in place of any other for its region and month. Returns none for new
+// bytes that are older than the offer, which it records as refused.
+fn publish(edit state: State, edit tx: Tx, arrived: Upload) -> Response? {
   // It's refused only if its size is wrong, it's older than the pack on offer, or its vouching
   // would pass over a correction that a narrower offer was made for.
   claim if fails {
@@ -470,8 +463,23 @@ fn publish(edit state: State, edit tx: Tx, arrived: Upload) -> Response {
     any id: Text { arrived.repeats(old state, id) }
   }
 
+  // New bytes that it refuses get their date in this same change, so any retry is older than the
+  // offer too. They don't go on offer, and no other pack changes.
+  claim if succeeds and result is none {
+    arrived.is_older_than_offer(old state)
+      and (any id: Text { arrived.repeats(state, id) })
+      and every id: Text {
+        not arrived.repeats(old state, id)
+          and if arrived.repeats(state, id) {
+            not was_accepted(state, id)
+          } else {
+            state.packs.row(id) == (old state).packs.row(id)
+          }
+      }
+  }
+
   // Otherwise its bytes are now on offer, and are no older than its date.
-  claim if succeeds {
+  claim if succeeds and result is not none {
     any id: Text {
       state.is_offer_for(id, arrived.region, arrived.month)
         and arrived.repeats(state, id)
@@ -562,7 +570,9 @@ fn publish(edit state: State, edit tx: Tx, arrived: Upload) -> Response {
     }
 
     if state.date_with_copies(offered) > state.date_with_copies(pack) {
-      fail newer_on_offer(RefusedFile { bytes, sha256: pack.sha256 })
+      if state.last_copy(pack.region, pack.month, pack.sha256) is not none { fail newer_on_offer() }
+      state.packs.insert(tx.new_id(), StoredPack { ..pack, status: :refused })
+      return none
     }
   }
 
@@ -579,48 +589,4 @@ fn publish(edit state: State, edit tx: Tx, arrived: Upload) -> Response {
   id = tx.new_id()
   state.packs.insert(id, pack)
   http.json_of(201, view(id, pack))
-}
-
-// `attachments.receive` passes on only an error, so this travels inside the 409. It isn't sent.
-data RefusedFile is Json { bytes: PackSize, sha256: Text }
-
-fn newer_on_offer(file: RefusedFile) -> error.Error {
-  conflict = error.conflict("a newer pack is on offer", code: "newer_on_offer")
-  error.with_attachment(conflict, "RefusedFile", json.encode(file).into_bytes())
-}
-
-fn refused_file(e: error.Error) -> RefusedFile? {
-  (_, encoded) = try e.attachments().first_where(((name, _)) => name == "RefusedFile")
-  json.decode<RefusedFile>(encoded) catch _ { panic("newer_on_offer wrote it") }
-}
-
-// Records new bytes that were refused. If they're sent again, they then keep this date, as any
-// repeat does. No phone learns the row's id.
-fn keep_date(
-  edit state: State,
-  edit tx: Tx,
-  region: Str,
-  month: YearMonth,
-  file: RefusedFile,
-  as_of: Revision,
-) {
-  claim any id: Text { state.has_contents(id, region, month, file.sha256) }
-
-  // No pack changes. One is added only if it has no copy to make newer, and isn't on offer.
-  claim every id: Text {
-    match ((old state).packs.row(id), state.packs.row(id)) {
-      (none, some(pack)) => state.has_contents(id, region, month, file.sha256)
-        and pack.as_of == as_of
-        and pack.status is :refused
-        and every other: Text {
-          not (old state).has_contents(other, region, month, file.sha256)
-        }
-      (was, now) => now == was
-    }
-  }
-
-  RefusedFile { bytes, sha256 } = file
-  if state.last_copy(region, month, sha256) is not none { return }
-  pack = StoredPack { region, month, bytes, sha256, as_of, uploaded_at: tx.now, status: :refused }
-  state.packs.insert(tx.new_id(), pack)
 }

@@ -214,6 +214,7 @@ test "wherever the disk fails, an upload that got 409 gets it again" {
     power_loss()
     start([])
     expect ask(["bogor"]).text_at("governing.0.pack") == fresh
+    expect slow.end is not :status(200..=299)
     if slow.end is :status(409) {
       expect put_pack("bogor", "2027-03", "old times").status() == 409
     }

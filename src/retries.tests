@@ -1,7 +1,7 @@
 // Uploads of the same old bytes that end at almost the same moment.
 import tasks
-import server/scenarios { anonymous, wait, write_bytes, write_bytes_until }
-import ./scenes { add_java, add_pack, correct, token, with_server }
+import server/scenarios { anonymous, power_loss, start, wait, write_bytes, write_bytes_until }
+import ./scenes { add_java, add_pack, correct, editor, put_pack, read_revision, token, with_server }
 
 with scenarios
 
@@ -62,5 +62,33 @@ test "in whatever order an upload and its retries end, they're all refused or al
     } else {
       expect statuses[0] == 200 and statuses.sorted() == [200, 200, 201] and bogor_times() == "old"
     }
+  })
+}
+
+test "wherever the disk fails in that race, a 409 to either upload is final" {
+  with_server(() => {
+    overtake_and_retry(["retry"])
+    scenarios.set_disk_fault(:error_after(each(0..8)), optional: true)
+    statuses = tasks.map(["first", "retry"], name => end_upload(name))
+    scenarios.set_disk_fault(:ok)
+    power_loss()
+    start([])
+    expect not statuses.has(202)
+    if statuses.has(409) { expect put_pack("bogor", "2027-03", "old").status() == 409 }
+  })
+}
+
+test "a refusal is repeated under its idempotency key" {
+  with_server(() => {
+    add_java()
+    path = "/regions/bogor/packs/2027-03?built_from={read_revision()}"
+    _ = correct("bogor")
+    _ = add_pack("bogor", "corrected")
+    for _ in 0..2 {
+      reply = editor().with_header("idempotency-key", "a-key-for-old-times").put(path, "old", :text)
+      expect reply.status() == 409 and reply.text_at("error") == "newer_on_offer"
+    }
+
+    expect bogor_times() == "corrected"
   })
 }

@@ -4,6 +4,7 @@
 import codec
 import exec
 import json { Json }
+import net
 import settings
 import sha256
 import tasks
@@ -20,6 +21,7 @@ const max_pack_bytes = 256 << 20
 
 data Region is Json { name: Text, level: Text, parent: Text? }
 data Pack is Json { id: Text, sha256: Text, url: Text }
+data Standing is Json { status: Text }
 data Current is Json { revision: Int }
 data Stay { district: Text, months: List<YearMonth> }
 data Trip is Json { held: List<Text>, needs: List<Stay>, max_bytes: Int? = none }
@@ -231,6 +233,41 @@ fn check_shared_hash(api: web.Client, months: [YearMonth]) {
   verify(made.discard_now.is_empty(), "that file is kept")
 }
 
+// Sends all of an upload of "old" but its last byte.
+fn begin_old_upload(path: Str) -> net.Conn {
+  connection = net.connect("127.0.0.1", settings.port("PORT") else panic("PORT isn't set"))
+  headers = "host: localhost\r\nauthorization: Bearer {token}\r\ncontent-length: 3"
+  connection.add("PUT {path} HTTP/1.1\r\n{headers}\r\nexpect: 100-continue\r\n\r\n")
+  verify(status_on(connection) == 100, "the upload has begun")
+  connection.add("ol")
+  connection
+}
+
+fn status_on(connection: net.Conn) -> Int {
+  reply = connection.next() else panic("there's no reply")
+  reply.words().get(1)?.to_int() else panic("the reply has no status")
+}
+
+// An upload is overtaken by a correction and its pack, and its retry ends 0.2 ms after it.
+fn check_close_retries(api: web.Client) {
+  for month in YearMonth { year: 2040, month: 1 }.through(YearMonth { year: 2048, month: 4 }) {
+    path = "/regions/district-1/packs/{month}"
+    first = begin_old_upload(path)
+    _ = api.post("/regions/district-1/corrections", :json(`{"from":"2040-01"}`))
+    corrected = upload(api, "district-1", month, "corrected")
+    retry = begin_old_upload(path)
+    first.add("d")
+    _ = tasks.sleep(200us)
+    retry.add("d")
+    statuses = (status_on(first), status_on(retry))
+    is_offered = api.get_json<Standing>("/packs/{corrected.id}").status == "offered"
+    verify(
+      statuses == if is_offered { (409, 409) } else { (200, 201) },
+      "both are refused, or else the retry is taken first",
+    )
+  }
+}
+
 fn main() {
   url = settings.url("URL") else panic("URL isn't set")
   api = web.Client { site: web.site(url), auth: web.bearer_from_secret(copy token, url) }
@@ -249,6 +286,7 @@ fn main() {
   check_copies(api, months, district_packs)
   check_shared_hash(api, months)
   check_hashes(api, months)
+  check_close_retries(api)
   download = web.Request { max_body: max_pack_bytes, timeout: 5m }
   verify(
     api.request("/packs/{largest.id}/content", download).body == contents,
