@@ -1,13 +1,14 @@
 // Sending a pack again, after its stored file has or hasn't been damaged.
 import io
-import server/scenarios { anonymous, kill, read_file_bytes, remove_file, start, write_file }
-import ./scenes { Gap, Plan, add_java, ask, correct, plan_in, put_pack, with_server }
+import tasks
+import server/scenarios { anonymous, kill, read_file_bytes, remove_file, start, wait, write_file }
+import ./scenes { Gap, Plan, add_java, ask, correct, editor, plan_in, put_pack, with_server }
 
 with scenarios
 
 const times = "Bandung times"
 
-type Damage = removed | cut(Size) | altered(Size)
+type Damage = removed | cut(Size) | altered(Size) | lengthened | swapped
 
 fn stored_files() -> List<Text> {
   names = io.list_names("data/blobs").filter(name => not name.starts_with("-"))
@@ -20,6 +21,11 @@ fn do_damage(path: Str, damage: Damage) {
     :removed => return remove_file(path)
     :cut(size) => contents.truncate(size % contents.size)
     :altered(at) => contents[at % contents.size] ^= 1
+    :lengthened => contents.push(0)
+    :swapped => {
+      other = stored_files().first_where(other => other != path) else panic("there's another pack")
+      contents = read_file_bytes(other) else panic("it has a file")
+    }
   }
 
   write_file(path, contents)
@@ -55,5 +61,38 @@ test "sending an undamaged pack again lets a paused download resume" {
     expect put_pack("bandung", "2027-03", times).status() == 200
     rest = phone.with_header("range", "bytes=5-").get(url)
     expect rest.status() == 206 and rest.body == "ng times"
+  })
+}
+
+data Resend { is_long: Bool, is_vouched_for: Bool, is_damaged_meanwhile: Bool }
+
+test "whatever the damage, an upload that gets 200 or 201 can be downloaded whole" (
+  damage: Damage,
+  resend: Resend,
+) {
+  with_server(() => {
+    add_java()
+    contents = times.repeat(if resend.is_long { 12_000 } else { 1 })
+    _ = put_pack("bandung", "2027-03", contents)
+    path = stored_files()[0]
+    _ = put_pack("bogor", "2027-03", contents.upper_ascii())
+    if not resend.is_damaged_meanwhile { do_damage(path, damage) }
+    target = "/regions/bandung/packs/2027-03?up_to_date={resend.is_vouched_for}"
+    var (reply, _) = tasks.all(
+      () => editor().with_slow_body(10s).put(target, contents, :text),
+      () => {
+        wait(5s)
+        if resend.is_damaged_meanwhile { do_damage(path, damage) }
+      },
+    )
+
+    // Damage that comes while the bytes are on their way may take one more try.
+    if resend.is_damaged_meanwhile and reply.status() == 503 {
+      reply = editor().put(target, contents, :text)
+    }
+
+    expect reply.status() == 200
+    download = anonymous().get(reply.text_at("url"))
+    expect download.end is :status(200) and download.body == contents
   })
 }
