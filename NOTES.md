@@ -33,6 +33,7 @@ None.
     for.
 18. A file that I name by its hash is never read where its bytes were only refused. If they
     were accepted for several regions or months, it's read only where they're on offer.
+19. When my upload gets 200 or 201, its pack can be downloaded whole.
 
 ## Other rules
 - Months are Gregorian, written as 2027-03, and a pack is for exactly one.
@@ -81,6 +82,9 @@ None.
   was uploaded after it is left alone.
 - A correction gets 507 when there's no room. The reserve is for withdrawals.
 - A pack on offer whose file can't be read gets 503, and not 410.
+- An upload of the bytes on offer gets 503 if their file is damaged while it's on its way, or if it
+  repeats an `idempotency-key` and the file is damaged. Sending it afresh mends the file.
+- A download that was paused before its file was mended starts again from the beginning.
 - A correction can't be taken back. If it was a mistake, vouch for the district's pack again. Vouch
   for a wider pack only if it has every real correction so far, and otherwise upload new bytes.
 - For 409 `corrected_on_offer`, the narrower pack's copies include those that were withdrawn or

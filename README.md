@@ -93,6 +93,8 @@ A copy that isn't withdrawn lends its date to the others, so after vouching, pho
 
 A withdrawal takes back all vouching for those bytes so far, even in an upload that's still on its way. Vouching that begins afterward counts as usual.
 
+If a pack's stored file is lost or damaged, its download gets 503 or breaks off. Upload the same bytes to mend it. That gets 200, with the same id and date, so phones that hold it have nothing to fetch. An undamaged file is left as it is, so paused downloads still resume.
+
 A `built_from` that isn't a whole number, or is negative, gets 400 `bad_request`. One above the revision when the upload begins gets 422 `unknown_revision`. Any query name but these two gets 400 `unknown_name`. Each names its `field`, and stores nothing.
 
 ### A plan
@@ -147,6 +149,7 @@ That rule has limits. A file that really was shared stops counting wherever it's
 - Without vouching, repeated bytes are no newer than a copy that isn't withdrawn, or than their earliest copy. The same goes for a vouched upload if a copy is withdrawn while it's on its way. So vouching from before a withdrawal never comes back.
 - It never changes the date of a pack with other bytes, or for another region or month. It never replaces the pack on offer with an older one.
 - It never makes repeated bytes newly count for a correction that a narrower pack on offer was made for.
+- If it's accepted, a file that was found damaged doesn't stay on offer. Mending changes only the pack's file, and no other file is swapped. Finding the damage is only tested.
 - Once it has arrived, the step that publishes it refuses only that, a wrong size, or bytes that are older than the offer.
 - New bytes that are refused as older never go on offer, and change no other pack. They're recorded as refused, with their date, in the very change that refuses them. So no retry can come between.
 
@@ -163,7 +166,7 @@ That rule has limits. A file that really was shared stops counting wherever it's
 **Where the proofs stop.**
 - The service can't see inside a pack, so it takes the upload's word for the region, month and date. A file that was sent to the wrong place counts there while it's on offer. Until it's withdrawn, it also counts there by its id, and by its hash unless it's shared. A plan can then have a phone read it, and discard the right one.
 - A pack that an older version dated by withdrawn vouching keeps that date.
-- The proofs are about the stored rows, and not the files on disk. A pack whose file is lost or damaged stays on offer, and plans still name it.
+- The proofs are about the stored rows, and not the files on disk. A pack whose file is lost or damaged stays on offer, and plans still name it, until an editor sends it again.
 - They're about calls that return, so they don't rule out a 500 or say how long a plan takes.
 - They take the store's and the server library's word for what those do, including that ids sort in the order of upload, and that none looks like a `sha256:` entry. Packs with the same SHA-256 count as the same bytes.
 
@@ -172,7 +175,7 @@ That rule has limits. A file that really was shared stops counting wherever it's
 **Only tested:**
 - Requests: reading and writing JSON, checking a token, the limits on a request and on `max_bytes`, and that a valid request gets its answer.
 - Plans: the order of `fetch`, that a tie in bytes goes to the wider pack, that no discard is listed twice, and that a hash finds packs in older data.
-- Uploads: reading the query and refusing a bad one, that such a refusal is sent as a 409, and only once it's stored, and that uploads survive crashes and come back byte for byte.
+- Uploads: reading the query and refusing a bad one, that such a refusal is sent as a 409, and only once it's stored, that uploads survive crashes and come back byte for byte, and that one which gets 200 or 201 can be downloaded whole.
 - The rest: that the routes which correct and withdraw act on what was sent, that `GET /revision` gives the stored revision, the 410 for a file that has just been freed, and withdrawing at startup the copies that an older version missed.
 
 The tests compare whole plans with a slow model of two islands, and run the built program on 514 districts over 19 months. There the largest plan takes about 0.1 s, or 0.15 s with a limit, and about 0.2 s with 10,000 hashes.

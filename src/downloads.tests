@@ -46,7 +46,8 @@ test "a download whose file is freed just before it's opened is told that the pa
         if is_withdrawn {
           expect editor().delete("/packs/{pack.text_at("id")}").status() == 204
         } else {
-          _ = add_pack("bogor", "new times")
+          // These differ in size, or their upload would wait to read the old file too.
+          _ = add_pack("bogor", "newer times")
         }
       },
     )

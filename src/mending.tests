@@ -1,7 +1,9 @@
 // Sending a pack again, after its stored file has or hasn't been damaged.
 import io
 import tasks
-import server/scenarios { anonymous, kill, read_file_bytes, remove_file, start, wait, write_file }
+import server/scenarios {
+  anonymous, becomes_true, kill, read_file_bytes, remove_file, start, wait, write_file,
+}
 import ./scenes { Gap, Plan, add_java, ask, correct, editor, plan_in, put_pack, with_server }
 
 with scenarios
@@ -94,5 +96,44 @@ test "whatever the damage, an upload that gets 200 or 201 can be downloaded whol
     expect reply.status() == 200
     download = anonymous().get(reply.text_at("url"))
     expect download.end is :status(200) and download.body == contents
+  })
+}
+
+test "several uploads at once mend a pack, and leave it one file" {
+  with_server(() => {
+    add_java()
+    pack = put_pack("bandung", "2027-03", times)
+    do_damage(stored_files()[0], :cut(5))
+    replies =
+      simulate(only: [], () => tasks.map_index(3, _ => put_pack("bandung", "2027-03", times)))
+    expect replies.all(reply => reply.status() == 200 and reply.body == pack.body)
+    expect anonymous().get(pack.text_at("url")).body == times
+    expect becomes_true(1m, () => stored_files().size == 1)
+  })
+}
+
+test "a repeat under an idempotency key isn't told that a damaged pack is saved" {
+  with_server(() => {
+    add_java()
+    path = "/regions/bandung/packs/2027-03"
+    with_key = editor().with_header("idempotency-key", "a-key-for-bandung")
+    for _ in 0..2 { expect with_key.put(path, times, :text).status() == 201 }
+    do_damage(stored_files()[0], :removed)
+    expect with_key.put(path, times, :text).status() == 503
+    expect editor().put(path, times, :text).status() == 200
+    expect with_key.put(path, times, :text).status() == 201
+  })
+}
+
+test "a file that's freed by a replacement isn't taken for a damaged one" {
+  with_server(() => {
+    add_java()
+    _ = put_pack("bandung", "2027-03", times)
+    uploads = [times, times, "Bandung timez"]
+    replies = simulate(
+      only: [],
+      () => tasks.map(uploads, contents => put_pack("bandung", "2027-03", contents)),
+    )
+    expect replies.all(reply => reply.status() is 200 | 201)
   })
 }

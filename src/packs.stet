@@ -10,6 +10,7 @@ import server/saved_state { Tx }
 import server/verbs { Verbs }
 import ./corrected_offers
 import ./coverage { PackSize, Revision, max_pack_bytes }
+import ./damage { damaged_offer }
 import ./paging { Page, WantedPage }
 import ./state { database, State, StoredPack }
 import ./terms { date_of, has_narrower_offer_for, is_withdrawn, was_accepted }
@@ -239,6 +240,7 @@ data Upload {
   built_from: Revision?,
   is_vouched_for: Bool,
   withdrawn_before: Set<Text>,  // If it's vouched for, what `withdrawn_so_far` gave as it began.
+  damaged: File?,               // The file that was on offer then, if it couldn't be read.
 }
 
 fn upload(
@@ -281,6 +283,9 @@ fn upload(
   began = current_revision()
   built_from = options.built_revision(began)
   withdrawn_before = if options.up_to_date { withdrawn_so_far(id, month) } else { Set<Text>() }
+
+  // A change can't read files, so this is found out first, in case these are the same bytes.
+  damaged = damaged_offer(id, month, request.header("content-length")?.to_int())
   attachments.receive(
     request,
     rules.caller(editor),
@@ -301,16 +306,24 @@ fn upload(
         built_from,
         is_vouched_for: options.up_to_date,
         withdrawn_before,
+        damaged,
       }
 
       publish(edit state, edit tx, arrived) else http.empty(saved_refusal)
     },
   )
 
-  // Nothing is sent until the handler returns, so the editor gets the 409 in that reply's place.
+  // Nothing is sent until the handler returns, so an error can still take that reply's place.
   if out.status() == saved_refusal {
     out.abort()
     fail newer_on_offer()
+  }
+
+  // The file may have been damaged while the bytes were on their way. And a repeat under an
+  // idempotency key gets the first reply, but mends nothing.
+  if (out.status() == 200 or damaged is not none) and damaged_offer(id, month) is not none {
+    out.abort()
+    fail error.unavailable("the pack's stored file is damaged")
   }
 }
 
@@ -425,6 +438,15 @@ spec fn Upload.would_undo_correction(self, state: State) -> Bool {
   }
 }
 
+// Whether the pack's file was the damaged one, and all that has changed is that it's now this one.
+spec fn Upload.mends(self, was: StoredPack, now: StoredPack) -> Bool {
+  was.status is :offered(before)
+    and @damaged == before
+    and now.status is :offered(after)
+    and after == @file
+    and StoredPack { ..now, status: :replaced } == StoredPack { ..was, status: :replaced }
+}
+
 fn Upload.as_of(self, state: State) -> Revision {
   claim @dates_from(state, result)
 
@@ -491,14 +513,23 @@ fn publish(edit state: State, edit tx: Tx, arrived: Upload) -> Response? {
   }
 
   // Any new pack is this upload, and is dated by the rule. The only pack that changes is the one
-  // that it replaces.
+  // that it replaces, or whose damaged file it mends.
   claim every id: Text {
     match ((old state).packs.row(id), state.packs.row(id)) {
       (none, none) => true
       (none, some(pack)) => arrived.repeats(state, id) and arrived.dates_from(old state, pack.as_of)
       (some(was), now) => now == was
         or ((old state).is_offer_for(id, arrived.region, arrived.month)
-          and now == StoredPack { ..was, status: :replaced })
+          and now is some(pack)
+          and (pack == StoredPack { ..was, status: :replaced } or arrived.mends(was, pack)))
+    }
+  }
+
+  // The file that was found damaged doesn't stay on offer.
+  claim every id: Text {
+    if succeeds and result is not none and state.is_offer_for(id, arrived.region, arrived.month) {
+      state.packs.row(id)?.status is some(:offered(file))
+        and (file == arrived.file or arrived.damaged != file)
     }
   }
 
@@ -566,6 +597,11 @@ fn publish(edit state: State, edit tx: Tx, arrived: Upload) -> Response? {
   offer = state.offered_pack(pack.region, pack.month)
   if offer is some((offered_id, offered)) {
     if offered.sha256 == pack.sha256 and offered.as_of >= pack.as_of {
+      // A good file stays, since a paused download can resume only from the file that it began on.
+      if offered.status is :offered(file) and arrived.damaged == file {
+        state.packs.put(offered_id, StoredPack { ..offered, status: pack.status })
+      }
+
       return http.json_of(200, view(offered_id, offered))
     }
 

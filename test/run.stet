@@ -3,6 +3,7 @@
 // URL.
 import codec
 import exec
+import io
 import json { Json }
 import net
 import settings
@@ -268,6 +269,16 @@ fn check_close_retries(api: web.Client) {
   }
 }
 
+// The largest pack is sent again, with its file as it was and then with a byte altered near its
+// end.
+fn check_mending(api: web.Client, month: YearMonth, largest: Pack, contents: [u8]) {
+  verify(upload(api, "island-0", month, contents) == largest, "a repeat gets the same pack")
+  files = io.walk("data/blobs", _ => false).filter(entry => entry.stat.size >= max_pack_bytes)
+  verify(files.size == 1, "the largest pack has one file")
+  io.open_to_write(files[0].path).write_at(max_pack_bytes - 10, "?")
+  verify(upload(api, "island-0", month, contents) == largest, "mending keeps the pack")
+}
+
 fn main() {
   url = settings.url("URL") else panic("URL isn't set")
   api = web.Client { site: web.site(url), auth: web.bearer_from_secret(copy token, url) }
@@ -275,7 +286,8 @@ fn main() {
   months = YearMonth { year: 2027, month: 1 }.through(YearMonth { year: 2028, month: 7 })
   district_packs = add_country(api, months)
   contents = List.filled_by(max_pack_bytes, at => u8(at % 251))
-  largest = upload(api, "island-0", YearMonth { year: 2029, month: 1 }, contents)
+  largest_month = YearMonth { year: 2029, month: 1 }
+  largest = upload(api, "island-0", largest_month, contents)
   verify(largest.sha256 == codec.hex(sha256.sha256(contents)), "a pack has its bytes' hash")
 
   // Everything is really on the disk.
@@ -287,6 +299,7 @@ fn main() {
   check_shared_hash(api, months)
   check_hashes(api, months)
   check_close_retries(api)
+  check_mending(api, largest_month, largest, contents)
   download = web.Request { max_body: max_pack_bytes, timeout: 5m }
   verify(
     api.request("/packs/{largest.id}/content", download).body == contents,
