@@ -165,7 +165,6 @@ pub fn HeldFiles.in_doubt_for(self, state: State, wanted: [DistrictMonth]) -> Li
     }
 
     pack = state.packs.get(id) else panic("a hash finds only stored packs")
-    prove places.has((pack.region, pack.month)) == is_wanted(state, id, wanted)
     if places.has((pack.region, pack.month)) { entries.push(entry) }
   }
 

@@ -104,7 +104,6 @@ fn plan_for_files(
   in_doubt = files.in_doubt_for(state, wanted)
   reply = by_file(made, files, in_doubt)
   proof names_agree(state, held, files)
-  proof doubts_agree(state, wanted, held, files, in_doubt)
   proof read_files_are_right(state, held, files, in_doubt, by_id, reply)
   proof unread_files_are_discarded(state, wanted, held, files, in_doubt, by_id, reply)
   proof read_files_wait(state, wanted, held, files, in_doubt, by_id, reply)

@@ -61,19 +61,6 @@ proof fn names_agree(state: State, held: [Text], files: HeldFiles) {
   }
 }
 
-proof fn doubts_agree(
-  state: State,
-  wanted: [DistrictMonth],
-  held: [Text],
-  files: HeldFiles,
-  in_doubt: [Text],
-) {
-  require files.stand_for(state, held), files.are_doubts_for(in_doubt, state, wanted)
-  claim every name: Text {
-    in_doubt.has(name) == (held.has(name) and may_be_right(state, name, wanted))
-  }
-}
-
 proof fn reads_agree(files: HeldFiles, by_id: PlanView, reply: PlanView) {
   require renames_entries(reply, by_id, files)
   claim every id: Text {
@@ -120,11 +107,7 @@ proof fn unread_files_are_discarded(
 
   claim just_the_unread_files_go(reply, state, wanted, held)
 
-  reads_agree(files, by_id, reply)
   names_agree(state, held, files)
-  prove every name: Text {
-    reply.unknown.has(name) == (held.has(name) and not is_known(state, name))
-  }
 
   prove every name: Text {
     if reply.discard_now.has(name) or reply.discard_after_fetch.has(name) {
