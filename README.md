@@ -93,7 +93,7 @@ A copy that isn't withdrawn lends its date to the others, so after vouching, pho
 
 A withdrawal takes back all vouching for those bytes so far, even in an upload that's still on its way. Vouching that begins afterward counts as usual.
 
-If a pack's stored file is lost or damaged, its download gets 503 or breaks off. Upload the same bytes to mend it. That gets 200, with the same id and date, so phones that hold it have nothing to fetch. An undamaged file is left as it is, so paused downloads still resume.
+If a pack's stored file is lost or damaged, its download gets 503 or breaks off. Upload the same bytes to mend it. That gets 200, with the same id and date, so phones that hold it have nothing to fetch. An undamaged file is left as it is, so paused downloads still resume. The server tells which it is by downloading the pack from its own `HOST` and `PORT`. If it can't connect there, it takes the file for damaged.
 
 A `built_from` that isn't a whole number, or is negative, gets 400 `bad_request`. One above the revision when the upload begins gets 422 `unknown_revision`. Any query name but these two gets 400 `unknown_name`. Each names its `field`, and stores nothing.
 

@@ -1,26 +1,44 @@
-// Finds out whether the file of a pack on offer can still be downloaded.
+// Finds out whether a pack on offer can still be downloaded. A download is the only way that
+// server/attachments has to read a stored file, so the server asks itself for one.
+import net
+import settings
 import time { YearMonth }
 import server/attachments { File }
-import server/blobs
 import ./state { database }
 
-// The file on offer for this region and month, if it can't be read to its end. One that doesn't
-// have the given `size` isn't looked at.
+// Where this server listens.
+pub data OwnAddress { host: net.Host, port: net.Port }
+
+// The file on offer for this region and month, unless it's found to download whole. One that
+// doesn't have the given `size` isn't looked at.
 pub fn damaged_offer(region: Str, month: YearMonth, size: Int? = none) -> File? {
-  file = try offered_file(region, month)
+  (id, file) = try offered_file(region, month)
   if size is some(wanted) and wanted != file.blob.size { return none }
 
-  // Reading makes the same checks as a download, so any failure would stop a phone too.
-  blobs.read(database.upload_folder(), file.blob, 0, file.blob.size, _ => {}) catch _ {
-    // Unless the pack was replaced, and its file freed, since it was looked up.
-    if offered_file(region, month) == file { return file }
-  }
+  // Whatever stops this download would stop a phone's too.
+  if (downloaded_size(id) catch _ { none }) == file.blob.size { return none }
 
-  none
+  // The pack may have been replaced or mended, and that file freed, since it was looked up.
+  if offered_file(region, month) == (id, file) { file } else { none }
 }
 
-fn offered_file(region: Str, month: YearMonth) -> File? {
-  (_, pack) = try database.state().offered_pack(region, month)
+// The id of the pack on offer, and its file.
+pub fn offered_file(region: Str, month: YearMonth) -> (Text, File)? {
+  (id, pack) = try database.state().offered_pack(region, month)
   :offered(file) = pack.status else return none
-  file
+  (id, file)
+}
+
+// How many of the pack's bytes arrive, or none if its download is refused. A download checks each
+// part before sending it, and breaks off at one that's wrong.
+fn downloaded_size(id: Str) -> Int? {
+  address = settings.Given<OwnAddress>.get()
+  server = net.connect(address.host, address.port)
+  server.add("GET /packs/{id}/content HTTP/1.1\r\nhost: localhost\r\nconnection: close\r\n\r\n")
+  var start = List<u8>()
+  while not start.contains("\r\n\r\n") { start.extend(try server.next()) }
+  if not start.starts_with("HTTP/1.1 200 ") { return none }
+  var size: Int = (try start.cut_bytes("\r\n\r\n").1).size
+  while server.next() is some(piece) { size += piece.size }
+  size
 }

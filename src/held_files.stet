@@ -1,7 +1,7 @@
 // The files on a phone. It names each by a pack's id, or by its hash if it came from another phone.
 import ./catalog { DistrictMonth }
 import ./state { State }
-import ./terms { counts_as, is_hash_of, is_in_doubt, is_known, is_offered, is_shared, is_in }
+import ./terms { counts_as, is_hash_of, is_in, is_in_doubt, is_known, is_offered, is_shared }
 
 pub data HeldFiles {
   // The packs that the files count as, and each entry that matches nothing.

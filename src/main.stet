@@ -10,6 +10,7 @@ import server/config
 import server/http
 import server/saved_state
 import ./corrections
+import ./damage { OwnAddress }
 import ./packs
 import ./plans
 import ./regions
@@ -44,7 +45,8 @@ fn main() {
     max_files_per_owner: 1_000_000,
   }
 
-  with saved_state.Store = database.open(saved_state.Options { files }) {
+  with saved_state.Store = database.open(saved_state.Options { files }),
+      settings.Given = settings.give(OwnAddress { host, port }) {
     packs.withdraw_missed_copies()
     cores.each(config.core_count(port), _ => {
       http.serve(

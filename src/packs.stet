@@ -10,7 +10,7 @@ import server/saved_state { Tx }
 import server/verbs { Verbs }
 import ./corrected_offers
 import ./coverage { PackSize, Revision, max_pack_bytes }
-import ./damage { damaged_offer }
+import ./damage
 import ./paging { Page, WantedPage }
 import ./state { database, State, StoredPack }
 import ./terms { date_of, has_narrower_offer_for, is_withdrawn, was_accepted }
@@ -285,7 +285,7 @@ fn upload(
   withdrawn_before = if options.up_to_date { withdrawn_so_far(id, month) } else { Set<Text>() }
 
   // A change can't read files, so this is found out first, in case these are the same bytes.
-  damaged = damaged_offer(id, month, request.header("content-length")?.to_int())
+  damaged = damage.damaged_offer(id, month, request.header("content-length")?.to_int())
   attachments.receive(
     request,
     rules.caller(editor),
@@ -319,9 +319,14 @@ fn upload(
     fail newer_on_offer()
   }
 
-  // The file may have been damaged while the bytes were on their way. And a repeat under an
-  // idempotency key gets the first reply, but mends nothing.
-  if (out.status() == 200 or damaged is not none) and damaged_offer(id, month) is not none {
+  is_left_damaged = match damaged {
+    // A repeat under an idempotency key gets the first reply, but mends nothing.
+    some(file) => damage.offered_file(id, month)?.1 == file
+    // It may have been damaged while the bytes were on their way.
+    none => out.status() == 200 and damage.damaged_offer(id, month) is not none
+  }
+
+  if is_left_damaged {
     out.abort()
     fail error.unavailable("the pack's stored file is damaged")
   }
