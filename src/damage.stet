@@ -2,6 +2,7 @@
 // server/attachments has to read a stored file, so the server asks itself for one.
 import net
 import settings
+import tasks
 import time { YearMonth }
 import server/attachments { File }
 import ./state { database }
@@ -36,9 +37,12 @@ fn downloaded_size(id: Str) -> Int? {
   server = net.connect(address.host, address.port)
   server.add("GET /packs/{id}/content HTTP/1.1\r\nhost: localhost\r\nconnection: close\r\n\r\n")
   var start = List<u8>()
-  while not start.contains("\r\n\r\n") { start.extend(try server.next()) }
+  while not start.contains("\r\n\r\n") { start.extend(try next_piece(server)) }
   if not start.starts_with("HTTP/1.1 200 ") { return none }
   var size: Int = (try start.cut_bytes("\r\n\r\n").1).size
-  while server.next() is some(piece) { size += piece.size }
+  while next_piece(server) is some(piece) { size += piece.size }
   size
 }
+
+// The limit is on each wait, so a large pack on a slow disk still gets through.
+fn next_piece(server: net.Conn) -> List<u8>? { tasks.limit_waits(60s, () => server.next()) }

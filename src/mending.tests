@@ -137,3 +137,14 @@ test "a file that's freed by a replacement isn't taken for a damaged one" {
     expect replies.all(reply => reply.status() is 200 | 201)
   })
 }
+
+test "whatever fails while a pack is sent again, a 200 means that it downloads whole" {
+  with_server(() => {
+    add_java()
+    url = put_pack("bandung", "2027-03", times).text_at("url")
+    is_damaged = each(true, false)
+    if is_damaged { do_damage(stored_files()[0], :altered(5)) }
+    reply = simulate(() => put_pack("bandung", "2027-03", times))
+    if reply.end is :status(200) or not is_damaged { expect anonymous().get(url).body == times }
+  })
+}
