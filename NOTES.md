@@ -1,39 +1,30 @@
 # Notes
 
-## Open questions
-None.
-
 ## Rules that must always hold
 1. Every district and month that I ask for gets a pack that covers it, or is named as a gap. It's a
    gap only if no pack that I hold or could fetch covers it, or if it's put off as `over_limit`.
-2. I'm never told to download more bytes than it takes.
+2. I'm never told to download more bytes than it takes, or a copy of a pack that I hold, unless mine
+   was withdrawn. Packs are copies when they have the same region, month and bytes.
 3. A pack from before my district's correction never counts as covering it, unless an editor has
-   vouched for its bytes since. README.md says how a pack is dated.
-4. I'm never told to discard a pack that I still need, even if I lose signal before my downloads
-   finish.
-5. A pack that I download is, byte for byte, the one that the plan named.
+   vouched for its bytes since. Vouching counts only for those very bytes, in that region and month,
+   and never for a correction that's marked afterward. README.md says how a pack is dated.
+4. I'm never told to discard a pack that I still need, or left with older times than I had for any
+   need, even if I set a limit, or lose signal before my downloads finish.
+5. A pack that I download is, byte for byte, the one that the plan named. When an upload gets 200 or
+   201, its pack can be downloaded whole.
 6. Only editors change anything, and what they were told is saved stays saved.
-7. I'm never told to download a copy of a pack that I hold, unless mine was withdrawn. Packs are
-   copies when they have the same region, month and bytes.
-8. Vouching counts only for those very bytes, in that region and month, and never for a correction
-   that's marked afterward.
-9. Once an editor withdraws a pack, no copy from before then governs a district or is a fallback.
-   A file that I name by its hash counts as the latest copy.
-10. Sending bytes with `built_from` never makes them count for a correction marked, or a district
-    added, after that revision.
-11. Once an editor withdraws a pack, no vouching from before then ever makes its bytes cover a
-    district.
-12. I'm never told to download more than my `max_bytes`.
-13. A district and month is put off only if no download within my limit covers it along with the
-    more urgent ones that were taken.
-14. A limit never leaves me with older times than I had, for any need, even if I lose signal.
-15. A file that I name by its hash is never taken for a pack with other bytes.
-16. A plan calls each of my files by the name that I sent.
-17. Vouching for a wider pack never passes over a correction that a narrower pack on offer was made
-    for.
-18. A file that I name by its hash is never read where its bytes were only refused. If they
-    were accepted for several regions or months, it's read only where they're on offer.
-19. When my upload gets 200 or 201, its pack can be downloaded whole.
+7. Once an editor withdraws a pack, no copy from before then governs a district or is a fallback,
+   and no vouching from before then ever makes its bytes cover a district.
+8. Sending bytes with `built_from` never makes them count for a correction marked, or a district
+   added, after that revision.
+9. Vouching for a wider pack never passes over a correction that a narrower pack on offer was made
+   for.
+10. I'm never told to download more than my `max_bytes`. A district and month is put off only if no
+    download within that limit covers it along with the more urgent ones that were taken.
+11. A file that I name by its hash counts as the latest copy. It's never taken for a pack with other
+    bytes, and is never read where its bytes were only refused. If they were accepted for several
+    regions or months, it's read only where they're on offer.
+12. A plan calls each of my files by the name that I sent.
 
 ## Other rules
 - Months are Gregorian, written as 2027-03, and a pack is for exactly one.

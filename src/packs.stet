@@ -574,7 +574,7 @@ fn publish(edit state: State, edit tx: Tx, arrived: Upload) -> Response? {
     }
   }
 
-  // Rule 17. No upload takes old bytes past a correction that a narrower offer was made for.
+  // Rule 9. No upload takes old bytes past a correction that a narrower offer was made for.
   claim every at: Int {
     every id: Text {
       if has_narrower_offer_for(old state, arrived.region, arrived.month, at)

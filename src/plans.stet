@@ -79,7 +79,7 @@ fn plan_for_files(
   held: [Text],
   max_bytes: MaxBytes?,
 ) -> PlanView {
-  // It's the plan for the packs that those files count as. That and the next are rules 15 and 16.
+  // It's the plan for the packs that those files count as. That and the next are rules 11 and 12.
   claim any plan_for(seen, asked, ids, limit) returned by_id {
     identical(seen, state)
       and asked == wanted
@@ -144,6 +144,7 @@ fn plan_for(state: State, wanted: [DistrictMonth], held: [Text], max_bytes: MaxB
   // Rule 2
   claim downloads_are_offers(result, state)
   claim no_download_is_smaller(result, state, held)
+  claim no_copy_is_fetched(result, state, held)
 
   // Rule 3
   claim nothing_outdated_governs(result, state)
@@ -152,21 +153,14 @@ fn plan_for(state: State, wanted: [DistrictMonth], held: [Text], max_bytes: MaxB
   claim just_the_unread_go(result, state, held)
   claim discards_wait_while_read(result, state, wanted, held)
   claim lost_signal_loses_nothing(result, state, wanted, held)
+  claim times_get_no_older(result, state, held)
 
   // Rule 7
-  claim no_copy_is_fetched(result, state, held)
-
-  // Rule 9
   claim withdrawn_packs_go(result, state, held)
 
-  // Rule 12
+  // Rule 10
   claim if max_bytes is some(limit) { result.fetch.sum(pack => pack.bytes) <= limit }
-
-  // Rule 13
   claim only_what_cannot_fit_is_put_off(result, state, wanted, held, max_bytes)
-
-  // Rule 14, with `lost_signal_loses_nothing` for the time until the downloads are done
-  claim times_get_no_older(result, state, held)
 
   claim is_whole_download(result.full_bytes, state, wanted, held)
   claim is_whole_download(result.later_bytes, state, wanted, result.leaves(held))
