@@ -2,19 +2,14 @@
 import tasks
 import server/scenarios { Reply, anonymous, kill, start, wait }
 import ./scenes {
-  Fetched, Gap, Governed, Plan, add_java, add_pack, ask, correct, editor, plan_in, put_pack,
-  put_region, read_revision, with_server, withdraw,
+  Fetched, Gap, Governed, Plan, add_java, add_pack, ask, correct, editor, id_of_new, plan_in,
+  put_pack, put_region, read_revision, with_server, withdraw,
 }
 
 with scenarios
 
 fn put_built_from(revision: Int, region: Str, contents: Str, month: Str = "2027-03") -> Reply {
   put_pack(region, "{month}?built_from={revision}", contents)
-}
-
-fn id_of_new(reply: Reply) -> Text {
-  expect reply.status() == 201
-  reply.text_at("id")
 }
 
 fn outdated(district: Str, fallback: Text? = none, month: Str = "2027-03") -> Gap {

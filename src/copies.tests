@@ -4,7 +4,7 @@ import tasks
 import server/scenarios { Reply, anonymous, kill, power_loss, start, wait }
 import ./scenes {
   Fetched, Gap, Governed, Plan, add_java, add_pack, ask, correct, editor, hash_of, plan_in,
-  put_pack, put_region, with_server, with_server_on, withdraw,
+  put_pack, put_region, status_of, with_server, with_server_on, withdraw,
 }
 
 with scenarios
@@ -177,8 +177,6 @@ test "bytes that are up to date through a copy aren't refused as older" {
     expect plan_holding([]) == fetches_for_both(again.text_at("id"))
   })
 }
-
-fn status_of(id: Str) -> Text { anonymous().get("/packs/{id}").text_at("status") }
 
 fn only_discards(held: [Text]) -> Plan {
   gaps = both.map(district => Gap { district, reason: "no_pack", fallback: none })

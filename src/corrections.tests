@@ -1,6 +1,9 @@
 import tasks
 import server/scenarios { anonymous, power_loss, start }
-import ./scenes { add_java, correct, editor, put_region, read_revision, with_server }
+import ./scenes {
+  add_java, add_west_java, correct, editor, expect_bad_field, put_region, read_revision,
+  with_server,
+}
 
 with scenarios
 
@@ -29,6 +32,16 @@ test "a correction needs an editor, a district and months in order" {
     expect correct("bogor", `{"month":"2027-03"}`).status() == 400
     expect anonymous().get("/regions/bogor/corrections").int_at("items.size") == 0
     expect anonymous().get("/regions/atlantis/corrections").status() == 404
+  })
+}
+
+fn with_note(size: Size) -> Text { json.object().put("note", "x".repeat(size)).finish() }
+
+test "a correction's note may have 1,000 bytes" {
+  with_server(() => {
+    add_west_java()
+    expect correct("bogor", with_note(1_000)).status() == 201
+    expect_bad_field(correct("bogor", with_note(1_001)), "note")
   })
 }
 

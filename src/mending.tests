@@ -4,7 +4,9 @@ import tasks
 import server/scenarios {
   anonymous, becomes_true, kill, read_file_bytes, remove_file, start, wait, write_file,
 }
-import ./scenes { Gap, Plan, add_java, ask, correct, editor, plan_in, put_pack, with_server }
+import ./scenes {
+  Gap, Plan, add_java, add_west_java, ask, correct, editor, plan_in, put_pack, with_server,
+}
 
 with scenarios
 
@@ -63,6 +65,22 @@ test "sending an undamaged pack again lets a paused download resume" {
     expect put_pack("bandung", "2027-03", times).status() == 200
     rest = phone.with_header("range", "bytes=5-").get(url)
     expect rest.status() == 206 and rest.body == "ng times"
+  })
+}
+
+test "a download that was paused before its file was mended starts again" {
+  with_server(() => {
+    add_west_java()
+    pack = put_pack("bandung", "2027-03", times)
+    url = pack.text_at("url")
+    phone = anonymous().with_header("if-range", anonymous().get(url).header("etag"))
+    kill()
+    do_damage(stored_files()[0], :removed)
+    start([])
+    again = put_pack("bandung", "2027-03", times)
+    expect again.status() == 200 and again.text_at("id") == pack.text_at("id")
+    whole = phone.with_header("range", "bytes=5-").get(url)
+    expect whole.status() == 200 and whole.body == times
   })
 }
 

@@ -3,7 +3,10 @@ import random
 import sha256
 import tasks
 import server/scenarios { anonymous, power_loss, start, wait }
-import ./scenes { add_java, add_pack, ask, correct, editor, put_pack, with_server }
+import ./scenes {
+  Plan, add_java, add_pack, add_west_java, ask, correct, editor, fetched, governed, id_of_new,
+  plan_in, put_pack, status_of, with_server,
+}
 
 with scenarios
 
@@ -56,6 +59,18 @@ test "an editor can withdraw a pack, which doesn't bring back the one that it re
     expect anonymous().get("{path}/content").status() == 410
     expect anonymous().get("/regions/jabar/packs").int_at("items.size") == 0
     expect editor().delete("/packs/nothing").status() == 404
+  })
+}
+
+test "a retry puts withdrawn bytes back on offer" {
+  with_server(() => {
+    add_west_java()
+    scenes.withdraw(add_pack("bandung", "Wrong"))
+    right = add_pack("bandung", "Bandung times")
+    again = id_of_new(put_pack("bandung", "2027-03?built_from=4", "Wrong"))
+    expect status_of(right) == "replaced"
+    expect plan_in(ask(["bandung"]))
+      == Plan { fetch: fetched([again]), fetch_bytes: 5, governing: governed(["bandung"], again) }
   })
 }
 

@@ -1,6 +1,8 @@
 import tasks
 import server/scenarios { anonymous, move_clock, power_loss, start, wait }
-import ./scenes { add_java, add_pack, ask, correct, editor, put_pack, put_region, with_server }
+import ./scenes {
+  add_java, add_pack, add_west_java, ask, correct, editor, put_pack, put_region, with_server,
+}
 
 with scenarios
 
@@ -134,5 +136,15 @@ test "a phone may hold 10,000 packs, and no more" {
     expect ask(["bogor"], held[..10_000]).int_at("unknown.size") == 10_000
     refused = ask(["bogor"], held)
     expect refused.status() == 400 and refused.text_at("field") == "held"
+  })
+}
+
+test "a plan's body may have 2 MiB, and no field twice" {
+  with_server(() => {
+    add_west_java()
+    expect anonymous().post("/plan", `{"needs":[],"max_bytes":1,"max_bytes":1}`).status() == 400
+    largest = `{"needs":[]}`.pad_end(2_097_152)
+    expect anonymous().post("/plan", largest).status() == 200
+    expect anonymous().post("/plan", largest + " ").status() == 413
   })
 }

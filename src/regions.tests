@@ -1,5 +1,9 @@
-import server/scenarios { anonymous, kill, start }
-import ./scenes { add_java, add_pack, ask, editor, put_region, with_server }
+import json
+import server/scenarios { Reply, anonymous, kill, start }
+import ./scenes {
+  add_java, add_pack, add_west_java, ask, correct, editor, expect_bad_field, expect_conflict,
+  put_pack, put_region, with_server, withdraw,
+}
 
 with scenarios
 
@@ -39,6 +43,22 @@ test "a region needs a plain id, a name and a known level" {
   })
 }
 
+fn put_island(id: Str, name: Str) -> Reply {
+  editor().put("/regions/{id}", json.object().put("name", name).put("level", "island").finish())
+}
+
+test "a region's id may have 64 characters, with no dot first, and its name 200 bytes" {
+  with_server(() => {
+    add_west_java()
+    (id, name) = ("a".repeat(64), "é".repeat(100))
+    expect put_island(id, name).status() == 201
+    expect_bad_field(put_island(id, name + "x"), "name")
+    refused = put_island(".b", name)
+    expect_bad_field(refused, "id")
+    expect refused.contains("must be 1 to 64 of a-z, 0-9, - and ., with no . first")
+  })
+}
+
 test "only an editor can add a region" {
   with_server(() => {
     for client in [anonymous(), anonymous().with_header("authorization", "Bearer a-guess")] {
@@ -56,6 +76,16 @@ test "anyone can read the regions, a page at a time" {
     expect second.int_at("items.size") == 2 and second.json_at("next") == "null"
     expect anonymous().get("/regions/malang").text_at("parent") == "jatim"
     expect anonymous().get("/regions/atlantis").status() == 404
+  })
+}
+
+test "a page has 1 to 1,000 items" {
+  with_server(() => {
+    add_west_java()
+    expect anonymous().get("/regions?limit=1000").status() == 200
+    for limit in [0, 1_001] {
+      expect_bad_field(anonymous().get("/regions?limit={limit}"), "limit")
+    }
   })
 }
 
@@ -91,5 +121,17 @@ test "a district that was added by mistake can be removed while no pack has time
     expect editor().delete("/regions/bogor").text_at("error") == "region_in_use"
     expect editor().delete("/packs/{pack}").status() == 204
     expect editor().delete("/regions/bogor").status() == 204
+  })
+}
+
+test "a district can't be removed once a wider pack from after it was refused" {
+  with_server(() => {
+    add_west_java()
+    expect put_region("depok", "district", "jabar").status() == 201
+    _ = correct("bogor")
+    jabar = add_pack("jabar", "West Java times")
+    expect_conflict(put_pack("jabar", "2027-03?built_from=5", "Stale"), "newer_on_offer")
+    withdraw(jabar)
+    expect_conflict(editor().delete("/regions/depok"), "region_in_use")
   })
 }

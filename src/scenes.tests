@@ -25,17 +25,35 @@ pub fn put_region(id: Str, level: Str, parent: Str?) -> Reply {
   editor().put("/regions/{id}", body.finish())
 }
 
-// Adds the island jawa, with bandung and bogor in jabar, and malang in jatim.
-pub fn add_java() {
+// Adds the island jawa, with bandung and bogor in jabar. The revision is then 4.
+pub fn add_west_java() {
   expect put_region("jawa", "island", none).status() == 201
-  for id in ["jabar", "jatim"] { expect put_region(id, "province", "jawa").status() == 201 }
-  for (id, parent) in [("bandung", "jabar"), ("bogor", "jabar"), ("malang", "jatim")] {
-    expect put_region(id, "district", parent).status() == 201
-  }
+  expect put_region("jabar", "province", "jawa").status() == 201
+  for id in ["bandung", "bogor"] { expect put_region(id, "district", "jabar").status() == 201 }
+}
+
+// The same, and malang in jatim.
+pub fn add_java() {
+  add_west_java()
+  expect put_region("jatim", "province", "jawa").status() == 201
+  expect put_region("malang", "district", "jatim").status() == 201
 }
 
 pub fn put_pack(region: Str, month: Str, contents: Str) -> Reply {
   editor().call_with_bytes("PUT", "/regions/{region}/packs/{month}", contents)
+}
+
+pub fn id_of_new(reply: Reply) -> Text {
+  expect reply.status() == 201
+  reply.text_at("id")
+}
+
+pub fn expect_conflict(reply: Reply, code: Str) {
+  expect reply.status() == 409 and reply.text_at("error") == code
+}
+
+pub fn expect_bad_field(reply: Reply, field: Str) {
+  expect reply.status() == 400 and reply.text_at("field") == field
 }
 
 pub fn correct(district: Str, body: Str = `{}`) -> Reply {
@@ -50,6 +68,8 @@ pub fn add_pack(region: Str, contents: Str) -> Text {
 }
 
 pub fn withdraw(id: Str) { expect editor().delete("/packs/{id}").status() == 204 }
+
+pub fn status_of(id: Str) -> Text { anonymous().get("/packs/{id}").text_at("status") }
 
 // The entry in `held` for a file with these bytes.
 pub fn hash_of(contents: Str) -> Text { "sha256:{codec.hex(sha256.sha256(contents))}" }

@@ -2,8 +2,8 @@
 import tasks
 import server/scenarios { Reply, anonymous, wait }
 import ./scenes {
-  Gap, Plan, add_java, add_pack, ask, correct, editor, governed, plan_in, put_pack, read_revision,
-  with_server, withdraw,
+  Gap, Plan, add_java, add_pack, add_west_java, ask, correct, editor, expect_conflict, fetched,
+  governed, id_of_new, plan_in, put_pack, read_revision, with_server, withdraw,
 }
 
 with scenarios
@@ -90,5 +90,46 @@ test "a corrected pack that arrives while vouching is on its way stands in its w
     )
 
     expect_refusal(slow)
+  })
+}
+
+test "vouching that's also older than its own region's offer is refused as older" {
+  with_server(() => {
+    add_west_java()
+    _ = add_pack("jabar", jabar_times)
+    _ = correct("bandung")
+    _ = add_pack("bandung", "Corrected Bandung times")
+    _ = correct("bogor")
+    _ = add_pack("jabar", "New West Java times")
+    expect_conflict(vouch("jabar", jabar_times, "&built_from=5"), "newer_on_offer")
+    expect_conflict(vouch("jabar", jabar_times), "corrected_on_offer")
+  })
+}
+
+test "a narrower pack wasn't made for a correction that its withdrawn copy predates" {
+  with_server(() => {
+    add_west_java()
+    _ = add_pack("jabar", jabar_times)
+    withdraw(add_pack("bandung", "Bandung times"))
+    _ = correct("bandung")
+    expect vouch("bandung", "Bandung times").status() == 201
+    expect vouch("jabar", jabar_times).status() == 201
+  })
+}
+
+test "bytes that a correction didn't change are outdated until they're vouched for" {
+  with_server(() => {
+    add_west_java()
+    first = add_pack("bogor", "Bogor times")
+    _ = correct("bogor")
+    rebuilt = put_pack("bogor", "2027-03?built_from=5", "Bogor times")
+    expect rebuilt.status() == 200 and rebuilt.text_at("id") == first
+    expect plan_in(ask(["bogor"]))
+      == Plan { gaps: [Gap { district: "bogor", reason: "outdated", fallback: none }] }
+
+    second = id_of_new(vouch("bogor", "Bogor times", "&built_from=5"))
+    expect plan_in(ask(["bogor"]))
+      == Plan { fetch: fetched([second]), fetch_bytes: 11, governing: governed(["bogor"], second) }
+    expect anonymous().get("/packs/{first}/content").status() == 410
   })
 }
