@@ -11,10 +11,13 @@ import server/http
 import server/saved_state
 import ./corrections
 import ./damage { OwnAddress }
+import ./downloads
 import ./packs
 import ./plans
 import ./regions
+import ./startup_repair
 import ./state { database }
+import ./withdrawals
 
 fn add_routes(edit router: http.Router<Text>) {
   // A route that can change anything needs an editor's token.
@@ -22,6 +25,8 @@ fn add_routes(edit router: http.Router<Text>) {
 
   regions.add_routes(edit router)
   packs.add_routes(edit router)
+  downloads.add_routes(edit router)
+  withdrawals.add_routes(edit router)
   corrections.add_routes(edit router)
   plans.add_routes(edit router)
   router.health("/healthz", () => true)
@@ -47,7 +52,7 @@ fn main() {
 
   with saved_state.Store = database.open(saved_state.Options { files }),
       settings.Given = settings.give(OwnAddress { host, port }) {
-    packs.withdraw_missed_copies()
+    startup_repair.withdraw_missed_copies()
     cores.each(config.core_count(port), _ => {
       http.serve(
         host,

@@ -18,8 +18,6 @@ import ./terms { date_of, has_narrower_offer_for, is_withdrawn, was_accepted }
 pub fn add_routes(edit router: http.Router<Text>) {
   router.read("GET /regions/:id/packs", list)
   router.read("GET /packs/:id", show)
-  router.write("DELETE /packs/:id", withdraw)
-  router.stream("GET /packs/:id/content", download)
   router.with(
     http.Options { max_body: max_pack_bytes, stream_body: true, time_limit: 1h },
     group => { group.write_stream("PUT /regions/:id/packs/:month", upload) },
@@ -85,105 +83,6 @@ fn list(_: Anyone, request: Request, id: Str, wanted: WantedPage) -> Page<PackVi
 
 fn show(_: Anyone, request: Request, id: Str) -> PackView {
   database.read(request, state => view(id, error.found(state.packs.get(id))))
-}
-
-fn download(_: Anyone, edit out: Stream, request: Request, id: Str) {
-  // The file that's sent has the size and hash that are stored under this id.
-  claim before attachments.send(_, _, file, _, _, _) {
-    any stored_pack(asked) returned some(pack) {
-      asked == id and file.sha256 == pack.sha256 and file.blob.size == pack.bytes
-    }
-  }
-
-  pack = error.found(stored_pack(id))
-  :offered(file) = pack.status else fail gone()
-  name = "{pack.region}-{pack.month}.pack"
-  folder = database.upload_folder()
-  attachments.send(request, folder, file, "application/octet-stream", name, edit out) catch e {
-    // The pack may have been replaced, and its file freed, since it was looked up.
-    fail if stored_pack(id)?.status is some(:offered(_)) { e } else { gone() }
-  }
-}
-
-fn stored_pack(id: Str) -> StoredPack? {
-  claim any saved_state.Database<State>.state(_) returned state { result == state.packs.row(id) }
-
-  database.state().packs.get(id)
-}
-
-fn gone() -> error.Error { error.new(410, "it's no longer on offer", code: "gone") }
-
-// Takes back a pack that's wrong, as when it was uploaded for another region.
-fn withdraw(editor: SignedIn<Text>, request: Request, id: Str) -> Response {
-  database.write(request, editor, (state, _) => {
-    withdraw_pack(edit state, id)
-    http.empty(204)
-  })
-}
-
-fn withdraw_pack(edit state: State, id: Str) {
-  claim fails == ((old state).packs.row(id) is none)
-
-  // Neither it nor any copy is left, and no other pack changes.
-  claim if (old state).packs.row(id) is some(pack) and pack.status is not :withdrawn {
-    every other: Text {
-      if (old state).is_good_copy(other, pack) {
-        is_withdrawn(state, other)
-      } else {
-        state.packs.row(other) == (old state).packs.row(other)
-      }
-    }
-  }
-
-  // Any copy that came after its withdrawal is a new pack, so a repeat has to change nothing.
-  claim if is_withdrawn(old state, id) { identical(state, old state) }
-
-  pack = error.found(state.packs.get(id))
-  if pack.status is not :withdrawn { withdraw_copies(edit state, pack) }
-}
-
-// Withdraws every pack with this one's region, month and bytes.
-fn withdraw_copies(edit state: State, pack: StoredPack) {
-  claim every id: Text {
-    if (old state).is_good_copy(id, pack) {
-      state.packs.row(id) is some(row) and row.status is :withdrawn
-    } else {
-      state.packs.row(id) == (old state).packs.row(id)
-    }
-  }
-
-  copies = state.packs.all_with_key(it => it.contents, (pack.region, pack.month, pack.sha256))
-  for id in copies.keys() {
-    _ = state.packs.update(id, each_copy => { each_copy.status = :withdrawn })
-  }
-}
-
-// Older data may have a withdrawn pack whose earlier copies aren't. Call this before serving it.
-pub fn withdraw_missed_copies() {
-  missed = missed_copies(database.state())
-  if missed.is_empty() { return }
-  database.change(rules.no_caller(), (state, tx) => {
-    tx.allow_when_full()
-    for id in missed {
-      _ = state.packs.update(id, pack => { pack.status = :withdrawn })
-    }
-  })
-}
-
-// The packs that aren't withdrawn, though a copy that was uploaded after them is.
-fn missed_copies(state: State) -> List<Text> {
-  var withdrawn = Set<(Text, YearMonth, Text)>(), missed = List<Text>()
-  for row in state.packs.all().reversed() {
-    pack = row.value()
-    contents = (pack.region, pack.month, pack.sha256)
-    if pack.status is :withdrawn {
-      withdrawn.add(contents)
-    } else if withdrawn.has(contents) {
-      missed.push(row.key())
-    }
-  }
-
-  missed
 }
 
 // With `up_to_date`, the editor vouches that bytes from an earlier upload have every correction.

@@ -1,11 +1,10 @@
 import codec
-import random
 import sha256
 import tasks
 import server/scenarios { anonymous, power_loss, start, wait }
 import ./scenes {
   Plan, add_java, add_pack, add_west_java, ask, correct, editor, fetched, governed, id_of_new,
-  plan_in, put_pack, status_of, with_server,
+  plan_in, put_pack, status_of, with_server, withdraw,
 }
 
 with scenarios
@@ -65,7 +64,7 @@ test "an editor can withdraw a pack, which doesn't bring back the one that it re
 test "a retry puts withdrawn bytes back on offer" {
   with_server(() => {
     add_west_java()
-    scenes.withdraw(add_pack("bandung", "Wrong"))
+    withdraw(add_pack("bandung", "Wrong"))
     right = add_pack("bandung", "Bandung times")
     again = id_of_new(put_pack("bandung", "2027-03?built_from=4", "Wrong"))
     expect status_of(right) == "replaced"
@@ -252,31 +251,4 @@ test "a download that races with a replacement gets the whole pack, or is told t
       expect if reply.status() == 200 { reply.body == "old times" } else { reply.status() == 410 }
     }
   })
-}
-
-test "the copies that a withdrawal missed are those from before a withdrawn one" (seed: Int) {
-  var rng = random.new(seed), state = State {}
-  for id in 10..30 {
-    pack = StoredPack {
-      region: ["jabar", "jatim"][rng.below(2)],
-      month: YearMonth { year: 2027, month: if rng.below(2) == 0 { 3 } else { 4 } },
-      bytes: 1,
-      sha256: ["a", "b"][rng.below(2)],
-      as_of: rng.below(3),
-      uploaded_at: Moment.epoch(),
-      status: if rng.below(3) == 0 { :withdrawn } else { :replaced },
-    }
-
-    state.packs.insert("{id}", pack)
-  }
-
-  rows = state.packs.all().to_list()
-  missed = missed_copies(state)
-  for at, (id, pack) in rows {
-    was_meant = rows[at + 1..].any(((_, later)) => {
-      later == StoredPack { ..pack, as_of: later.as_of, status: :withdrawn }
-    })
-
-    expect missed.has(id) == (was_meant and pack.status is not :withdrawn)
-  }
 }

@@ -1,0 +1,53 @@
+// The route that withdraws a pack, along with its copies.
+import error
+import server/http { Request, Response, SignedIn }
+import server/verbs { Verbs }
+import ./state { database, State, StoredPack }
+import ./terms { is_withdrawn }
+
+pub fn add_routes(edit router: http.Router<Text>) { router.write("DELETE /packs/:id", withdraw) }
+
+// Takes back a pack that's wrong, as when it was uploaded for another region.
+fn withdraw(editor: SignedIn<Text>, request: Request, id: Str) -> Response {
+  database.write(request, editor, (state, _) => {
+    withdraw_pack(edit state, id)
+    http.empty(204)
+  })
+}
+
+fn withdraw_pack(edit state: State, id: Str) {
+  claim fails == ((old state).packs.row(id) is none)
+
+  // Neither it nor any copy is left, and no other pack changes.
+  claim if (old state).packs.row(id) is some(pack) and pack.status is not :withdrawn {
+    every other: Text {
+      if (old state).is_good_copy(other, pack) {
+        is_withdrawn(state, other)
+      } else {
+        state.packs.row(other) == (old state).packs.row(other)
+      }
+    }
+  }
+
+  // Any copy that came after its withdrawal is a new pack, so a repeat has to change nothing.
+  claim if is_withdrawn(old state, id) { identical(state, old state) }
+
+  pack = error.found(state.packs.get(id))
+  if pack.status is not :withdrawn { withdraw_copies(edit state, pack) }
+}
+
+// Withdraws every pack with this one's region, month and bytes.
+fn withdraw_copies(edit state: State, pack: StoredPack) {
+  claim every id: Text {
+    if (old state).is_good_copy(id, pack) {
+      state.packs.row(id) is some(row) and row.status is :withdrawn
+    } else {
+      state.packs.row(id) == (old state).packs.row(id)
+    }
+  }
+
+  copies = state.packs.all_with_key(it => it.contents, (pack.region, pack.month, pack.sha256))
+  for id in copies.keys() {
+    _ = state.packs.update(id, each_copy => { each_copy.status = :withdrawn })
+  }
+}
