@@ -17,6 +17,7 @@ import ./plans
 import ./regions
 import ./startup_repair
 import ./state { database }
+import ./uploads
 import ./withdrawals
 
 fn add_routes(edit router: http.Router<Text>) {
@@ -25,6 +26,7 @@ fn add_routes(edit router: http.Router<Text>) {
 
   regions.add_routes(edit router)
   packs.add_routes(edit router)
+  uploads.add_routes(edit router)
   downloads.add_routes(edit router)
   withdrawals.add_routes(edit router)
   corrections.add_routes(edit router)

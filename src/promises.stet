@@ -71,11 +71,27 @@ spec fn nothing_outdated_governs(reply: PlanView, state: State) -> Bool {
   }
 }
 
+// Whether the view has the stored pack's region, month, size and hash, and its URL if it's on
+// offer.
+spec fn is_shown_as_stored(shown: PackView, state: State) -> Bool {
+  pack = state.packs.row(shown.id) else return false
+  shown.region == pack.region
+    and shown.month == pack.month
+    and shown.bytes == pack.bytes
+    and shown.sha256 == pack.sha256
+    and if pack.status is :offered(_) {
+      shown.url is some(url) and url == "/packs/{shown.id}/content"
+    } else {
+      shown.url is none
+    }
+}
+
 // Each download is a pack on offer, shown as it's stored, and `fetch_bytes` is their total.
 spec fn downloads_are_offers(reply: PlanView, state: State) -> Bool {
   opaque
-  (every pack in reply.fetch { is_offered(state, pack.id) and pack.describes(state) })
-    and reply.fetch_bytes == reply.fetch.sum(pack => pack.bytes)
+  (every pack in reply.fetch {
+    is_offered(state, pack.id) and is_shown_as_stored(pack, state)
+  }) and reply.fetch_bytes == reply.fetch.sum(pack => pack.bytes)
 }
 
 // Whether these packs are on offer, and with those that are held, cover all that the plan does.

@@ -66,7 +66,7 @@ spec fn shows(
   show_outcomes(reply.governing, reply.gaps, wanted, made.outcomes, wanted.size)
     and reply.fetch.size == made.fetch.size
     and (every at, pack in made.fetch {
-      reply.fetch[at].id == pack.id and reply.fetch[at].describes(state)
+      reply.fetch[at].id == pack.id and is_shown_as_stored(reply.fetch[at], state)
     })
     and reply.fetch_bytes == total_bytes(made.fetch)
     and reply.full_bytes == total_bytes(made.full_fetch)
