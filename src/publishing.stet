@@ -115,7 +115,7 @@ pub fn publish(edit state: State, edit tx: Tx, arrived: Upload) -> Response? {
     every id: Text {
       if has_narrower_offer_for(old state, arrived.region, arrived.month, at)
           and arrived.has_good_copy(state, id)
-          and arrived.is_older_than(old state, at) {
+          and arrived.repeats_bytes_from_before(old state, at) {
         date_of(state, id) < at
       }
     }

@@ -26,7 +26,7 @@ pub spec fn Upload.has_no_copy_before(self, state: State, revision: Int) -> Bool
 }
 
 // Whether its bytes were first sent before this revision, and no copy now counts for it.
-pub spec fn Upload.is_older_than(self, state: State, revision: Int) -> Bool {
+pub spec fn Upload.repeats_bytes_from_before(self, state: State, revision: Int) -> Bool {
   not @has_no_copy_before(state, revision) and not @has_copy_since(state, revision)
 }
 
@@ -71,22 +71,21 @@ pub spec fn Upload.dates_from(self, state: State, revision: Int) -> Bool {
   }
 }
 
-// Whether the upload, and each copy of it that isn't withdrawn, dates from before this revision.
-pub spec fn Upload.predates(self, state: State, revision: Int) -> Bool {
-  (any own: Int { @dates_from(state, own) and own < revision })
-    and not @has_copy_since(state, revision)
-}
-
+// Whether the upload, and each copy of it that isn't withdrawn, dates from before the pack on
+// offer.
 pub spec fn Upload.is_older_than_offer(self, state: State) -> Bool {
   any id: Text {
-    state.is_offer_for(id, @region, @month) and @predates(state, date_of(state, id))
+    state.is_offer_for(id, @region, @month)
+      and (any own: Int { @dates_from(state, own) and own < date_of(state, id) })
+      and not @has_copy_since(state, date_of(state, id))
   }
 }
 
+// Whether its vouching would pass over a correction that a narrower offer was made for.
 pub spec fn Upload.would_undo_correction(self, state: State) -> Bool {
   @has_vouching(state) and any at: Int {
     has_narrower_offer_for(state, @region, @month, at)
-      and @is_older_than(state, at)
+      and @repeats_bytes_from_before(state, at)
       and at <= min(@began, @built_from else @began)
   }
 }
