@@ -1,34 +1,36 @@
 // The change that an upload makes, once all of it has arrived.
-import error
-import server/http { Response }
 import server/saved_state { Tx }
 import ./corrected_offers
 import ./coverage { PackSize, max_pack_bytes }
 import ./dating { Upload }
-import ./packs { view }
+import ./packs { PackView, view }
 import ./state { State, StoredPack }
 import ./terms { date_of, has_narrower_offer_for, is_withdrawn, was_accepted }
+import ./upload_outcomes { Outcome }
 
-// Puts an upload on offer, in place of any other for its region and month. Returns none for new
-// bytes that are older than the offer, which it records as refused.
-pub fn publish(edit state: State, edit tx: Tx, arrived: Upload) -> Response? {
+// Puts an upload on offer, in place of any other for its region and month.
+pub fn publish(edit state: State, edit tx: Tx, arrived: Upload) -> Outcome {
+  claim succeeds
+
   // It's refused only if its size is wrong, it's older than the pack on offer, or its vouching
   // would pass over a correction that a narrower offer was made for.
-  claim if fails {
-    arrived.file.blob.size == 0
-      or arrived.file.blob.size > max_pack_bytes
-      or arrived.is_older_than_offer(old state)
-      or arrived.would_undo_correction(old state)
+  claim if result is :refused(refusal) {
+    match refusal {
+      :empty => arrived.file.blob.size == 0 or arrived.file.blob.size > max_pack_bytes
+      :newer_on_offer => arrived.is_older_than_offer(old state)
+      :corrected_on_offer => arrived.would_undo_correction(old state)
+      :damaged_file => false
+    }
   }
 
-  // A failure saves nothing, so new bytes that failed would lose their date to a retry.
-  claim if fails and 1 <= arrived.file.blob.size <= max_pack_bytes {
+  // That saves nothing, so new bytes that were refused that way would lose their date to a retry.
+  claim if result is :refused(_) and 1 <= arrived.file.blob.size <= max_pack_bytes {
     any id: Text { arrived.repeats(old state, id) }
   }
 
   // New bytes that it refuses get their date in this same change, so any retry is older than the
   // offer too. They don't go on offer, and no other pack changes.
-  claim if succeeds and result is none {
+  claim if result is :recorded_as_older {
     arrived.is_older_than_offer(old state)
       and (any id: Text { arrived.repeats(state, id) })
       and every id: Text {
@@ -42,7 +44,7 @@ pub fn publish(edit state: State, edit tx: Tx, arrived: Upload) -> Response? {
   }
 
   // Otherwise its bytes are now on offer, and are no older than its date.
-  claim if succeeds and result is not none {
+  claim if result is :added(_) | :already_offered(_) {
     any id: Text {
       state.is_offer_for(id, arrived.region, arrived.month)
         and arrived.repeats(state, id)
@@ -68,7 +70,8 @@ pub fn publish(edit state: State, edit tx: Tx, arrived: Upload) -> Response? {
 
   // The file that was found damaged doesn't stay on offer.
   claim every id: Text {
-    if succeeds and result is not none and state.is_offer_for(id, arrived.region, arrived.month) {
+    if result is :added(_) | :already_offered(_)
+        and state.is_offer_for(id, arrived.region, arrived.month) {
       state.packs.row(id)?.status is some(:offered(file))
         and (file == arrived.file or arrived.damaged != file)
     }
@@ -76,7 +79,7 @@ pub fn publish(edit state: State, edit tx: Tx, arrived: Upload) -> Response? {
 
   // The pack on offer never gives way to one that a plan would find older.
   claim every id: Text {
-    if succeeds and (old state).is_offer_for(id, arrived.region, arrived.month) {
+    if result is not :refused(_) and (old state).is_offer_for(id, arrived.region, arrived.month) {
       every next: Text {
         if state.is_offer_for(next, arrived.region, arrived.month) {
           date_of(state, next) >= date_of(old state, id)
@@ -122,9 +125,7 @@ pub fn publish(edit state: State, edit tx: Tx, arrived: Upload) -> Response? {
   }
 
   // An empty file would win every plan that it could be in.
-  bytes = PackSize.of(arrived.file.blob.size)
-    else fail error.bad_request("a pack can't be empty", code: "empty_pack")
-
+  bytes = PackSize.of(arrived.file.blob.size) else return :refused(:empty)
   pack = StoredPack {
     region: arrived.region,
     month: arrived.month,
@@ -136,38 +137,54 @@ pub fn publish(edit state: State, edit tx: Tx, arrived: Upload) -> Response? {
   }
 
   offer = state.offered_pack(pack.region, pack.month)
-  if offer is some((offered_id, offered)) {
+  if offer is some((id, offered)) {
     if offered.sha256 == pack.sha256 and offered.as_of >= pack.as_of {
-      // A good file stays, since a paused download can resume only from the file that it began on.
-      if offered.status is :offered(file) and arrived.damaged == file {
-        state.packs.put(offered_id, StoredPack { ..offered, status: pack.status })
-      }
-
-      return http.json_of(200, view(offered_id, offered))
+      mend_if_damaged(edit state, id, offered, arrived)
+      return :already_offered(view(id, offered))
     }
 
     if state.date_with_copies(offered) > state.date_with_copies(pack) {
-      if state.last_copy(pack.region, pack.month, pack.sha256) is not none { fail newer_on_offer() }
-      state.packs.insert(tx.new_id(), StoredPack { ..pack, status: :refused })
-      return none
+      return refuse_as_older(edit state, edit tx, pack)
     }
   }
 
-  // What the bytes count for without vouching. Only vouching can date a repeat any later.
-  counted = state.date_with_copies(StoredPack { ..pack, as_of: state.earliest_date(pack) })
-  if corrected_offers.any_within(state, pack.region, pack.month, counted, pack.as_of) {
-    fail error.conflict("a corrected pack is on offer for part of it", code: "corrected_on_offer")
-  }
+  if passes_over_correction(state, pack) { return :refused(:corrected_on_offer) }
+  :added(put_on_offer(edit state, edit tx, pack, in_place_of: offer))
+}
 
-  if offer is some((offered_id, offered)) {
-    state.packs.put(offered_id, StoredPack { ..offered, status: :replaced })
+// A good file stays, since a paused download can resume only from the file that it began on.
+fn mend_if_damaged(edit state: State, id: Str, offered: StoredPack, arrived: Upload) {
+  if offered.status is :offered(file) and arrived.damaged == file {
+    state.packs.put(id, StoredPack { ..offered, status: :offered(arrived.file) })
+  }
+}
+
+// New bytes get a row for their date, so that sending them again doesn't make them newer.
+fn refuse_as_older(edit state: State, edit tx: Tx, pack: StoredPack) -> Outcome {
+  is_repeat = state.last_copy(pack.region, pack.month, pack.sha256) is not none
+  if is_repeat { return :refused(:newer_on_offer) }
+  state.packs.insert(tx.new_id(), StoredPack { ..pack, status: :refused })
+  :recorded_as_older
+}
+
+// Whether its bytes would newly count for a correction that a narrower offer was made for.
+fn passes_over_correction(state: State, pack: StoredPack) -> Bool {
+  // Only vouching can date the pack any later than this.
+  without_vouching = state.lent_date(pack) else state.earliest_date(pack)
+  corrected_offers.any_within(state, pack.region, pack.month, without_vouching, pack.as_of)
+}
+
+fn put_on_offer(
+  edit state: State,
+  edit tx: Tx,
+  pack: StoredPack,
+  in_place_of: (Text, StoredPack)?,
+) -> PackView {
+  if in_place_of is some((id, offered)) {
+    state.packs.put(id, StoredPack { ..offered, status: :replaced })
   }
 
   id = tx.new_id()
   state.packs.insert(id, pack)
-  http.json_of(201, view(id, pack))
-}
-
-pub fn newer_on_offer() -> error.Error {
-  error.conflict("a newer pack is on offer", code: "newer_on_offer")
+  view(id, pack)
 }

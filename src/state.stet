@@ -324,6 +324,12 @@ fn State.newest_copy(self, pack: StoredPack) -> Text? {
   by_date.reversed().limit(1).keys().first()
 }
 
+// The date of that copy, which it lends to the others.
+pub fn State.lent_date(self, pack: StoredPack) -> Revision? {
+  newest = try @newest_copy(pack)
+  @packs.get(newest)?.as_of else panic("a copy is a stored pack")
+}
+
 // How up to date a pack is, for a plan or an upload. The pack needn't be stored yet.
 pub fn State.date_with_copies(self, pack: StoredPack) -> Revision {
   // It's as up to date as any copy that isn't withdrawn, and nothing else makes it newer.
@@ -335,8 +341,7 @@ pub fn State.date_with_copies(self, pack: StoredPack) -> Revision {
     @is_good_copy(other, pack) and @packs.row(other)?.as_of == result
   }
 
-  newest = @newest_copy(pack) else return pack.as_of
-  max(pack.as_of, @packs.get(newest)?.as_of else panic("a copy is a stored pack"))
+  max(pack.as_of, @lent_date(pack) else pack.as_of)
 }
 
 // The earliest date of this pack and its copies, even those that are withdrawn.

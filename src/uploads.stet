@@ -9,8 +9,9 @@ import server/verbs { Verbs }
 import ./coverage { Revision, max_pack_bytes }
 import ./damage
 import ./dating { Upload }
-import ./publishing { newer_on_offer, publish }
+import ./publishing { publish }
 import ./state { database, State }
+import ./upload_outcomes { late_refusal }
 import ./upload_query { UploadOptions, refuse_unknown_names }
 
 pub fn add_routes(edit router: http.Router<Text>) {
@@ -86,32 +87,16 @@ fn upload(
         damaged,
       }
 
-      publish(edit state, edit tx, arrived) else http.empty(saved_refusal)
+      publish(edit state, edit tx, arrived).reply()
     },
   )
 
   // Nothing is sent until the handler returns, so an error can still take that reply's place.
-  if out.status() == saved_refusal {
+  if late_refusal(out.status(), id, month, damaged) is some(refusal) {
     out.abort()
-    fail newer_on_offer()
-  }
-
-  is_left_damaged = match damaged {
-    // A repeat under an idempotency key gets the first reply, but mends nothing.
-    some(file) => damage.offered_file(id, month)?.1 == file
-    // It may have been damaged while the bytes were on their way.
-    none => out.status() == 200 and damage.damaged_offer(id, month) is not none
-  }
-
-  if is_left_damaged {
-    out.abort()
-    fail error.unavailable("the pack's stored file is damaged")
+    fail refusal.error()
   }
 }
-
-// The store discards a change that answers 409. So one that refuses new bytes, and has to save
-// their date, answers with this status. It's never sent.
-const saved_refusal = 202
 
 fn current_revision() -> Revision {
   claim any saved_state.Database<State>.state(_) returned state { result == state.revision }
