@@ -2,9 +2,13 @@
 part proofs/catalog
 
 import time { YearMonth }
+import ./copies
 import ./coverage { Need, Pack, Revision, Scope }
 import ./state { Region, State, StoredPack }
-import ./terms { covers, date_of, is_in, is_offered, is_withdrawn, parent_of, spans, was_corrected }
+import ./terms {
+  covers, date_of, is_good_copy, is_in, is_offer_for, is_offered, is_withdrawn, parent_of, spans,
+  was_corrected,
+}
 
 pub type DistrictMonth = (Text, YearMonth)
 
@@ -68,16 +72,16 @@ pub fn pack_of(state: State, id: Str, stored: StoredPack) -> Pack {
 
   // It's as up to date as any copy that isn't withdrawn, and nothing else makes it newer.
   claim result.as_of >= stored.as_of and every other: Text {
-    if state.is_good_copy(other, stored) {
+    if is_good_copy(state, other, stored) {
       state.packs.row(other) is some(row) and result.as_of >= row.as_of
     }
   }
 
   claim result.as_of == stored.as_of or any other: Text {
-    state.is_good_copy(other, stored) and state.packs.row(other)?.as_of == result.as_of
+    is_good_copy(state, other, stored) and state.packs.row(other)?.as_of == result.as_of
   }
 
-  as_of = state.date_with_copies(stored)
+  as_of = copies.date_with_copies(state, stored)
   Pack { id, scope: scope_of(state, stored.region, stored.month), as_of, bytes: stored.bytes }
 }
 
@@ -153,7 +157,7 @@ pub fn places_around(state: State, wanted: [DistrictMonth]) -> List<(Text, YearM
 fn offer_for(state: State, region: Str, month: YearMonth) -> Pack? {
   claim if result is some(pack) { is_stored(state, pack) and is_offered(state, pack.id) }
   claim every id: Text {
-    if state.is_offer_for(id, region, month) { result?.id == id }
+    if is_offer_for(state, id, region, month) { result?.id == id }
   }
 
   (id, stored) = try state.offered_pack(region, month)

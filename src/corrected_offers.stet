@@ -1,7 +1,8 @@
 // Finds the packs on offer that were made for a correction, which vouching mustn't pass over.
 import time { YearMonth }
+import ./copies
 import ./state { State }
-import ./terms { has_narrower_offer_for, parent_of, was_corrected, was_made_for }
+import ./terms { has_narrower_offer_for, is_offer_for, parent_of, was_corrected, was_made_for }
 
 // Whether a pack on offer for part of the region was made for a correction in these revisions.
 pub fn any_within(state: State, region: Str, month: YearMonth, after: Int, through: Int) -> Bool {
@@ -24,13 +25,13 @@ fn has_offer_made_for(
   through: Int,
 ) -> Bool {
   claim result == any id: Text {
-    state.is_offer_for(id, region, month)
+    is_offer_for(state, id, region, month)
       and state.packs.row(id) is some(pack)
       and any at: Int { after < at <= through and was_made_for(state, pack, at) }
   }
 
   (_, pack) = state.offered_pack(region, month) else return false
-  latest = min(through, state.earliest_date(pack))
+  latest = min(through, copies.earliest_date(state, pack))
   is_corrected(state, region, month, after, latest)
     or children(state, region).any(district => is_corrected(state, district, month, after, latest))
 }

@@ -3,9 +3,10 @@ part upload_terms
 
 import time { YearMonth }
 import server/attachments { File }
+import ./copies
 import ./coverage { Revision }
-import ./state { State, StoredPack }
-import ./terms { date_of, has_narrower_offer_for, is_withdrawn }
+import ./state { Contents, State, StoredPack }
+import ./terms { date_of, has_contents, has_narrower_offer_for, is_offer_for, is_withdrawn }
 
 pub data Upload {
   region: Text,
@@ -18,6 +19,8 @@ pub data Upload {
   damaged: File?,               // The file that was on offer then, if it couldn't be read.
 }
 
+fn Upload.contents(self) -> Contents { (@region, @month, @file.sha256) }
+
 pub fn Upload.as_of(self, state: State) -> Revision {
   claim @dates_from(state, result)
 
@@ -29,12 +32,12 @@ fn Upload.usual_date(self, state: State) -> Revision {
   claim @usually_dates_from(state, result)
 
   if @is_vouched_for and not @was_withdrawn_meanwhile(state) { return @began }
-  last = state.last_copy(@region, @month, @file.sha256) else return @began
+  last = copies.last(state, @contents()) else return @began
   pack = state.packs.get(last) else panic("a copy is a stored pack")
-  if pack.status is :withdrawn { state.earliest_date(pack) } else { pack.as_of }
+  if pack.status is :withdrawn { copies.earliest_date(state, pack) } else { pack.as_of }
 }
 
 fn Upload.was_withdrawn_meanwhile(self, state: State) -> Bool {
-  copies = state.packs.all_with_key(it => it.contents, (@region, @month, @file.sha256)).to_list()
-  copies.any(((id, pack)) => pack.status is :withdrawn and not @withdrawn_before.has(id))
+  stored = state.packs.all_with_key(it => it.contents, @contents()).to_list()
+  stored.any(((id, pack)) => pack.status is :withdrawn and not @withdrawn_before.has(id))
 }

@@ -1,7 +1,9 @@
 // The files on a phone. It names each by a pack's id, or by its hash if it came from another phone.
 import ./catalog { DistrictMonth }
 import ./state { State }
-import ./terms { counts_as, is_hash_of, is_in, is_in_doubt, is_known, is_offered, is_shared }
+import ./terms {
+  counts_as, is_hash_of, is_in, is_in_doubt, is_known, is_last_accepted, is_offered, is_shared,
+}
 
 pub data HeldFiles {
   // The packs that the files count as, and each entry that matches nothing.
@@ -109,7 +111,7 @@ fn packs_by_hash(state: State, entry: Str) -> Found? {
       found.doubted.has(id) == is_in_doubt(state, entry, id)
         and found.counted.has(id)
           == (is_hash_of(state, entry, id)
-            and state.is_last_accepted(id)
+            and is_last_accepted(state, id)
             and (is_offered(state, id) or not is_shared(state, id)))
     }
   }

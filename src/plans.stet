@@ -15,8 +15,8 @@ import ./packs { PackView }
 import ./planner { GapReason, Outcome, Plan }
 import ./state { database, RegionId, State }
 import ./terms {
-  are_packs_of, bytes_in, counts_as, covers, date_of, is_hash_of, is_in_doubt, is_known, is_newest,
-  is_offered, is_shared, is_withdrawn, spans, was_accepted, was_corrected,
+  are_packs_of, bytes_in, counts_as, covers, date_of, is_good_copy, is_hash_of, is_in_doubt,
+  is_known, is_newest, is_offered, is_shared, is_withdrawn, spans, was_accepted, was_corrected,
 }
 
 // Enough for each of Indonesia's 514 districts, for over a year and a half.

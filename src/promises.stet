@@ -64,7 +64,7 @@ spec fn nothing_outdated_governs(reply: PlanView, state: State) -> Bool {
     every at: Int {
       if was_corrected(state, entry.district, entry.month, at) {
         state.packs.row(entry.pack) is some(pack) and any id: Text {
-          state.is_good_copy(id, pack) and state.packs.row(id) is some(row) and row.as_of >= at
+          is_good_copy(state, id, pack) and state.packs.row(id) is some(row) and row.as_of >= at
         }
       }
     }
@@ -200,7 +200,7 @@ spec fn no_copy_is_fetched(reply: PlanView, state: State, held: [Text]) -> Bool 
   opaque
   every pack in reply.fetch {
     state.packs.row(pack.id) is some(stored)
-      and every id in held { not state.is_good_copy(id, stored) }
+      and every id in held { not is_good_copy(state, id, stored) }
   }
 }
 

@@ -2,12 +2,13 @@
 part upload_promises
 
 import server/saved_state { Tx }
+import ./copies
 import ./corrected_offers
 import ./coverage { PackSize, max_pack_bytes }
 import ./dating { Upload }
 import ./packs { PackView, view }
 import ./state { State, StoredPack }
-import ./terms { date_of, has_narrower_offer_for, is_withdrawn, was_accepted }
+import ./terms { date_of, has_narrower_offer_for, is_offer_for, is_withdrawn, was_accepted }
 import ./upload_outcomes { Outcome, Refusal }
 
 // Puts an upload on offer, in place of any other for its region and month.
@@ -56,7 +57,7 @@ pub fn publish(edit state: State, edit tx: Tx, arrived: Upload) -> Outcome {
       return :already_offered(view(id, offered))
     }
 
-    if state.date_with_copies(offered) > state.date_with_copies(pack) {
+    if copies.date_with_copies(state, offered) > copies.date_with_copies(state, pack) {
       return refuse_as_older(edit state, edit tx, pack)
     }
   }
@@ -74,7 +75,7 @@ fn mend_if_damaged(edit state: State, id: Str, offered: StoredPack, arrived: Upl
 
 // New bytes get a row for their date, so that sending them again doesn't make them newer.
 fn refuse_as_older(edit state: State, edit tx: Tx, pack: StoredPack) -> Outcome {
-  is_repeat = state.last_copy(pack.region, pack.month, pack.sha256) is not none
+  is_repeat = copies.last(state, pack.contents()) is not none
   if is_repeat { return :refused(:newer_on_offer) }
   state.packs.insert(tx.new_id(), StoredPack { ..pack, status: :refused })
   :recorded_as_older
@@ -83,7 +84,7 @@ fn refuse_as_older(edit state: State, edit tx: Tx, pack: StoredPack) -> Outcome 
 // Whether its bytes would newly count for a correction that a narrower offer was made for.
 fn passes_over_correction(state: State, pack: StoredPack) -> Bool {
   // Only vouching can date the pack any later than this.
-  without_vouching = state.lent_date(pack) else state.earliest_date(pack)
+  without_vouching = copies.lent_date(state, pack) else copies.earliest_date(state, pack)
   corrected_offers.any_within(state, pack.region, pack.month, without_vouching, pack.as_of)
 }
 

@@ -1,7 +1,7 @@
 // Finishes the withdrawals of an older version, which withdrew one id at a time.
 import time { YearMonth }
 import server/rules
-import ./state { database, State }
+import ./state { database, Contents, State }
 
 // Older data may have a withdrawn pack whose earlier copies aren't. Call this before serving it.
 pub fn withdraw_missed_copies() {
@@ -17,10 +17,10 @@ pub fn withdraw_missed_copies() {
 
 // The packs that aren't withdrawn, though a copy that was uploaded after them is.
 fn missed_copies(state: State) -> List<Text> {
-  var withdrawn = Set<(Text, YearMonth, Text)>(), missed = List<Text>()
+  var withdrawn = Set<Contents>(), missed = List<Text>()
   for row in state.packs.all().reversed() {
     pack = row.value()
-    contents = (pack.region, pack.month, pack.sha256)
+    contents = pack.contents()
     if pack.status is :withdrawn {
       withdrawn.add(contents)
     } else if withdrawn.has(contents) {

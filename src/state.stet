@@ -4,8 +4,9 @@ import time { YearMonth }
 import server/attachments { File }
 import server/saved_state { Tx }
 import server/store
+import ./copies
 import ./coverage { PackSize, Revision }
-import ./terms { covers, is_in }
+import ./terms { covers, has_contents, is_accepted_with, is_in, is_last_accepted, is_offer_for }
 
 const id_characters = ascii_set("abcdefghijklmnopqrstuvwxyz0123456789-.")
 
@@ -56,11 +57,15 @@ pub data StoredPack {
   status: Status,
 } where status is not :offered(file) or (file.blob.size == bytes and file.sha256 == sha256)
 
+// A region, a month and a hash. Packs with the same contents are copies of each other.
+pub type Contents = (Text, YearMonth, Text)
+
+pub fn StoredPack.contents(self) -> Contents { (@region, @month, @sha256) }
+
 pub data PackIndexes {
   region: store.Index<Text>,
   offered: store.Index<(Text, YearMonth)>,
-  // Packs with the same region, month and bytes are copies of each other.
-  contents: store.Index<(Text, YearMonth, Text)>,
+  contents: store.Index<Contents>,
   // The copies that aren't withdrawn, by their `as_of`.
   good_copies: store.Index<(Text, YearMonth, Text, Int)>,
   // The regions and months that each hash was accepted for.
@@ -70,7 +75,7 @@ pub data PackIndexes {
 PackIndexes is store.Indexes<Text, StoredPack> {
   fn add_keys(edit self, _id: Text, pack: StoredPack) {
     @region.add(pack.region)
-    @contents.add((pack.region, pack.month, pack.sha256))
+    @contents.add(pack.contents())
     if pack.status is not :refused { @places.add((pack.sha256, pack.region, pack.month)) }
     if pack.status is :offered(_) { @offered.add_unique((pack.region, pack.month)) }
     if pack.status is not :withdrawn {
@@ -171,71 +176,27 @@ fn State.has_pack_since(self, region: Str, revision: Revision) -> Bool {
   packs.any(((_, pack)) => pack.status is not :withdrawn and pack.as_of >= revision)
 }
 
-pub spec fn State.is_offer_for(self, id: Text, region: Text, month: YearMonth) -> Bool {
-  pack = @packs.row(id) else return false
-  pack.status is :offered(_) and pack.region == region and pack.month == month
-}
-
 pub fn State.offered_pack(self, region: Str, month: YearMonth) -> (Text, StoredPack)? {
   claim if result is some((id, pack)) {
-    @packs.row(id) == pack and @is_offer_for(id, region, month)
+    @packs.row(id) == pack and is_offer_for(self, id, region, month)
   }
 
   claim every other: Text {
-    if @is_offer_for(other, region, month) { result is some((id, _)) and id == other }
+    if is_offer_for(self, other, region, month) { result is some((id, _)) and id == other }
   }
 
   @packs.find(it => it.offered, (region, month))
 }
 
-// Whether the pack with this id has this region, month and hash, even if it's withdrawn.
-pub spec fn State.has_contents(
-  self,
-  id: Text,
-  region: Text,
-  month: YearMonth,
-  sha256: Text,
-) -> Bool {
-  pack = @packs.row(id) else return false
-  pack.region == region and pack.month == month and pack.sha256 == sha256
-}
-
-// The id of the last such pack to be uploaded.
-pub fn State.last_copy(self, region: Str, month: YearMonth, sha256: Str) -> Text? {
-  claim if result is some(id) { @has_contents(id, region, month, sha256) }
-  claim every other: Text {
-    if @has_contents(other, region, month, sha256) { result is some(id) and other <= id }
-  }
-
-  same_bytes = @packs.all_with_key(it => it.contents, (region, month, sha256))
-  same_bytes.reversed().limit(1).keys().first()
-}
-
-// Whether the pack with this id has this hash, and wasn't refused.
-pub spec fn State.is_accepted_with(self, id: Text, sha256: Text) -> Bool {
-  @packs.row(id) is some(pack) and pack.sha256 == sha256 and pack.status is not :refused
-}
-
-// Whether this pack was accepted, and no copy has been since.
-pub spec fn State.is_last_accepted(self, id: Text) -> Bool {
-  pack = @packs.row(id) else return false
-  pack.status is not :refused and every other: Text {
-    if @has_contents(other, pack.region, pack.month, pack.sha256)
-        and @is_accepted_with(other, pack.sha256) {
-      other <= id
-    }
-  }
-}
-
 // The id of the last pack to be accepted with this hash, for each region and month that has one.
 pub fn State.last_accepted(self, sha256: Str) -> List<Text> {
   claim every id: Text {
-    result.has(id) == (@packs.row(id)?.sha256 == sha256 and @is_last_accepted(id))
+    result.has(id) == (@packs.row(id)?.sha256 == sha256 and is_last_accepted(self, id))
   }
 
   claim every id: Text {
-    if @packs.row(id) is some(pack) and @is_accepted_with(id, sha256) {
-      any last in result { @has_contents(last, pack.region, pack.month, sha256) }
+    if @packs.row(id) is some(pack) and is_accepted_with(self, id, sha256) {
+      any last in result { has_contents(self, last, (pack.region, pack.month, sha256)) }
     }
   }
 
@@ -246,11 +207,12 @@ pub fn State.last_accepted(self, sha256: Str) -> List<Text> {
 
 fn State.last_accepted_at(self, region: Str, month: YearMonth, sha256: Str) -> Text? {
   claim if result is some(id) {
-    @has_contents(id, region, month, sha256) and @is_accepted_with(id, sha256)
+    has_contents(self, id, (region, month, sha256)) and is_accepted_with(self, id, sha256)
   }
 
   claim every other: Text {
-    if @has_contents(other, region, month, sha256) and @is_accepted_with(other, sha256) {
+    if has_contents(self, other, (region, month, sha256))
+        and is_accepted_with(self, other, sha256) {
       result is some(id) and other <= id
     }
   }
@@ -266,7 +228,9 @@ fn StoredPack.place(self) -> Place { (@region, @month) }
 // The regions and months that have accepted a pack with this hash.
 fn State.places_of(self, sha256: Str) -> List<Place> {
   claim every id: Text {
-    if @packs.row(id) is some(pack) and @is_accepted_with(id, sha256) { result.has(pack.place()) }
+    if @packs.row(id) is some(pack) and is_accepted_with(self, id, sha256) {
+      result.has(pack.place())
+    }
   }
 
   // There's usually just one, and then its copies aren't read. Vouching can leave any number.
@@ -278,7 +242,7 @@ fn State.places_of(self, sha256: Str) -> List<Place> {
 
 fn State.first_and_last_place(self, sha256: Str) -> (Place, Place)? {
   claim every id: Text {
-    if @packs.row(id) is some(pack) and @is_accepted_with(id, sha256) {
+    if @packs.row(id) is some(pack) and is_accepted_with(self, id, sha256) {
       result is some((first, last)) and first <= pack.place() <= last
     }
   }
@@ -287,11 +251,11 @@ fn State.first_and_last_place(self, sha256: Str) -> (Place, Place)? {
   first = @place_of(try same_bytes.limit(1).keys().first())
   last = @place_of(same_bytes.reversed().limit(1).keys()[0])
   prove every id: Text {
-    if @packs.row(id) is some(pack) and @is_accepted_with(id, sha256) { first <= pack.place() }
+    if @packs.row(id) is some(pack) and is_accepted_with(self, id, sha256) { first <= pack.place() }
   }
 
   prove every id: Text {
-    if @packs.row(id) is some(pack) and @is_accepted_with(id, sha256) { pack.place() <= last }
+    if @packs.row(id) is some(pack) and is_accepted_with(self, id, sha256) { pack.place() <= last }
   }
 
   (first, last)
@@ -299,89 +263,6 @@ fn State.first_and_last_place(self, sha256: Str) -> (Place, Place)? {
 
 fn State.place_of(self, id: Str) -> Place {
   @packs.get(id)?.place() else panic("an index has only stored packs")
-}
-
-// Whether the pack with this id is a copy of `pack`, and hasn't been withdrawn.
-pub spec fn State.is_good_copy(self, id: Text, pack: StoredPack) -> Bool {
-  other = @packs.row(id) else return false
-  other.status is not :withdrawn
-    and other.region == pack.region
-    and other.month == pack.month
-    and other.sha256 == pack.sha256
-}
-
-// The id of the most up to date copy that isn't withdrawn, which may be the pack itself. It isn't
-// always the last to be uploaded, since a slow upload can be overtaken.
-fn State.newest_copy(self, pack: StoredPack) -> Text? {
-  claim if result is some(id) { @is_good_copy(id, pack) }
-  claim every other: Text {
-    if @packs.row(other) is some(row) and @is_good_copy(other, pack) {
-      result is some(id) and @packs.row(id) is some(newest) and newest.as_of >= row.as_of
-    }
-  }
-
-  by_date = @packs.all_by(it => it.good_copies).under((pack.region, pack.month, pack.sha256))
-  by_date.reversed().limit(1).keys().first()
-}
-
-// The date of that copy, which it lends to the others.
-pub fn State.lent_date(self, pack: StoredPack) -> Revision? {
-  newest = try @newest_copy(pack)
-  @packs.get(newest)?.as_of else panic("a copy is a stored pack")
-}
-
-// How up to date a pack is, for a plan or an upload. The pack needn't be stored yet.
-pub fn State.date_with_copies(self, pack: StoredPack) -> Revision {
-  // It's as up to date as any copy that isn't withdrawn, and nothing else makes it newer.
-  claim result >= pack.as_of and every other: Text {
-    if @is_good_copy(other, pack) { @packs.row(other) is some(row) and result >= row.as_of }
-  }
-
-  claim result == pack.as_of or any other: Text {
-    @is_good_copy(other, pack) and @packs.row(other)?.as_of == result
-  }
-
-  max(pack.as_of, @lent_date(pack) else pack.as_of)
-}
-
-// The earliest date of this pack and its copies, even those that are withdrawn.
-pub fn State.earliest_date(self, pack: StoredPack) -> Revision {
-  claim result <= pack.as_of and every id: Text {
-    if @has_contents(id, pack.region, pack.month, pack.sha256) {
-      @packs.row(id) is some(row) and result <= row.as_of
-    }
-  }
-
-  claim result == pack.as_of or any id: Text {
-    @has_contents(id, pack.region, pack.month, pack.sha256) and @packs.row(id)?.as_of == result
-  }
-
-  copies = @packs.all_with_key(it => it.contents, (pack.region, pack.month, pack.sha256)).to_list()
-  var earliest = pack.as_of
-  for (_, other) in copies { earliest = min(earliest, other.as_of) }
-  earliest
-}
-
-// The ids of a region's withdrawn packs for one month.
-pub fn State.withdrawn_packs(self, region: Str, month: YearMonth) -> Set<Text> {
-  claim every id: Text {
-    if @packs.row(id) is some(pack) and pack.region == region and pack.month == month {
-      result.has(id) == (pack.status is :withdrawn)
-    }
-  }
-
-  ids = @packs.all_by(it => it.contents).under((region, month)).keys()
-  Set.of(ids.filter(id => @packs.get(id)?.status is some(:withdrawn)))
-}
-
-// Whether a copy that was uploaded after this pack has been withdrawn. Ids sort in upload order.
-fn State.has_later_withdrawn_copy(self, id: Str, pack: StoredPack) -> Bool {
-  copies = @packs.all_with_key(it => it.contents, (pack.region, pack.month, pack.sha256))
-  for row in copies.after(id) {
-    if row.value().status is :withdrawn { return true }
-  }
-
-  false
 }
 
 pub State is saved_state.Stored {
@@ -447,8 +328,8 @@ pub State is saved_state.Stored {
     no_copy_left = packs.all_changes(before.packs, (id, _, new_pack) => {
       pack = new_pack else return true
       pack.status is not :withdrawn
-        or after.newest_copy(pack) is none
-        or after.has_later_withdrawn_copy(id, pack)
+        or copies.newest(after, pack) is none
+        or copies.has_later_withdrawn(after, id, pack)
     })
 
     tx.guard_rule("a pack is withdrawn together with its copies", no_copy_left)

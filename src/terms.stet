@@ -1,7 +1,7 @@
 // What the rules in NOTES.md mean, in terms of the stored rows. Only claims use these, and they
 // share no code with the planner or the catalog, so that one slip can't change both.
 import time { YearMonth }
-import ./state { State, StoredPack }
+import ./state { Contents, State, StoredPack }
 
 pub spec fn parent_of(state: State, region: Text) -> Text? {
   row = try state.regions.row(region)
@@ -27,6 +27,40 @@ pub spec fn was_accepted(state: State, id: Text) -> Bool {
   state.packs.row(id) is some(pack) and pack.status is not :refused
 }
 
+pub spec fn is_offer_for(state: State, id: Text, region: Text, month: YearMonth) -> Bool {
+  pack = state.packs.row(id) else return false
+  pack.status is :offered(_) and pack.region == region and pack.month == month
+}
+
+// Whether the pack with this id has this region, month and hash, even if it's withdrawn.
+pub spec fn has_contents(state: State, id: Text, contents: Contents) -> Bool {
+  pack = state.packs.row(id) else return false
+  (region, month, sha256) = contents
+  pack.region == region and pack.month == month and pack.sha256 == sha256
+}
+
+// Whether the pack with this id is a copy of `pack`, or is `pack` itself.
+pub spec fn is_copy(state: State, id: Text, pack: StoredPack) -> Bool {
+  has_contents(state, id, (pack.region, pack.month, pack.sha256))
+}
+
+pub spec fn is_good_copy(state: State, id: Text, pack: StoredPack) -> Bool {
+  is_copy(state, id, pack) and not is_withdrawn(state, id)
+}
+
+// Whether the pack with this id has this hash, and wasn't refused.
+pub spec fn is_accepted_with(state: State, id: Text, sha256: Text) -> Bool {
+  state.packs.row(id) is some(pack) and pack.sha256 == sha256 and pack.status is not :refused
+}
+
+// Whether this pack was accepted, and no copy has been since.
+pub spec fn is_last_accepted(state: State, id: Text) -> Bool {
+  pack = state.packs.row(id) else return false
+  pack.status is not :refused and every other: Text {
+    if is_copy(state, other, pack) and was_accepted(state, other) { other <= id }
+  }
+}
+
 // Whether the pack has the district's times for the month, however old, and isn't withdrawn.
 pub spec fn spans(state: State, id: Text, district: Text, month: YearMonth) -> Bool {
   pack = state.packs.row(id) else return false
@@ -46,19 +80,19 @@ pub spec fn date_of(state: State, id: Text) -> Int {
   opaque
 
   claim every other: Text {
-    if state.packs.row(id) is some(pack) and state.is_good_copy(other, pack) {
+    if state.packs.row(id) is some(pack) and is_good_copy(state, other, pack) {
       state.packs.row(other) is some(row) and result >= row.as_of
     }
   }
 
   claim if state.packs.row(id) is some(pack) and pack.status is not :withdrawn {
     any other: Text {
-      state.is_good_copy(other, pack) and state.packs.row(other)?.as_of == result
+      is_good_copy(state, other, pack) and state.packs.row(other)?.as_of == result
     }
   }
 
   pack = state.packs.row(id) else return 0
-  copies = state.packs.entries().filter(((other, _)) => state.is_good_copy(other, pack))
+  copies = state.packs.entries().filter(((other, _)) => is_good_copy(state, other, pack))
   highest(copies.map(((_, row)) => Int(row.as_of)))
 }
 
@@ -85,9 +119,7 @@ pub spec fn was_made_for(state: State, pack: StoredPack, at: Int) -> Bool {
       and (district == pack.region or parent_of(state, district) == pack.region)
   })
     and every id: Text {
-      if state.has_contents(id, pack.region, pack.month, pack.sha256) {
-        state.packs.row(id) is some(row) and row.as_of >= at
-      }
+      if is_copy(state, id, pack) { state.packs.row(id) is some(row) and row.as_of >= at }
     }
 }
 
@@ -96,7 +128,7 @@ pub spec fn was_made_for(state: State, pack: StoredPack, at: Int) -> Bool {
 pub spec fn has_narrower_offer_for(state: State, region: Text, month: YearMonth, at: Int) -> Bool {
   any id: Text {
     state.packs.row(id) is some(pack)
-      and state.is_offer_for(id, pack.region, month)
+      and is_offer_for(state, id, pack.region, month)
       and parent_of(state, pack.region) is some(parent)
       and (parent == region or parent_of(state, parent) == region)
       and was_made_for(state, pack, at)
@@ -133,8 +165,7 @@ pub spec fn is_hash_of(state: State, entry: Text, id: Text) -> Bool {
 // Whether the pack's bytes were accepted for another region or month, even if they were withdrawn.
 pub spec fn is_shared(state: State, id: Text) -> Bool {
   state.packs.row(id) is some(pack) and any other: Text {
-    state.is_accepted_with(other, pack.sha256)
-      and not state.has_contents(other, pack.region, pack.month, pack.sha256)
+    is_accepted_with(state, other, pack.sha256) and not is_copy(state, other, pack)
   }
 }
 
@@ -143,7 +174,7 @@ pub spec fn is_shared(state: State, id: Text) -> Bool {
 pub spec fn is_in_doubt(state: State, entry: Text, id: Text) -> Bool {
   state.packs.row(entry) is none
     and is_hash_of(state, entry, id)
-    and state.is_last_accepted(id)
+    and is_last_accepted(state, id)
     and is_shared(state, id)
     and state.packs.row(id)?.status is some(:replaced)
 }
@@ -162,7 +193,7 @@ pub spec fn counts_as(state: State, held: [Text], entry: Text, id: Text) -> Bool
       id == entry
     } else {
       is_hash_of(state, entry, id)
-        and state.is_last_accepted(id)
+        and is_last_accepted(state, id)
         and (is_offered(state, id) or not is_shared(state, id))
         and not held.has(id)
     }

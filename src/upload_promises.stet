@@ -5,7 +5,7 @@ part of publishing
 // Its bytes are on offer, and are no older than its date.
 spec fn is_now_on_offer(arrived: Upload, before: State, after: State) -> Bool {
   any id: Text {
-    after.is_offer_for(id, arrived.region, arrived.month)
+    is_offer_for(after, id, arrived.region, arrived.month)
       and arrived.repeats(after, id)
       and after.packs.row(id) is some(pack)
       and any revision: Int {
@@ -17,7 +17,7 @@ spec fn is_now_on_offer(arrived: Upload, before: State, after: State) -> Bool {
 // The file that was found damaged isn't on offer.
 spec fn has_no_damaged_file(arrived: Upload, after: State) -> Bool {
   every id: Text {
-    if after.is_offer_for(id, arrived.region, arrived.month) {
+    if is_offer_for(after, id, arrived.region, arrived.month) {
       after.packs.row(id)?.status is some(:offered(file))
         and (file == arrived.file or arrived.damaged != file)
     }
@@ -65,7 +65,7 @@ spec fn only_its_own_packs_change(arrived: Upload, before: State, after: State) 
       (none, none) => true
       (none, some(pack)) => arrived.repeats(after, id) and arrived.dates_from(before, pack.as_of)
       (some(was), now) => now == was
-        or (before.is_offer_for(id, arrived.region, arrived.month)
+        or (is_offer_for(before, id, arrived.region, arrived.month)
           and now is some(pack)
           and (pack == StoredPack { ..was, status: :replaced } or arrived.mends(was, pack)))
     }
@@ -75,9 +75,9 @@ spec fn only_its_own_packs_change(arrived: Upload, before: State, after: State) 
 // The pack on offer never gives way to one that a plan would find older.
 spec fn offer_gets_no_older(arrived: Upload, before: State, after: State) -> Bool {
   every id: Text {
-    if before.is_offer_for(id, arrived.region, arrived.month) {
+    if is_offer_for(before, id, arrived.region, arrived.month) {
       every next: Text {
-        if after.is_offer_for(next, arrived.region, arrived.month) {
+        if is_offer_for(after, next, arrived.region, arrived.month) {
           date_of(after, next) >= date_of(before, id)
         }
       }

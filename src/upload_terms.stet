@@ -4,7 +4,7 @@ part of dating
 
 // Whether the stored pack has this upload's region, month and bytes, even if it's withdrawn.
 pub spec fn Upload.repeats(self, state: State, id: Text) -> Bool {
-  state.has_contents(id, @region, @month, @file.sha256)
+  has_contents(state, id, (@region, @month, @file.sha256))
 }
 
 pub spec fn Upload.has_good_copy(self, state: State, id: Text) -> Bool {
@@ -75,7 +75,7 @@ pub spec fn Upload.dates_from(self, state: State, revision: Int) -> Bool {
 // offer.
 pub spec fn Upload.is_older_than_offer(self, state: State) -> Bool {
   any id: Text {
-    state.is_offer_for(id, @region, @month)
+    is_offer_for(state, id, @region, @month)
       and (any own: Int { @dates_from(state, own) and own < date_of(state, id) })
       and not @has_copy_since(state, date_of(state, id))
   }

@@ -6,6 +6,7 @@ import server/http { Request, SignedIn, Stream }
 import server/rules
 import server/saved_state
 import server/verbs { Verbs }
+import ./copies
 import ./coverage { Revision, max_pack_bytes }
 import ./damage
 import ./dating { Upload }
@@ -106,8 +107,8 @@ fn current_revision() -> Revision {
 
 fn withdrawn_so_far(region: Str, month: YearMonth) -> Set<Text> {
   claim any saved_state.Database<State>.state(_) returned state {
-    result == state.withdrawn_packs(region, month)
+    result == copies.withdrawn_packs(state, region, month)
   }
 
-  database.state().withdrawn_packs(region, month)
+  copies.withdrawn_packs(database.state(), region, month)
 }

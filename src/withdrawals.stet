@@ -3,7 +3,7 @@ import error
 import server/http { Request, Response, SignedIn }
 import server/verbs { Verbs }
 import ./state { database, State, StoredPack }
-import ./terms { is_withdrawn }
+import ./terms { is_good_copy, is_withdrawn }
 
 pub fn add_routes(edit router: http.Router<Text>) { router.write("DELETE /packs/:id", withdraw) }
 
@@ -21,7 +21,7 @@ fn withdraw_pack(edit state: State, id: Str) {
   // Neither it nor any copy is left, and no other pack changes.
   claim if (old state).packs.row(id) is some(pack) and pack.status is not :withdrawn {
     every other: Text {
-      if (old state).is_good_copy(other, pack) {
+      if is_good_copy(old state, other, pack) {
         is_withdrawn(state, other)
       } else {
         state.packs.row(other) == (old state).packs.row(other)
@@ -39,15 +39,14 @@ fn withdraw_pack(edit state: State, id: Str) {
 // Withdraws every pack with this one's region, month and bytes.
 fn withdraw_copies(edit state: State, pack: StoredPack) {
   claim every id: Text {
-    if (old state).is_good_copy(id, pack) {
+    if is_good_copy(old state, id, pack) {
       state.packs.row(id) is some(row) and row.status is :withdrawn
     } else {
       state.packs.row(id) == (old state).packs.row(id)
     }
   }
 
-  copies = state.packs.all_with_key(it => it.contents, (pack.region, pack.month, pack.sha256))
-  for id in copies.keys() {
+  for id in state.packs.all_with_key(it => it.contents, pack.contents()).keys() {
     _ = state.packs.update(id, each_copy => { each_copy.status = :withdrawn })
   }
 }

@@ -16,7 +16,7 @@ pub proof fn terms_agree(state: State, pack: Pack, need: Need, district: Text, m
 
 pub proof fn copies_look_alike(state: State, first: Pack, second: Pack) {
   require is_stored(state, first), is_stored(state, second)
-  require state.packs.row(first.id) is some(stored) and state.is_good_copy(second.id, stored)
+  require state.packs.row(first.id) is some(stored) and is_good_copy(state, second.id, stored)
   claim first.scope == second.scope and first.as_of == second.as_of
 }
 

@@ -114,7 +114,7 @@ proof fn downloads_are_new(
   // A copy would have reached the planner with the offer's own scope and date.
   prove every offer in made.fetch {
     every pack in inputs.held.usable {
-      if state.packs.row(offer.id) is some(stored) and state.is_good_copy(pack.id, stored) {
+      if state.packs.row(offer.id) is some(stored) and is_good_copy(state, pack.id, stored) {
         pack.scope == offer.scope and pack.as_of == offer.as_of
       }
     }
