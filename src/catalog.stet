@@ -4,12 +4,13 @@ part proofs/catalog
 import time { YearMonth }
 import ./copies
 import ./coverage { Need, Pack, Revision, Scope }
-import ./state { Region, State, StoredPack }
+import ./state { Place, Region, State, StoredPack }
 import ./terms {
   covers, date_of, is_good_copy, is_in, is_offer_for, is_offered, is_withdrawn, parent_of, spans,
   was_corrected,
 }
 
+// What a phone needs. Unlike a Place, it's never a province or an island.
 pub type DistrictMonth = (Text, YearMonth)
 
 // Whether the scope is this month, and then the regions from an island down to this one.
@@ -125,30 +126,32 @@ pub spec fn are_offers(state: State, offers: [Pack], wanted: [DistrictMonth]) ->
 fn offers_for(state: State, wanted: [DistrictMonth]) -> List<Pack> {
   claim are_offers(state, result, wanted)
 
-  places_around(state, wanted).filter_map(((region, month)) => offer_for(state, region, month))
+  places_around(state, wanted).filter_map(place => offer_for(state, place.region, place.month))
 }
 
 // Each district, its province and its island, in the months that the district is wanted.
-pub fn places_around(state: State, wanted: [DistrictMonth]) -> List<(Text, YearMonth)> {
-  claim every (region, month) in result {
-    any asked in wanted { asked.1 == month and is_in(state, asked.0, region) }
+pub fn places_around(state: State, wanted: [DistrictMonth]) -> List<Place> {
+  claim every place in result {
+    any (district, month) in wanted {
+      month == place.month and is_in(state, district, place.region)
+    }
   }
 
   claim every (district, month) in wanted {
     every region: Text {
-      if is_in(state, district, region) { result.has((region, month)) }
+      if is_in(state, district, region) { result.has(Place { region, month }) }
     }
   }
 
-  var places = Set<(Text, YearMonth)>()
+  var places = Set<Place>()
   for done, (district, month) in wanted {
     invariant every (seen, seen_month) in wanted[..done] {
       every region: Text {
-        if is_in(state, seen, region) { places.has((region, seen_month)) }
+        if is_in(state, seen, region) { places.has(Place { region, month: seen_month }) }
       }
     }
 
-    for region in lineage(state, district) { places.add((region, month)) }
+    for region in lineage(state, district) { places.add(Place { region, month }) }
   }
 
   places.keys()

@@ -1,5 +1,6 @@
 // The files on a phone. It names each by a pack's id, or by its hash if it came from another phone.
 import ./catalog { DistrictMonth }
+import ./hashes
 import ./state { State }
 import ./terms {
   counts_as, is_hash_of, is_in, is_in_doubt, is_known, is_last_accepted, is_offered, is_shared,
@@ -118,7 +119,7 @@ fn packs_by_hash(state: State, entry: Str) -> Found? {
 
   sha256 = try entry.strip_prefix("sha256:")
   if state.packs.has(entry) { return none }
-  ids = state.last_accepted(sha256)
+  ids = hashes.last_accepted(state, sha256)
   first = try ids.first()
   if ids.all(id => id == first) { return Found { counted: ids } }
 
@@ -167,7 +168,7 @@ pub fn HeldFiles.in_doubt_for(self, state: State, wanted: [DistrictMonth]) -> Li
     }
 
     pack = state.packs.get(id) else panic("a hash finds only stored packs")
-    if places.has((pack.region, pack.month)) { entries.push(entry) }
+    if places.has(pack.place()) { entries.push(entry) }
   }
 
   entries

@@ -57,6 +57,12 @@ pub data StoredPack {
   status: Status,
 } where status is not :offered(file) or (file.blob.size == bytes and file.sha256 == sha256)
 
+// What a pack is for: one month, in a region at any level.
+pub data Place { region: Text, month: YearMonth }
+pub Place is Ordered
+
+pub fn StoredPack.place(self) -> Place { Place { region: @region, month: @month } }
+
 // A region, a month and a hash. Packs with the same contents are copies of each other.
 pub type Contents = (Text, YearMonth, Text)
 
@@ -186,83 +192,6 @@ pub fn State.offered_pack(self, region: Str, month: YearMonth) -> (Text, StoredP
   }
 
   @packs.find(it => it.offered, (region, month))
-}
-
-// The id of the last pack to be accepted with this hash, for each region and month that has one.
-pub fn State.last_accepted(self, sha256: Str) -> List<Text> {
-  claim every id: Text {
-    result.has(id) == (@packs.row(id)?.sha256 == sha256 and is_last_accepted(self, id))
-  }
-
-  claim every id: Text {
-    if @packs.row(id) is some(pack) and is_accepted_with(self, id, sha256) {
-      any last in result { has_contents(self, last, (pack.region, pack.month, sha256)) }
-    }
-  }
-
-  @places_of(sha256).map(((region, month)) => {
-    @last_accepted_at(region, month, sha256) else panic("each of those places has a copy")
-  })
-}
-
-fn State.last_accepted_at(self, region: Str, month: YearMonth, sha256: Str) -> Text? {
-  claim if result is some(id) {
-    has_contents(self, id, (region, month, sha256)) and is_accepted_with(self, id, sha256)
-  }
-
-  claim every other: Text {
-    if has_contents(self, other, (region, month, sha256))
-        and is_accepted_with(self, other, sha256) {
-      result is some(id) and other <= id
-    }
-  }
-
-  accepted = @packs.all_with_key(it => it.places, (sha256, region, month))
-  accepted.reversed().limit(1).keys().first()
-}
-
-type Place = (Text, YearMonth)
-
-fn StoredPack.place(self) -> Place { (@region, @month) }
-
-// The regions and months that have accepted a pack with this hash.
-fn State.places_of(self, sha256: Str) -> List<Place> {
-  claim every id: Text {
-    if @packs.row(id) is some(pack) and is_accepted_with(self, id, sha256) {
-      result.has(pack.place())
-    }
-  }
-
-  // There's usually just one, and then its copies aren't read. Vouching can leave any number.
-  (first, last) = @first_and_last_place(sha256) else return []
-  if first == last { return [first] }
-  same_bytes = @packs.all_by(it => it.places).under(sha256).to_list()
-  Set.of(same_bytes.map(((_, pack)) => pack.place())).keys()
-}
-
-fn State.first_and_last_place(self, sha256: Str) -> (Place, Place)? {
-  claim every id: Text {
-    if @packs.row(id) is some(pack) and is_accepted_with(self, id, sha256) {
-      result is some((first, last)) and first <= pack.place() <= last
-    }
-  }
-
-  same_bytes = @packs.all_by(it => it.places).under(sha256)
-  first = @place_of(try same_bytes.limit(1).keys().first())
-  last = @place_of(same_bytes.reversed().limit(1).keys()[0])
-  prove every id: Text {
-    if @packs.row(id) is some(pack) and is_accepted_with(self, id, sha256) { first <= pack.place() }
-  }
-
-  prove every id: Text {
-    if @packs.row(id) is some(pack) and is_accepted_with(self, id, sha256) { pack.place() <= last }
-  }
-
-  (first, last)
-}
-
-fn State.place_of(self, id: Str) -> Place {
-  @packs.get(id)?.place() else panic("an index has only stored packs")
 }
 
 pub State is saved_state.Stored {

@@ -146,18 +146,3 @@ test "a correction begins a new revision, and is final" {
   expect not is_allowed(state => state.corrections.remove(("bogor", 5)))
   expect not is_allowed(state => state.revision = 4)
 }
-
-test "a hash finds the last accepted copy for each region and month, even if it's withdrawn" {
-  bogor = StoredPack { ..pack("bogor"), sha256: "ab", status: :replaced }
-  var state = State {}
-  state.packs.insert("p1", StoredPack { ..bogor, as_of: 9 })
-  state.packs.insert("p2", StoredPack { ..bogor, region: "bogor-kota", status: :withdrawn })
-  state.packs.insert("p3", StoredPack { ..bogor, month: YearMonth { year: 2027, month: 2 } })
-  state.packs.insert("p4", bogor)
-  state.packs.insert("p5", StoredPack { ..bogor, sha256: "abc" })
-  state.packs.insert("p6", StoredPack { ..bogor, sha256: "aa" })
-  state.packs.insert("p7", StoredPack { ..bogor, region: "jabar", status: :refused })
-  expect state.last_accepted("ab").sorted() == ["p2", "p3", "p4"]
-  expect state.last_accepted("abc") == ["p5"]
-  expect state.last_accepted(each("", "a", "AB", "b", "ab".repeat(50_000))).is_empty()
-}
