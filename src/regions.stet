@@ -4,7 +4,7 @@ import json { Json }
 import server/http { Anyone, Request, Response, SignedIn }
 import server/verbs { Verbs }
 import ./paging { Page, WantedPage }
-import ./state { database, Level, Region, RegionId, RegionName }
+import ./state { database, Level, Region, RegionId, RegionName, check_region_id }
 
 pub fn add_routes(edit router: http.Router<Text>) {
   router.read("GET /regions", list)
@@ -35,11 +35,7 @@ data WantedRegion is Json { name: RegionName, level: Level, parent: RegionId? }
 
 // Adds a region, or renames one.
 fn put(editor: SignedIn<Text>, request: Request, id: Str, wanted: WantedRegion) -> Response {
-  _ = error.check_field(
-    "id",
-    RegionId.of(id),
-    "must be 1 to 64 of a-z, 0-9, - and ., with no . first",
-  )
+  check_region_id(id)
   database.write(request, editor, (state, _) => {
     if state.regions.get(id) is some(existing) {
       if existing.level != wanted.level or existing.parent != wanted.parent {

@@ -33,6 +33,15 @@ test "a region's parent is one level above it" {
   })
 }
 
+test "a bad id gets the same message in the path as in the body" {
+  with_server(() => {
+    in_path = put_region("Jawa", "island", none).text_at("message")
+    in_body = put_region("jabar", "province", "Jawa").text_at("message")
+    expect in_path == "id: must be 1 to 64 of a-z, 0-9, - and ., with no . first"
+    expect in_body == in_path.replace("id:", "parent:")
+  })
+}
+
 test "a region needs a plain id, a name and a known level" {
   with_server(() => {
     expect put_region("Jawa", "island", none).text_at("field") == "id"

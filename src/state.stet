@@ -1,4 +1,5 @@
 // The stored data, and the rules that every change to it has to follow.
+import error
 import json { Json }
 import time { YearMonth }
 import server/attachments { File }
@@ -17,6 +18,16 @@ fn is_region_id(text: Str) -> Bool {
 // Chosen by editors, as in "kota-bandung" or "32.73".
 pub type RegionId = Text
   where is_region_id(it), "must be 1 to 64 of a-z, 0-9, - and ., with no . first"
+
+// Refuses a path's id as RegionId refuses a body's. Each message has to be a literal, so a test
+// keeps the two the same.
+pub fn check_region_id(id: Str) {
+  _ = error.check_field(
+    "id",
+    RegionId.of(id),
+    "must be 1 to 64 of a-z, 0-9, - and ., with no . first",
+  )
+}
 
 pub type RegionName = Text where not it.is_blank() and it.size <= 200, "must be 1 to 200 bytes"
 
@@ -56,6 +67,12 @@ pub data StoredPack {
   uploaded_at: Moment,
   status: Status,
 } where status is not :offered(file) or (file.blob.size == bytes and file.sha256 == sha256)
+
+// Giving both the same status compares all the rest, including any field that's added later. It's
+// one with no file, since an offered file has to match its own pack's size and hash.
+pub fn StoredPack.differs_only_in_status(self, other: StoredPack) -> Bool {
+  StoredPack { ..self, status: :replaced } == StoredPack { ..other, status: :replaced }
+}
 
 // What a pack is for: one month, in a region at any level.
 pub data Place { region: Text, month: YearMonth }
@@ -240,8 +257,7 @@ pub State is saved_state.Stored {
 
     packs_fixed = packs.all_changes(before.packs, (_, old_pack, new_pack) => {
       was = old_pack else return true
-      new_pack is some(pack)
-        and StoredPack { ..pack, status: :replaced } == StoredPack { ..was, status: :replaced }
+      new_pack is some(pack) and pack.differs_only_in_status(was)
     })
 
     kept_packs_fixed =

@@ -96,5 +96,5 @@ pub spec fn Upload.mends(self, was: StoredPack, now: StoredPack) -> Bool {
     and @damaged == before
     and now.status is :offered(after)
     and after == @file
-    and StoredPack { ..now, status: :replaced } == StoredPack { ..was, status: :replaced }
+    and now.differs_only_in_status(was)
 }
