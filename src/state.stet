@@ -85,10 +85,11 @@ pub type Contents = (Text, YearMonth, Text)
 
 pub fn StoredPack.contents(self) -> Contents { (@region, @month, @sha256) }
 
+// This and `add_keys` are part of the saved type, so they spell out their keys.
 pub data PackIndexes {
   region: store.Index<Text>,
   offered: store.Index<(Text, YearMonth)>,
-  contents: store.Index<Contents>,
+  contents: store.Index<(Text, YearMonth, Text)>,
   // The copies that aren't withdrawn, by their `as_of`.
   good_copies: store.Index<(Text, YearMonth, Text, Int)>,
   // The regions and months that each hash was accepted for.
@@ -98,7 +99,7 @@ pub data PackIndexes {
 PackIndexes is store.Indexes<Text, StoredPack> {
   fn add_keys(edit self, _id: Text, pack: StoredPack) {
     @region.add(pack.region)
-    @contents.add(pack.contents())
+    @contents.add((pack.region, pack.month, pack.sha256))
     if pack.status is not :refused { @places.add((pack.sha256, pack.region, pack.month)) }
     if pack.status is :offered(_) { @offered.add_unique((pack.region, pack.month)) }
     if pack.status is not :withdrawn {

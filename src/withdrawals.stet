@@ -46,7 +46,19 @@ fn withdraw_copies(edit state: State, pack: StoredPack) {
     }
   }
 
-  for id in state.packs.all_with_key(it => it.contents, pack.contents()).keys() {
+  ids = state.packs.all_with_key(it => it.contents, pack.contents()).keys()
+  for done, id in ids {
+    invariant every other: Text {
+      if ids[..done].has(other) {
+        is_withdrawn(state, other)
+          and state.packs.row(other) is some(row)
+          and (old state).packs.row(other) is some(was)
+          and row == StoredPack { ..was, status: :withdrawn }
+      } else {
+        state.packs.row(other) == (old state).packs.row(other)
+      }
+    }
+
     _ = state.packs.update(id, each_copy => { each_copy.status = :withdrawn })
   }
 }
