@@ -167,16 +167,15 @@ fn offer_for(state: State, region: Str, month: YearMonth) -> Pack? {
   pack_of(state, id, stored)
 }
 
-// What a phone holds. The last two are ids.
-pub data Held { usable: List<Pack> = [], withdrawn: List<Text> = [], unknown: List<Text> = [] }
+// What a phone holds. `withdrawn` is ids.
+pub data Held { usable: List<Pack> = [], withdrawn: List<Text> = [] }
 
 // Whether just these ids are in `held`, and each is in the right list.
 pub spec fn is_held(state: State, held: Held, ids: [Text]) -> Bool {
   (every pack in held.usable { is_stored(state, pack) and ids.has(pack.id) })
     and (every id in held.withdrawn { is_withdrawn(state, id) and ids.has(id) })
-    and (every id in held.unknown { state.packs.row(id) is none and ids.has(id) })
     and every id in ids {
-      held.withdrawn.has(id) or held.unknown.has(id) or any pack in held.usable { pack.id == id }
+      held.withdrawn.has(id) or any pack in held.usable { pack.id == id }
     }
 }
 
@@ -184,11 +183,12 @@ fn look_up_held(state: State, ids: [Text]) -> Held {
   claim is_held(state, result, ids)
 
   var held = Held {}
-  for id in Set.of(ids) {
-    match state.packs.get(id) {
-      none => held.unknown.push(id)
-      some(stored) if stored.status is :withdrawn => held.withdrawn.push(id)
-      some(stored) => held.usable.push(pack_of(state, id, stored))
+  for id in ids {
+    stored = state.packs.get(id) else panic("a phone's files count only as stored packs")
+    if stored.status is :withdrawn {
+      held.withdrawn.push(id)
+    } else {
+      held.usable.push(pack_of(state, id, stored))
     }
   }
 

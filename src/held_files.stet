@@ -7,8 +7,10 @@ import ./terms {
 }
 
 pub data HeldFiles {
-  // The packs that the files count as, and each entry that matches nothing.
+  // The stored packs that the files count as.
   ids: List<Text> = [],
+  // The entries that match no pack.
+  unknown: List<Text> = [],
   // The entries that are the hash of some accepted pack.
   hashes: List<Text> = [],
   // The entry for each pack that's held by its hash, and not by its id.
@@ -30,7 +32,10 @@ pub spec fn HeldFiles.stand_for(self, state: State, entries: [Text]) -> Bool {
     @hashes.has(entry) == (entries.has(entry) and is_known_hash(state, entry))
   })
     and (every id: Text {
-      @ids.has(id) == (@names.has(id) or (entries.has(id) and not @hashes.has(id)))
+      @ids.has(id) == (@names.has(id) or (entries.has(id) and state.packs.row(id) is not none))
+    })
+    and (every entry: Text {
+      @unknown.has(entry) == (entries.has(entry) and not is_known(state, entry))
     })
     and (every id: Text {
       every entry: Text {
@@ -58,7 +63,12 @@ pub fn look_up(state: State, entries: [Text]) -> HeldFiles {
     invariant every id: Text {
       files.ids.has(id)
         == (files.names.has(id)
-          or (sent.has(id) and not _rest.has(id) and not is_known_hash(state, id)))
+          or (sent.has(id) and not _rest.has(id) and state.packs.row(id) is not none))
+    }
+
+    invariant every other: Text {
+      files.unknown.has(other)
+        == (sent.has(other) and not _rest.has(other) and not is_known(state, other))
     }
 
     invariant every id: Text {
@@ -75,10 +85,12 @@ pub fn look_up(state: State, entries: [Text]) -> HeldFiles {
       }
     }
 
-    match packs_by_hash(state, entry) {
-      none => files.ids.push(entry)
-      some(found) =>
-        files.add_hash(entry, found.counted.filter(id => not sent.has(id)), found.doubted)
+    if state.packs.has(entry) {
+      files.ids.push(entry)
+    } else if packs_by_hash(state, entry) is some(found) {
+      files.add_hash(entry, found.counted.filter(id => not sent.has(id)), found.doubted)
+    } else {
+      files.unknown.push(entry)
     }
   }
 
@@ -106,6 +118,7 @@ data Found { counted: List<Text>, doubted: List<Text> = [] }
 
 // Stored hashes are 64 lowercase hex digits, so one in any other form finds nothing.
 fn packs_by_hash(state: State, entry: Str) -> Found? {
+  proved require state.packs.row(entry) is none
   claim (result is not none) == is_known_hash(state, entry)
   claim if result is some(found) {
     every id: Text {
@@ -118,7 +131,6 @@ fn packs_by_hash(state: State, entry: Str) -> Found? {
   }
 
   sha256 = try entry.strip_prefix("sha256:")
-  if state.packs.has(entry) { return none }
   ids = hashes.last_accepted(state, sha256)
   first = try ids.first()
   if ids.all(id => id == first) { return Found { counted: ids } }

@@ -130,10 +130,11 @@ fn by_file(take by_id: PlanView, files: HeldFiles, in_doubt: [Text]) -> PlanView
     gaps,
     discard_now: others.keys().filter(name => not kept.has(name) and not waiting.has(name)),
     discard_after_fetch: waiting.keys().filter(name => not kept.has(name)),
+    unknown: files.unknown,
   }
 }
 
-// The plan for a phone that has a file for each of these ids.
+// The plan for a phone that has a file for each of these stored packs.
 fn plan_for(state: State, wanted: [DistrictMonth], held: [Text], max_bytes: MaxBytes?) -> PlanView {
   // Rule 1
   claim answers_each_need(result, wanted)
@@ -150,7 +151,7 @@ fn plan_for(state: State, wanted: [DistrictMonth], held: [Text], max_bytes: MaxB
   claim nothing_outdated_governs(result, state)
 
   // Rule 4
-  claim just_the_unread_go(result, state, held)
+  claim just_the_unread_go(result, held)
   claim discards_wait_while_read(result, state, wanted, held)
   claim lost_signal_loses_nothing(result, state, wanted, held)
   claim times_get_no_older(result, state, held)
@@ -206,7 +207,7 @@ fn view(state: State, wanted: [DistrictMonth], held: Held, made: Plan) -> PlanVi
     gaps,
     discard_now: ids_of(made.discard_now) + held.withdrawn,
     discard_after_fetch: ids_of(made.discard_after_fetch),
-    unknown: held.unknown,
+    unknown: [],
   }
 }
 

@@ -229,13 +229,12 @@ spec fn withdrawn_packs_go(reply: PlanView, state: State, held: [Text]) -> Bool 
   }
 }
 
-// A pack is discarded just if it's held and known, and won't be read once the downloads are done.
-spec fn just_the_unread_go(reply: PlanView, state: State, held: [Text]) -> Bool {
+// A pack is discarded just if it's held, and won't be read once the downloads are done.
+spec fn just_the_unread_go(reply: PlanView, held: [Text]) -> Bool {
   opaque
   every id: Text {
     (reply.discard_now.has(id) or reply.discard_after_fetch.has(id))
-        == (held.has(id) and state.packs.row(id) is not none and not reply.reads(id))
-      and reply.unknown.has(id) == (held.has(id) and state.packs.row(id) is none)
+      == (held.has(id) and not reply.reads(id))
   }
 }
 

@@ -46,7 +46,7 @@ spec fn renames(reply: PlanView, by_id: PlanView, files: HeldFiles, in_doubt: [T
     and reply.fetch_bytes == by_id.fetch_bytes
     and reply.full_bytes == by_id.full_bytes
     and reply.later_bytes == by_id.later_bytes
-    and reply.unknown == by_id.unknown
+    and reply.unknown == files.unknown
     and renames_entries(reply, by_id, files)
     and renames_discards(reply, by_id, files, in_doubt)
 }
@@ -100,7 +100,7 @@ proof fn unread_files_are_discarded(
   reply: PlanView,
 ) {
   require files.stand_for(state, held), renames(reply, by_id, files, in_doubt)
-  require just_the_unread_go(by_id, state, files.ids)
+  require just_the_unread_go(by_id, files.ids)
   require every name: Text {
     in_doubt.has(name) == (held.has(name) and may_be_right(state, name, wanted))
   }
@@ -135,7 +135,7 @@ proof fn read_files_wait(
   reply: PlanView,
 ) {
   require files.stand_for(state, held), renames(reply, by_id, files, in_doubt)
-  require just_the_unread_go(by_id, state, files.ids),
+  require just_the_unread_go(by_id, files.ids),
     discards_wait_while_read(by_id, state, wanted, files.ids)
   claim files_wait_while_read(reply, state, wanted, held, files.ids)
 
@@ -156,7 +156,7 @@ proof fn packs_left_agree(
   id: Text,
 ) {
   require files.stand_for(state, held), renames(reply, by_id, files, in_doubt)
-  require just_the_unread_go(by_id, state, files.ids), downloads_are_offers(by_id, state)
+  require just_the_unread_go(by_id, files.ids), downloads_are_offers(by_id, state)
   require left == reply.leaves(held), are_packs_of(state, ids, left)
   require state.packs.row(id) is not none
   claim if by_id.leaves(files.ids).has(id) { ids.has(id) }
@@ -192,7 +192,7 @@ proof fn whole_downloads_agree(
 
 proof fn held_cover_is_left(by_id: PlanView, state: State, wanted: [DistrictMonth], ids: [Text]) {
   require answers_each_need(by_id, wanted), gaps_are_real(by_id, state, ids)
-  require governors_cover(by_id, state, ids), just_the_unread_go(by_id, state, ids)
+  require governors_cover(by_id, state, ids), just_the_unread_go(by_id, ids)
   claim every asked in wanted {
     if any_covers(state, ids, asked) { any_covers(state, by_id.leaves(ids), asked) }
   }
@@ -209,7 +209,7 @@ proof fn later_bytes_carry_over(
 ) {
   require files.stand_for(state, held), renames(reply, by_id, files, in_doubt)
   require answers_each_need(by_id, wanted), gaps_are_real(by_id, state, files.ids)
-  require governors_cover(by_id, state, files.ids), just_the_unread_go(by_id, state, files.ids)
+  require governors_cover(by_id, state, files.ids), just_the_unread_go(by_id, files.ids)
   require downloads_are_offers(by_id, state)
   require is_whole_download(by_id.later_bytes, state, wanted, by_id.leaves(files.ids))
   claim later_bytes_suit_the_files(reply, state, wanted, held)

@@ -77,7 +77,6 @@ spec fn shows(
     and (every id: Text {
       reply.discard_after_fetch.has(id) == has_id(made.discard_after_fetch, id)
     })
-    and reply.unknown == held.unknown
 }
 
 proof fn needs_are_met(
@@ -281,7 +280,7 @@ proof fn unread_packs_are_discarded(
 ) {
   require is_planned(state, wanted, held, max_bytes, inputs, made, reply)
   claim withdrawn_packs_go(reply, state, held)
-  claim just_the_unread_go(reply, state, held)
+  claim just_the_unread_go(reply, held)
 
   prove every id: Text {
     reply.reads(id) == any each in made.outcomes { each.pack()?.id == id }
@@ -394,7 +393,7 @@ proof fn put_off_needs_cannot_fit(
 }
 
 proof fn unread_packs_are_no_newer(reply: PlanView, state: State, held: [Text]) {
-  require newest_is_read(reply, state, held), just_the_unread_go(reply, state, held)
+  require newest_is_read(reply, state, held), just_the_unread_go(reply, held)
   claim times_get_no_older(reply, state, held)
 }
 
@@ -463,7 +462,7 @@ proof fn totals_are_whole_downloads(
   reply: PlanView,
 ) {
   require is_planned(state, wanted, held, max_bytes, inputs, made, reply)
-  require governors_cover(reply, state, held), just_the_unread_go(reply, state, held)
+  require governors_cover(reply, state, held), just_the_unread_go(reply, held)
   claim is_whole_download(reply.full_bytes, state, wanted, held)
   claim is_whole_download(reply.later_bytes, state, wanted, reply.leaves(held))
 
@@ -488,6 +487,6 @@ proof fn totals_are_whole_downloads(
 }
 
 proof fn governors_are_left(reply: PlanView, state: State, held: [Text], asked: DistrictMonth) {
-  require governors_cover(reply, state, held), just_the_unread_go(reply, state, held)
+  require governors_cover(reply, state, held), just_the_unread_go(reply, held)
   claim if reply.governs(asked) { any_covers(state, reply.leaves(held), asked) }
 }
