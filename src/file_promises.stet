@@ -72,7 +72,7 @@ spec fn names_are_the_phones(reply: PlanView, held: [Text]) -> Bool {
 }
 
 // Whether the file is in doubt for some district and month that the phone needs.
-spec fn may_be_right(state: State, name: Text, wanted: [DistrictMonth]) -> Bool {
+spec fn is_in_doubt_for(state: State, name: Text, wanted: [DistrictMonth]) -> Bool {
   any id: Text {
     is_in_doubt(state, name, id)
       and any (district, month) in wanted { spans(state, id, district, month) }
@@ -93,7 +93,7 @@ spec fn just_the_unread_files_go(
         == (held.has(name)
           and is_known(state, name)
           and not reply.reads(name)
-          and not may_be_right(state, name, wanted))
+          and not is_in_doubt_for(state, name, wanted))
       and reply.unknown.has(name) == (held.has(name) and not is_known(state, name))
   }
 }

@@ -15,8 +15,9 @@ pub data HeldFiles {
   hashes: List<Text> = [],
   // The entry for each pack that's held by its hash, and not by its id.
   names: Map<Text, Text> = Map(),
-  // The entry for each replaced pack that a hash doesn't count as, because its bytes are shared.
-  doubts: Map<Text, Text> = Map(),
+  // The entry for each pack that's in doubt: its bytes are shared, and it was replaced. The file
+  // isn't read as that pack, but isn't discarded while the pack is wanted.
+  in_doubt: Map<Text, Text> = Map(),
 }
 
 // What the phone calls the file that has this pack.
@@ -44,7 +45,7 @@ pub spec fn HeldFiles.stand_for(self, state: State, entries: [Text]) -> Bool {
     })
     and every id: Text {
       every entry: Text {
-        (@doubts.get(id) == entry) == (entries.has(entry) and is_in_doubt(state, entry, id))
+        (@in_doubt.get(id) == entry) == (entries.has(entry) and is_in_doubt(state, entry, id))
       }
     }
 }
@@ -80,7 +81,7 @@ pub fn look_up(state: State, entries: [Text]) -> HeldFiles {
 
     invariant every id: Text {
       every other: Text {
-        (files.doubts.get(id) == other)
+        (files.in_doubt.get(id) == other)
           == (sent.has(other) and not _rest.has(other) and is_in_doubt(state, other, id))
       }
     }
@@ -88,7 +89,7 @@ pub fn look_up(state: State, entries: [Text]) -> HeldFiles {
     if state.packs.has(entry) {
       files.ids.push(entry)
     } else if packs_by_hash(state, entry) is some(found) {
-      files.add_hash(entry, found.counted.filter(id => not sent.has(id)), found.doubted)
+      files.add_hash(entry, found.counted.filter(id => not sent.has(id)), found.in_doubt)
     } else {
       files.unknown.push(entry)
     }
@@ -97,24 +98,24 @@ pub fn look_up(state: State, entries: [Text]) -> HeldFiles {
   files
 }
 
-fn HeldFiles.add_hash(edit self, entry: Text, ids: [Text], doubted: [Text]) {
+fn HeldFiles.add_hash(edit self, entry: Text, ids: [Text], in_doubt: [Text]) {
   claim @hashes == old @hashes + [entry] and @ids == old @ids + ids
   claim every id: Text {
     @names.get(id) == if ids.has(id) { some(entry) } else { (old @names).get(id) }
   }
 
   claim every id: Text {
-    @doubts.get(id) == if doubted.has(id) { some(entry) } else { (old @doubts).get(id) }
+    @in_doubt.get(id) == if in_doubt.has(id) { some(entry) } else { (old @in_doubt).get(id) }
   }
 
   @hashes.push(entry)
   @ids.extend(ids)
   for id in ids { @names[id] = entry }
-  for id in doubted { @doubts[id] = entry }
+  for id in in_doubt { @in_doubt[id] = entry }
 }
 
 // The ids of the packs that a hash counts as, and of those where it's in doubt.
-data Found { counted: List<Text>, doubted: List<Text> = [] }
+data Found { counted: List<Text>, in_doubt: List<Text> = [] }
 
 // Stored hashes are 64 lowercase hex digits, so one in any other form finds nothing.
 fn packs_by_hash(state: State, entry: Str) -> Found? {
@@ -122,7 +123,7 @@ fn packs_by_hash(state: State, entry: Str) -> Found? {
   claim (result is not none) == is_known_hash(state, entry)
   claim if result is some(found) {
     every id: Text {
-      found.doubted.has(id) == is_in_doubt(state, entry, id)
+      found.in_doubt.has(id) == is_in_doubt(state, entry, id)
         and found.counted.has(id)
           == (is_hash_of(state, entry, id)
             and is_last_accepted(state, id)
@@ -133,12 +134,15 @@ fn packs_by_hash(state: State, entry: Str) -> Found? {
   sha256 = try entry.strip_prefix("sha256:")
   ids = hashes.last_accepted(state, sha256)
   first = try ids.first()
-  if ids.all(id => id == first) { return Found { counted: ids } }
+
+  // There's an id for each place that accepted these bytes.
+  are_shared = ids.any(id => id != first)
+  if not are_shared { return Found { counted: ids } }
 
   // There's no telling a shared file from a slip, which an editor may have mended by replacing it.
   Found {
     counted: ids.filter(id => state.packs.get(id)?.status is some(:offered(_))),
-    doubted: ids.filter(id => state.packs.get(id)?.status is some(:replaced)),
+    in_doubt: ids.filter(id => state.packs.get(id)?.status is some(:replaced)),
   }
 }
 
@@ -150,32 +154,33 @@ spec fn is_wanted(state: State, id: Text, wanted: [DistrictMonth]) -> Bool {
 }
 
 // Whether just these entries are in doubt for some wanted district and month.
-pub spec fn HeldFiles.are_doubts_for(
+pub spec fn HeldFiles.are_in_doubt_for(
   self,
   entries: [Text],
   state: State,
   wanted: [DistrictMonth],
 ) -> Bool {
   every entry: Text {
-    entries.has(entry) == any id: Text { @doubts.get(id) == entry and is_wanted(state, id, wanted) }
+    entries.has(entry)
+      == any id: Text { @in_doubt.get(id) == entry and is_wanted(state, id, wanted) }
   }
 }
 
-// The files that the phone keeps because they may be right for a need, though they aren't read.
+// The files that the phone keeps, though they aren't read, because they're in doubt for a need.
 pub fn HeldFiles.in_doubt_for(self, state: State, wanted: [DistrictMonth]) -> List<Text> {
-  claim @are_doubts_for(result, state, wanted)
+  claim @are_in_doubt_for(result, state, wanted)
 
-  if @doubts.is_empty() { return [] }
+  if @in_doubt.is_empty() { return [] }
   places = Set.of(catalog.places_around(state, wanted))
   var entries = List<Text>()
-  for id, entry in @doubts {
+  for id, entry in @in_doubt {
     invariant every found in entries {
       any other: Text {
-        @doubts.get(other) == found and is_wanted(state, other, wanted)
+        @in_doubt.get(other) == found and is_wanted(state, other, wanted)
       }
     }
 
-    invariant every other, its_entry in @doubts {
+    invariant every other, its_entry in @in_doubt {
       if not _rest.has(other) and is_wanted(state, other, wanted) { entries.has(its_entry) }
     }
 

@@ -91,7 +91,7 @@ fn Model.holding(self, entries: [Text]) -> List<ModelPack> {
 }
 
 // The hashes of shared bytes that were replaced somewhere that the phone needs.
-fn Model.may_be_right(self, needs: [Stay]) -> List<Text> {
+fn Model.in_doubt(self, needs: [Stay]) -> List<Text> {
   replaced = @packs.filter(pack => {
     pack.status == "replaced"
       and not pack.is_refused
@@ -355,9 +355,9 @@ fn Model.answer(self, trip: Trip, fetch: [Fetched]) -> Answer {
 
   accepted = packs.filter(pack => not pack.is_refused)
   known = ids(accepted) + accepted.map(pack => hash_of(pack.upload.contents))
-  may_be_right = @may_be_right(trip.needs)
+  in_doubt = @in_doubt(trip.needs)
   spare = Set.of(trip.held).keys().filter(name => {
-    known.has(name) and not read_later.has(name) and not may_be_right.has(name)
+    known.has(name) and not read_later.has(name) and not in_doubt.has(name)
   })
 
   kept = @holding(trip.held.filter(name => not spare.has(name)))

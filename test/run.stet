@@ -219,9 +219,9 @@ fn check_hashes(api: web.Client, months: [YearMonth]) {
   // Every district's first packs had these same bytes, so they don't count now they're replaced.
   shared = json.encode(Trip { held: [hash_of("x".repeat(10))], needs })
   verify(is_planned_within(api, shared, 1s), "a plan for one widely used hash takes under a second")
-  doubted = api.post_json<Plan>("/plan", shared)
-  verify(doubted.governing.all(entry => entry.pack != hash_of("x".repeat(10))), "it isn't read")
-  verify(doubted.gaps.is_empty() and doubted.discard_now.is_empty(), "that file is kept")
+  in_doubt = api.post_json<Plan>("/plan", shared)
+  verify(in_doubt.governing.all(entry => entry.pack != hash_of("x".repeat(10))), "it isn't read")
+  verify(in_doubt.gaps.is_empty() and in_doubt.discard_now.is_empty(), "that file is kept")
 }
 
 // Every district has the same bytes on offer. The first district's are outdated.

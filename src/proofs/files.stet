@@ -102,7 +102,7 @@ proof fn unread_files_are_discarded(
   require files.stand_for(state, held), renames(reply, by_id, files, in_doubt)
   require just_the_unread_go(by_id, files.ids)
   require every name: Text {
-    in_doubt.has(name) == (held.has(name) and may_be_right(state, name, wanted))
+    in_doubt.has(name) == (held.has(name) and is_in_doubt_for(state, name, wanted))
   }
 
   claim just_the_unread_files_go(reply, state, wanted, held)
