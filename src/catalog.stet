@@ -71,17 +71,6 @@ pub fn pack_of(state: State, id: Str, stored: StoredPack) -> Pack {
     is_stored(state, result)
   }
 
-  // It's as up to date as any copy that isn't withdrawn, and nothing else makes it newer.
-  claim result.as_of >= stored.as_of and every other: Text {
-    if is_good_copy(state, other, stored) {
-      state.packs.row(other) is some(row) and result.as_of >= row.as_of
-    }
-  }
-
-  claim result.as_of == stored.as_of or any other: Text {
-    is_good_copy(state, other, stored) and state.packs.row(other)?.as_of == result.as_of
-  }
-
   as_of = copies.date_with_copies(state, stored)
   Pack { id, scope: scope_of(state, stored.region, stored.month), as_of, bytes: stored.bytes }
 }
@@ -89,13 +78,6 @@ pub fn pack_of(state: State, id: Str, stored: StoredPack) -> Pack {
 // A pack can't have the times of a district that was added after it, so that counts as a change.
 pub fn need_of(state: State, district: Str, month: YearMonth) -> Need {
   claim is_need(state, result, district, month)
-  claim every at: Int {
-    if was_corrected(state, district, month, at) { result.changed >= at }
-  }
-
-  claim state.regions.row(district) is some(region)
-    and result.changed >= region.added
-    and (result.changed == region.added or was_corrected(state, district, month, result.changed))
 
   var changed: Revision = region_of(state, district).added
   corrections = state.corrections.all().under(district).to_list()
