@@ -2,7 +2,7 @@
 import tasks
 import server/scenarios { Reply, anonymous, kill, start, wait }
 import ./scenes {
-  Fetched, Gap, Governed, Plan, add_java, add_pack, ask, correct, editor, id_of_new, plan_in,
+  Fetched, Governed, Plan, add_java, add_pack, ask, correct, editor, id_of_new, outdated, plan_in,
   put_pack, put_region, read_revision, with_server, withdraw,
 }
 
@@ -12,13 +12,9 @@ fn put_built_from(revision: Int, region: Str, contents: Str, month: Str = "2027-
   put_pack(region, "{month}?built_from={revision}", contents)
 }
 
-fn outdated(district: Str, fallback: Text? = none, month: Str = "2027-03") -> Gap {
-  Gap { district, month, reason: "outdated", fallback }
-}
-
 fn governs_bogor() -> Text { ask(["bogor"]).text_at("governing.0.pack") }
 
-fn expect_refusal(query: Str, status: Int, code: Str, field: Str) {
+fn expect_bad_query(query: Str, status: Int, code: Str, field: Str) {
   reply = put_pack("bogor", "2027-03?{query}", "x")
   expect (reply.status(), reply.text_at("error"), reply.text_at("field")) == (status, code, field)
   expect anonymous().get("/regions/bogor/packs").int_at("items.size") == 0
@@ -130,11 +126,11 @@ test "built_from has to be spelled right, and be a revision that the service has
   with_server(() => {
     add_java()
     for value in ["soon", "1.5", "-1", "", "1e0", "1&built_from=2"] {
-      expect_refusal("built_from={value}", 400, "bad_request", "built_from")
+      expect_bad_query("built_from={value}", 400, "bad_request", "built_from")
     }
 
     for value in ["{read_revision() + 1}", "9".repeat(30)] {
-      expect_refusal("built_from={value}", 422, "unknown_revision", "built_from")
+      expect_bad_query("built_from={value}", 422, "unknown_revision", "built_from")
     }
 
     for (query, name) in [
@@ -144,7 +140,7 @@ test "built_from has to be spelled right, and be a revision that the service has
       ("built_from%3D1", "built_from=1"),
       ("?built_from=1", "?built_from"),
     ] {
-      expect_refusal(query, 400, "unknown_name", name)
+      expect_bad_query(query, 400, "unknown_name", name)
     }
 
     // None of those left a date behind.

@@ -1,41 +1,27 @@
 // Packs that have the same region, month and bytes.
 import json
 import tasks
-import server/scenarios { Reply, anonymous, kill, power_loss, start, wait }
+import server/scenarios { anonymous, kill, power_loss, start, wait }
 import ./scenes {
-  Fetched, Gap, Governed, Plan, add_java, add_pack, ask, correct, editor, hash_of, plan_in,
-  put_pack, put_region, status_of, with_server, with_server_on, withdraw,
+  Gap, Governed, Plan, add_java, add_pack, ask, both, correct, editor, fetches_for, governs_both,
+  hash_of, id_of_new, jabar_times, outdated, plan_holding, plan_in, put_pack, put_region, status_of,
+  vouch, with_server, with_server_on, withdraw,
 }
 
 with scenarios
 
-const times = "West Java times"
-const both: List<Str> = ["bandung", "bogor"]
+fn fetches_for_both(id: Text) -> Plan { fetches_for(both, id, 15) }
 
-fn plan_holding(held: [Text]) -> Plan { plan_in(ask(both, held)) }
-
-fn governs_both(pack: Str) -> Plan {
-  Plan { governing: both.map(district => Governed { district, pack }) }
-}
-
-fn fetches_for_both(pack: Str) -> Plan {
-  Plan { ..governs_both(pack), fetch: [Fetched { id: pack }], fetch_bytes: 15 }
-}
-
-fn outdated(district: Str, fallback: Str) -> Gap { Gap { district, reason: "outdated", fallback } }
-
-fn vouch(region: Str = "jabar", month: Str = "2027-03") -> Text {
-  reply = put_pack(region, "{month}?up_to_date=true", times)
-  expect reply.status() == 201
-  reply.text_at("id")
+fn add_vouched_copy(region: Str = "jabar", month: Str = "2027-03") -> Text {
+  id_of_new(vouch(region, jabar_times, month: month))
 }
 
 // Uploads a pack, corrects bogor by mistake, and vouches for the same bytes. Returns both ids.
 fn add_two_copies() -> (Text, Text) {
   add_java()
-  first = add_pack("jabar", times)
+  first = add_pack("jabar", jabar_times)
   _ = correct("bogor")
-  (first, vouch())
+  (first, add_vouched_copy())
 }
 
 test "a phone doesn't fetch a copy of what it holds, and keeps only its latest copy" {
@@ -75,10 +61,10 @@ test "vouching still counts once the copy has been replaced" {
 test "vouching counts only in its own month" {
   with_server(() => {
     add_java()
-    march = add_pack("jabar", times)
-    april = put_pack("jabar", "2027-04", times).text_at("id")
+    march = add_pack("jabar", jabar_times)
+    april = put_pack("jabar", "2027-04", jabar_times).text_at("id")
     _ = correct("bogor")
-    _ = vouch(month: "2027-04")
+    _ = add_vouched_copy(month: "2027-04")
     needs = `[{"district":"bogor","months":["2027-03","2027-04"]}]`
     trip = "\{\"held\":{json.encode([march, april])},\"needs\":{needs}}"
     expect plan_in(anonymous().post("/plan", trip)) == Plan {
@@ -91,10 +77,10 @@ test "vouching counts only in its own month" {
 test "vouching counts only for those bytes, in their own region" {
   with_server(() => {
     add_java()
-    (region, contents) = each(("jawa", times), ("jabar", "West Java timez"))
+    (region, contents) = each(("jawa", jabar_times), ("jabar", "West Java timez"))
     other = add_pack(region, contents)
     _ = correct("bogor")
-    vouched = vouch()
+    vouched = add_vouched_copy()
     expect plan_holding([other])
       == Plan { ..fetches_for_both(vouched), discard_after_fetch: [other] }
   })
@@ -103,12 +89,12 @@ test "vouching counts only for those bytes, in their own region" {
 test "vouching counts for a district that was added, and only repeating the bytes doesn't" {
   with_server(() => {
     add_java()
-    first = add_pack("jabar", times)
+    first = add_pack("jabar", jabar_times)
     _ = put_region("depok", "district", "jabar")
-    again = put_pack("jabar", "2027-03", times)
+    again = put_pack("jabar", "2027-03", jabar_times)
     expect again.status() == 200 and again.text_at("id") == first
     expect plan_in(ask(["depok"], [first])) == Plan { gaps: [outdated("depok", first)] }
-    _ = vouch()
+    _ = add_vouched_copy()
     expect plan_in(ask(["depok"], [first]))
       == Plan { governing: [Governed { district: "depok", pack: first }] }
   })
@@ -119,11 +105,11 @@ test "a slow upload of a copy doesn't undo the vouching that overtook it" {
     add_java()
     path = "/regions/jabar/packs/2027-03?up_to_date=true"
     (slow, vouched) = tasks.all(
-      () => editor().with_slow_body(10s).put(path, times, :text),
+      () => editor().with_slow_body(10s).put(path, jabar_times, :text),
       () => {
         wait(5s)
         _ = correct("bogor")
-        id = vouch()
+        id = add_vouched_copy()
 
         // With nothing on offer, the slow upload isn't refused as older.
         _ = editor().delete("/packs/{add_pack("jabar", "wrong")}")
@@ -145,11 +131,11 @@ test "a slow upload of a copy doesn't undo the vouching that overtook it" {
 fn offer_overtaken_copy() -> Text {
   path = "/regions/jabar/packs/2027-03?up_to_date=true"
   (slow, _) = tasks.all(
-    () => editor().with_slow_body(10s).put(path, times, :text),
+    () => editor().with_slow_body(10s).put(path, jabar_times, :text),
     () => {
       wait(5s)
       _ = correct("bogor")
-      _ = vouch()
+      _ = add_vouched_copy()
       withdraw(add_pack("jabar", "wrong"))
     },
   )
@@ -172,7 +158,7 @@ test "bytes that are up to date through a copy aren't refused as older" {
     add_java()
     _ = offer_overtaken_copy()
     _ = add_pack("jabar", "other times")
-    again = put_pack("jabar", "2027-03", times)
+    again = put_pack("jabar", "2027-03", jabar_times)
     expect again.status() == 201
     expect plan_holding([]) == fetches_for_both(again.text_at("id"))
   })
@@ -205,7 +191,7 @@ test "bytes that are uploaded after a withdrawal are a new pack, which it doesn'
   with_server(() => {
     (first, second) = add_two_copies()
     withdraw(second)
-    third = vouch()
+    third = add_vouched_copy()
     expect third != first and third != second
     for _ in 0..2 {
       withdraw(first)
@@ -221,11 +207,15 @@ test "bytes that are uploaded after a withdrawal are a new pack, which it doesn'
 test "a withdrawal leaves other bytes, regions and months alone" {
   with_server(() => {
     add_java()
-    first = add_pack("jabar", times)
+    first = add_pack("jabar", jabar_times)
     withdraw(add_pack("jabar", "New West Java times"))
     expect plan_holding([first]) == governs_both(first)
 
-    others = [vouch(region: "jawa"), vouch(month: "2027-04"), add_pack("jabar", "Newest times")]
+    others = [
+      add_vouched_copy(region: "jawa"),
+      add_vouched_copy(month: "2027-04"),
+      add_pack("jabar", "Newest times"),
+    ]
     withdraw(first)
     expect others.all(id => status_of(id) == "offered")
   })
@@ -239,7 +229,7 @@ test "a copy that races with a withdrawal is withdrawn too, or is a new pack" {
     (third, _, during) = simulate(
       only: [],
       () => tasks.all(
-        () => vouch(),
+        () => add_vouched_copy(),
         () => {
           if head_start > 0s { wait(head_start) }
           withdraw(first)
@@ -297,6 +287,6 @@ test "a withdrawal in older data reaches the copies from before it, and no later
 
 test "a hash finds a pack in older data" {
   with_server_on([("data/state.1", old_journal)], () => {
-    expect plan_holding([hash_of(times)]) == governs_both(hash_of(times))
+    expect plan_holding([hash_of(jabar_times)]) == governs_both(hash_of(jabar_times))
   })
 }

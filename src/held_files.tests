@@ -1,14 +1,13 @@
 // Plans for a phone that names files by their hashes, through the whole server.
 import server/scenarios { kill, start }
 import ./scenes {
-  Gap, Governed, Plan, add_java, add_pack, ask, ask_for, correct, fetched, governed, hash_of,
-  plan_in, put_pack, read_revision, stay, totals, with_server, withdraw,
+  Gap, Governed, Plan, add_java, add_pack, ask, ask_for, both, correct, fetched, fetches_for,
+  governed, governs_both, hash_of, jabar_times, outdated, plan_holding, plan_in, put_pack,
+  read_revision, stay, totals, vouch, with_server, withdraw,
 }
 
 with scenarios
 
-const both = ["bandung", "bogor"]
-const jabar_times = "West Java times"
 const jabar_hash = "sha256:332e5860ead0d6c9c1611d25aee5e0742afbd1a27c3bcbb978128d6faf285dee"
 const bandung_hash = hash_of("Bandung times")
 const bogor_hash = hash_of("Bogor times")
@@ -27,16 +26,8 @@ fn with_packs(scene: fn(Packs)) {
   })
 }
 
-fn plan_holding(held: [Text]) -> Plan { plan_in(ask(both, held)) }
-
-fn governs_both(name: Str) -> Plan { Plan { governing: governed(both, name) } }
-
 fn governs_each(bandung: Str, bogor: Str) -> Plan {
   Plan { governing: governed(["bandung"], bandung) + governed(["bogor"], bogor) }
-}
-
-fn fetches_for(districts: [Str], id: Text, fetch_bytes: Int) -> Plan {
-  Plan { fetch: fetched([id]), fetch_bytes, governing: governed(districts, id) }
 }
 
 test "a file that's named by its hash governs, and counts once, even after a restart" {
@@ -78,8 +69,7 @@ test "the rest is fetched or put off, and a file that isn't needed is discarded 
 test "an outdated file is a fallback by its hash, and then waits for the download" {
   with_packs(_ => {
     _ = correct("bogor")
-    expect plan_in(ask(["bogor"], [bogor_hash]))
-      == Plan { gaps: [Gap { district: "bogor", reason: "outdated", fallback: bogor_hash }] }
+    expect plan_in(ask(["bogor"], [bogor_hash])) == Plan { gaps: [outdated("bogor", bogor_hash)] }
 
     corrected = add_pack("bogor", "Corrected Bogor times")
     expect plan_in(ask(["bogor"], [bogor_hash]))
@@ -90,7 +80,7 @@ test "an outdated file is a fallback by its hash, and then waits for the downloa
 test "a file counts as the latest of its copies, even once that's replaced" {
   with_packs(packs => {
     _ = correct("bogor")
-    expect put_pack("jabar", "2027-03?up_to_date=true", jabar_times).status() == 201
+    expect vouch("jabar", jabar_times).status() == 201
     expect plan_holding([jabar_hash]) == governs_both(jabar_hash)
     expect plan_holding([packs.jabar, jabar_hash])
       == Plan { ..governs_both(jabar_hash), discard_now: [packs.jabar] }
@@ -232,8 +222,7 @@ test "bytes that were only ever refused are unknown by their hash, and keep thei
     // Once they're accepted, they count from when they were first sent.
     withdraw(corrected)
     expect put_pack("bogor", "2027-03", "Stale").status() == 201
-    expect plan_in(ask(["bogor"], held))
-      == Plan { gaps: [Gap { district: "bogor", reason: "outdated", fallback: held[0] }] }
+    expect plan_in(ask(["bogor"], held)) == Plan { gaps: [outdated("bogor", held[0])] }
   })
 }
 

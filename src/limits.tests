@@ -1,8 +1,8 @@
 // Plans with a `max_bytes`, through the whole server.
 import server/scenarios { Reply }
 import ./scenes {
-  Gap, Governed, Plan, add_pack, ask_for, correct, fetched, governed, plan_in, put_pack, put_region,
-  stay, totals, with_server, withdraw,
+  Gap, Governed, Plan, add_pack, ask_for, correct, fetched, governed, outdated, plan_in, put_pack,
+  put_region, stay, totals, with_server, withdraw,
 }
 
 with scenarios
@@ -164,7 +164,7 @@ test "a need that nothing covers keeps its reason, and uses none of the limit" {
       governing: governed(["bandung"], packs.bandung),
       gaps: [
         Gap { district: "solo", month: "2027-04", reason: "no_pack", fallback: none },
-        Gap { district: "solo", reason: "outdated", fallback: none },
+        outdated("solo"),
       ],
     }
   })
@@ -186,11 +186,7 @@ test "a held pack governs at any limit, until it's withdrawn" {
       fetch: fetched([packs.bandung]),
       fetch_bytes: 10,
       governing: governed(["bandung"], packs.bandung),
-      gaps: [
-        Gap { district: "bogor", reason: "outdated", fallback: none },
-        put_off("depok"),
-        put_off("solo"),
-      ],
+      gaps: [outdated("bogor"), put_off("depok"), put_off("solo")],
       discard_now: [packs.jabar],
     }
   })

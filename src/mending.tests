@@ -5,7 +5,7 @@ import server/scenarios {
   anonymous, becomes_true, kill, read_file_bytes, remove_file, start, wait, write_file,
 }
 import ./scenes {
-  Gap, Plan, add_java, add_west_java, ask, correct, editor, plan_in, put_pack, with_server,
+  Plan, add_java, add_west_java, ask, correct, editor, outdated, plan_in, put_pack, with_server,
 }
 
 with scenarios
@@ -49,8 +49,7 @@ test "sending a damaged pack again mends it, and keeps its id and date" {
     for _ in 0..2 {
       download = anonymous().get(url)
       expect download.end is :status(200) and download.body == times
-      expect plan_in(ask(["bandung"], [id]))
-        == Plan { gaps: [Gap { district: "bandung", reason: "outdated", fallback: id }] }
+      expect plan_in(ask(["bandung"], [id])) == Plan { gaps: [outdated("bandung", id)] }
       kill()
       start([])
     }

@@ -43,6 +43,11 @@ pub fn put_pack(region: Str, month: Str, contents: Str) -> Reply {
   editor().call_with_bytes("PUT", "/regions/{region}/packs/{month}", contents)
 }
 
+// `query` is any more of it, as in "&built_from=5".
+pub fn vouch(region: Str, contents: Str, query: Str = "", month: Str = "2027-03") -> Reply {
+  put_pack(region, "{month}?up_to_date=true{query}", contents)
+}
+
 pub fn id_of_new(reply: Reply) -> Text {
   expect reply.status() == 201
   reply.text_at("id")
@@ -118,3 +123,19 @@ pub fn fetched(ids: [Text]) -> List<Fetched> { ids.map(id => Fetched { id }) }
 pub fn governed(districts: [Str], pack: Str) -> List<Governed> {
   districts.map(district => Governed { district, pack })
 }
+
+pub fn outdated(district: Str, fallback: Text? = none, month: Str = "2027-03") -> Gap {
+  Gap { district, month, reason: "outdated", fallback }
+}
+
+pub fn fetches_for(districts: [Str], id: Text, fetch_bytes: Int) -> Plan {
+  Plan { fetch: fetched([id]), fetch_bytes, governing: governed(districts, id) }
+}
+
+// Many scenes are about the two districts of jabar, and its pack of 15 bytes.
+pub const both: List<Str> = ["bandung", "bogor"]
+pub const jabar_times = "West Java times"
+
+pub fn plan_holding(held: [Text]) -> Plan { plan_in(ask(both, held)) }
+
+pub fn governs_both(name: Str) -> Plan { Plan { governing: governed(both, name) } }

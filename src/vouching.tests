@@ -2,19 +2,15 @@
 import tasks
 import server/scenarios { Reply, kill, start, wait }
 import ./scenes {
-  Fetched, Gap, Plan, add_java, add_pack, ask, correct, editor, plan_in, put_pack, read_revision,
-  with_server, withdraw,
+  Fetched, Plan, add_java, add_pack, ask, correct, editor, id_of_new, outdated, plan_in, put_pack,
+  read_revision, with_server, withdraw,
 }
 
 with scenarios
 
 fn send_old(query: Str = "") -> Reply { put_pack("bogor", "2027-03?{query}", "old") }
 
-fn add_old(query: Str = "") -> Text {
-  reply = send_old(query)
-  expect reply.status() == 201
-  reply.text_at("id")
-}
+fn add_old(query: Str = "") -> Text { id_of_new(send_old(query)) }
 
 // Uploads old times, corrects bogor, and vouches for them by mistake. Returns the second id.
 fn vouch_by_mistake() -> Text {
@@ -30,8 +26,7 @@ fn expect_to_govern(id: Str) {
 }
 
 fn expect_outdated() {
-  expect plan_in(ask(["bogor"]))
-    == Plan { gaps: [Gap { district: "bogor", reason: "outdated", fallback: none }] }
+  expect plan_in(ask(["bogor"])) == Plan { gaps: [outdated("bogor")] }
 }
 
 test "bytes whose vouching was withdrawn don't replace the corrected pack" {

@@ -1,22 +1,12 @@
 // Vouching for a province's or an island's pack, while narrower packs are on offer.
 import tasks
-import server/scenarios { Reply, anonymous, wait }
+import server/scenarios { anonymous, wait }
 import ./scenes {
-  Gap, Plan, add_java, add_pack, add_west_java, ask, correct, editor, expect_conflict, fetched,
-  governed, id_of_new, plan_in, put_pack, read_revision, with_server, withdraw,
+  Plan, add_java, add_pack, add_west_java, ask, correct, editor, expect_conflict, fetched, governed,
+  id_of_new, jabar_times, outdated, plan_in, put_pack, read_revision, vouch, with_server, withdraw,
 }
 
 with scenarios
-
-const jabar_times = "West Java times"
-
-fn vouch(region: Str, contents: Str, query: Str = "") -> Reply {
-  put_pack(region, "2027-03?up_to_date=true{query}", contents)
-}
-
-fn expect_refusal(reply: Reply) {
-  expect reply.status() == 409 and reply.text_at("error") == "corrected_on_offer"
-}
 
 test "vouching for a province doesn't undo the correction that a district's pack was made for" {
   with_server(() => {
@@ -26,12 +16,10 @@ test "vouching for a province doesn't undo the correction that a district's pack
     _ = correct("bandung")
     corrected = add_pack("bandung", "Corrected Bandung times")
     _ = correct("bogor")
-    expect_refusal(vouch("jabar", jabar_times))
+    expect_conflict(vouch("jabar", jabar_times), "corrected_on_offer")
     expect anonymous().get("/regions/jabar/packs").text_at("items.0.id") == jabar
-    expect plan_in(ask(["bandung", "bogor"], [jabar, corrected])) == Plan {
-      governing: governed(["bandung"], corrected),
-      gaps: [Gap { district: "bogor", reason: "outdated", fallback: jabar }],
-    }
+    expect plan_in(ask(["bandung", "bogor"], [jabar, corrected]))
+      == Plan { governing: governed(["bandung"], corrected), gaps: [outdated("bogor", jabar)] }
 
     expect vouch("jabar", jabar_times, "&built_from={built}").status() == 200
     _ = add_pack("jabar", "New West Java times")
@@ -56,7 +44,7 @@ test "only a narrower pack on offer that was made for the correction stands in t
     _ = add_pack("jawa", "Java times")
     _ = correct("bandung")
     corrected = add_pack("jabar", "New West Java times")
-    expect_refusal(vouch("jawa", "Java times"))
+    expect_conflict(vouch("jawa", "Java times"), "corrected_on_offer")
     withdraw(corrected)
     expect vouch("jawa", "Java times").status() == 201
   })
@@ -70,7 +58,7 @@ test "bytes that were replaced or withdrawn can't be vouched past such a correct
     if each(true, false) { withdraw(old_times) } else { _ = add_pack(region, "other") }
     _ = correct("bandung")
     _ = add_pack("bandung", "corrected")
-    expect_refusal(vouch(region, "old"))
+    expect_conflict(vouch(region, "old"), "corrected_on_offer")
     expect vouch(region, "new").status() == 201
   })
 }
@@ -89,7 +77,7 @@ test "a corrected pack that arrives while vouching is on its way stands in its w
       },
     )
 
-    expect_refusal(slow)
+    expect_conflict(slow, "corrected_on_offer")
   })
 }
 
@@ -124,8 +112,7 @@ test "bytes that a correction didn't change are outdated until they're vouched f
     _ = correct("bogor")
     rebuilt = put_pack("bogor", "2027-03?built_from=5", "Bogor times")
     expect rebuilt.status() == 200 and rebuilt.text_at("id") == first
-    expect plan_in(ask(["bogor"]))
-      == Plan { gaps: [Gap { district: "bogor", reason: "outdated", fallback: none }] }
+    expect plan_in(ask(["bogor"])) == Plan { gaps: [outdated("bogor")] }
 
     second = id_of_new(vouch("bogor", "Bogor times", "&built_from=5"))
     expect plan_in(ask(["bogor"]))
