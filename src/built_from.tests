@@ -1,9 +1,8 @@
 // Uploads that say which revision they were built from.
-import tasks
-import server/scenarios { Reply, anonymous, kill, start, wait }
+import server/scenarios { Reply, anonymous, kill, start }
 import ./scenes {
-  Fetched, Governed, Plan, add_java, add_pack, ask, correct, editor, id_of_new, outdated, plan_in,
-  put_pack, put_region, read_revision, with_server, withdraw,
+  Fetched, Governed, Plan, add_java, add_pack, ask, correct, editor, id_of_new, outdated, overtake,
+  plan_in, put_pack, put_region, read_revision, with_server, withdraw,
 }
 
 with scenarios
@@ -154,14 +153,8 @@ test "built_from has to be spelled right, and be a revision that the service has
 test "a revision that's only reached while the upload is on its way is unknown" {
   with_server(() => {
     add_java()
-    path = "/regions/bogor/packs/2027-03?built_from={read_revision() + 1}"
-    (slow, _) = tasks.all(
-      () => editor().with_slow_body(10s).put(path, "x", :text),
-      () => {
-        wait(5s)
-        correct("bogor")
-      },
-    )
+    (slow, _) =
+      overtake("bogor", "2027-03?built_from={read_revision() + 1}", "x", () => correct("bogor"))
 
     expect slow.text_at("error") == "unknown_revision"
   })

@@ -4,8 +4,8 @@ import tasks
 import server/scenarios { anonymous, kill, power_loss, start, wait }
 import ./scenes {
   Gap, Governed, Plan, add_java, add_pack, ask, both, correct, editor, fetches_for, governs_both,
-  hash_of, id_of_new, jabar_times, outdated, plan_holding, plan_in, put_pack, put_region, status_of,
-  vouch, with_server, with_server_on, withdraw,
+  hash_of, id_of_new, jabar_times, outdated, overtake, plan_holding, plan_in, put_pack, put_region,
+  status_of, vouch, with_server, with_server_on, withdraw,
 }
 
 with scenarios
@@ -103,19 +103,14 @@ test "vouching counts for a district that was added, and only repeating the byte
 test "a slow upload of a copy doesn't undo the vouching that overtook it" {
   with_server(() => {
     add_java()
-    path = "/regions/jabar/packs/2027-03?up_to_date=true"
-    (slow, vouched) = tasks.all(
-      () => editor().with_slow_body(10s).put(path, jabar_times, :text),
-      () => {
-        wait(5s)
-        _ = correct("bogor")
-        id = add_vouched_copy()
+    (slow, vouched) = overtake("jabar", "2027-03?up_to_date=true", jabar_times, () => {
+      _ = correct("bogor")
+      id = add_vouched_copy()
 
-        // With nothing on offer, the slow upload isn't refused as older.
-        _ = editor().delete("/packs/{add_pack("jabar", "wrong")}")
-        id
-      },
-    )
+      // With nothing on offer, the slow upload isn't refused as older.
+      _ = editor().delete("/packs/{add_pack("jabar", "wrong")}")
+      id
+    })
 
     expect slow.status() == 201
     latest = slow.text_at("id")
@@ -129,16 +124,11 @@ test "a slow upload of a copy doesn't undo the vouching that overtook it" {
 // Puts a copy on offer whose own date is from before a correction, though one that overtook it was
 // vouched for since. Returns its id.
 fn offer_overtaken_copy() -> Text {
-  path = "/regions/jabar/packs/2027-03?up_to_date=true"
-  (slow, _) = tasks.all(
-    () => editor().with_slow_body(10s).put(path, jabar_times, :text),
-    () => {
-      wait(5s)
-      _ = correct("bogor")
-      _ = add_vouched_copy()
-      withdraw(add_pack("jabar", "wrong"))
-    },
-  )
+  (slow, _) = overtake("jabar", "2027-03?up_to_date=true", jabar_times, () => {
+    _ = correct("bogor")
+    _ = add_vouched_copy()
+    withdraw(add_pack("jabar", "wrong"))
+  })
 
   slow.text_at("id")
 }

@@ -2,10 +2,11 @@
 import io
 import tasks
 import server/scenarios {
-  anonymous, becomes_true, kill, read_file_bytes, remove_file, start, wait, write_file,
+  anonymous, becomes_true, kill, read_file_bytes, remove_file, start, write_file,
 }
 import ./scenes {
-  Plan, add_java, add_west_java, ask, correct, editor, outdated, plan_in, put_pack, with_server,
+  Plan, add_java, add_west_java, ask, correct, editor, outdated, overtake, plan_in, put_pack,
+  with_server,
 }
 
 with scenarios
@@ -96,18 +97,14 @@ test "whatever the damage, an upload that gets 200 or 201 can be downloaded whol
     path = stored_files()[0]
     _ = put_pack("bogor", "2027-03", contents.upper_ascii())
     if not resend.is_damaged_meanwhile { do_damage(path, damage) }
-    target = "/regions/bandung/packs/2027-03?up_to_date={resend.is_vouched_for}"
-    var (reply, _) = tasks.all(
-      () => editor().with_slow_body(10s).put(target, contents, :text),
-      () => {
-        wait(5s)
-        if resend.is_damaged_meanwhile { do_damage(path, damage) }
-      },
-    )
+    month = "2027-03?up_to_date={resend.is_vouched_for}"
+    var (reply, _) = overtake("bandung", month, contents, () => {
+      if resend.is_damaged_meanwhile { do_damage(path, damage) }
+    })
 
     // Damage that comes while the bytes are on their way may take one more try.
     if resend.is_damaged_meanwhile and reply.status() == 503 {
-      reply = editor().put(target, contents, :text)
+      reply = put_pack("bandung", month, contents)
     }
 
     expect reply.status() == 200

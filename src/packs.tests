@@ -1,10 +1,10 @@
 import codec
 import sha256
 import tasks
-import server/scenarios { anonymous, power_loss, start, wait }
+import server/scenarios { anonymous, power_loss, start }
 import ./scenes {
   Plan, add_java, add_pack, add_west_java, ask, correct, editor, fetched, governed, id_of_new,
-  plan_in, put_pack, status_of, with_server, withdraw,
+  overtake, plan_in, put_pack, status_of, with_server, withdraw,
 }
 
 with scenarios
@@ -100,13 +100,8 @@ test "a region that has packs can't be removed" {
 test "an upload is refused if its region is removed while it's on its way" {
   with_server(() => {
     add_java()
-    (slow, removal) = tasks.all(
-      () => editor().with_slow_body(10s).put("/regions/malang/packs/2027-03", "times", :text),
-      () => {
-        wait(5s)
-        editor().delete("/regions/malang")
-      },
-    )
+    (slow, removal) =
+      overtake("malang", "2027-03", "times", () => editor().delete("/regions/malang"))
 
     expect removal.status() == 204 and slow.status() == 404
   })
@@ -168,14 +163,10 @@ test "an older pack never takes the place of a corrected one" {
   with_server(() => {
     add_java()
     _ = add_pack("bogor", "oldest times")
-    (slow, fresh) = tasks.all(
-      () => editor().with_slow_body(10s).put("/regions/bogor/packs/2027-03", "old times", :text),
-      () => {
-        wait(5s)
-        _ = correct("bogor")
-        add_pack("bogor", "new times")
-      },
-    )
+    (slow, fresh) = overtake("bogor", "2027-03", "old times", () => {
+      _ = correct("bogor")
+      add_pack("bogor", "new times")
+    })
 
     expect slow.text_at("error") == "newer_on_offer"
     expect put_pack("bogor", "2027-03", "oldest times").text_at("error") == "newer_on_offer"
@@ -186,14 +177,10 @@ test "an older pack never takes the place of a corrected one" {
 test "a refused upload is still outdated when it's sent again, until an editor vouches for it" {
   with_server(() => {
     add_java()
-    (slow, fresh) = tasks.all(
-      () => editor().with_slow_body(10s).put("/regions/bogor/packs/2027-03", "old times", :text),
-      () => {
-        wait(5s)
-        _ = correct("bogor")
-        add_pack("bogor", "new times")
-      },
-    )
+    (slow, fresh) = overtake("bogor", "2027-03", "old times", () => {
+      _ = correct("bogor")
+      add_pack("bogor", "new times")
+    })
 
     expect slow.text_at("error") == "newer_on_offer"
     power_loss()
@@ -213,16 +200,12 @@ test "a refused upload is still outdated when it's sent again, until an editor v
 test "wherever the disk fails, an upload that got 409 gets it again" {
   with_server(() => {
     add_java()
-    (slow, fresh) = tasks.all(
-      () => editor().with_slow_body(10s).put("/regions/bogor/packs/2027-03", "old times", :text),
-      () => {
-        wait(5s)
-        _ = correct("bogor")
-        id = add_pack("bogor", "new times")
-        scenarios.set_disk_fault(:error_after(each(0..6)), optional: true)
-        id
-      },
-    )
+    (slow, fresh) = overtake("bogor", "2027-03", "old times", () => {
+      _ = correct("bogor")
+      id = add_pack("bogor", "new times")
+      scenarios.set_disk_fault(:error_after(each(0..6)), optional: true)
+      id
+    })
 
     scenarios.set_disk_fault(:ok)
     power_loss()

@@ -1,7 +1,8 @@
-import tasks
-import server/scenarios { anonymous, move_clock, power_loss, start, wait }
+import json
+import server/scenarios { anonymous, move_clock, power_loss, start }
 import ./scenes {
-  add_java, add_pack, add_west_java, ask, correct, editor, put_pack, put_region, with_server,
+  add_java, add_pack, add_west_java, ask, correct, editor, overtake, put_pack, put_region,
+  with_server,
 }
 
 with scenarios
@@ -66,13 +67,7 @@ test "a correction of other months outdates nothing" {
 test "a pack that was still on its way when the correction was marked predates it" {
   with_server(() => {
     add_java()
-    (slow, _) = tasks.all(
-      () => editor().with_slow_body(10s).put("/regions/bogor/packs/2027-03", "old times", :text),
-      () => {
-        wait(5s)
-        correct("bogor")
-      },
-    )
+    (slow, _) = overtake("bogor", "2027-03", "old times", () => correct("bogor"))
 
     expect slow.status() == 201 and ask(["bogor"]).text_at("gaps.0.reason") == "outdated"
   })

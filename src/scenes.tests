@@ -2,7 +2,8 @@
 import codec
 import json { Json }
 import sha256
-import server/scenarios { Reply, TestClient, anonymous, as_user }
+import tasks
+import server/scenarios { Reply, TestClient, anonymous, as_user, wait }
 import ./main
 
 pub const token = "a-token-for-the-tests"
@@ -46,6 +47,18 @@ pub fn put_pack(region: Str, month: Str, contents: Str) -> Reply {
 // `query` is any more of it, as in "&built_from=5".
 pub fn vouch(region: Str, contents: Str, query: Str = "", month: Str = "2027-03") -> Reply {
   put_pack(region, "{month}?up_to_date=true{query}", contents)
+}
+
+// Sends an upload as `put_pack` does, but slowly, and runs `meanwhile` while it's on its way.
+// Returns the upload's reply, and the result of `meanwhile`.
+pub fn overtake<T>(region: Str, month: Str, contents: Str, meanwhile: fn() -> T) -> (Reply, T) {
+  tasks.all(
+    () => editor().with_slow_body(10s).put("/regions/{region}/packs/{month}", contents, :text),
+    () => {
+      wait(5s)
+      meanwhile()
+    },
+  )
 }
 
 pub fn id_of_new(reply: Reply) -> Text {

@@ -1,8 +1,7 @@
 // Vouching that a withdrawal takes back.
-import tasks
-import server/scenarios { Reply, kill, start, wait }
+import server/scenarios { Reply, kill, start }
 import ./scenes {
-  Fetched, Plan, add_java, add_pack, ask, correct, editor, id_of_new, outdated, plan_in, put_pack,
+  Fetched, Plan, add_java, add_pack, ask, correct, id_of_new, outdated, overtake, plan_in, put_pack,
   read_revision, with_server, withdraw,
 }
 
@@ -74,16 +73,11 @@ test "a withdrawal takes back vouching that's still on its way" {
     add_java()
     first = add_old()
     _ = correct("bogor")
-    path = "/regions/bogor/packs/2027-03?up_to_date=true"
     is_corrected = each(true, false)
-    (slow, corrected) = tasks.all(
-      () => editor().with_slow_body(10s).put(path, "old", :text),
-      () => {
-        wait(5s)
-        withdraw(first)
-        if is_corrected { some(add_pack("bogor", "corrected")) } else { none }
-      },
-    )
+    (slow, corrected) = overtake("bogor", "2027-03?up_to_date=true", "old", () => {
+      withdraw(first)
+      if is_corrected { some(add_pack("bogor", "corrected")) } else { none }
+    })
 
     if corrected is some(id) {
       expect slow.status() == 409
@@ -99,15 +93,10 @@ test "vouching that's on its way outlasts a repeated withdrawal, and one of othe
   with_server(() => {
     mistake = vouch_by_mistake()
     withdraw(mistake)
-    path = "/regions/bogor/packs/2027-03?up_to_date=true"
-    (slow, _) = tasks.all(
-      () => editor().with_slow_body(10s).put(path, "old", :text),
-      () => {
-        wait(5s)
-        withdraw(mistake)
-        withdraw(add_pack("bogor", "other"))
-      },
-    )
+    (slow, _) = overtake("bogor", "2027-03?up_to_date=true", "old", () => {
+      withdraw(mistake)
+      withdraw(add_pack("bogor", "other"))
+    })
 
     expect_to_govern(slow.text_at("id"))
   })

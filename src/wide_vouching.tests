@@ -1,9 +1,9 @@
 // Vouching for a province's or an island's pack, while narrower packs are on offer.
-import tasks
-import server/scenarios { anonymous, wait }
+import server/scenarios { anonymous }
 import ./scenes {
-  Plan, add_java, add_pack, add_west_java, ask, correct, editor, expect_conflict, fetched, governed,
-  id_of_new, jabar_times, outdated, plan_in, put_pack, read_revision, vouch, with_server, withdraw,
+  Plan, add_java, add_pack, add_west_java, ask, correct, expect_conflict, fetched, governed,
+  id_of_new, jabar_times, outdated, overtake, plan_in, put_pack, read_revision, vouch, with_server,
+  withdraw,
 }
 
 with scenarios
@@ -68,13 +68,11 @@ test "a corrected pack that arrives while vouching is on its way stands in its w
     add_java()
     _ = add_pack("jabar", jabar_times)
     _ = correct("bandung")
-    path = "/regions/jabar/packs/2027-03?up_to_date=true"
-    (slow, _) = tasks.all(
-      () => editor().with_slow_body(10s).put(path, jabar_times, :text),
-      () => {
-        wait(5s)
-        add_pack("bandung", "corrected")
-      },
+    (slow, _) = overtake(
+      "jabar",
+      "2027-03?up_to_date=true",
+      jabar_times,
+      () => add_pack("bandung", "corrected"),
     )
 
     expect_conflict(slow, "corrected_on_offer")
