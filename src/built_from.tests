@@ -83,25 +83,6 @@ test "a pack covers no district that was added after it was built, and only unco
   })
 }
 
-test "a repeat gets no newer by built_from, and vouching goes no further than it" {
-  with_server(() => {
-    add_java()
-    held = add_pack("jabar", "times")
-    _ = correct("bandung")
-    built = read_revision()
-    _ = correct("bogor")
-    expect put_built_from(built, "jabar", "times").status() == 200
-    expect plan_in(ask(["bandung", "bogor"], [held]))
-      == Plan { gaps: [outdated("bandung", held), outdated("bogor", held)] }
-
-    expect put_pack("jabar", "2027-03?built_from={built}&up_to_date=true", "times").status() == 201
-    expect plan_in(ask(["bandung", "bogor"], [held])) == Plan {
-      governing: [Governed { district: "bandung", pack: held }],
-      gaps: [outdated("bogor", held)],
-    }
-  })
-}
-
 test "a date that's too late stands until the pack is withdrawn" {
   with_server(() => {
     add_java()

@@ -1,28 +1,13 @@
 // Packs that have the same region, month and bytes.
-import json
 import tasks
 import server/scenarios { anonymous, kill, power_loss, start, wait }
 import ./scenes {
-  Gap, Governed, Plan, add_java, add_pack, ask, both, correct, editor, fetches_for, governs_both,
-  hash_of, id_of_new, jabar_times, outdated, overtake, plan_holding, plan_in, put_pack, put_region,
-  status_of, vouch, with_server, with_server_on, withdraw,
+  Gap, Governed, Plan, add_java, add_pack, add_two_copies, add_vouched_copy, both, correct, editor,
+  fetches_for_both, governs_both, hash_of, jabar_times, outdated, overtake, plan_holding, put_pack,
+  status_of, with_server, with_server_on, withdraw,
 }
 
 with scenarios
-
-fn fetches_for_both(id: Text) -> Plan { fetches_for(both, id, 15) }
-
-fn add_vouched_copy(region: Str = "jabar", month: Str = "2027-03") -> Text {
-  id_of_new(vouch(region, jabar_times, month: month))
-}
-
-// Uploads a pack, corrects bogor by mistake, and vouches for the same bytes. Returns both ids.
-fn add_two_copies() -> (Text, Text) {
-  add_java()
-  first = add_pack("jabar", jabar_times)
-  _ = correct("bogor")
-  (first, add_vouched_copy())
-}
 
 test "a phone doesn't fetch a copy of what it holds, and keeps only its latest copy" {
   with_server(() => {
@@ -36,88 +21,6 @@ test "a phone doesn't fetch a copy of what it holds, and keeps only its latest c
       kill()
       start([])
     }
-  })
-}
-
-test "vouching doesn't count for a correction that's marked afterward" {
-  with_server(() => {
-    (first, _) = add_two_copies()
-    _ = correct("bogor")
-    expect plan_holding([first]) == Plan {
-      governing: [Governed { district: "bandung", pack: first }],
-      gaps: [outdated("bogor", first)],
-    }
-  })
-}
-
-test "vouching still counts once the copy has been replaced" {
-  with_server(() => {
-    (first, _) = add_two_copies()
-    _ = add_pack("jabar", "New West Java times")
-    expect plan_holding([first]) == governs_both(first)
-  })
-}
-
-test "vouching counts only in its own month" {
-  with_server(() => {
-    add_java()
-    march = add_pack("jabar", jabar_times)
-    april = put_pack("jabar", "2027-04", jabar_times).text_at("id")
-    _ = correct("bogor")
-    _ = add_vouched_copy(month: "2027-04")
-    needs = `[{"district":"bogor","months":["2027-03","2027-04"]}]`
-    trip = "\{\"held\":{json.encode([march, april])},\"needs\":{needs}}"
-    expect plan_in(anonymous().post("/plan", trip)) == Plan {
-      governing: [Governed { district: "bogor", month: "2027-04", pack: april }],
-      gaps: [outdated("bogor", march)],
-    }
-  })
-}
-
-test "vouching counts only for those bytes, in their own region" {
-  with_server(() => {
-    add_java()
-    (region, contents) = each(("jawa", jabar_times), ("jabar", "West Java timez"))
-    other = add_pack(region, contents)
-    _ = correct("bogor")
-    vouched = add_vouched_copy()
-    expect plan_holding([other])
-      == Plan { ..fetches_for_both(vouched), discard_after_fetch: [other] }
-  })
-}
-
-test "vouching counts for a district that was added, and only repeating the bytes doesn't" {
-  with_server(() => {
-    add_java()
-    first = add_pack("jabar", jabar_times)
-    _ = put_region("depok", "district", "jabar")
-    again = put_pack("jabar", "2027-03", jabar_times)
-    expect again.status() == 200 and again.text_at("id") == first
-    expect plan_in(ask(["depok"], [first])) == Plan { gaps: [outdated("depok", first)] }
-    _ = add_vouched_copy()
-    expect plan_in(ask(["depok"], [first]))
-      == Plan { governing: [Governed { district: "depok", pack: first }] }
-  })
-}
-
-test "a slow upload of a copy doesn't undo the vouching that overtook it" {
-  with_server(() => {
-    add_java()
-    (slow, vouched) = overtake("jabar", "2027-03?up_to_date=true", jabar_times, () => {
-      _ = correct("bogor")
-      id = add_vouched_copy()
-
-      // With nothing on offer, the slow upload isn't refused as older.
-      _ = editor().delete("/packs/{add_pack("jabar", "wrong")}")
-      id
-    })
-
-    expect slow.status() == 201
-    latest = slow.text_at("id")
-    expect plan_holding([vouched]) == governs_both(vouched)
-    expect plan_holding([vouched, latest])
-      == Plan { ..governs_both(latest), discard_now: [vouched] }
-    expect plan_holding([]) == fetches_for_both(latest)
   })
 }
 

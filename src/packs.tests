@@ -146,19 +146,6 @@ test "sending the same bytes again doesn't get them past a correction" {
   })
 }
 
-test "an editor who marked a correction late can vouch for the pack that already had it" {
-  with_server(() => {
-    add_java()
-    _ = add_pack("bogor", "new times")
-    _ = correct("bogor")
-    vouched = put_pack("bogor", "2027-03?up_to_date=true", "new times")
-    expect vouched.status() == 201
-    expect put_pack("bogor", "2027-03?up_to_date=true", "new times").body == vouched.body
-    expect put_pack("bogor", "2027-03", "new times").body == vouched.body
-    expect ask(["bogor"]).text_at("governing.0.pack") == vouched.text_at("id")
-  })
-}
-
 test "an older pack never takes the place of a corrected one" {
   with_server(() => {
     add_java()

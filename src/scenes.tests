@@ -152,3 +152,17 @@ pub const jabar_times = "West Java times"
 pub fn plan_holding(held: [Text]) -> Plan { plan_in(ask(both, held)) }
 
 pub fn governs_both(name: Str) -> Plan { Plan { governing: governed(both, name) } }
+
+pub fn fetches_for_both(id: Text) -> Plan { fetches_for(both, id, 15) }
+
+pub fn add_vouched_copy(region: Str = "jabar", month: Str = "2027-03") -> Text {
+  id_of_new(vouch(region, jabar_times, month: month))
+}
+
+// Uploads a pack, corrects bogor by mistake, and vouches for the same bytes. Returns both ids.
+pub fn add_two_copies() -> (Text, Text) {
+  add_java()
+  first = add_pack("jabar", jabar_times)
+  _ = correct("bogor")
+  (first, add_vouched_copy())
+}
