@@ -1,4 +1,4 @@
-// Downloads of a pack whose file goes away after its row was looked up.
+// Downloads that are resumed, or whose file goes away.
 import io
 import sim
 import system { At, FileAccess, OpenMode }
@@ -8,6 +8,16 @@ import ./main
 import ./scenes { add_java, add_pack, editor, editor_setting, put_pack, with_server }
 
 with scenarios
+
+test "a download that was cut off can be resumed" {
+  with_server(() => {
+    add_java()
+    url = put_pack("jabar", "2027-03", "subuh 04:39").text_at("url")
+    phone = anonymous().with_header("if-range", anonymous().get(url).header("etag"))
+    rest = phone.with_header("range", "bytes=6-").get(url)
+    expect rest.status() == 206 and rest.body == "04:39"
+  })
+}
 
 const pack_folder = "data/blobs"
 
@@ -65,5 +75,23 @@ test "a pack on offer isn't called gone when its file can't be read" {
     expect names.size == 1
     remove_file("{pack_folder}/{names[0]}")
     expect anonymous().get(url).status() == 503
+  })
+}
+
+test "a download that races with a replacement gets the whole pack, or is told that it's gone" {
+  with_server(() => {
+    add_java()
+    url = put_pack("bogor", "2027-03", "old times").text_at("url")
+    (downloads, _) = simulate(
+      only: [],
+      () => tasks.all(
+        () => tasks.map_index(3, _ => anonymous().get(url)),
+        () => add_pack("bogor", "new times"),
+      ),
+    )
+
+    for reply in downloads {
+      expect if reply.status() == 200 { reply.body == "old times" } else { reply.status() == 410 }
+    }
   })
 }

@@ -1,8 +1,7 @@
 import json
 import server/scenarios { anonymous, move_clock, power_loss, start }
 import ./scenes {
-  add_java, add_pack, add_west_java, ask, correct, editor, overtake, put_pack, put_region,
-  with_server,
+  add_java, add_pack, add_west_java, ask, correct, editor, put_pack, put_region, with_server,
 }
 
 with scenarios
@@ -61,15 +60,6 @@ test "a correction of other months outdates nothing" {
     pack = add_pack("jabar", "times")
     _ = correct("bogor", `{"from":"2027-04"}`)
     expect ask(["bogor"]).text_at("governing.0.pack") == pack
-  })
-}
-
-test "a pack that was still on its way when the correction was marked predates it" {
-  with_server(() => {
-    add_java()
-    (slow, _) = overtake("bogor", "2027-03", "old times", () => correct("bogor"))
-
-    expect slow.status() == 201 and ask(["bogor"]).text_at("gaps.0.reason") == "outdated"
   })
 }
 

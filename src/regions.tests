@@ -144,3 +144,11 @@ test "a district can't be removed once a wider pack from after it was refused" {
     expect_conflict(editor().delete("/regions/depok"), "region_in_use")
   })
 }
+
+test "a region that has packs can't be removed" {
+  with_server(() => {
+    add_java()
+    _ = put_pack("malang", "2027-03", "times")
+    expect editor().delete("/regions/malang").text_at("error") == "region_in_use"
+  })
+}

@@ -166,3 +166,8 @@ pub fn add_two_copies() -> (Text, Text) {
   _ = correct("bogor")
   (first, add_vouched_copy())
 }
+
+pub fn only_discards(held: [Text]) -> Plan {
+  gaps = both.map(district => Gap { district, reason: "no_pack", fallback: none })
+  Plan { gaps, discard_now: held }
+}

@@ -5,10 +5,10 @@ import server/verbs { Verbs }
 import ./state { database, State, StoredPack }
 import ./terms { is_good_copy, is_withdrawn }
 
-pub fn add_routes(edit router: http.Router<Text>) { router.write("DELETE /packs/:id", withdraw) }
+pub fn add_routes(edit router: http.Router<Text>) { router.write("DELETE /packs/:id", take_back) }
 
 // Takes back a pack that's wrong, as when it was uploaded for another region.
-fn withdraw(editor: SignedIn<Text>, request: Request, id: Str) -> Response {
+fn take_back(editor: SignedIn<Text>, request: Request, id: Str) -> Response {
   database.write(request, editor, (state, _) => {
     withdraw_pack(edit state, id)
     http.empty(204)

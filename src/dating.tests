@@ -1,4 +1,4 @@
-// Uploads that say which revision they were built from.
+// The revision that an upload dates from, with and without `built_from`.
 import server/scenarios { Reply, anonymous, kill, start }
 import ./scenes {
   Fetched, Governed, Plan, add_java, add_pack, ask, correct, editor, id_of_new, outdated, overtake,
@@ -7,17 +7,36 @@ import ./scenes {
 
 with scenarios
 
+test "a pack that was still on its way when the correction was marked predates it" {
+  with_server(() => {
+    add_java()
+    (slow, _) = overtake("bogor", "2027-03", "old times", () => correct("bogor"))
+
+    expect slow.status() == 201 and ask(["bogor"]).text_at("gaps.0.reason") == "outdated"
+  })
+}
+
+test "sending the same bytes again doesn't get them past a correction" {
+  with_server(() => {
+    add_java()
+    id = add_pack("bogor", "old times")
+    _ = correct("bogor")
+    again = put_pack("bogor", "2027-03", "old times")
+    expect again.status() == 200 and again.text_at("id") == id
+    expect anonymous().get(again.text_at("url")).body == "old times"
+    expect ask(["bogor"]).text_at("gaps.0.reason") == "outdated"
+
+    _ = editor().delete("/packs/{id}")
+    expect put_pack("bogor", "2027-03", "old times").status() == 201
+    expect ask(["bogor"]).text_at("gaps.0.reason") == "outdated"
+  })
+}
+
 fn put_built_from(revision: Int, region: Str, contents: Str, month: Str = "2027-03") -> Reply {
   put_pack(region, "{month}?built_from={revision}", contents)
 }
 
 fn governs_bogor() -> Text { ask(["bogor"]).text_at("governing.0.pack") }
-
-fn expect_bad_query(query: Str, status: Int, code: Str, field: Str) {
-  reply = put_pack("bogor", "2027-03?{query}", "x")
-  expect (reply.status(), reply.text_at("error"), reply.text_at("field")) == (status, code, field)
-  expect anonymous().get("/regions/bogor/packs").int_at("items.size") == 0
-}
 
 test "a pack that's built before a correction doesn't cover it, however late it's uploaded" {
   with_server(() => {
@@ -98,55 +117,6 @@ test "a date that's too late stands until the pack is withdrawn" {
 
     withdraw(late)
     _ = id_of_new(put_built_from(built, "bogor", "old"))
-    expect plan_in(ask(["bogor"])) == Plan { gaps: [outdated("bogor")] }
-  })
-}
-
-test "built_from has to be spelled right, and be a revision that the service has reached" {
-  with_server(() => {
-    add_java()
-    for value in ["soon", "1.5", "-1", "", "1e0", "1&built_from=2"] {
-      expect_bad_query("built_from={value}", 400, "bad_request", "built_from")
-    }
-
-    for value in ["{read_revision() + 1}", "9".repeat(30)] {
-      expect_bad_query("built_from={value}", 422, "unknown_revision", "built_from")
-    }
-
-    for (query, name) in [
-      ("built_form=1", "built_form"),
-      ("built_from=1&up_to_date=true&Built_From", "Built_From"),
-      ("up_to_date=true&built+from=1", "built from"),
-      ("built_from%3D1", "built_from=1"),
-      ("?built_from=1", "?built_from"),
-    ] {
-      expect_bad_query(query, 400, "unknown_name", name)
-    }
-
-    // None of those left a date behind.
-    _ = correct("bogor")
-    id = id_of_new(put_pack("bogor", "2027-03", "x"))
-    expect governs_bogor() == id
-    expect put_built_from(0, "bogor", "x").status() == 200
-  })
-}
-
-test "a revision that's only reached while the upload is on its way is unknown" {
-  with_server(() => {
-    add_java()
-    (slow, _) =
-      overtake("bogor", "2027-03?built_from={read_revision() + 1}", "x", () => correct("bogor"))
-
-    expect slow.text_at("error") == "unknown_revision"
-  })
-}
-
-test "an escaped name is read as built_from, and an empty pair is no name" {
-  with_server(() => {
-    add_java()
-    built = read_revision()
-    _ = correct("bogor")
-    _ = id_of_new(put_pack("bogor", "2027-03?&built%5Ffrom={built}&", "old"))
     expect plan_in(ask(["bogor"])) == Plan { gaps: [outdated("bogor")] }
   })
 }

@@ -1,9 +1,72 @@
-// Uploads of the same old bytes that end at almost the same moment.
+// Uploads that are refused as older than the pack on offer, and their retries.
 import tasks
 import server/scenarios { anonymous, power_loss, start, wait, write_bytes, write_bytes_until }
-import ./scenes { add_java, add_pack, correct, editor, put_pack, read_revision, token, with_server }
+import ./scenes {
+  add_java, add_pack, ask, correct, editor, overtake, put_pack, read_revision, token, with_server,
+}
 
 with scenarios
+
+test "an older pack never takes the place of a corrected one" {
+  with_server(() => {
+    add_java()
+    _ = add_pack("bogor", "oldest times")
+    (slow, fresh) = overtake("bogor", "2027-03", "old times", () => {
+      _ = correct("bogor")
+      add_pack("bogor", "new times")
+    })
+
+    expect slow.text_at("error") == "newer_on_offer"
+    expect put_pack("bogor", "2027-03", "oldest times").text_at("error") == "newer_on_offer"
+    expect ask(["bogor"]).text_at("governing.0.pack") == fresh
+  })
+}
+
+test "a refused upload is still outdated when it's sent again, until an editor vouches for it" {
+  with_server(() => {
+    add_java()
+    (slow, fresh) = overtake("bogor", "2027-03", "old times", () => {
+      _ = correct("bogor")
+      add_pack("bogor", "new times")
+    })
+
+    expect slow.text_at("error") == "newer_on_offer"
+    power_loss()
+    start([])
+    expect put_pack("bogor", "2027-03", "old times").status() == 409
+    expect ask(["bogor"]).text_at("governing.0.pack") == fresh
+
+    _ = editor().delete("/packs/{fresh}")
+    expect put_pack("bogor", "2027-03", "old times").status() == 201
+    expect ask(["bogor"]).text_at("gaps.0.reason") == "outdated"
+
+    vouched = put_pack("bogor", "2027-03?up_to_date=true", "old times").text_at("id")
+    expect ask(["bogor"]).text_at("governing.0.pack") == vouched
+  })
+}
+
+test "wherever the disk fails, an upload that got 409 gets it again" {
+  with_server(() => {
+    add_java()
+    (slow, fresh) = overtake("bogor", "2027-03", "old times", () => {
+      _ = correct("bogor")
+      id = add_pack("bogor", "new times")
+      scenarios.set_disk_fault(:error_after(each(0..6)), optional: true)
+      id
+    })
+
+    scenarios.set_disk_fault(:ok)
+    power_loss()
+    start([])
+    expect ask(["bogor"]).text_at("governing.0.pack") == fresh
+    expect slow.end is not :status(200..=299)
+    if slow.end is :status(409) {
+      expect put_pack("bogor", "2027-03", "old times").status() == 409
+    }
+  })
+}
+
+// Uploads of the same old bytes that end at almost the same moment.
 
 // Sends all of an upload of "old" but its last byte, on the connection with this name.
 fn begin_upload(connection: Str) {
