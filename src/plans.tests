@@ -1,4 +1,5 @@
 import json
+import tasks
 import server/scenarios { anonymous, move_clock, power_loss, start }
 import ./scenes {
   add_java, add_pack, add_west_java, ask, correct, editor, put_pack, put_region, with_server,
@@ -131,5 +132,35 @@ test "a plan's body may have 2 MiB, and no field twice" {
     largest = `{"needs":[]}`.pad_end(2_097_152)
     expect anonymous().post("/plan", largest).status() == 200
     expect anonymous().post("/plan", largest + " ").status() == 413
+  })
+}
+
+test "a plan that's asked for during a correction and an upload is true of one moment" {
+  with_server(() => {
+    add_java()
+    outdated = add_pack("jabar", "old times")
+    (fresh, during, _) = simulate(
+      only: [],
+      () => tasks.all(
+        () => {
+          _ = correct("bogor")
+          add_pack("jabar", "new times")
+        },
+        () => tasks.map_index(3, _ => ask(["bogor"], [outdated])),
+        () => correct("malang"),
+      ),
+    )
+
+    for made in during {
+      expect made.json_at("discard_now") == "[]"
+      if made.int_at("gaps.size") == 1 {
+        expect made.text_at("gaps.0.fallback") == outdated
+      } else {
+        expect made.text_at("governing.0.pack")
+          == if made.int_at("fetch.size") == 0 { outdated } else { fresh }
+      }
+    }
+
+    expect ask(["bogor"], [outdated]).text_at("governing.0.pack") == fresh
   })
 }
