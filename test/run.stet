@@ -108,8 +108,12 @@ fn add_country(api: web.Client, months: [YearMonth]) -> List<Text> {
   ids
 }
 
+fn whole_country(months: [YearMonth]) -> List<Stay> {
+  List.filled_by(district_count, n => Stay { district: "district-{n}", months })
+}
+
 fn check_longest_trip(api: web.Client, months: [YearMonth], district_packs: [Text]) {
-  var needs = List.filled_by(district_count, n => Stay { district: "district-{n}", months })
+  var needs = whole_country(months)
   covered = district_count * months.size
 
   // These months have no packs, and bring the trip up to the limit.
@@ -133,25 +137,25 @@ fn check_longest_trip(api: web.Client, months: [YearMonth], district_packs: [Tex
   verify(refused is :response(reply) and reply.status == 400, "one more month is refused")
 }
 
-// It gets three tries, since other work on the machine can hold up any one of them.
-fn is_planned_within(api: web.Client, trip: Str, allowed: Duration) -> Bool {
+// Asks for a plan that has to take under a second. It gets three tries, since other work on the
+// machine can hold up any one of them.
+fn quick_plan(api: web.Client, trip: Str, what: Str) -> Plan {
   for _ in 0..3 {
     began = Clock.monotonic()
-    _ = api.post("/plan", :json(trip))
-    if Clock.monotonic() - began < allowed { return true }
+    reply = api.post("/plan", :json(trip))
+    if Clock.monotonic() - began < 1s { return reply.parse_json<Plan>() }
   }
 
-  false
+  panic("expected that a plan for {what} takes under a second")
 }
 
 // The limits run from nothing to the whole download, and the rest is fetched afterward.
 fn check_limits(api: web.Client, months: [YearMonth]) {
-  needs = List.filled_by(district_count, n => Stay { district: "district-{n}", months })
+  needs = whole_country(months)
   full = months.size * (island_count * 400 + 10)
   for limit in [0, 10, 1_000, full / 2, full - 1, full] {
     trip = json.encode(Trip { held: [], needs: copy needs, max_bytes: limit })
-    verify(is_planned_within(api, trip, 1s), "a plan for {limit} bytes takes under a second")
-    made = api.post_json<Plan>("/plan", trip)
+    made = quick_plan(api, trip, "{limit} bytes")
     verify(limit - 10 < made.fetch_bytes <= limit, "no room is left for a district that's put off")
     verify(made.gaps.is_empty() == (limit == full), "needs are put off unless they all fit")
 
@@ -172,8 +176,7 @@ fn check_copies(api: web.Client, months: [YearMonth], district_packs: [Text]) {
     copies = tasks.map(months, month => upload(api, "district-0", month, "x".repeat(10), true))
   }
 
-  needs = List.filled_by(district_count, n => Stay { district: "district-{n}", months })
-  trip = json.encode(Trip { held: district_packs, needs })
+  trip = json.encode(Trip { held: district_packs, needs: whole_country(months) })
   vouched = api.post_json<Plan>("/plan", trip)
   verify(vouched.fetch.is_empty() and vouched.gaps.is_empty(), "no copy is fetched")
 
@@ -192,22 +195,39 @@ fn check_copies(api: web.Client, months: [YearMonth], district_packs: [Text]) {
 
 fn hash_of(contents: Str) -> Text { "sha256:{codec.hex(sha256.sha256(contents))}" }
 
-// Each district and month gets bytes of its own, and a phone names them all by their hashes.
-fn check_hashes(api: web.Client, months: [YearMonth]) {
+fn own_times(district: Int, month: YearMonth) -> Text { "Times of {district} for {month}" }
+
+// Every district has the same bytes on offer, and the first district's are outdated. Then each
+// district and month gets bytes of its own.
+fn check_shared_hash(api: web.Client, months: [YearMonth]) {
+  hash = hash_of("x".repeat(10))
+  trip = json.encode(Trip { held: [copy hash], needs: whole_country(months) })
+  offered = quick_plan(api, trip, "one widely used hash")
+  verify(offered.fetch.is_empty() and offered.gaps.size == months.size, "one file covers the rest")
+  verify(offered.discard_now.is_empty(), "that file is kept")
+
+  for n in 0..district_count {
+    _ = tasks.map(months, month => upload(api, "district-{n}", month, own_times(n, month)))
+  }
+
+  replaced = quick_plan(api, trip, "one widely replaced hash")
+  verify(replaced.governing.all(entry => entry.pack != hash), "a file in doubt isn't read")
+  verify(replaced.gaps.is_empty() and replaced.discard_now.is_empty(), "a file in doubt is kept")
+}
+
+// A phone names all of those files by their hashes.
+fn check_own_hashes(api: web.Client, months: [YearMonth]) {
   var held = List<Text>()
   for n in 0..district_count {
-    held.append(tasks.map(months, month => {
-      "sha256:{upload(api, "district-{n}", month, "Times of {n} for {month}").sha256}"
-    }))
+    held.append(months.map(month => hash_of(own_times(n, month))))
   }
 
   strangers = List.filled_by(max_held - held.size, n => hash_of("stranger {n}"))
   entries = held + strangers
-  needs = List.filled_by(district_count, n => Stay { district: "district-{n}", months })
+  needs = whole_country(months)
   for max_bytes in [none, some(1_000)] {
     trip = json.encode(Trip { held: copy entries, needs: copy needs, max_bytes })
-    verify(is_planned_within(api, trip, 1s), "a plan for 10,000 hashes takes under a second")
-    made = api.post_json<Plan>("/plan", trip)
+    made = quick_plan(api, trip, "10,000 hashes")
     verify(
       made.governing.map(entry => copy entry.pack) == held.map(hash => some(hash)),
       "each file governs by its hash",
@@ -215,23 +235,6 @@ fn check_hashes(api: web.Client, months: [YearMonth]) {
     verify(made.fetch.is_empty() and made.discard_now.is_empty(), "the phone is left alone")
     verify(made.unknown == strangers, "the other hashes are unknown")
   }
-
-  // Every district's first packs had these same bytes, so they don't count now they're replaced.
-  shared = json.encode(Trip { held: [hash_of("x".repeat(10))], needs })
-  verify(is_planned_within(api, shared, 1s), "a plan for one widely used hash takes under a second")
-  in_doubt = api.post_json<Plan>("/plan", shared)
-  verify(in_doubt.governing.all(entry => entry.pack != hash_of("x".repeat(10))), "it isn't read")
-  verify(in_doubt.gaps.is_empty() and in_doubt.discard_now.is_empty(), "that file is kept")
-}
-
-// Every district has the same bytes on offer. The first district's are outdated.
-fn check_shared_hash(api: web.Client, months: [YearMonth]) {
-  needs = List.filled_by(district_count, n => Stay { district: "district-{n}", months })
-  shared = json.encode(Trip { held: [hash_of("x".repeat(10))], needs })
-  verify(is_planned_within(api, shared, 1s), "a plan for one widely used hash takes under a second")
-  made = api.post_json<Plan>("/plan", shared)
-  verify(made.fetch.is_empty() and made.gaps.size == months.size, "one file covers the rest")
-  verify(made.discard_now.is_empty(), "that file is kept")
 }
 
 // Sends all of an upload of "old" but its last byte.
@@ -297,7 +300,7 @@ fn main() {
   check_limits(api, months)
   check_copies(api, months, district_packs)
   check_shared_hash(api, months)
-  check_hashes(api, months)
+  check_own_hashes(api, months)
   check_close_retries(api)
   check_mending(api, largest_month, largest, contents)
   download = web.Request { max_body: max_pack_bytes, timeout: 5m }
