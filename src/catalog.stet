@@ -126,13 +126,7 @@ pub fn places_around(state: State, wanted: [DistrictMonth]) -> List<Place> {
   }
 
   var places = Set<Place>()
-  for done, (district, month) in wanted {
-    invariant every (seen, seen_month) in wanted[..done] {
-      every region: Text {
-        if is_in(state, seen, region) { places.has(Place { region, month: seen_month }) }
-      }
-    }
-
+  for (district, month) in wanted {
     for region in lineage(state, district) { places.add(Place { region, month }) }
   }
 

@@ -139,8 +139,10 @@ proof fn better_way_is_fewest(
   }
 
   if bytes is none {
+    // There's no cover either way.
     none_is_smaller(taken, rest, others)
   } else if bytes == left {
+    // The best cover leaves the widest pack out.
     prove every chosen: Selection {
       if is_witness(chosen.packs, left, needs, others) { is_fewest(bytes, needs, offers) }
     } by {

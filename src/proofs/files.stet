@@ -114,15 +114,6 @@ proof fn unread_files_are_discarded(
       held.has(name) and is_known(state, name) and not reply.reads(name) and not in_doubt.has(name)
     }
   }
-
-  prove every name: Text {
-    if held.has(name)
-        and is_known(state, name)
-        and not reply.reads(name)
-        and not in_doubt.has(name) {
-      reply.discard_now.has(name) or reply.discard_after_fetch.has(name)
-    }
-  }
 }
 
 proof fn read_files_wait(

@@ -431,7 +431,6 @@ proof fn total_carries_over(
   offers_agree(state, wanted, held, inputs)
   spec ids = fetch.map(pack => pack.id)
   prove every pack in fetch { inputs.offers.has(pack) and catalog.is_stored(state, pack) }
-  prove bytes_in(state, ids) == total_bytes(fetch)
   prove every at, asked in wanted {
     if is_covered(inputs.needs[at], fetch) { any_covers(state, ids, asked) }
   } by {
