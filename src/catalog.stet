@@ -125,9 +125,21 @@ pub fn places_around(state: State, wanted: [DistrictMonth]) -> List<Place> {
     }
   }
 
-  var places = Set<Place>()
-  for (district, month) in wanted {
-    for region in lineage(state, district) { places.add(Place { region, month }) }
+  // A district's months usually come together, so its regions are looked up once for them all.
+  var places = Set<Place>(), regions = List<Text>()
+  for at, (district, month) in wanted {
+    invariant if at > 0 {
+      every other: Text { regions.has(other) == is_in(state, wanted[at - 1].0, other) }
+    }
+
+    invariant every (seen, seen_month) in wanted[..at] {
+      every region: Text {
+        if is_in(state, seen, region) { places.has(Place { region, month: seen_month }) }
+      }
+    }
+
+    if at == 0 or wanted[at - 1].0 != district { regions = lineage(state, district) }
+    for region in regions { places.add(Place { region, month }) }
   }
 
   places.keys()
