@@ -1,6 +1,6 @@
 // Looks up the packs that were accepted with a hash, in every region and month.
 import ./state { Place, State }
-import ./terms { has_contents, is_accepted_with, is_copy, is_last_accepted }
+import ./terms { has_contents, is_accepted_with, is_last_accepted }
 
 // The id of the last pack to be accepted with this hash, for each region and month that has one.
 pub fn last_accepted(state: State, sha256: Str) -> List<Text> {

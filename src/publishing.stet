@@ -8,7 +8,7 @@ import ./coverage { PackSize, max_pack_bytes }
 import ./dating { Upload }
 import ./packs { PackView, view }
 import ./state { State, StoredPack }
-import ./terms { date_of, has_narrower_offer_for, is_offer_for, is_withdrawn, was_accepted }
+import ./terms { date_of, has_narrower_offer_for, is_offer_for, was_accepted }
 import ./upload_outcomes { Outcome, Refusal }
 
 // Puts an upload on offer, in place of any other for its region and month.

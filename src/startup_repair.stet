@@ -1,5 +1,4 @@
 // Finishes the withdrawals of an older version, which withdrew one id at a time.
-import time { YearMonth }
 import server/rules
 import ./state { database, Contents, State }
 

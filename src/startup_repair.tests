@@ -1,4 +1,5 @@
 import random
+import time { YearMonth }
 import server/scenarios { power_loss, start }
 import ./scenes {
   governs_both, hash_of, jabar_times, only_discards, plan_holding, status_of, with_server_on,

@@ -7,7 +7,7 @@ import server/saved_state { Tx }
 import server/store
 import ./copies
 import ./coverage { PackSize, Revision }
-import ./terms { covers, has_contents, is_accepted_with, is_in, is_last_accepted, is_offer_for }
+import ./terms { covers, is_in, is_offer_for }
 
 const id_characters = ascii_set("abcdefghijklmnopqrstuvwxyz0123456789-.")
 
